@@ -1,0 +1,19 @@
+expect Currency.pound.format(1_250_000) == "£1,250,000"
+expect Currency.euro.format(0) == "€0"
+
+test "an amount can be written in the usual ways" {
+  expect parse_money(each("1200000", "1,200,000", " £1,200,000 ", "1.2m", "$ 1.2 M", "1,200k"))
+    == 1_200_000
+  expect parse_money(".5k") == 500
+  expect parse_money("0") == 0
+}
+
+test "text that isn't exactly one whole amount is refused" {
+  expect parse_money(each("", "£", "k", ".m", "-5", "+5", "12.50", "1e3", "ten", "1.2.3m")) is none
+  expect parse_money(each("1.000", "1,5m", "12,34", ",100", "1.2345k")) is none
+  expect parse_money(each("1000000m", "99999999999999999999999")) is none
+}
+
+test "an amount reads back as it was shown" (currency: Currency, amount: Money) {
+  expect parse_money(currency.format(amount)) == amount
+}
