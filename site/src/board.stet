@@ -1,0 +1,65 @@
+// The board: a budget, the features in order, and their groundwork.
+import json { Json }
+import ./costing { Feature, Groundwork, Id, cost_of }
+import ./money { Currency, Money }
+
+pub type Board {
+  pub budget: Money,
+  pub currency: Currency = :pound,
+  pub readonly features: List<Feature> = [],
+  pub readonly groundwork: List<Groundwork> = [],
+}
+  // Nothing is listed twice, so nothing can be charged twice.
+  // allow(slow-guard): a board is typed in by hand, so it stays small.
+  claim every later in 0..@features.size {
+    every earlier in 0..later { @features[earlier].id != @features[later].id }
+  }
+  // allow(slow-guard): a board is typed in by hand, so it stays small.
+  claim every later in 0..@groundwork.size {
+    every earlier in 0..later { @groundwork[earlier].id != @groundwork[later].id }
+  }
+
+pub Board is Json
+
+pub fn Board.new(budget: Money) -> Board { Board { budget } }
+
+// The features that are still in the design.
+pub fn Board.kept(self) -> List<Feature> { @features.filter(feature => not feature.is_cut) }
+
+// What the design costs as it stands.
+pub fn Board.total(self) -> Int { cost_of(@kept(), @groundwork) }
+
+pub fn Board.feature(self, id: Str) -> Feature? {
+  @features.first_where(feature => feature.id == id)
+}
+
+// Replaces the feature that has this one's id, or else adds this one at the end.
+pub fn Board.save_feature(edit self, feature: Feature) {
+  match @features.find_where(other => other.id == feature.id) {
+    some(at) => @features[at] = feature
+    none => @features.push(feature)
+  }
+}
+
+pub fn Board.delete_feature(edit self, id: Str) {
+  at = @features.find_where(feature => feature.id == id) else return
+  _ = @features.remove(at)
+}
+
+// Replaces the groundwork that has this one's id, or else adds this one at the end.
+pub fn Board.save_groundwork(edit self, work: Groundwork) {
+  match @groundwork.find_where(other => other.id == work.id) {
+    some(at) => @groundwork[at] = work
+    none => @groundwork.push(work)
+  }
+}
+
+pub fn Board.delete_groundwork(edit self, id: Str) {
+  at = @groundwork.find_where(work => work.id == id) else return
+  _ = @groundwork.remove(at)
+  @features = @features.map(feature => without_need(feature, id))
+}
+
+fn without_need(feature: Feature, id: Str) -> Feature {
+  Feature { ..feature, needs: feature.needs.filter(need => need != id) }
+}

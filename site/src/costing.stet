@@ -1,0 +1,57 @@
+// Features, the groundwork that they share, and what any set of them costs to build.
+import json { Json }
+import ./money { Money }
+
+pub const max_value = 10
+
+pub type Id = Text
+pub type Name = Text where not it.is_blank(), "can't be blank"
+
+// What a feature is worth to the client, in points.
+pub type Value = Int where 1 <= it <= max_value
+
+pub type Priority = must | should | could
+
+pub data Groundwork { key id: Id, name: Name, cost: Money }
+
+// `cost` leaves out the groundwork that `needs` names. A cut feature keeps its priority, so that it
+// can be put back where it was.
+pub data Feature {
+  key id: Id,
+  name: Name,
+  cost: Money,
+  value: Value,
+  priority: Priority,
+  needs: List<Id> = [],
+  is_cut: Bool = false,
+}
+
+pub Groundwork is Json
+pub Feature is Json
+
+pub fn Groundwork.is_needed_by(self, features: [Feature]) -> Bool {
+  features.any(feature => feature.needs.has(@id))
+}
+
+// What this groundwork adds to the cost of these features.
+pub fn Groundwork.charge(self, features: [Feature]) -> Int {
+  // It's charged once, however many of them need it, and not at all if none does.
+  spec users = features.count(feature => feature.needs.has(@id))
+  claim result == if users == 0 { 0 } else { @cost }
+
+  if @is_needed_by(features) { @cost } else { 0 }
+}
+
+// Every total on the page is this function's answer, or is proved to equal it.
+pub fn cost_of(features: [Feature], groundwork: [Groundwork]) -> Int {
+  // Nobody pays for more than one of everything, and no feature comes free.
+  spec own_costs = features.sum(feature => feature.cost)
+  claim own_costs <= result <= own_costs + groundwork.sum(work => work.cost)
+  claim if features.is_empty() { result == 0 }
+
+  features.sum(feature => feature.cost) + groundwork.sum(work => work.charge(features))
+}
+
+pub fn value_of(features: [Feature]) -> Int { features.sum(feature => feature.value) }
+
+pub fn ids_of(features: [Feature]) -> List<Id> { features.map(feature => feature.id) }

@@ -1,0 +1,77 @@
+// Boards for the tests to share, and a slow, plain way to cost one.
+import ./board { Board }
+import ./costing { Feature, Groundwork, Id, Priority, Value }
+import ./money { Money }
+
+pub fn feature(
+  id: Str,
+  priority: Priority,
+  cost: Money,
+  value: Value,
+  needs: List<Id> = [],
+) -> Feature {
+  Feature { id, name: id, cost, value, priority, needs }
+}
+
+pub fn groundwork(id: Str, cost: Money) -> Groundwork { Groundwork { id, name: id, cost } }
+
+pub fn board_of(budget: Money, features: [Feature], works: [Groundwork]) -> Board {
+  var board = Board(budget)
+  for work in works { board.save_groundwork(work) }
+  for card in features { board.save_feature(card) }
+  board
+}
+
+// The features cost 1,160 and their groundwork 480, so the total is 1,640. Nothing needs the dome.
+pub fn small_hall(budget: Money = 1_500) -> Board {
+  features = [
+    feature("Seats", :could, 20, 4, needs: ["Pit"]),
+    feature("Hall", :must, 1_000, 10, needs: ["Grid"]),
+    feature("Lights", :should, 40, 8, needs: ["Grid"]),
+    feature("Lift", :should, 30, 5, needs: ["Pit"]),
+    feature("Bar", :could, 70, 3),
+  ]
+  board_of(budget, features, [
+    groundwork("Pit", 400), groundwork("Grid", 80), groundwork("Dome", 900),
+  ])
+}
+
+// Generated boards have few pieces of groundwork and small costs, so that sharing and ties are
+// common.
+pub type Small = Int where 0 <= it <= 60
+pub type Work = a | b | c | d | e
+pub data Card { cost: Small, value: Value, priority: Priority, needs: List<Work>, is_cut: Bool }
+pub data Sketch { cards: List<Card>, work_costs: [Small; 5], budget: u8 }
+
+// It has at most nine features, so that a test can try every set of them.
+pub fn Sketch.board(self) -> Board {
+  var board = Board(Int(@budget) * 2)
+  for work in Work.all {
+    board.save_groundwork(groundwork(work.name, @work_costs[Int(work)]))
+  }
+
+  for at, card in @cards[..min(@cards.size, 9)] {
+    needs = card.needs[..min(card.needs.size, 3)].map(work => "{work.name}")
+    drawn = feature("f{at}", card.priority, card.cost, card.value, needs: needs)
+    board.save_feature(Feature { ..drawn, is_cut: card.is_cut })
+  }
+
+  board
+}
+
+// What the design would cost without these features, found by building them one at a time.
+pub fn plain_total(board: Board, without: [Id] = []) -> Int {
+  var total = 0, built = Set<Id>()
+  for card in board.features {
+    if card.is_cut or without.has(card.id) { continue }
+    total += card.cost
+    for work in board.groundwork {
+      if card.needs.has(work.id) and not built.has(work.id) {
+        built.add(work.id)
+        total += work.cost
+      }
+    }
+  }
+
+  total
+}
