@@ -33,6 +33,35 @@ pub fn Board.feature(self, id: Str) -> Feature? {
   @features.first_where(feature => feature.id == id)
 }
 
+// The features that would still be in the design if these were cut.
+pub fn Board.kept_without(self, ids: [Id]) -> List<Feature> {
+  @features.filter(feature => not feature.is_cut and not ids.has(feature.id))
+}
+
+// How much the total would fall if these features were cut.
+pub fn Board.saving(self, ids: [Id]) -> Int { @total() - cost_of(@kept_without(ids), @groundwork) }
+
+// How much the total would rise if this feature were put back.
+pub fn Board.cost_to_restore(self, id: Id) -> Int {
+  var restored = self
+  restored.restore(id)
+  restored.total() - @total()
+}
+
+pub fn Board.cut(edit self, ids: [Id]) {
+  claim identical(@kept(), (old self).kept_without(ids))
+  claim identical(self, Board { ..old self, features: @features })
+  claim (old self).total() - @total() == (old self).saving(ids)
+
+  @features =
+    @features.map(feature => Feature { ..feature, is_cut: feature.is_cut or ids.has(feature.id) })
+}
+
+pub fn Board.restore(edit self, id: Id) {
+  @features =
+    @features.map(feature => Feature { ..feature, is_cut: feature.is_cut and feature.id != id })
+}
+
 // Replaces the feature that has this one's id, or else adds this one at the end.
 pub fn Board.save_feature(edit self, feature: Feature) {
   match @features.find_where(other => other.id == feature.id) {

@@ -1,0 +1,51 @@
+// What a cut saves, and where the saving comes from.
+import ./board { Board }
+import ./costing { Feature, Groundwork, Id, ids_of, value_of }
+
+// A quote for cutting some features. `freed` is the groundwork that nothing would need afterward.
+pub data Quote { features: List<Feature>, freed: List<Groundwork>, saving: Int }
+
+// Every saving on the page comes from here. Ids that aren't in the design are passed over.
+pub fn quote(board: Board, ids: [Id]) -> Quote {
+  claim result.saving == board.saving(ids)
+
+  // The parts that are shown add up to the saving, so a cut never costs money.
+  claim result.saving == result.features.sum(it => it.cost) + result.freed.sum(it => it.cost)
+  claim result.saving >= 0
+
+  // No saving counts on groundwork that a remaining feature still needs.
+  claim every work in result.freed {
+    every feature in board.kept_without(ids) { not feature.needs.has(work.id) }
+  }
+
+  (before, after) = (board.kept(), board.kept_without(ids))
+  proof groundwork_is_freed_or_kept(board.groundwork, before, after)
+  prove before.sum(it => it.cost)
+    == after.sum(it => it.cost) + before.filter(feature => ids.has(feature.id)).sum(it => it.cost)
+  Quote {
+    features: before.filter(feature => ids.has(feature.id)),
+    freed: board.groundwork.filter(
+      work => work.is_needed_by(before) and not work.is_needed_by(after)
+    ),
+    saving: board.saving(ids),
+  }
+}
+
+proof fn groundwork_is_freed_or_kept(
+  groundwork: [Groundwork],
+  before: [Feature],
+  after: [Feature],
+) {
+  require every work in groundwork { work.is_needed_by(before) or not work.is_needed_by(after) }
+
+  spec freed = groundwork.filter(work => work.is_needed_by(before) and not work.is_needed_by(after))
+  claim groundwork.sum(work => work.charge(before))
+    == groundwork.sum(work => work.charge(after)) + freed.sum(work => work.cost)
+}
+
+pub fn Quote.ids(self) -> List<Id> { ids_of(@features) }
+
+pub fn Quote.value_lost(self) -> Int { value_of(@features) }
+
+// What a reader would get by adding up the savings on these features' own cards.
+pub fn savings_alone(board: Board, ids: [Id]) -> Int { ids.sum(id => board.saving([id])) }
