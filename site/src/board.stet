@@ -1,6 +1,6 @@
 // The board: a budget, the features in order, and their groundwork.
 import json { Json }
-import ./costing { Feature, Groundwork, Id, cost_of }
+import ./costing { Column, Feature, Groundwork, Id, cost_of, order_does_not_change_cost }
 import ./money { Currency, Money }
 
 pub type Board {
@@ -28,6 +28,10 @@ pub fn Board.kept(self) -> List<Feature> { @features.filter(feature => not featu
 
 // What the design costs as it stands.
 pub fn Board.total(self) -> Int { cost_of(@kept(), @groundwork) }
+
+pub fn Board.column(self, column: Column) -> List<Feature> {
+  @features.filter(feature => feature.column() == column)
+}
 
 pub fn Board.feature(self, id: Str) -> Feature? {
   @features.first_where(feature => feature.id == id)
@@ -60,6 +64,30 @@ pub fn Board.cut(edit self, ids: [Id]) {
 pub fn Board.restore(edit self, id: Id) {
   @features =
     @features.map(feature => Feature { ..feature, is_cut: feature.is_cut and feature.id != id })
+}
+
+// Puts a feature in a column, just above the feature `before`, or else at the bottom.
+pub fn Board.move(edit self, id: Id, column: Column, before: Id?) {
+  claim if column == :cut { (old self).total() - @total() == (old self).saving([id]) }
+
+  if column == :cut {
+    @cut([id])
+  } else {
+    @save_feature((@feature(id) else return).in_column(column))
+  }
+
+  @reorder(id, before)
+}
+
+fn Board.reorder(edit self, id: Id, before: Id?) {
+  claim is_permutation(@features, old @features)
+  claim @total() == (old self).total()
+
+  from = @features.find_where(feature => feature.id == id) else return
+  moved = @features.remove(from)
+  to = @features.find_where(feature => feature.id == before) else @features.size
+  @features.insert(to, moved)
+  proof order_does_not_change_cost(@kept(), (old self).kept(), @groundwork)
 }
 
 // Replaces the feature that has this one's id, or else adds this one at the end.

@@ -1,4 +1,5 @@
 import json
+import ./costing { ids_of }
 import ./samples { Sketch, feature, groundwork, plain_total, small_hall }
 
 test "shared groundwork is charged once, and unused groundwork not at all" {
@@ -39,4 +40,29 @@ test "a board that lists something twice can't be read" {
 
 test "the total agrees with building one feature at a time" (sketch: Sketch) {
   expect sketch.board().total() == plain_total(sketch.board())
+}
+
+test "a feature moves within its column, or to another" {
+  var board = small_hall()
+  board.move("Lift", :should, "Lights")
+  board.move("Seats", :should, none)
+  expect ids_of(board.column(:should)) == ["Lift", "Lights", "Seats"]
+  expect ids_of(board.column(:could)) == ["Bar"]
+  expect board.total() == 1_640
+}
+
+test "a cut feature goes back where it was, unless it's moved somewhere else" {
+  var board = small_hall()
+  board.cut(["Lights", "Seats"])
+  board.restore("Lights")
+  board.move("Seats", :must, "Hall")
+  expect ids_of(board.column(:should)) == ["Lights", "Lift"]
+  expect ids_of(board.column(:must)) == ["Seats", "Hall"]
+  expect board.column(:cut).is_empty()
+}
+
+test "moving a feature that has gone changes nothing" {
+  var board = small_hall()
+  board.move("Moat", each(Column.cut, Column.must), "Hall")
+  expect board == small_hall()
 }

@@ -12,6 +12,13 @@ pub type Value = Int where 1 <= it <= max_value
 
 pub type Priority = must | should | could
 
+pub table Column | label: Str | priority: Priority? {
+  must           | "Must"     | :must
+  should         | "Should"   | :should
+  could          | "Could"    | :could
+  cut            | "Cut"      | none
+}
+
 pub data Groundwork { key id: Id, name: Name, cost: Money }
 
 // `cost` leaves out the groundwork that `needs` names. A cut feature keeps its priority, so that it
@@ -28,6 +35,22 @@ pub data Feature {
 
 pub Groundwork is Json
 pub Feature is Json
+
+pub fn Feature.column(self) -> Column {
+  if @is_cut { return :cut }
+  match @priority {
+    :must => :must
+    :should => :should
+    :could => :could
+  }
+}
+
+// Changes nothing about the feature but its column.
+pub fn Feature.in_column(self, column: Column) -> Feature {
+  claim result.column() == column
+
+  Feature { ..self, priority: column.priority else @priority, is_cut: column == :cut }
+}
 
 pub fn Groundwork.is_needed_by(self, features: [Feature]) -> Bool {
   features.any(feature => feature.needs.has(@id))
@@ -50,6 +73,11 @@ pub fn cost_of(features: [Feature], groundwork: [Groundwork]) -> Int {
   claim if features.is_empty() { result == 0 }
 
   features.sum(feature => feature.cost) + groundwork.sum(work => work.charge(features))
+}
+
+pub proof fn order_does_not_change_cost(a: [Feature], b: [Feature], groundwork: [Groundwork]) {
+  require is_permutation(a, b)
+  claim cost_of(a, groundwork) == cost_of(b, groundwork)
 }
 
 pub fn value_of(features: [Feature]) -> Int { features.sum(feature => feature.value) }
