@@ -23,6 +23,12 @@ pub Board is Json
 
 pub fn Board.new(budget: Money) -> Board { Board { budget } }
 
+pub proof fn Board.ids_are_unique(self) {
+  claim every a in @features {
+    every b in @features { a.id != b.id or identical(a, b) }
+  }
+}
+
 // The features that are still in the design.
 pub fn Board.kept(self) -> List<Feature> { @features.filter(feature => not feature.is_cut) }
 

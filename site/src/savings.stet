@@ -49,3 +49,18 @@ pub fn Quote.value_lost(self) -> Int { value_of(@features) }
 
 // What a reader would get by adding up the savings on these features' own cards.
 pub fn savings_alone(board: Board, ids: [Id]) -> Int { ids.sum(id => board.saving([id])) }
+
+// Makes the cut that a quote describes. Returns false, and cuts nothing, if the quote is out of
+// date, as it may be when another tab has just changed the board.
+pub fn accept(edit board: Board, shown: Quote) -> Bool {
+  claim result == (quote(old board, shown.ids()) == shown)
+  claim if result { (old board).total() - board.total() == shown.saving }
+  claim if not result { identical(board, old board) }
+  claim every feature in (old board).kept() {
+    board.kept().has(feature) or shown.features.has(feature)
+  }
+
+  if quote(board, shown.ids()) != shown { return false }
+  board.cut(shown.ids())
+  true
+}

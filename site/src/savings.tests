@@ -35,3 +35,18 @@ test "a quote is the change in the plain total" (sketch: Sketch, picks: [Bool; 9
   board.cut(ids)
   expect saving == before - plain_total(board)
 }
+
+test "a fresh quote is always accepted" (sketch: Sketch, picks: [Bool; 9]) {
+  var board = sketch.board()
+  shown = quote(board, ids_of(board.features.filter(feature => picks[feature.id[1] - '0'])))
+  expect accept(edit board, shown)
+}
+
+test "a quote is refused once its saving or its features have changed" {
+  var board = small_hall()
+  (seats, bar) = (quote(board, ["Seats"]), quote(board, ["Bar"]))
+  board.cut(["Lift"])
+  board.move("Bar", :must, none)
+  expect not accept(edit board, seats) and not accept(edit board, bar)
+  expect board.total() == 1_610
+}

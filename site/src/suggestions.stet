@@ -1,0 +1,49 @@
+// Every cut that the page suggests is a Suggestion, and no Suggestion has a must in it. So the
+// searches that propose them needn't be trusted with that rule.
+import ./board { Board }
+import ./costing { Feature, Id, ids_of }
+import ./savings { Quote, accept, quote }
+
+pub type Suggestion { pub readonly quote: Quote }
+  claim every feature in @quote.features { feature.priority != :must }
+
+// The features that a suggestion may cut.
+pub fn negotiable(board: Board) -> List<Feature> {
+  board.kept().filter(feature => feature.priority != :must)
+}
+
+// Suggests cutting these features, apart from any that are musts.
+pub fn suggest(board: Board, ids: [Id]) -> Suggestion {
+  claim every feature in negotiable(board) {
+    if ids.has(feature.id) { result.quote.features.has(feature) }
+  }
+
+  claim every feature in result.quote.features { ids.has(feature.id) }
+
+  allowed = negotiable(board).filter(feature => ids.has(feature.id))
+
+  // No must shares an id with a feature that's allowed.
+  proof board.ids_are_unique()
+  prove every feature in board.features {
+    if ids_of(allowed).has(feature.id) { allowed.has(feature) }
+  }
+
+  found = quote(board, ids_of(allowed))
+  prove every feature in found.features {
+    board.features.has(feature) and ids_of(allowed).has(feature.id)
+  }
+
+  prove every feature in found.features { allowed.has(feature) }
+  Suggestion { quote: found }
+}
+
+// Returns false, and cuts nothing, if the suggestion is out of date.
+pub fn follow(edit board: Board, suggestion: Suggestion) -> Bool {
+  // This holds for any budget, and even for a suggestion that was made for some other board.
+  claim every feature in (old board).column(:must) { board.kept().has(feature) }
+  claim if result {
+    (old board).total() - board.total() == suggestion.quote.saving
+  }
+
+  accept(edit board, suggestion.quote)
+}
