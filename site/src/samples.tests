@@ -75,3 +75,14 @@ pub fn plain_total(board: Board, without: [Id] = []) -> Int {
 
   total
 }
+
+// Every set of the features that are in the design and aren't musts.
+pub fn possible_cuts(board: Board) -> List<List<Id>> {
+  var cuts: List<List<Id>> = [[]]
+  for card in board.features {
+    if card.is_cut or card.priority == :must { continue }
+    cuts.append(cuts.map(ids => ids + [card.id]))
+  }
+
+  cuts
+}

@@ -1,0 +1,66 @@
+// Finds groups of features that save far more when they're cut together than one at a time.
+import ./board { Board }
+import ./costing { Id, ids_of }
+import ./savings { savings_alone }
+import ./suggestions { Suggestion, suggest }
+
+// Overlapping groups can be joined in very many ways, and the search runs after every change.
+const max_joined_groups = 200
+
+// `alone` is the sum of what each of the features would save if only it were cut.
+pub data Group { suggestion: Suggestion, alone: Int }
+
+pub fn Group.together(self) -> Int { @suggestion.quote.saving }
+
+// "Far more" means at least half as much again.
+fn Group.saves_far_more(self) -> Bool { @together() > @alone and 2 * @together() >= 3 * @alone }
+
+// The groups, starting with the one that gains most by being cut together.
+pub fn find_groups(board: Board) -> List<Group> {
+  claim every group in result { group.saves_far_more() }
+
+  sharers = sharers_of_groundwork(board)
+  var candidates = copy sharers, found = List<Group>(), next = 0
+  while candidates.get(next) is some(ids) {
+    invariant every group in found { group.saves_far_more() }
+
+    group = group_of(board, ids)
+    if group.saves_far_more() {
+      found.push(group)
+    } else {
+      // It may yet get there with the features that share its other groundwork.
+      for joined in joins(ids, sharers) {
+        is_full = candidates.size >= sharers.size + max_joined_groups
+        if not is_full and not candidates.has(joined) { candidates.push(joined) }
+      }
+    }
+
+    next += 1
+  }
+
+  found.sorted_by(group => group.alone - group.together())
+}
+
+fn group_of(board: Board, ids: [Id]) -> Group {
+  suggestion = suggest(board, ids)
+  Group { suggestion, alone: savings_alone(board, suggestion.quote.ids()) }
+}
+
+// For each piece of groundwork that several features need and no must does, those features' ids.
+fn sharers_of_groundwork(board: Board) -> List<List<Id>> {
+  var found = List<List<Id>>()
+  for work in board.groundwork {
+    users = board.kept().filter(feature => feature.needs.has(work.id))
+    if users.size < 2 or users.any(feature => feature.priority == :must) { continue }
+    ids = ids_of(users).sorted()
+    if not found.has(ids) { found.push(ids) }
+  }
+
+  found
+}
+
+// Joins `ids` with each of the others that it overlaps.
+fn joins(ids: List<Id>, others: [List<Id>]) -> List<List<Id>> {
+  overlapping = others.filter(other => other.any(id => ids.has(id)))
+  overlapping.map(other => (ids + other.filter(id => not ids.has(id))).sorted())
+}

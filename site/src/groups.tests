@@ -1,0 +1,58 @@
+import ./money { Money }
+import ./samples { Sketch, board_of, feature, groundwork, plain_total, possible_cuts, small_hall }
+
+fn summary(board: Board) -> List<Text> {
+  find_groups(board).map(it => "{it.suggestion.quote.ids().join("+")} {it.together()} {it.alone}")
+}
+
+fn pair_sharing(cost: Money) -> Board {
+  features = [feature("A", :could, 50, 1, needs: ["X"]), feature("B", :should, 50, 1, needs: ["X"])]
+  board_of(0, features, [groundwork("X", cost)])
+}
+
+test "features that share groundwork are a group, unless a must needs it too" {
+  expect summary(small_hall()) == ["Seats+Lift 450 50"]
+
+  var board = small_hall()
+  board.save_feature(feature("Trap", :must, 1, 1, needs: ["Pit"]))
+  expect summary(board).is_empty()
+}
+
+test "a group has to save half as much again" {
+  expect summary(pair_sharing(50)) == ["A+B 150 100"]
+  expect summary(pair_sharing(49)).is_empty()
+}
+
+test "two pairs that fall short may be a group when they're joined" {
+  features = [
+    feature("A", :could, 100, 1, needs: ["X"]),
+    feature("B", :could, 100, 1, needs: ["X", "Y"]),
+    feature("C", :could, 100, 1, needs: ["Y"]),
+  ]
+  expect summary(board_of(0, features, [groundwork("X", 90), groundwork("Y", 90)]))
+    == ["A+B+C 480 300"]
+}
+
+test "the group that gains most comes first" {
+  var board = small_hall()
+  board.save_feature(feature("Stars", :could, 5, 1, needs: ["Dome"]))
+  board.save_feature(feature("Bells", :could, 6, 1, needs: ["Dome"]))
+  expect summary(board) == ["Stars+Bells 911 11", "Seats+Lift 450 50"]
+}
+
+test "any cut that saves far more has a reported group in it" (sketch: Sketch) {
+  board = sketch.board()
+  total = plain_total(board)
+  groups = find_groups(board)
+  for ids in possible_cuts(board) {
+    together = total - plain_total(board, without: ids)
+    alone = ids.sum(id => total - plain_total(board, without: [id]))
+    for group in groups.filter(it => it.suggestion.quote.ids() == ids) {
+      expect group.together() == together and group.alone == alone
+    }
+
+    if together > alone and 2 * together >= 3 * alone {
+      expect groups.any(group => group.suggestion.quote.ids().all(id => ids.has(id)))
+    }
+  }
+}
