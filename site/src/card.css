@@ -1,0 +1,28 @@
+.feature {
+  display: grid;
+  grid-template-columns: minmax(0, 1fr);
+  gap: 0.25rem;
+  padding: 0.625rem 0.625rem 0.375rem;
+  border: 1px solid var(--border);
+  border-radius: var(--radius);
+  background: var(--card);
+  box-shadow: 0 1px 2px rgb(60 40 20 / 0.1);
+  font-size: 0.8125rem;
+}
+
+.feature.unfunded { border: 1px dashed var(--input); background: var(--paper); box-shadow: none }
+
+h3 { margin: 0 1.25rem 0 0; font: 600 0.9375rem/1.25 var(--font-sans); overflow-wrap: anywhere }
+p { margin: 0 }
+
+.facts, .need, footer { display: flex; align-items: center; justify-content: space-between; gap: 0.375rem }
+.worth { display: inline-flex; align-items: center; gap: 0.2rem; color: var(--tone); font-weight: 600 }
+.worth :global(svg) { width: 0.8125rem; height: 0.8125rem; fill: currentColor }
+
+.need { color: var(--earth); font-size: 0.75rem; line-height: 1.25 }
+.need::before { content: ""; flex: none; width: 0.625rem; height: 0.625rem; border: 1px solid; background: var(--hatch) }
+.need > :first-child { flex: 1; min-width: 0; overflow-wrap: anywhere }
+
+footer { min-height: 2.25rem; margin-top: 0.125rem; padding-top: 0.25rem; border-top: 1px solid var(--border) }
+.effect { color: var(--muted-foreground) }
+.effect strong { color: var(--foreground) }

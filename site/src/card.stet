@@ -1,0 +1,62 @@
+// One feature's card.
+import icons { Icon }
+import ./costing { Feature, Groundwork, max_value }
+import ./savings { Quote, quote }
+import ./session
+
+pub view Card(feature: Feature, is_unfunded: Bool) {
+  live offer = quote(session.board, [feature.id])
+
+  <article class="feature" class.unfunded={is_unfunded} aria-label={feature.name}>
+    <h3>{feature.name}</h3>
+    if is_unfunded { <span class="sr-only">"Below the funding line"</span> }
+    <div class="facts">
+      <span class="own-cost">{session.money(feature.cost)}</span>
+      <Worth points={feature.value}/>
+    </div>
+    for work in session.board.groundwork {
+      if feature.needs.has(work.id) { <Need work={work}/> }
+    }
+    <footer>
+      if feature.is_cut {
+        <Restore feature={feature}/>
+      } else {
+        <Saving feature={feature} offer={@offer}/>
+      }
+    </footer>
+  </article>
+}
+
+view Worth(points: Int) {
+  <span class="worth" data-tip="Worth {points} of {max_value} to the client">
+    <Icon name={icons.star}/>
+    <span class="sr-only">"Value "</span>
+    "{points}"
+  </span>
+}
+
+view Need(work: Groundwork) {
+  <p class="need">
+    <span>{work.name}</span>
+    <span>{session.money(work.cost)}</span>
+  </p>
+}
+
+// A must shows what it would save, but has no button to invite the cut.
+view Saving(feature: Feature, offer: Quote) {
+  <p class="effect">"Cut saves " <strong>{session.money(offer.saving)}</strong></p>
+  if feature.priority != :must {
+    <button class="small" aria-label="Cut {feature.name}" on.click={session.cut(offer)}>
+      "Cut"
+    </button>
+  }
+}
+
+view Restore(feature: Feature) {
+  <p class="effect">
+    "Adds " <strong>{session.money(session.board.cost_to_restore(feature.id))}</strong>
+  </p>
+  <button class="small" aria-label="Restore {feature.name}" on.click={session.restore(feature.id)}>
+    "Restore"
+  </button>
+}

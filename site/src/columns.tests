@@ -1,0 +1,64 @@
+import test_tabs { css, open_tab }
+import ./driving { cards_in, carry, on_card, open_board, unfunded }
+import ./samples { small_hall }
+
+with test_tabs
+
+test "a card lists its cost, value, groundwork and what cutting it saves" {
+  tab = open_board(small_hall())
+  expect cards_in(tab, "should") == ["Lights", "Lift"]
+  expect tab.texts(css(".tally")) == ["10 points", "13 points", "7 points", "0 points"]
+  expect on_card(tab, "Lift", ".facts > *") == ["£30", "Value 5"]
+  expect on_card(tab, "Lift", ".need > *") == ["Pit", "£400"]
+  expect on_card(tab, "Lift", ".effect") == ["Cut saves £30"]
+  expect tab.is_visible("Cut Lift") and not tab.is_visible("Cut Hall")
+}
+
+test "the line is drawn above the first card that isn't funded" {
+  tab = open_board(small_hall())
+  expect tab.texts(css(".funding-line")) == ["Funding line · £380 left"]
+  expect tab.texts(css(".funding-line + .feature h3")) == ["Lift"]
+  expect unfunded(tab) == ["Lift", "Seats", "Bar"]
+}
+
+test "cutting and restoring change what the other cards would save" {
+  tab = open_board(small_hall())
+  tab.click("Cut Lift")
+  expect tab.is_visible("Cut Lift, which saved £30.")
+  expect on_card(tab, "Seats", ".effect") == ["Cut saves £420"]
+  tab.click("Cut Seats")
+  expect on_card(tab, "Lift", ".effect") == ["Adds £430"]
+  expect unfunded(tab).is_empty()
+  expect tab.texts(css(".lane > .funding-line")) == ["Funding line · £310 left"]
+
+  tab.click("Restore Lift")
+  tab.reload()
+  expect cards_in(tab, "should") == ["Lights", "Lift"] and cards_in(tab, "cut") == ["Seats"]
+}
+
+test "the line follows a held card, and goes back if the move is called off" {
+  tab = open_board(small_hall())
+  carry(tab, "Lift", ["up"])
+  expect tab.texts(css(".funding-line + .feature h3")) == ["Lift"]
+
+  // A held card keeps its place in the document until it's dropped.
+  expect unfunded(tab) == ["Lights", "Lift", "Seats", "Bar"]
+  tab.press("escape")
+  expect unfunded(tab) == ["Lift", "Seats", "Bar"]
+
+  carry(tab, "Bar", ["left", "space"])
+  expect cards_in(tab, "should") == ["Lights", "Bar", "Lift"]
+  expect tab.texts(css(".funding-line")) == ["Funding line · £310 left"]
+}
+
+test "a must can be dragged to Cut by hand" {
+  tab = open_board(small_hall())
+  tab.drag("Move Hall", css(".lane[data-column=cut] ul"))
+  expect cards_in(tab, "cut") == ["Hall"]
+}
+
+test "a double click cuts one card, and not the one that takes its place" {
+  tab = open_tab("/")
+  tab.double_click("Cut Extra seating")
+  expect cards_in(tab, "cut") == ["Extra seating", "Plaza fountain"]
+}

@@ -1,0 +1,28 @@
+// Ways for the page tests to set up a board, and to read one back from the screen.
+import json
+import test_tabs { BrowserTab, css, open_blank_tab }
+import ./board { Board }
+
+pub fn open_board(board: Board) -> BrowserTab {
+  tab = open_blank_tab()
+  tab.store(:local, "board", json.encode(board))
+  tab.visit("/")
+  tab
+}
+
+pub fn cards_in(tab: BrowserTab, column: Str) -> List<Text> {
+  tab.texts(css(".lane[data-column={column}] h3"))
+}
+
+// The texts of some part of a feature's card.
+pub fn on_card(tab: BrowserTab, name: Str, part: Str) -> List<Text> {
+  tab.texts(css(".feature[aria-label='{name}'] {part}"))
+}
+
+pub fn unfunded(tab: BrowserTab) -> List<Text> { tab.texts(css(".feature.unfunded h3")) }
+
+// Lifts a card by its handle and presses these keys, but doesn't drop it.
+pub fn carry(tab: BrowserTab, name: Str, keys: [Str]) {
+  tab.press_in("Move {name}", "space")
+  for key in keys { tab.press(key) }
+}

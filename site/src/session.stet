@@ -1,0 +1,36 @@
+// The board that's open, which is saved in the browser. Every change to it goes through here.
+import storage
+import widgets/toasts
+import ./board { Board }
+import ./costing { Column, Id }
+import ./example { example_board }
+import ./funding { funding_line }
+import ./savings { Quote, accept }
+
+live saved = storage.slot("board", example_board())
+
+pub live board = @saved.value
+pub live total = @board.total()
+pub live line = funding_line(@board)
+
+pub fn money(amount: Int) -> Text { @board.currency.format(amount) }
+
+pub fn move(id: Id, column: Column, before: Id?) {
+  @saved.change(board => board.move(id, column, before))
+}
+
+pub fn restore(id: Id) { @saved.change(board => board.restore(id)) }
+
+pub fn cut(shown: Quote) {
+  report_cut(shown, @saved.change(board => accept(edit board, shown)))
+}
+
+fn report_cut(shown: Quote, is_done: Bool) {
+  if not is_done {
+    toasts.show("The board has just changed, so nothing was cut.", kind: :warning)
+    return
+  }
+
+  what = if shown.features is [only] { only.name } else { "{shown.features.size} features" }
+  toasts.show("Cut {what}, which saved {money(shown.saving)}.")
+}
