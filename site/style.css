@@ -8,6 +8,7 @@
   --font-heading: "Iowan Old Style", "Palatino Linotype", Palatino, Georgia, "Liberation Serif", serif;
   --paper: light-dark(#f7f2ea, #181514);
   --well: light-dark(#eee6d9, #100e0d);
+  --night: #1d1626;
   --line: #b82540;
   --earth: light-dark(#7d5a2c, #d8b37c);
   --hatch: repeating-linear-gradient(135deg, var(--earth) 0 1.5px, transparent 1.5px 4px);
@@ -21,4 +22,3 @@
 
 body { background: var(--paper); font-variant-numeric: tabular-nums }
 
-.page > main { max-width: 100rem; margin-inline: auto; padding: 1.25rem var(--gutter) 4rem }

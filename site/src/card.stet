@@ -11,7 +11,7 @@ pub view Card(feature: Feature, is_unfunded: Bool) {
     <h3>{feature.name}</h3>
     if is_unfunded { <span class="sr-only">"Below the funding line"</span> }
     <div class="facts">
-      <span class="own-cost">{session.money(feature.cost)}</span>
+      <span class="own-cost">{session.amount(feature.cost)}</span>
       <Worth points={feature.value}/>
     </div>
     for work in session.board.groundwork {
@@ -38,13 +38,13 @@ view Worth(points: Int) {
 view Need(work: Groundwork) {
   <p class="need">
     <span>{work.name}</span>
-    <span>{session.money(work.cost)}</span>
+    <span>{session.amount(work.cost)}</span>
   </p>
 }
 
 // A must shows what it would save, but has no button to invite the cut.
 view Saving(feature: Feature, offer: Quote) {
-  <p class="effect">"Cut saves " <strong>{session.money(offer.saving)}</strong></p>
+  <p class="effect">"Cut saves " <strong>{session.amount(offer.saving)}</strong></p>
   if feature.priority != :must {
     <button class="small" aria-label="Cut {feature.name}" on.click={session.cut(offer)}>
       "Cut"
@@ -54,7 +54,7 @@ view Saving(feature: Feature, offer: Quote) {
 
 view Restore(feature: Feature) {
   <p class="effect">
-    "Adds " <strong>{session.money(session.board.cost_to_restore(feature.id))}</strong>
+    "Adds " <strong>{session.amount(session.board.cost_to_restore(feature.id))}</strong>
   </p>
   <button class="small" aria-label="Restore {feature.name}" on.click={session.restore(feature.id)}>
     "Restore"

@@ -54,7 +54,7 @@ view FundingLine(line: Line) {
   <div class="funding-line">
     <p>
       <strong>"Funding line"</strong>
-      " · {session.money(session.board.budget - line.funded_total)} left"
+      " · {session.amount(session.board.budget - line.funded_total)} left"
     </p>
   </div>
 }

@@ -26,3 +26,10 @@ pub fn carry(tab: BrowserTab, name: Str, keys: [Str]) {
   tab.press_in("Move {name}", "space")
   for key in keys { tab.press(key) }
 }
+
+pub fn shown_total(tab: BrowserTab) -> Text { tab.texts(css(".figures .total")).join("") }
+
+pub fn set_budget(tab: BrowserTab, typed: Str) {
+  tab.type(css("#budget"), typed)
+  tab.press("enter")
+}

@@ -5,6 +5,7 @@ import ./board { Board }
 import ./costing { Column, Id }
 import ./example { example_board }
 import ./funding { funding_line }
+import ./money { Money }
 import ./savings { Quote, accept }
 
 live saved = storage.slot("board", example_board())
@@ -13,7 +14,9 @@ pub live board = @saved.value
 pub live total = @board.total()
 pub live line = funding_line(@board)
 
-pub fn money(amount: Int) -> Text { @board.currency.format(amount) }
+pub fn amount(units: Int) -> Text { @board.currency.format(units) }
+
+pub fn set_budget(budget: Money) { @saved.change(board => board.budget = budget) }
 
 pub fn move(id: Id, column: Column, before: Id?) {
   @saved.change(board => board.move(id, column, before))
@@ -32,5 +35,5 @@ fn report_cut(shown: Quote, is_done: Bool) {
   }
 
   what = if shown.features is [only] { only.name } else { "{shown.features.size} features" }
-  toasts.show("Cut {what}, which saved {money(shown.saving)}.")
+  toasts.show("Cut {what}, which saved {amount(shown.saving)}.")
 }

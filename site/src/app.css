@@ -1,0 +1,10 @@
+.masthead, .overview, .workspace { padding-inline: max(var(--gutter), (100% - 96rem) / 2) }
+.masthead, .overview { background: var(--night); color: var(--foreground) }
+
+.masthead { display: flex; align-items: center; gap: 0.5rem 1rem; min-height: 3.25rem }
+h1 { margin: 0; font: 700 1.25rem/1.1 var(--font-heading); letter-spacing: 0 }
+
+.overview { display: flex; align-items: end; gap: 2rem }
+.standing { flex: 1; min-width: 0; padding-block: 0.75rem 1rem }
+
+.workspace { padding-block: 1.25rem 4rem }

@@ -1,0 +1,44 @@
+// The total as one bar, built up in the order of the ranking, with the budget marked across it.
+import ./funding { charges }
+import ./session { amount }
+
+pub view CostBar() {
+  live full_scale = max(max(session.total, session.board.budget), 1)
+  live budget_at = percent(session.board.budget, @full_scale)
+
+  <figure class="cost-bar">
+    <div
+      class="track"
+      role="img"
+      aria-label="The design costs {amount(session.total)}, against a budget of {amount(session.board.budget)}."
+    >
+      for charge in charges(session.board) key charge.feature.id {
+        for work in charge.groundwork {
+          <span
+            class="piece groundwork"
+            style.width="{percent(work.cost, @full_scale)}%"
+            data-tip="{work.name}: {amount(work.cost)}"
+          ></span>
+        }
+        feature = charge.feature
+        <span
+          class="piece"
+          data-column={feature.column().name}
+          style.width="{percent(feature.cost, @full_scale)}%"
+          data-tip="{feature.name}: {amount(feature.cost)}"
+        ></span>
+      }
+      <span class="beyond" class.near-start={@budget_at < 15.0} style.left="{@budget_at}%">
+        <b>"Budget"</b>
+      </span>
+    </div>
+    <figcaption>
+      <span data-column="must">"Must"</span>
+      <span data-column="should">"Should"</span>
+      <span data-column="could">"Could"</span>
+      <span class="groundwork">"Groundwork"</span>
+    </figcaption>
+  </figure>
+}
+
+fn percent(part: Int, whole: Int) -> F64 { (F64(part) * 100_000.0 / F64(whole)).round() / 1000.0 }

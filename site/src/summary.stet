@@ -1,0 +1,73 @@
+// How the design stands against its budget.
+import ./costing { value_of }
+import ./money { parse_money }
+import ./session { amount }
+
+pub view Summary() {
+  live excess = session.total - session.board.budget
+
+  <div class="summary">
+    <h2 class.over={@excess > 0} aria-live="polite">
+      if @excess > 0 {
+        <strong>{amount(@excess)}</strong> " over budget"
+      } else if @excess < 0 {
+        <strong>{amount(-@excess)}</strong> " to spare"
+      } else {
+        <strong>"Exactly"</strong> " on budget"
+      }
+    </h2>
+    <p class="lead">
+      "Drag the cards to rank them, and cut until the hall fits. Shared groundwork is charged once, "
+      "so it's only saved when the last feature that needs it goes."
+    </p>
+    <dl class="figures">
+      <div><dt><label for="budget">"Budget"</label></dt><dd><BudgetField/></dd></div>
+      <div><dt>"Design total"</dt><dd class="total">{amount(session.total)}</dd></div>
+      <div><dt>"Above the line"</dt><dd>{amount(session.line.funded_total)}</dd></div>
+      <div>
+        <dt>"Value kept"</dt>
+        <dd>"{value_of(session.board.kept())} of {value_of(session.board.features)}"</dd>
+      </div>
+    </dl>
+  </div>
+}
+
+// The budget changes on Enter or on leaving the field, so that a half-typed one is never used.
+view BudgetField() {
+  var typed = amount(session.board.budget)
+  var is_refused = false
+
+  fn put_back() {
+    (@typed, @is_refused) = (amount(session.board.budget), false)
+  }
+
+  task follow_the_board {
+    restart on session.board.budget, session.board.currency
+
+    put_back()
+  }
+
+  fn commit() {
+    budget = parse_money(@typed) else {
+      @is_refused = true
+      return
+    }
+
+    session.set_budget(budget)
+    put_back()
+  }
+
+  <input
+    id="budget"
+    autocomplete="off"
+    aria-invalid={@is_refused}
+    value={edit @typed}
+    on.change={commit()}
+    on.keydown.escape={put_back()}
+  />
+  if @is_refused {
+    <small role="alert">
+      "Write it like 450,000 or 1.2m. The budget is still {amount(session.board.budget)}."
+    </small>
+  }
+}
