@@ -9,6 +9,7 @@
   --paper: light-dark(#f7f2ea, #181514);
   --well: light-dark(#eee6d9, #100e0d);
   --night: #1d1626;
+  --spot: light-dark(#e0492b, #ff7a59);
   --line: #b82540;
   --earth: light-dark(#7d5a2c, #d8b37c);
   --hatch: repeating-linear-gradient(135deg, var(--earth) 0 1.5px, transparent 1.5px 4px);

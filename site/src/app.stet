@@ -1,5 +1,6 @@
 import widgets/toasts
 import widgets/tooltips
+import ./advice { Advice }
 import ./columns { Columns }
 import ./cost_bar { CostBar }
 import ./summary { Summary }
@@ -11,7 +12,7 @@ view Page() {
       <section class="overview dark" aria-label="Budget and total">
         <div class="standing"><Summary/><CostBar/></div>
       </section>
-      <div class="workspace"><Columns/></div>
+      <div class="workspace"><Columns/><Advice/></div>
     </main>
     <toasts.ToastList/>
     <tooltips.Tooltips/>

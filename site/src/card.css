@@ -11,6 +11,7 @@
 }
 
 .feature.unfunded { border: 1px dashed var(--input); background: var(--paper); box-shadow: none }
+.feature.lit { border: 1px solid var(--spot); box-shadow: 0 0 0 2px var(--spot) }
 
 h3 { margin: 0 1.25rem 0 0; font: 600 0.9375rem/1.25 var(--font-sans); overflow-wrap: anywhere }
 p { margin: 0 }
@@ -21,6 +22,7 @@ p { margin: 0 }
 
 .need { color: var(--earth); font-size: 0.75rem; line-height: 1.25 }
 .need::before { content: ""; flex: none; width: 0.625rem; height: 0.625rem; border: 1px solid; background: var(--hatch) }
+.need.lit { text-decoration: line-through }
 .need > :first-child { flex: 1; min-width: 0; overflow-wrap: anywhere }
 
 footer { min-height: 2.25rem; margin-top: 0.125rem; padding-top: 0.25rem; border-top: 1px solid var(--border) }

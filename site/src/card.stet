@@ -3,11 +3,17 @@ import icons { Icon }
 import ./costing { Feature, Groundwork, max_value }
 import ./savings { Quote, quote }
 import ./session
+import ./spotlight
 
 pub view Card(feature: Feature, is_unfunded: Bool) {
   live offer = quote(session.board, [feature.id])
 
-  <article class="feature" class.unfunded={is_unfunded} aria-label={feature.name}>
+  <article
+    class="feature"
+    class.unfunded={is_unfunded}
+    class.lit={spotlight.is_on_feature(feature.id)}
+    aria-label={feature.name}
+  >
     <h3>{feature.name}</h3>
     if is_unfunded { <span class="sr-only">"Below the funding line"</span> }
     <div class="facts">
@@ -36,7 +42,7 @@ view Worth(points: Int) {
 }
 
 view Need(work: Groundwork) {
-  <p class="need">
+  <p class="need" class.lit={spotlight.is_on_groundwork(work.id)}>
     <span>{work.name}</span>
     <span>{session.amount(work.cost)}</span>
   </p>

@@ -3,6 +3,7 @@
 
 .piece { flex: none; background: var(--tone); box-shadow: inset -1px 0 var(--night); transition: width 0.4s }
 .piece.groundwork { background: var(--hatch) }
+.piece.lit { background: var(--spot) }
 
 /* This shades whatever lies past the budget. */
 .beyond {

@@ -1,6 +1,7 @@
 // The total as one bar, built up in the order of the ranking, with the budget marked across it.
 import ./funding { charges }
 import ./session { amount }
+import ./spotlight
 
 pub view CostBar() {
   live full_scale = max(max(session.total, session.board.budget), 1)
@@ -16,6 +17,7 @@ pub view CostBar() {
         for work in charge.groundwork {
           <span
             class="piece groundwork"
+            class.lit={spotlight.is_on_groundwork(work.id)}
             style.width="{percent(work.cost, @full_scale)}%"
             data-tip="{work.name}: {amount(work.cost)}"
           ></span>
@@ -23,6 +25,7 @@ pub view CostBar() {
         feature = charge.feature
         <span
           class="piece"
+          class.lit={spotlight.is_on_feature(feature.id)}
           data-column={feature.column().name}
           style.width="{percent(feature.cost, @full_scale)}%"
           data-tip="{feature.name}: {amount(feature.cost)}"

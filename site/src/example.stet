@@ -5,7 +5,7 @@ import ./money { Money }
 
 table Work | title: Name           | cost: Money {
   pit      | "Understage pit"      | 1_400_000
-  basement | "Soundproof basement" | 1_250_000
+  basement | "Quiet basement" | 1_250_000
   roof     | "Strengthened roof"   | 1_100_000
   grid     | "Rigging grid"        | 650_000
   gallery  | "Choir gallery"       | 600_000

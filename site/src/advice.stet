@@ -1,0 +1,130 @@
+// The panel of suggestions: groups that are worth cutting together, and plans that fit the budget.
+import locale
+import widgets/tabs
+import ./funding { musts_total }
+import ./groups { Group, find_groups }
+import ./plans { Approach, Plan, plans }
+import ./savings { Quote }
+import ./session { amount }
+import ./spotlight
+import ./suggestions { Suggestion }
+
+table Topic | label: Str {
+  groups    | "Cut together"
+  plans     | "Fit the budget"
+}
+
+table title(approach: Approach) -> Str {
+  :least_loss  => "Lose the least value"
+  :less_loss   => "Lose less value"
+  :at_the_line => "Cut at the line"
+  :only_musts  => "Keep only the musts"
+}
+
+pub view Advice() {
+  var topic = Topic.groups
+
+  <aside aria-label="Suggestions">
+    <MustsWarning/>
+    <tabs.Tabs
+      id="advice"
+      aria-label="Suggestions"
+      items={Topic.all}
+      selected={@topic}
+      on.select={@topic = value}
+    >
+      view label(each_topic) { {each_topic.label} }
+    </tabs.Tabs>
+    <tabs.Panel id="advice" class="offers">
+      match @topic {
+        :groups => <Groups/>
+        :plans => <Plans/>
+      }
+    </tabs.Panel>
+  </aside>
+}
+
+view MustsWarning() {
+  live excess = musts_total(session.board) - session.board.budget
+
+  if @excess > 0 {
+    <p class="alert danger" role="status">
+      "The musts alone are {amount(@excess)} over budget. No suggestion will cut one, so raise the budget or decide which isn't a must."
+    </p>
+  }
+}
+
+view Groups() {
+  live groups = find_groups(session.board)
+
+  if @groups.is_empty() {
+    <p class="nothing">"No group was found that saves far more than cutting each card alone."</p>
+  }
+  for group in @groups key group.suggestion.quote.ids().join(" ") { <GroupOffer group={group}/> }
+}
+
+view GroupOffer(group: Group) {
+  live cut = group.suggestion.quote
+
+  <Offer suggestion={group.suggestion} label="Cut {names(@cut)} together">
+    <h3>{names(@cut)}</h3>
+    <p class="freed">"Frees: {locale.list(@cut.freed.map(work => work.name))}"</p>
+    <dl>
+      <div><dt>"Each alone, added up"</dt><dd>{amount(group.alone)}</dd></div>
+      <div class="real"><dt>"Together"</dt><dd>{amount(group.together())}</dd></div>
+    </dl>
+    <div class="gain" aria-hidden="true">
+      <span style.width="{100 * group.alone / group.together()}%"></span>
+    </div>
+  </Offer>
+}
+
+view Plans() {
+  live found = plans(session.board)
+
+  if session.total <= session.board.budget {
+    <p class="nothing">"The design fits its budget, so nothing more has to go."</p>
+  } else if @found.is_empty() {
+    <p class="nothing">"Only musts are left, so there's nothing to suggest."</p>
+  }
+  for plan in @found key plan.approach { <PlanOffer plan={plan}/> }
+}
+
+view PlanOffer(plan: Plan) {
+  live cut = plan.suggestion.quote
+
+  <Offer suggestion={plan.suggestion} label="Cut these: {title(plan.approach)}">
+    <h3>{title(plan.approach)}</h3>
+    <p>"Cut {names(@cut)}."</p>
+    <dl>
+      <div class="real"><dt>"Saves"</dt><dd>{amount(@cut.saving)}</dd></div>
+      <div><dt>"Leaves"</dt><dd>{session.outlook_after(@cut)}</dd></div>
+    </dl>
+  </Offer>
+}
+
+view Offer(suggestion: Suggestion, label: Str, children: view()) {
+  live cut = suggestion.quote
+
+  <article
+    class="offer"
+    on.pointerenter={spotlight.shine_on(@cut)}
+    on.pointerleave={spotlight.turn_off()}
+    on.focusin={spotlight.shine_on(@cut)}
+    on.focusout={spotlight.turn_off()}
+  >
+    children()
+    <footer>
+      <span>"Loses {@cut.value_lost().with_noun("point", "points")}"</span>
+      <button class="small" aria-label={label} on.click={session.follow(suggestion)}>
+        match @cut.features.size {
+          1 => "Cut it"
+          2 => "Cut both"
+          else => "Cut all {@cut.features.size}"
+        }
+      </button>
+    </footer>
+  </article>
+}
+
+fn names(cut: Quote) -> Text { locale.list(cut.features.map(feature => feature.name)) }

@@ -1,0 +1,50 @@
+import test_tabs { css, open_tab }
+import ./driving { cards_in, open_board, set_budget, shown_total }
+import ./samples { small_hall }
+
+with test_tabs
+
+test "a group shows what it saves together and alone, and cutting it saves just that" {
+  tab = open_board(small_hall())
+  expect tab.texts(css(".offer :is(h3, p, dd, footer span)"))
+    == ["Seats and Lift", "Frees: Pit", "£50", "£450", "Loses 9 points"]
+  expect tab.attribute(css(".gain span"), "style") == "width: 11%;"
+  tab.click("Cut Seats and Lift together")
+  expect shown_total(tab) == "£1,190" and cards_in(tab, "cut") == ["Seats", "Lift"]
+  expect tab.is_visible("No group was found that saves far more than cutting each card alone.")
+}
+
+test "pointing at a group lights up its cards and its part of the bar, until it's cut" {
+  tab = open_board(small_hall())
+  tab.hover(css(".offer"))
+  expect tab.texts(css(".feature.lit h3")) == ["Lift", "Seats"]
+  expect tab.count(css(".piece.lit")) == 3
+  tab.click("Cut Seats and Lift together")
+  expect tab.count(css(".lit")) == 0
+}
+
+test "the example's best plan is two of its groups, and loses far less than the line" {
+  tab = open_tab("/")
+  expect tab.texts(css(".offer .real dd")) == ["£2,000,000", "£2,150,000", "£1,650,000"]
+  tab.click("Fit the budget")
+  expect tab.texts(css(".offer p")).first()
+    == "Cut Stage lift, Extra seating, Roof terrace, and Solar panels."
+  expect tab.texts(css(".offer dd"))
+    == ["£3,650,000", "£50,000 to spare", "£4,990,000", "£1,390,000 to spare"]
+  expect tab.texts(css(".offer footer span")) == ["Loses 16 points", "Loses 43 points"]
+  tab.click("Cut these: Lose the least value")
+  expect shown_total(tab) == "£16,750,000"
+  expect tab.is_visible("The design fits its budget, so nothing more has to go.")
+}
+
+test "when the musts alone are over budget, the page says so and still spares them" {
+  tab = open_board(small_hall(budget: 1_080))
+  expect tab.count(css("aside .alert")) == 0
+  set_budget(tab, "1000")
+  expect tab.has_text(css("aside .alert"), "The musts alone are £80 over budget.")
+  tab.click("Fit the budget")
+  expect tab.texts(css(".offer dd")) == ["£560", "£80 over budget"]
+  tab.click("Cut these: Keep only the musts")
+  expect cards_in(tab, "must") == ["Hall"] and shown_total(tab) == "£1,080"
+  expect tab.is_visible("Only musts are left, so there's nothing to suggest.")
+}
