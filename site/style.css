@@ -21,5 +21,11 @@
 [data-column="could"] { --tone: light-dark(#a3620a, #f0b455) }
 [data-column="cut"] { --tone: light-dark(#6f6760, #a39a92) }
 
+html { scroll-padding-top: 4rem }
 body { background: var(--paper); font-variant-numeric: tabular-nums }
 
+
+.form-dialog { width: 27rem }
+.form-dialog h2 { font-family: var(--font-heading) }
+.form-dialog .field { display: grid; gap: 0.25rem }
+.form-dialog .delete { margin-inline-end: auto; color: var(--destructive) }

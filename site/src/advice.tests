@@ -1,5 +1,5 @@
 import test_tabs { css, open_tab }
-import ./driving { cards_in, open_board, set_budget, shown_total }
+import ./driving { cards_in, open_board, type_budget, shown_total }
 import ./samples { small_hall }
 
 with test_tabs
@@ -40,7 +40,7 @@ test "the example's best plan is two of its groups, and loses far less than the 
 test "when the musts alone are over budget, the page says so and still spares them" {
   tab = open_board(small_hall(budget: 1_080))
   expect tab.count(css("aside .alert")) == 0
-  set_budget(tab, "1000")
+  type_budget(tab, "1000")
   expect tab.has_text(css("aside .alert"), "The musts alone are £80 over budget.")
   tab.click("Fit the budget")
   expect tab.texts(css(".offer dd")) == ["£560", "£80 over budget"]

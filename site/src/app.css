@@ -1,7 +1,7 @@
 .masthead, .overview, .workspace { padding-inline: max(var(--gutter), (100% - 96rem) / 2) }
 .masthead, .overview { background: var(--night); color: var(--foreground) }
 
-.masthead { display: flex; align-items: center; gap: 0.5rem 1rem; min-height: 3.25rem }
+.masthead { position: sticky; z-index: 5; top: 0; display: flex; align-items: center; gap: 0.5rem 1rem; min-height: 3.25rem }
 h1 { margin: 0; font: 700 1.25rem/1.1 var(--font-heading); letter-spacing: 0 }
 
 .overview { display: flex; align-items: end; gap: 2rem }

@@ -1,19 +1,45 @@
+import widgets/dialog
+import widgets/shortcuts
 import widgets/toasts
 import widgets/tooltips
 import ./advice { Advice }
 import ./columns { Columns }
 import ./cost_bar { CostBar }
+import ./groundwork_table { GroundworkTable }
+import ./session
 import ./summary { Summary }
+import ./toolbar { Toolbar }
+
+type Command = undo | redo
+
+const commands = [
+  shortcuts.Command { id: Command.undo, label: "Undo", keys: "mod+z" },
+  shortcuts.Command { id: Command.redo, label: "Redo", keys: "mod+shift+z" },
+  shortcuts.Command { id: Command.redo, label: "Redo", keys: "mod+y" },
+]
+
+fn run(command: Command) {
+  match command {
+    :undo => session.undo()
+    :redo => session.redo()
+  }
+}
 
 view Page() {
-  <div class="page">
-    <header class="masthead dark"><h1>"Must Should Could"</h1></header>
+  var listener = shortcuts.Listener()
+
+  <div
+    class="page"
+    on.keydown={if @listener.press(event, commands) is some(command) { run(command) }}
+  >
+    <header class="masthead dark"><h1>"Must Should Could"</h1><Toolbar/></header>
     <main>
       <section class="overview dark" aria-label="Budget and total">
         <div class="standing"><Summary/><CostBar/></div>
       </section>
-      <div class="workspace"><Columns/><Advice/></div>
+      <div class="workspace"><Columns/><Advice/><GroundworkTable/></div>
     </main>
+    <dialog.ConfirmDialog/>
     <toasts.ToastList/>
     <tooltips.Tooltips/>
   </div>

@@ -29,7 +29,7 @@ pub fn carry(tab: BrowserTab, name: Str, keys: [Str]) {
 
 pub fn shown_total(tab: BrowserTab) -> Text { tab.texts(css(".figures .total")).join("") }
 
-pub fn set_budget(tab: BrowserTab, typed: Str) {
-  tab.type(css("#budget"), typed)
+pub fn type_budget(tab: BrowserTab, typed: Str) {
+  tab.type("Budget", typed)
   tab.press("enter")
 }

@@ -3,13 +3,13 @@ import ./board { Board }
 import ./costing { Feature, Groundwork, Id, Name, Priority, Value }
 import ./money { Money }
 
-table Work | title: Name           | cost: Money {
-  pit      | "Understage pit"      | 1_400_000
-  basement | "Quiet basement" | 1_250_000
-  roof     | "Strengthened roof"   | 1_100_000
-  grid     | "Rigging grid"        | 650_000
-  gallery  | "Choir gallery"       | 600_000
-  shaft    | "Lift shaft"          | 480_000
+table Work | title: Name         | cost: Money {
+  pit      | "Understage pit"    | 1_400_000
+  basement | "Quiet basement"    | 1_250_000
+  roof     | "Strengthened roof" | 1_100_000
+  grid     | "Rigging grid"      | 650_000
+  gallery  | "Choir gallery"     | 600_000
+  shaft    | "Lift shaft"        | 480_000
 }
 
 table Wish       | title: Name        | priority: Priority | cost: Money | value: Value | needs: List<Work> {

@@ -1,19 +1,25 @@
 // The board that's open, which is saved in the browser. Every change to it goes through here.
 import storage
+import extra/undo as undoing { History }
 import widgets/toasts
 import ./board { Board }
-import ./costing { Column, Id }
+import ./costing { Column, Groundwork, Id }
 import ./example { example_board }
 import ./funding { funding_line }
 import ./money { Money }
 import ./savings { Quote, accept }
 import ./suggestions { Suggestion }
 
-live saved = storage.slot("board", example_board())
+var history = History<Board>.new()
+
+// Undo would erase another tab's work, so its change clears the history.
+live saved = storage.slot("board", example_board(), on.outside_change: @history.clear())
 
 pub live board = @saved.value
 pub live total = @board.total()
 pub live line = funding_line(@board)
+pub live can_undo = @history.can_undo()
+pub live can_redo = @history.can_redo()
 
 pub fn amount(units: Int) -> Text { @board.currency.format(units) }
 
@@ -23,20 +29,42 @@ pub fn outlook_after(cut: Quote) -> Text {
   if excess > 0 { "{amount(excess)} over budget" } else { "{amount(-excess)} to spare" }
 }
 
-pub fn set_budget(budget: Money) { @saved.change(board => board.budget = budget) }
-
-pub fn move(id: Id, column: Column, before: Id?) {
-  @saved.change(board => board.move(id, column, before))
+// Saves a change, as one step for Undo.
+fn change<R: Owned>(make_change: pure fn(edit Board) -> R) -> R {
+  (before, outcome) = @saved.change(board => (copy board, make_change(edit board)))
+  if before != @board { @history.record(before) }
+  outcome
 }
 
-pub fn restore(id: Id) { @saved.change(board => board.restore(id)) }
+pub fn undo() {
+  var earlier = copy @board
+  if @history.undo(edit earlier) { @saved.set(earlier) }
+}
+
+pub fn redo() {
+  var later = copy @board
+  if @history.redo(edit later) { @saved.set(later) }
+}
+
+pub fn set_budget(budget: Money) { change(board => board.budget = budget) }
+
+pub fn save_groundwork(work: Groundwork) { change(board => board.save_groundwork(work)) }
+
+pub fn delete_groundwork(work: Groundwork) {
+  change(board => board.delete_groundwork(work.id))
+  toasts.show("Deleted {work.name}. Undo brings it back.")
+}
+
+pub fn move(id: Id, column: Column, before: Id?) { change(board => board.move(id, column, before)) }
+
+pub fn restore(id: Id) { change(board => board.restore(id)) }
 
 pub fn cut(shown: Quote) {
-  report_cut(shown, @saved.change(board => accept(edit board, shown)))
+  report_cut(shown, change(board => accept(edit board, shown)))
 }
 
 pub fn follow(suggestion: Suggestion) {
-  report_cut(suggestion.quote, @saved.change(board => suggestions.follow(edit board, suggestion)))
+  report_cut(suggestion.quote, change(board => suggestions.follow(edit board, suggestion)))
 }
 
 fn report_cut(shown: Quote, is_done: Bool) {

@@ -5,7 +5,7 @@ h2.over strong { color: light-dark(#a32a3f, #ff9c9c) }
 
 .figures { display: flex; flex-wrap: wrap; gap: 0.5rem 1.75rem; margin: 0 }
 .figures > div { display: block }
-dt, dt label { color: var(--muted-foreground); font-size: 0.75rem; font-weight: 400 }
+dt { color: var(--muted-foreground); font-size: 0.75rem; font-weight: 400 }
 dd { margin: 0; font-size: 1.0625rem; font-weight: 600; line-height: 2rem }
 input { width: 9.5rem; min-height: 0; height: 2rem; padding: 0 0.5rem; font: inherit }
 small { display: block; width: 9.5rem; margin-top: 0.25rem; color: var(--destructive); font: 0.75rem/1.3 var(--font-sans) }

@@ -21,7 +21,7 @@ pub view Summary() {
       "so it's only saved when the last feature that needs it goes."
     </p>
     <dl class="figures">
-      <div><dt><label for="budget">"Budget"</label></dt><dd><BudgetField/></dd></div>
+      <div><dt>"Budget"</dt><dd><BudgetField/></dd></div>
       <div><dt>"Design total"</dt><dd class="total">{amount(session.total)}</dd></div>
       <div><dt>"Above the line"</dt><dd>{amount(session.line.funded_total)}</dd></div>
       <div>
@@ -58,7 +58,7 @@ view BudgetField() {
   }
 
   <input
-    id="budget"
+    aria-label="Budget"
     autocomplete="off"
     aria-invalid={@is_refused}
     value={edit @typed}

@@ -1,6 +1,6 @@
 import test_tabs { BrowserTab, css }
 import ./board { Board }
-import ./driving { open_board, set_budget, unfunded }
+import ./driving { open_board, type_budget, unfunded }
 import ./samples { small_hall }
 
 with test_tabs
@@ -16,21 +16,21 @@ test "the summary gives the total, what's funded and the value that's kept" {
 
 test "a new budget moves the line and changes the verdict" {
   tab = open_board(small_hall())
-  set_budget(tab, "1.55k")
-  expect tab.value(css("#budget")) == "£1,550" and unfunded(tab) == ["Seats", "Bar"]
-  set_budget(tab, "1640")
+  type_budget(tab, "1.55k")
+  expect tab.value("Budget") == "£1,550" and unfunded(tab) == ["Seats", "Bar"]
+  type_budget(tab, "1640")
   expect verdict(tab) == "Exactly on budget"
-  set_budget(tab, "2k")
+  type_budget(tab, "2k")
   expect verdict(tab) == "£360 to spare"
 }
 
 test "a budget that can't be read is explained, and Escape puts back the real one" {
   tab = open_board(small_hall())
-  set_budget(tab, "lots")
+  type_budget(tab, "lots")
   expect tab.is_visible("Write it like 450,000 or 1.2m. The budget is still £1,500.")
   expect verdict(tab) == "£140 over budget"
   tab.press("escape")
-  expect tab.value(css("#budget")) == "£1,500" and tab.count(css(".summary small")) == 0
+  expect tab.value("Budget") == "£1,500" and tab.count(css(".summary small")) == 0
 }
 
 test "the bar has each cost once, in ranked order and to scale" {
@@ -43,7 +43,7 @@ test "the bar has each cost once, in ranked order and to scale" {
     expect tab.attribute(piece, "style") == "width: {width}%;"
   }
 
-  set_budget(tab, "410")
+  type_budget(tab, "410")
   expect tab.attribute(css(".beyond"), "style") == "left: 25%;"
 }
 

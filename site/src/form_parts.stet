@@ -1,0 +1,52 @@
+// What the forms for a feature and for groundwork have in common.
+import unicode
+import widgets/dialog
+import ./costing { Name }
+import ./money { parse_money }
+
+// Escape or a stray click outside asks first, if it would lose what has been typed.
+pub view FormDialog(title: Str, is_changed: Bool, on.close, children: view()) {
+  action dismiss() {
+    skip if running
+
+    if is_changed
+        and not await dialog.confirm(
+          "Discard your changes?",
+          accept: "Discard",
+          decline: "Keep editing",
+        ) {
+      return
+    }
+
+    await on.close()
+  }
+
+  <dialog.Dialog aria-label={title} class="form-dialog" on.close={dismiss()}>
+    <h2>{title}</h2>
+    children()
+  </dialog.Dialog>
+}
+
+pub view TextField(label: Str, edit text: Text, problem: Text?, ...input) {
+  <div class="field">
+    <label>
+      {label} <input autocomplete="off" aria-invalid={problem is not none} value={edit @text} .../>
+    </label>
+    if problem is some(message) { <small class="danger" role="alert">{message}</small> }
+  </div>
+}
+
+// `taken` has the names of the others of its kind.
+pub fn name_problem(typed: Str, taken: [Name]) -> Text? {
+  name = unicode.trim(typed)
+  if name.is_blank() { return "Give it a name." }
+  if taken.any(other => unicode.name_key(other) == unicode.name_key(name)) {
+    return "That name is already on the board."
+  }
+
+  none
+}
+
+pub fn cost_problem(typed: Str) -> Text? {
+  if parse_money(typed) is none { "Write a whole amount, like 450,000 or 1.2m." } else { none }
+}

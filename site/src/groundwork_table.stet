@@ -1,0 +1,92 @@
+// Each piece of groundwork, with the features that keep it in the total.
+import fields
+import icons { Icon }
+import extra/data_table
+import ./costing { Groundwork, Id }
+import ./funding { Standing }
+import ./groundwork_form { GroundworkForm }
+import ./session
+
+data Row { id: Id, name: Text, cost: Int, users: Text, standing: Standing }
+Row is fields.Fields
+
+type Form = closed | adding | editing(Groundwork)
+
+table describe(standing: Standing) -> Str {
+  :funded         => "Funded"
+  :below_the_line => "Below the line"
+  :not_needed     => "Not charged"
+}
+
+fn row_for(work: Groundwork) -> Row {
+  users = session.board.kept().filter(feature => feature.needs.has(work.id))
+  Row {
+    id: work.id,
+    name: work.name,
+    cost: work.cost,
+    users: if users.is_empty() {
+      "Nothing in the design"
+    } else {
+      users.map(user => user.name).join(", ")
+    },
+    standing: session.line.standing_of(work),
+  }
+}
+
+pub view GroundworkTable() {
+  var form = Form.closed
+
+  live rows = session.board.groundwork.map(work => row_for(work))
+  live columns = [
+    data_table.column("name", "Groundwork"),
+    data_table.column("cost", "Cost", numeric: true),
+    data_table.column("users", "Needed by", sortable: false),
+    data_table.column("standing", "Status"),
+  ]
+  live table = data_table.table(@rows, row => row.id, @columns, is_paged: false)
+
+  fn open(id: Id) {
+    @form = :editing(session.board.groundwork.first_where(work => work.id == id) else return)
+  }
+
+  <section class="groundwork" aria-label="Shared groundwork">
+    <header>
+      <div>
+        <h2>"Shared groundwork"</h2>
+        <p>"Each piece is in the total once, for as long as a feature that isn't cut needs it."</p>
+      </div>
+      <button on.click={@form = :adding}><Icon name={icons.plus}/>"Add groundwork"</button>
+    </header>
+    <data_table.Table
+      table={@table}
+      label="Groundwork"
+      empty="There's none yet. Add whatever several features rely on, such as a pit."
+    >
+      view cell(row, field) {
+        match field {
+          "name" => <button
+            class="link"
+            aria-label="Edit groundwork {row.name}"
+            on.click={open(row.id)}
+          >
+            {row.name}
+          </button>
+          "cost" => "{session.amount(row.cost)}"
+          "users" => "{row.users}"
+          else => <span
+            class="status"
+            class.success={row.standing == :funded}
+            class.danger={row.standing == :below_the_line}
+          >
+            {describe(row.standing)}
+          </span>
+        }
+      }
+    </data_table.Table>
+    match @form {
+      :closed => {}
+      :adding => <GroundworkForm key="new" original={none} on.close={@form = :closed}/>
+      :editing(work) => <GroundworkForm key={work.id} original={work} on.close={@form = :closed}/>
+    }
+  </section>
+}

@@ -1,0 +1,45 @@
+import test_tabs { css, open_tab }
+import ./driving { cards_in, carry, open_board, type_budget, shown_total }
+import ./samples { small_hall }
+
+with test_tabs
+
+test "a group is undone and redone as one step" {
+  tab = open_board(small_hall())
+  tab.click("Cut Bar")
+  tab.click("Cut Seats and Lift together")
+  expect tab.texts(css(".running-total")) == ["£1,120 of £1,500"]
+  tab.click("Undo")
+  expect cards_in(tab, "cut") == ["Bar"]
+  tab.press("ctrl+z")
+  expect shown_total(tab) == "£1,640" and tab.is_disabled("Undo")
+  tab.press("ctrl+shift+z")
+  tab.click("Redo")
+  expect shown_total(tab) == "£1,120" and tab.is_disabled("Redo")
+}
+
+test "undoing a budget updates its field, and a budget that's the same isn't a step" {
+  tab = open_board(small_hall())
+  type_budget(tab, "2000")
+  type_budget(tab, "2k")
+  tab.click("Undo")
+  expect tab.value("Budget") == "£1,500" and tab.is_disabled("Undo")
+}
+
+test "two tabs share the board, and neither can undo the other's work" {
+  first = open_board(small_hall())
+  second = open_tab("/")
+  first.click("Cut Lift")
+  second.click("Cut Seats")
+  expect second.is_visible("Cut Seats, which saved £420.")
+  expect shown_total(first) == "£1,190" and first.is_disabled("Undo")
+}
+
+test "a held card survives another tab's change" {
+  first = open_board(small_hall())
+  second = open_tab("/")
+  carry(first, "Lift", ["up"])
+  second.click("Cut Lights")
+  first.press("space")
+  expect cards_in(first, "should") == ["Lift"] and cards_in(first, "cut") == ["Lights"]
+}
