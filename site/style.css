@@ -29,3 +29,5 @@ body { background: var(--paper); font-variant-numeric: tabular-nums }
 .form-dialog h2 { font-family: var(--font-heading) }
 .form-dialog .field { display: grid; gap: 0.25rem }
 .form-dialog .delete { margin-inline-end: auto; color: var(--destructive) }
+.form-dialog .add-more { justify-self: start }
+.form-dialog .segmented > button { flex: 1 }

@@ -5,6 +5,7 @@ import widgets/tooltips
 import ./advice { Advice }
 import ./columns { Columns }
 import ./cost_bar { CostBar }
+import ./feature_form { FeatureEditor }
 import ./groundwork_table { GroundworkTable }
 import ./session
 import ./summary { Summary }
@@ -39,6 +40,7 @@ view Page() {
       </section>
       <div class="workspace"><Columns/><Advice/><GroundworkTable/></div>
     </main>
+    <FeatureEditor/>
     <dialog.ConfirmDialog/>
     <toasts.ToastList/>
     <tooltips.Tooltips/>

@@ -17,8 +17,11 @@ h3 { margin: 0 1.25rem 0 0; font: 600 0.9375rem/1.25 var(--font-sans); overflow-
 p { margin: 0 }
 
 .facts, .need, footer { display: flex; align-items: center; justify-content: space-between; gap: 0.375rem }
+.own-cost { flex: 1 }
+.edit { width: 1.5rem; min-width: 0; height: 1.5rem; min-height: 0; margin: -0.125rem -0.25rem -0.125rem 0; padding: 0; color: var(--muted-foreground) }
 .worth { display: inline-flex; align-items: center; gap: 0.2rem; color: var(--tone); font-weight: 600 }
-.worth :global(svg) { width: 0.8125rem; height: 0.8125rem; fill: currentColor }
+.worth :global(svg) { fill: currentColor }
+.facts :global(svg) { width: 0.8125rem; height: 0.8125rem }
 
 .need { color: var(--earth); font-size: 0.75rem; line-height: 1.25 }
 .need::before { content: ""; flex: none; width: 0.625rem; height: 0.625rem; border: 1px solid; background: var(--hatch) }

@@ -1,6 +1,7 @@
 // One feature's card.
 import icons { Icon }
 import ./costing { Feature, Groundwork, max_value }
+import ./feature_form { edit_feature }
 import ./savings { Quote, quote }
 import ./session
 import ./spotlight
@@ -19,6 +20,14 @@ pub view Card(feature: Feature, is_unfunded: Bool) {
     <div class="facts">
       <span class="own-cost">{session.amount(feature.cost)}</span>
       <Worth points={feature.value}/>
+      <button
+        class="ghost icon edit"
+        aria-label="Edit {feature.name}"
+        data-tip="Edit"
+        on.click={edit_feature(feature)}
+      >
+        <Icon name={icons.pencil}/>
+      </button>
     </div>
     for work in session.board.groundwork {
       if feature.needs.has(work.id) { <Need work={work}/> }

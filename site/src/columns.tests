@@ -8,7 +8,7 @@ test "a card lists its cost, value, groundwork and what cutting it saves" {
   tab = open_board(small_hall())
   expect cards_in(tab, "should") == ["Lights", "Lift"]
   expect tab.texts(css(".tally")) == ["10 points", "13 points", "7 points", "0 points"]
-  expect on_card(tab, "Lift", ".facts > *") == ["£30", "Value 5"]
+  expect on_card(tab, "Lift", ".facts > span") == ["£30", "Value 5"]
   expect on_card(tab, "Lift", ".need > *") == ["Pit", "£400"]
   expect on_card(tab, "Lift", ".effect") == ["Cut saves £30"]
   expect tab.is_visible("Cut Lift") and not tab.is_visible("Cut Hall")

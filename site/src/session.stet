@@ -3,7 +3,7 @@ import storage
 import extra/undo as undoing { History }
 import widgets/toasts
 import ./board { Board }
-import ./costing { Column, Groundwork, Id }
+import ./costing { Column, Feature, Groundwork, Id }
 import ./example { example_board }
 import ./funding { funding_line }
 import ./money { Money }
@@ -47,6 +47,20 @@ pub fn redo() {
 }
 
 pub fn set_budget(budget: Money) { change(board => board.budget = budget) }
+
+// A feature that has changed its column goes to the bottom of the new one.
+pub fn save_feature(feature: Feature) {
+  change(board => {
+    has_moved = board.feature(feature.id)?.column() != feature.column()
+    board.save_feature(feature)
+    if has_moved { board.move(feature.id, feature.column(), none) }
+  })
+}
+
+pub fn delete_feature(feature: Feature) {
+  change(board => board.delete_feature(feature.id))
+  toasts.show("Deleted {feature.name}. Undo brings it back.")
+}
 
 pub fn save_groundwork(work: Groundwork) { change(board => board.save_groundwork(work)) }
 

@@ -1,5 +1,6 @@
 // The bar that stays at the top of the window, so that the total is always in sight.
 import icons { Icon }
+import ./feature_form { add_feature }
 import ./session
 
 pub view Toolbar() {
@@ -24,6 +25,10 @@ pub view Toolbar() {
       on.click={session.redo()}
     >
       <Icon name={icons.redo_2}/>
+    </button>
+    <button class="primary small" aria-label="Add feature" on.click={add_feature()}>
+      <Icon name={icons.plus}/>
+      <span class="wide-only">"Add feature"</span>
     </button>
   </div>
 }
