@@ -38,10 +38,10 @@ pub view GroundworkTable() {
 
   live rows = session.board.groundwork.map(work => row_for(work))
   live columns = [
-    data_table.column("name", "Groundwork"),
-    data_table.column("cost", "Cost", numeric: true),
+    data_table.column("name", "Groundwork", width: 220),
+    data_table.column("cost", "Cost", width: 150, numeric: true),
     data_table.column("users", "Needed by", sortable: false),
-    data_table.column("standing", "Status"),
+    data_table.column("standing", "Status", width: 160),
   ]
   live table = data_table.table(@rows, row => row.id, @columns, is_paged: false)
 
@@ -53,12 +53,16 @@ pub view GroundworkTable() {
     <header>
       <div>
         <h2>"Shared groundwork"</h2>
-        <p>"Each piece is in the total once, for as long as a feature that isn't cut needs it."</p>
+        <p>
+          "Each piece counts once. It's funded only while a feature above the line needs it, and it "
+          "leaves the design total when the last feature that needs it is cut."
+        </p>
       </div>
       <button on.click={@form = :adding}><Icon name={icons.plus}/>"Add groundwork"</button>
     </header>
     <data_table.Table
       table={@table}
+      class="ledger"
       label="Groundwork"
       empty="There's none yet. Add whatever several features rely on, such as a pit."
     >
@@ -72,7 +76,7 @@ pub view GroundworkTable() {
             {row.name}
           </button>
           "cost" => "{session.amount(row.cost)}"
-          "users" => "{row.users}"
+          "users" => <span class="users">{row.users}</span>
           else => <span
             class="status"
             class.success={row.standing == :funded}

@@ -23,7 +23,7 @@ pub view Summary() {
     <dl class="figures">
       <div><dt>"Budget"</dt><dd><BudgetField/></dd></div>
       <div><dt>"Design total"</dt><dd class="total">{amount(session.total)}</dd></div>
-      <div><dt>"Above the line"</dt><dd>{amount(session.line.funded_total)}</dd></div>
+      <div><dt>"Funded, above the line"</dt><dd>{amount(session.line.funded_total)}</dd></div>
       <div>
         <dt>"Value kept"</dt>
         <dd>"{value_of(session.board.kept())} of {value_of(session.board.features)}"</dd>
