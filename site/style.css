@@ -31,3 +31,6 @@ body { background: var(--paper); font-variant-numeric: tabular-nums }
 .form-dialog .delete { margin-inline-end: auto; color: var(--destructive) }
 .form-dialog .add-more { justify-self: start }
 .form-dialog .segmented > button { flex: 1 }
+
+/* Notices stay clear of the trial cut's buttons. */
+.page:has(.tray) .toasts { --toasts-inset: 4rem 1rem auto auto }

@@ -7,7 +7,7 @@ h1 { margin: 0; font: 700 1.25rem/1.1 var(--font-heading); letter-spacing: 0 }
 .overview { display: flex; align-items: end; gap: 2rem }
 .standing { flex: 1; min-width: 0; padding-block: 0.75rem 1rem }
 
-.workspace { display: grid; grid-template-columns: minmax(0, 1fr) 17.5rem; gap: 2rem 1.25rem; padding-block: 1.25rem 4rem }
+.workspace { display: grid; grid-template-columns: minmax(0, 1fr) 17.5rem; gap: 2rem 1.25rem; padding-block: 1.25rem 7rem }
 
 @media (max-width: 76rem) {
   .workspace { grid-template-columns: minmax(0, 1fr) }

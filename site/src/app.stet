@@ -10,6 +10,7 @@ import ./groundwork_table { GroundworkTable }
 import ./session
 import ./summary { Summary }
 import ./toolbar { Toolbar }
+import ./trial { TrialTray }
 
 type Command = undo | redo
 
@@ -39,6 +40,7 @@ view Page() {
         <div class="standing"><Summary/><CostBar/></div>
       </section>
       <div class="workspace"><Columns/><Advice/><GroundworkTable/></div>
+      <TrialTray/>
     </main>
     <FeatureEditor/>
     <dialog.ConfirmDialog/>

@@ -5,6 +5,7 @@ import ./feature_form { edit_feature }
 import ./savings { Quote, quote }
 import ./session
 import ./spotlight
+import ./trial { TrialTick }
 
 pub view Card(feature: Feature, is_unfunded: Bool) {
   live offer = quote(session.board, [feature.id])
@@ -15,7 +16,10 @@ pub view Card(feature: Feature, is_unfunded: Bool) {
     class.lit={spotlight.is_on_feature(feature.id)}
     aria-label={feature.name}
   >
-    <h3>{feature.name}</h3>
+    <header>
+      if feature.column() is :should | :could { <TrialTick feature={feature}/> }
+      <h3>{feature.name}</h3>
+    </header>
     if is_unfunded { <span class="sr-only">"Below the funding line"</span> }
     <div class="facts">
       <span class="own-cost">{session.amount(feature.cost)}</span>

@@ -1,0 +1,69 @@
+// A trial cut: tick any cards, and see what they'd save together before cutting them.
+import locale
+import ./costing { Feature, Id }
+import ./savings { savings_alone }
+import ./session { amount }
+import ./spotlight
+import ./suggestions { suggest }
+
+var ticked: List<Id> = []
+
+live trial = suggest(session.board, @ticked)
+
+// A card that's cut, deleted or made a must loses its tick, and doesn't bring it back later.
+task drop_stale_ticks {
+  restart on session.board
+
+  @ticked = @trial.quote.ids()
+}
+
+pub view TrialTick(feature: Feature) {
+  <input
+    type="checkbox"
+    aria-label="Try cutting {feature.name}"
+    data-tip="Tick cards to try cutting them together"
+    checked={@ticked.has(feature.id)}
+    on.change={
+      if checked { @ticked.push(feature.id) } else { @ticked.retain(id => id != feature.id) }
+    }
+  />
+}
+
+pub view TrialTray() {
+  live cut = @trial.quote
+
+  if not @cut.features.is_empty() {
+    <section
+      class="tray dark"
+      aria-label="Trial cut"
+      on.pointerenter={spotlight.shine_on(@cut)}
+      on.pointerleave={spotlight.turn_off()}
+    >
+      <div aria-live="polite">
+        <p class="headline">
+          "Cutting {@cut.features.size.with_noun("card", "cards")} saves "
+          <strong>{amount(@cut.saving)}</strong>
+          ", and leaves {session.outlook_after(@cut)}."
+        </p>
+        <p class="detail">
+          if @cut.features.size > 1 {
+            "Each alone adds up to {amount(savings_alone(session.board, @cut.ids()))}. "
+          }
+          if @cut.freed.is_empty() {
+            "Frees no groundwork. "
+          } else {
+            "Frees {locale.list(@cut.freed.map(work => work.name))}. "
+          }
+          "Loses {@cut.value_lost().with_noun("point", "points")}."
+        </p>
+      </div>
+      <button class="ghost" on.click={clear()}>"Clear"</button>
+      <button class="primary" on.click={session.follow(@trial)}>"Cut the ticked cards"</button>
+    </section>
+  }
+}
+
+fn clear() {
+  @ticked = []
+  spotlight.turn_off()
+}

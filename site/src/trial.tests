@@ -1,0 +1,41 @@
+import test_tabs { css }
+import ./driving { carry, open_board, shown_total }
+import ./samples { small_hall }
+
+with test_tabs
+
+test "ticked cards are quoted together, and cutting them saves what was quoted" {
+  tab = open_board(small_hall())
+  tab.click("Try cutting Lift")
+  expect tab.texts(css(".tray p")) == [
+    "Cutting 1 card saves £30, and leaves £110 over budget.",
+    "Frees no groundwork. Loses 5 points.",
+  ]
+
+  tab.click("Try cutting Seats")
+  tab.click("Try cutting Bar")
+  tab.click("Try cutting Lights")
+  tab.click("Try cutting Bar")
+  expect tab.texts(css(".tray p")) == [
+    "Cutting 3 cards saves £490, and leaves £350 to spare.",
+    "Each alone adds up to £90. Frees Pit. Loses 17 points.",
+  ]
+  expect shown_total(tab) == "£1,640"
+
+  tab.click("Cut the ticked cards")
+  expect shown_total(tab) == "£1,150" and tab.count(css(".tray")) == 0
+}
+
+test "a ticked card that's cut by itself or made a must leaves the trial for good" {
+  tab = open_board(small_hall())
+  for name in ["Lift", "Seats", "Lights"] { tab.click("Try cutting {name}") }
+  tab.click("Cut Lift")
+  carry(tab, "Lights", ["left", "space"])
+  expect tab.texts(css(".tray strong")) == ["£420"]
+  expect not tab.is_visible("Try cutting Lights")
+
+  tab.click("Restore Lift")
+  expect not tab.is_checked("Try cutting Lift") and tab.texts(css(".tray strong")) == ["£20"]
+  tab.click("Clear")
+  expect tab.count(css(".tray")) == 0 and not tab.is_checked("Try cutting Seats")
+}
