@@ -33,4 +33,5 @@ body { background: var(--paper); font-variant-numeric: tabular-nums }
 .form-dialog .segmented > button { flex: 1 }
 
 /* Notices stay clear of the trial cut's buttons. */
-.page:has(.tray) .toasts { --toasts-inset: 4rem 1rem auto auto }
+.page:has(.tray) .toasts { --toasts-inset: auto 1rem 6rem auto }
+@media (max-width: 44rem) { .page:has(.tray) .toasts { --toasts-inset: auto 1rem 11rem auto } }

@@ -12,3 +12,7 @@ h1 { margin: 0; font: 700 1.25rem/1.1 var(--font-heading); letter-spacing: 0 }
 @media (max-width: 76rem) {
   .workspace { grid-template-columns: minmax(0, 1fr) }
 }
+
+@media (max-width: 52rem) {
+  .overview { flex-direction: column; align-items: stretch; gap: 0 }
+}

@@ -7,6 +7,7 @@ import ./columns { Columns }
 import ./cost_bar { CostBar }
 import ./feature_form { FeatureEditor }
 import ./groundwork_table { GroundworkTable }
+import ./hall { Hall }
 import ./session
 import ./summary { Summary }
 import ./toolbar { Toolbar }
@@ -38,6 +39,7 @@ view Page() {
     <main>
       <section class="overview dark" aria-label="Budget and total">
         <div class="standing"><Summary/><CostBar/></div>
+        <Hall/>
       </section>
       <div class="workspace"><Columns/><Advice/><GroundworkTable/></div>
       <TrialTray/>

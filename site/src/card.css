@@ -11,7 +11,7 @@
 }
 
 .feature.unfunded { border: 1px dashed var(--input); background: var(--paper); box-shadow: none }
-.feature.lit, .feature:has(:checked) { border: 1px solid var(--spot); box-shadow: 0 0 0 2px var(--spot) }
+.feature.lit { border: 1px solid var(--spot); box-shadow: 0 0 0 2px var(--spot) }
 
 header { display: flex; gap: 0.375rem; margin-right: 1.25rem }
 h3 { margin: 0; font: 600 0.9375rem/1.25 var(--font-sans); overflow-wrap: anywhere }

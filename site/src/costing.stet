@@ -1,6 +1,7 @@
 // Features, the groundwork that they share, and what any set of them costs to build.
 import json { Json }
 import ./money { Money }
+import ./parts { Part }
 
 pub const max_value = 10
 
@@ -19,7 +20,7 @@ pub table Column | label: Str | priority: Priority? {
   cut            | "Cut"      | none
 }
 
-pub data Groundwork { key id: Id, name: Name, cost: Money }
+pub data Groundwork { key id: Id, name: Name, cost: Money, part: Part? = none }
 
 // `cost` leaves out the groundwork that `needs` names. A cut feature keeps its priority, so that it
 // can be put back where it was.
@@ -31,6 +32,7 @@ pub data Feature {
   priority: Priority,
   needs: List<Id> = [],
   is_cut: Bool = false,
+  part: Part? = none,
 }
 
 pub Groundwork is Json

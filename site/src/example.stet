@@ -1,7 +1,8 @@
-// The concert hall that a first visit opens on.
+// The concert hall that a first visit opens on. Each row is named after its part of the drawing.
 import ./board { Board }
 import ./costing { Feature, Groundwork, Id, Name, Priority, Value }
 import ./money { Money }
+import ./parts { Part }
 
 table Work | title: Name         | cost: Money {
   pit      | "Understage pit"    | 1_400_000
@@ -33,7 +34,12 @@ table Wish       | title: Name        | priority: Priority | cost: Money | value
 pub fn example_board() -> Board {
   var board = Board(16_800_000)
   for work in Work.all {
-    board.save_groundwork(Groundwork { id: work.name, name: work.title, cost: work.cost })
+    board.save_groundwork(Groundwork {
+      id: work.name,
+      name: work.title,
+      cost: work.cost,
+      part: Part.from_name(work.name),
+    })
   }
 
   for wish in Wish.all { board.save_feature(wish.feature()) }
@@ -43,5 +49,13 @@ pub fn example_board() -> Board {
 
 fn Wish.feature(self) -> Feature {
   needs: List<Id> = @needs.map(work => "{work.name}")
-  Feature { id: @name, name: @title, cost: @cost, value: @value, priority: @priority, needs }
+  Feature {
+    id: @name,
+    name: @title,
+    cost: @cost,
+    value: @value,
+    priority: @priority,
+    needs,
+    part: Part.from_name(@name),
+  }
 }

@@ -24,6 +24,7 @@ pub view GroundworkForm(original: Groundwork?, on.saved: Id, on.close) {
       id: original?.id else page.uuid(),
       name: Name.of(unicode.trim(@name)) else return,
       cost: parse_money(@cost) else return,
+      part: original?.part,
     }
 
     session.save_groundwork(work)
