@@ -5,9 +5,10 @@ import text_search
 import unicode
 import widgets/combobox
 import ./costing { Column, Feature, Groundwork, Id, Name, Value, max_value }
-import ./form_parts { FormDialog, TextField, cost_problem, name_problem }
+import ./form_parts { FormDialog, PartField, TextField, cost_problem, name_problem }
 import ./groundwork_form { GroundworkForm }
 import ./money { parse_money }
+import ./parts { Part }
 import ./session
 
 // The feature that the form started from. A new one isn't on the board until it's saved.
@@ -25,7 +26,7 @@ pub view FeatureEditor() {
   }
 }
 
-data Entries { name: Text, cost: Text, value: Value, column: Column, needs: List<Id> }
+data Entries { name: Text, cost: Text, value: Value, column: Column, needs: List<Id>, part: Part? }
 
 fn entries_for(feature: Feature, is_new: Bool) -> Entries {
   Entries {
@@ -34,6 +35,7 @@ fn entries_for(feature: Feature, is_new: Bool) -> Entries {
     value: feature.value,
     column: feature.column(),
     needs: feature.needs,
+    part: feature.part,
   }
 }
 
@@ -44,6 +46,7 @@ fn Entries.applied_to(self, original: Feature) -> Feature? {
     cost: try parse_money(@cost),
     value: @value,
     needs: @needs,
+    part: @part,
   }
 }
 
@@ -91,6 +94,11 @@ view FeatureForm(original: Feature, on.close) {
       </label>
       <ColumnPicker column={edit @entries.column}/>
       <NeedsPicker needs={edit @entries.needs} on.add={@is_adding_groundwork = true}/>
+      <PartField
+        part={edit @entries.part}
+        is_groundwork={false}
+        taken={@others.filter_map(feature => feature.part)}
+      />
       <footer>
         if not @is_new {
           <button type="button" class="ghost delete" on.click={delete()}>"Delete"</button>

@@ -3,6 +3,7 @@ import unicode
 import widgets/dialog
 import ./costing { Name }
 import ./money { parse_money }
+import ./parts { Part }
 
 // Escape or a stray click outside asks first, if it would lose what has been typed.
 pub view FormDialog(title: Str, is_changed: Bool, on.close, children: view()) {
@@ -34,6 +35,21 @@ pub view TextField(label: Str, edit text: Text, problem: Text?, ...input) {
     </label>
     if problem is some(message) { <small class="danger" role="alert">{message}</small> }
   </div>
+}
+
+// `taken` has the parts that the others of its kind stand for.
+pub view PartField(edit part: Part?, is_groundwork: Bool, taken: [Part]) {
+  <label>
+    "In the drawing"
+    <select value={edit @part}>
+      <option value="">"Not drawn"</option>
+      for choice in Part.all {
+        if choice.is_groundwork == is_groundwork and not taken.has(choice) {
+          <option value={choice.name}>{choice.label}</option>
+        }
+      }
+    </select>
+  </label>
 }
 
 // `taken` has the names of the others of its kind.

@@ -2,65 +2,74 @@
 import page
 import unicode
 import ./costing { Groundwork, Id, Name }
-import ./form_parts { FormDialog, TextField, cost_problem, name_problem }
+import ./form_parts { FormDialog, PartField, TextField, cost_problem, name_problem }
 import ./money { parse_money }
+import ./parts { Part }
 import ./session
+
+data Entries { name: Text = "", cost: Text = "", part: Part? = none }
+
+fn entries_for(original: Groundwork?) -> Entries {
+  work = original else return Entries {}
+  Entries { name: work.name, cost: session.amount(work.cost), part: work.part }
+}
+
+fn Entries.groundwork(self, id: Id) -> Groundwork? {
+  Groundwork {
+    id,
+    name: try Name.of(unicode.trim(@name)),
+    cost: try parse_money(@cost),
+    part: @part,
+  }
+}
 
 // `original` is none for new groundwork.
 pub view GroundworkForm(original: Groundwork?, on.saved: Id, on.close) {
-  var name: Text = original?.name else ""
-  var cost = if original is some(work) { session.amount(work.cost) } else { "" }
-  var first_entries = (@name, @cost)
+  var entries = entries_for(original)
   var was_sent = false
 
-  live other_names =
-    session.board.groundwork.filter(work => work.id != original?.id).map(work => work.name)
-  live name_error = name_problem(@name, @other_names)
+  live others = session.board.groundwork.filter(work => work.id != original?.id)
+  live name_error = name_problem(@entries.name, @others.map(work => work.name))
 
   fn save() {
     @was_sent = true
     if @name_error is not none { return }
-    work = Groundwork {
-      id: original?.id else page.uuid(),
-      name: Name.of(unicode.trim(@name)) else return,
-      cost: parse_money(@cost) else return,
-      part: original?.part,
-    }
-
+    work = @entries.groundwork(original?.id else page.uuid()) else return
     session.save_groundwork(work)
     on.saved(work.id)
     on.close()
   }
 
+  fn delete(work: Groundwork) {
+    session.delete_groundwork(work)
+    on.close()
+  }
+
   <FormDialog
     title={if original is none { "Add groundwork" } else { "Edit groundwork" }}
-    is_changed={(@name, @cost) != @first_entries}
+    is_changed={@entries != entries_for(original)}
     on.close={on.close()}
   >
     <form on.submit={save()}>
       <TextField
         label="Groundwork name"
-        text={edit @name}
+        text={edit @entries.name}
         problem={if @was_sent { @name_error } else { none }}
         autofocus
       />
       <TextField
         label="Cost"
-        text={edit @cost}
-        problem={if @was_sent { cost_problem(@cost) } else { none }}
+        text={edit @entries.cost}
+        problem={if @was_sent { cost_problem(@entries.cost) } else { none }}
+      />
+      <PartField
+        part={edit @entries.part}
+        is_groundwork={true}
+        taken={@others.filter_map(work => work.part)}
       />
       <footer>
         if original is some(work) {
-          <button
-            type="button"
-            class="ghost delete"
-            on.click={
-              session.delete_groundwork(work)
-              on.close()
-            }
-          >
-            "Delete"
-          </button>
+          <button type="button" class="ghost delete" on.click={delete(work)}>"Delete"</button>
         }
         <button type="button" on.click={on.close()}>"Cancel"</button>
         <button class="primary">"Save groundwork"</button>

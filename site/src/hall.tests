@@ -26,3 +26,19 @@ test "pointing at a group lights up what would go" {
 test "a board with nothing to draw has no drawing" {
   expect open_board(small_hall()).count(css(".hall")) == 0
 }
+
+test "a feature or groundwork can be given any part of its kind that's free" {
+  tab = open_board(small_hall())
+  tab.click("Edit Bar")
+  tab.type("In the drawing", "Café")
+  tab.click("Save feature")
+  tab.click("Edit groundwork Dome")
+  tab.type("In the drawing", "Roof trusses")
+  tab.click("Save groundwork")
+  expect tab.attribute(css("[data-part=cafe]"), "data-tip") == "Bar"
+  expect tab.attribute(css("[data-part=roof]"), "data-tip") == "Dome: not in the design"
+
+  tab.click("Edit Lift")
+  offered = ["stage_lift", "cafe", "pit"].map(part => tab.count(css("option[value={part}]")))
+  expect offered == [1, 0, 0]
+}
