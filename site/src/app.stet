@@ -3,6 +3,7 @@ import widgets/shortcuts
 import widgets/toasts
 import widgets/tooltips
 import ./advice { Advice }
+import ./board_menu { BoardOpener }
 import ./columns { Columns }
 import ./cost_bar { CostBar }
 import ./feature_form { FeatureEditor }
@@ -37,6 +38,11 @@ view Page() {
   >
     <header class="masthead dark"><h1>"Must Should Could"</h1><Toolbar/></header>
     <main>
+      if session.is_unreadable {
+        <p class="alert warning" role="alert">
+          "The board that was saved here can't be read, so this is the example."
+        </p>
+      }
       <section class="overview dark" aria-label="Budget and total">
         <div class="standing"><Summary/><CostBar/></div>
         <Hall/>
@@ -45,6 +51,7 @@ view Page() {
       <TrialTray/>
     </main>
     <FeatureEditor/>
+    <BoardOpener/>
     <dialog.ConfirmDialog/>
     <toasts.ToastList/>
     <tooltips.Tooltips/>

@@ -6,8 +6,8 @@ import ./money { Currency, Money }
 pub type Board {
   pub budget: Money,
   pub currency: Currency = :pound,
-  pub readonly features: List<Feature> = [],
-  pub readonly groundwork: List<Groundwork> = [],
+  pub readonly features: List<Feature>,
+  pub readonly groundwork: List<Groundwork>,
 }
   // Nothing is listed twice, so nothing can be charged twice.
   // allow(slow-guard): a board is typed in by hand, so it stays small.
@@ -21,7 +21,7 @@ pub type Board {
 
 pub Board is Json
 
-pub fn Board.new(budget: Money) -> Board { Board { budget } }
+pub fn Board.new(budget: Money) -> Board { Board { budget, features: [], groundwork: [] } }
 
 pub proof fn Board.ids_are_unique(self) {
   claim every a in @features {

@@ -6,7 +6,7 @@ import ./board { Board }
 import ./costing { Column, Feature, Groundwork, Id }
 import ./example { example_board }
 import ./funding { funding_line }
-import ./money { Money }
+import ./money { Currency, Money }
 import ./savings { Quote, accept }
 import ./suggestions { Suggestion }
 
@@ -18,6 +18,7 @@ live saved = storage.slot("board", example_board(), on.outside_change: @history.
 pub live board = @saved.value
 pub live total = @board.total()
 pub live line = funding_line(@board)
+pub live is_unreadable = @saved.is_unreadable
 pub live can_undo = @history.can_undo()
 pub live can_redo = @history.can_redo()
 
@@ -45,6 +46,10 @@ pub fn redo() {
   var later = copy @board
   if @history.redo(edit later) { @saved.set(later) }
 }
+
+pub fn replace_board(other: Board) { change(board => board = copy other) }
+
+pub fn set_currency(currency: Currency) { change(board => board.currency = currency) }
 
 pub fn set_budget(budget: Money) { change(board => board.budget = budget) }
 

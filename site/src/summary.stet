@@ -17,8 +17,12 @@ pub view Summary() {
       }
     </h2>
     <p class="lead">
-      "Drag the cards to rank them, and cut until the hall fits. Shared groundwork is charged once, "
-      "so it's only saved when the last feature that needs it goes."
+      if session.board.features.is_empty() {
+        "The board is empty. Set the budget, and then add the first feature."
+      } else {
+        "Drag the cards to rank them, and cut until the hall fits. Shared groundwork is charged "
+        "once, so it's only saved when the last feature that needs it goes."
+      }
     </p>
     <dl class="figures">
       <div><dt>"Budget"</dt><dd><BudgetField/></dd></div>

@@ -1,5 +1,6 @@
 // The bar that stays at the top of the window, so that the total is always in sight.
 import icons { Icon }
+import ./board_menu { BoardMenu }
 import ./feature_form { add_feature }
 import ./session
 
@@ -26,6 +27,7 @@ pub view Toolbar() {
     >
       <Icon name={icons.redo_2}/>
     </button>
+    <BoardMenu/>
     <button class="primary small" aria-label="Add feature" on.click={add_feature()}>
       <Icon name={icons.plus}/>
       <span class="wide-only">"Add feature"</span>

@@ -1,0 +1,98 @@
+// What can be done with the board as a whole: files, printing, its currency, and starting again.
+import browser
+import icons { Icon }
+import json
+import uploads
+import widgets/dialog
+import widgets/menus
+import ./board { Board }
+import ./example { example_board }
+import ./money { Currency }
+import ./session
+
+// This is room for hundreds of features. Many thousands would leave the page too slow to use.
+const max_file_size = 200_000
+
+var is_opening = false
+
+pub view BoardMenu() {
+  <menus.Menu class="ghost icon" aria-label="Board menu" data-tip="Files and settings">
+    view label() { <Icon name={icons.ellipsis}/> }
+    <menus.MenuItem on.click={download()}>"Download this board"</menus.MenuItem>
+    <menus.MenuItem on.click={@is_opening = true}>"Open a board…"</menus.MenuItem>
+    <menus.MenuItem on.click={Window.print()}>"Print"</menus.MenuItem>
+    <menus.Submenu>
+      view label() { "Currency sign" }
+      for currency in Currency.all {
+        <menus.RadioItem
+          checked={currency == session.board.currency}
+          on.click={session.set_currency(currency)}
+        >
+          "{currency.symbol} {currency.label}"
+        </menus.RadioItem>
+      }
+    </menus.Submenu>
+    <menus.MenuItem on.click={start_again(emptied(session.board))}>
+      "Start an empty board"
+    </menus.MenuItem>
+    <menus.MenuItem on.click={start_again(example_board())}>
+      "Go back to the example"
+    </menus.MenuItem>
+  </menus.Menu>
+}
+
+fn download() {
+  Files.download(File([json.pretty(json.encode(session.board))], "board.json"))
+}
+
+fn emptied(board: Board) -> Board {
+  var empty = Board(board.budget)
+  empty.currency = board.currency
+  empty
+}
+
+action start_again(fresh: Board) {
+  skip if running
+
+  has_work = session.board != example_board() and session.board != emptied(session.board)
+  detail = "Undo brings it back, but only until you leave the page."
+  if not has_work
+      or await dialog.confirm("Replace this board?", detail: detail, accept: "Replace") {
+    session.replace_board(fresh)
+  }
+}
+
+pub view BoardOpener() {
+  if @is_opening { <OpenDialog on.close={@is_opening = false}/> }
+}
+
+view OpenDialog(on.close) {
+  var problem: Text? = none
+
+  action open(files: List<File>) {
+    restart if running
+
+    file = files.first() else return
+    if Files.size(file) > max_file_size {
+      @problem = "That file is too large to be a board, so nothing has changed."
+    } else if await Files.read_text(file) is some(text)
+        and json.try_decode<Board>(text) is some(board) {
+      session.replace_board(board)
+      await on.close()
+    } else {
+      @problem = "That file isn't a board from this page, so nothing has changed."
+    }
+  }
+
+  <dialog.Dialog aria-label="Open a board" class="form-dialog" on.close={on.close()}>
+    <h2>"Open a board"</h2>
+    <uploads.DropZone class="empty" on.files={open(value)}>
+      <p>"Drop a board that you've downloaded. It takes the place of this one."</p>
+      <uploads.FileButton accept=".json" multiple={false} on.files={open(value)}>
+        "Choose a file"
+      </uploads.FileButton>
+    </uploads.DropZone>
+    if @problem is some(message) { <p class="alert danger" role="alert">{message}</p> }
+    <footer><button on.click={on.close()}>"Cancel"</button></footer>
+  </dialog.Dialog>
+}

@@ -1,0 +1,66 @@
+import test_tabs { BrowserTab, css, open_blank_tab, open_tab, role }
+import ./driving { open_board, shown_total }
+import ./samples { small_hall }
+
+with test_tabs
+
+fn choose(tab: BrowserTab, item: Str) {
+  tab.click("Board menu")
+  tab.click(item)
+}
+
+fn drop_file(tab: BrowserTab, contents: [u8]) {
+  tab.add_file("board.json", "application/json", contents)
+  tab.drop_files(css(".drop-zone"), ["board.json"])
+}
+
+test "a downloaded board opens in another browser, and Undo brings back the one before" {
+  first = open_board(small_hall())
+  first.click("Cut Bar")
+  choose(first, "Download this board")
+
+  second = open_tab("/", browser: "other")
+  choose(second, "Open a board…")
+  drop_file(second, first.downloads()[0].body)
+  expect shown_total(second) == "£1,570" and second.count(role(:dialog)) == 0
+  second.click("Undo")
+  expect shown_total(second) == "£20,400,000"
+}
+
+test "a file that isn't a board changes nothing" {
+  tab = open_board(small_hall())
+  choose(tab, "Open a board…")
+  drop_file(tab, each("hello", `{"budget": 5}`, json.encode(small_hall()).replace("400", "-400")))
+  expect tab.is_visible("That file isn't a board from this page, so nothing has changed.")
+  drop_file(tab, " ".repeat(max_file_size + 1))
+  expect tab.is_visible("That file is too large to be a board, so nothing has changed.")
+  expect shown_total(tab) == "£1,640"
+}
+
+test "starting again asks first if there's work to lose" {
+  tab = open_board(small_hall())
+  choose(tab, "Start an empty board")
+  tab.click("Cancel")
+  expect shown_total(tab) == "£1,640"
+
+  choose(tab, "Start an empty board")
+  tab.click("Replace")
+  expect shown_total(tab) == "£0" and tab.value("Budget") == "£1,500"
+  expect tab.is_visible("The board is empty. Set the budget, and then add the first feature.")
+  choose(tab, "Go back to the example")
+  expect shown_total(tab) == "£20,400,000"
+}
+
+test "another currency changes the sign and not the amounts" {
+  tab = open_board(small_hall())
+  choose(tab, "Currency sign")
+  tab.click("€ Euros")
+  expect shown_total(tab) == "€1,640" and tab.value("Budget") == "€1,500"
+}
+
+test "a saved board that can't be read is owned up to" {
+  tab = open_blank_tab()
+  tab.store(:local, "board", "torn")
+  tab.visit("/")
+  expect tab.is_visible("The board that was saved here can't be read, so this is the example.")
+}
