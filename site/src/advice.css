@@ -29,3 +29,11 @@ dt, footer span { color: var(--muted-foreground); font-size: inherit; font-weigh
 
 footer { margin-top: auto; padding-top: 0.25rem }
 .nothing { grid-column: 1 / -1; padding: 1rem; border-radius: var(--radius); background: var(--well); color: var(--muted-foreground) }
+
+/* With no room beside the board, the suggestions go above it, in a row that scrolls. */
+@media screen and (max-width: 76rem) {
+  aside { order: -1 }
+  .offers { grid-template-columns: none; grid-auto-flow: column; grid-auto-columns: minmax(16.5rem, 1fr); padding: 1px; overflow-x: auto }
+}
+
+@media print { button { display: none } }

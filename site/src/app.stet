@@ -11,7 +11,7 @@ import ./groundwork_table { GroundworkTable }
 import ./hall { Hall }
 import ./session
 import ./summary { Summary }
-import ./toolbar { Toolbar }
+import ./toolbar { RunningTotal, Toolbar }
 import ./trial { TrialTray }
 
 type Command = undo | redo
@@ -36,7 +36,10 @@ view Page() {
     class="page"
     on.keydown={if @listener.press(event, commands) is some(command) { run(command) }}
   >
-    <header class="masthead dark"><h1>"Must Should Could"</h1><Toolbar/></header>
+    <header class="masthead dark">
+      <div class="brand-and-total"><h1>"Must Should Could"</h1><RunningTotal/></div>
+      <Toolbar/>
+    </header>
     <main>
       if session.is_unreadable {
         <p class="alert warning" role="alert">

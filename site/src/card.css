@@ -5,7 +5,7 @@
   padding: 0.625rem 0.625rem 0.375rem;
   border: 1px solid var(--border);
   border-radius: var(--radius);
-  background: var(--card);
+  background: light-dark(var(--card), #2b2623);
   box-shadow: 0 1px 2px rgb(60 40 20 / 0.1);
   font-size: 0.8125rem;
 }
@@ -17,6 +17,7 @@ header { display: flex; gap: 0.375rem; margin-right: 1.25rem }
 h3 { margin: 0; font: 600 0.9375rem/1.25 var(--font-sans); overflow-wrap: anywhere }
 p { margin: 0 }
 
+footer { flex-wrap: wrap }
 .facts, .need, footer { display: flex; align-items: center; justify-content: space-between; gap: 0.375rem }
 .own-cost { flex: 1 }
 .edit { width: 1.5rem; min-width: 0; height: 1.5rem; min-height: 0; margin: -0.125rem -0.25rem -0.125rem 0; padding: 0; color: var(--muted-foreground) }
@@ -32,3 +33,5 @@ p { margin: 0 }
 footer { min-height: 2.25rem; margin-top: 0.125rem; padding-top: 0.25rem; border-top: 1px solid var(--border) }
 .effect { color: var(--muted-foreground) }
 .effect strong { color: var(--foreground) }
+
+@media print { .feature { break-inside: avoid } button { display: none } }

@@ -45,7 +45,8 @@ header p { grid-column: span 2 }
   white-space: nowrap;
 }
 
-.lane > .funding-line { inset: auto 0 0.25rem }
+/* When everything is funded, the line lies under the last card. */
+.funding-line:last-child { inset: auto -0.5rem -1.0625rem }
 
-@media (max-width: 52rem) { .board { grid-template-columns: repeat(2, minmax(0, 1fr)) } }
-@media (max-width: 32rem) { .board { grid-template-columns: minmax(0, 1fr) } }
+@media screen and (max-width: 52rem) { .board { grid-template-columns: repeat(2, minmax(0, 1fr)) } }
+@media screen and (max-width: 32rem) { .board { grid-template-columns: minmax(0, 1fr) } }

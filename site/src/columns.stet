@@ -35,10 +35,12 @@ pub view Columns() {
           view row(feature) {
             if @line.below.first()?.id == feature.id { <FundingLine line={@line}/> }
             <Card feature={feature} is_unfunded={@line.below.any(other => other.id == feature.id)}/>
+            if @line.below.is_empty() and @line.above.last()?.id == feature.id {
+              <FundingLine line={@line}/>
+            }
           }
         </sortable.Column>
         if @lists[at].is_empty() { <p class="vacant">"Drag a card here."</p> }
-        if @line.below.is_empty() and column == :could { <FundingLine line={@line}/> }
       </section>
     }
   </div>

@@ -29,7 +29,7 @@ test "cutting and restoring change what the other cards would save" {
   tab.click("Cut Seats")
   expect on_card(tab, "Lift", ".effect") == ["Adds £430"]
   expect unfunded(tab).is_empty()
-  expect tab.texts(css(".lane > .funding-line")) == ["Funding line · £310 left"]
+  expect tab.texts(css(".feature[aria-label=Bar] + .funding-line")) == ["Funding line · £310 left"]
 
   tab.click("Restore Lift")
   tab.reload()

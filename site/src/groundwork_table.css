@@ -3,5 +3,7 @@ header { display: flex; flex-wrap: wrap; align-items: end; justify-content: spac
 h2 { margin: 0; color: var(--earth); font: 700 1.375rem/1.2 var(--font-heading) }
 header p { max-width: 36rem; margin: 0; color: var(--muted-foreground); font-size: 0.8125rem }
 
-.ledger { padding-inline: 1rem; border: 1px solid var(--border); border-radius: var(--radius); background: var(--background) }
+.ledger { margin: 0; padding-inline: 1rem; border: 1px solid var(--border); border-radius: var(--radius); background: var(--background) }
 .users { white-space: normal }
+
+@media print { header button { display: none } }

@@ -9,3 +9,6 @@ dt { color: var(--muted-foreground); font-size: 0.75rem; font-weight: 400 }
 dd { margin: 0; font-size: 1.0625rem; font-weight: 600; line-height: 2rem }
 input { width: 9.5rem; min-height: 0; height: 2rem; padding: 0 0.5rem; font: inherit }
 small { display: block; width: 9.5rem; margin-top: 0.25rem; color: var(--destructive); font: 0.75rem/1.3 var(--font-sans) }
+
+@media screen and (max-width: 70rem) { .figures { display: grid; grid-template-columns: repeat(2, minmax(0, 12rem)) } }
+@media print { .figures { column-gap: 1rem } input { width: 8rem } }

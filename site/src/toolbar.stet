@@ -4,10 +4,13 @@ import ./board_menu { BoardMenu }
 import ./feature_form { add_feature }
 import ./session
 
-pub view Toolbar() {
-  <p class="running-total wide-only" class.over={session.total > session.board.budget}>
+pub view RunningTotal() {
+  <p class="running-total" class.over={session.total > session.board.budget}>
     "{session.amount(session.total)} of {session.amount(session.board.budget)}"
   </p>
+}
+
+pub view Toolbar() {
   <div class="tools">
     <button
       class="ghost icon"

@@ -23,3 +23,5 @@ input { flex: none; margin: 0.125rem 0 0 }
 p { margin: 0 }
 .headline strong { color: var(--success); font-size: 1.125rem }
 .detail { color: var(--muted-foreground); font-size: 0.8125rem }
+
+@media print { input, .tray { display: none } }
