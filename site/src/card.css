@@ -17,7 +17,6 @@ header { display: flex; gap: 0.375rem; margin-right: 1.25rem }
 h3 { margin: 0; font: 600 0.9375rem/1.25 var(--font-sans); overflow-wrap: anywhere }
 p { margin: 0 }
 
-footer { flex-wrap: wrap }
 .facts, .need, footer { display: flex; align-items: center; justify-content: space-between; gap: 0.375rem }
 .own-cost { flex: 1 }
 .edit { width: 1.5rem; min-width: 0; height: 1.5rem; min-height: 0; margin: -0.125rem -0.25rem -0.125rem 0; padding: 0; color: var(--muted-foreground) }
@@ -31,7 +30,8 @@ footer { flex-wrap: wrap }
 .need > :first-child { flex: 1; min-width: 0; overflow-wrap: anywhere }
 
 footer { min-height: 2.25rem; margin-top: 0.125rem; padding-top: 0.25rem; border-top: 1px solid var(--border) }
-.effect { color: var(--muted-foreground) }
+.effect { flex: 1; color: var(--muted-foreground) }
+.effect small { display: block; color: var(--earth); font-size: 0.75rem; overflow-wrap: anywhere }
 .effect strong { color: var(--foreground) }
 
 @media print { .feature { break-inside: avoid } button { display: none } }

@@ -1,5 +1,6 @@
 // One feature's card.
 import icons { Icon }
+import locale
 import ./costing { Feature, Groundwork, max_value }
 import ./feature_form { edit_feature }
 import ./savings { Quote, quote }
@@ -34,7 +35,7 @@ pub view Card(feature: Feature, is_unfunded: Bool) {
       </button>
     </div>
     for work in session.board.groundwork {
-      if feature.needs.has(work.id) { <Need work={work}/> }
+      if feature.needs.has(work.id) { <Need work={work} user={feature}/> }
     }
     <footer>
       if feature.is_cut {
@@ -54,8 +55,15 @@ view Worth(points: Int) {
   </span>
 }
 
-view Need(work: Groundwork) {
-  <p class="need" class.lit={spotlight.is_on_groundwork(work.id)}>
+view Need(work: Groundwork, user: Feature) {
+  live others = session.board.kept_without([user.id]).filter(other => other.needs.has(work.id))
+  live sharing = if @others.is_empty() {
+    "Nothing else in the design needs it"
+  } else {
+    "Shared with {locale.list(@others.map(other => other.name))}"
+  }
+
+  <p class="need" class.lit={spotlight.is_on_groundwork(work.id)} data-tip={@sharing}>
     <span>{work.name}</span>
     <span>{session.amount(work.cost)}</span>
   </p>
@@ -63,7 +71,12 @@ view Need(work: Groundwork) {
 
 // A must shows what it would save, but has no button to invite the cut.
 view Saving(feature: Feature, offer: Quote) {
-  <p class="effect">"Cut saves " <strong>{session.amount(offer.saving)}</strong></p>
+  <p class="effect">
+    "Cut saves " <strong>{session.amount(offer.saving)}</strong>
+    if not offer.freed.is_empty() {
+      <small>" with {locale.list(offer.freed.map(work => work.name))}"</small>
+    }
+  </p>
   if feature.priority != :must {
     <button class="small" aria-label="Cut {feature.name}" on.click={session.cut(offer)}>
       "Cut"

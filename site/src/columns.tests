@@ -10,6 +10,7 @@ test "a card lists its cost, value, groundwork and what cutting it saves" {
   expect tab.texts(css(".tally")) == ["10 points", "13 points", "7 points", "0 points"]
   expect on_card(tab, "Lift", ".facts > span") == ["£30", "Value 5"]
   expect on_card(tab, "Lift", ".need > *") == ["Pit", "£400"]
+  expect tab.attribute(css("[aria-label=Lift] .need"), "data-tip") == "Shared with Seats"
   expect on_card(tab, "Lift", ".effect") == ["Cut saves £30"]
   expect tab.is_visible("Cut Lift") and not tab.is_visible("Cut Hall")
 }
@@ -25,7 +26,7 @@ test "cutting and restoring change what the other cards would save" {
   tab = open_board(small_hall())
   tab.click("Cut Lift")
   expect tab.is_visible("Cut Lift, which saved £30.")
-  expect on_card(tab, "Seats", ".effect") == ["Cut saves £420"]
+  expect on_card(tab, "Seats", ".effect") == ["Cut saves £420 with Pit"]
   tab.click("Cut Seats")
   expect on_card(tab, "Lift", ".effect") == ["Adds £430"]
   expect unfunded(tab).is_empty()

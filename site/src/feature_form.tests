@@ -29,7 +29,7 @@ test "groundwork can be made without leaving a half-filled feature" {
   tab.type("Cost", "200")
   tab.click("Save groundwork")
   tab.click("Save feature")
-  expect on_card(tab, "Wine bar", ".effect") == ["Cut saves £270"]
+  expect on_card(tab, "Wine bar", ".effect") == ["Cut saves £270 with Cellar"]
   expect shown_total(tab) == "£1,840"
 }
 
