@@ -1,7 +1,6 @@
 // The panel of suggestions: groups that are worth cutting together, and plans that fit the budget.
 import locale
 import widgets/tabs
-import ./funding { musts_total }
 import ./groups { Group, find_groups }
 import ./plans { Approach, Plan, plans }
 import ./savings { Quote }
@@ -25,7 +24,6 @@ pub view Advice() {
   var topic = Topic.groups
 
   <aside aria-label="Suggestions">
-    <MustsWarning/>
     <tabs.Tabs
       id="advice"
       aria-label="Suggestions"
@@ -42,16 +40,6 @@ pub view Advice() {
       }
     </tabs.Panel>
   </aside>
-}
-
-view MustsWarning() {
-  live excess = musts_total(session.board) - session.board.budget
-
-  if @excess > 0 {
-    <p class="alert danger" role="status">
-      "The musts alone are {amount(@excess)} over budget. No suggestion will cut one, so raise the budget or decide which isn't a must."
-    </p>
-  }
 }
 
 view Groups() {

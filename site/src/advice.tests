@@ -39,9 +39,9 @@ test "the example's best plan is two of its groups, and loses far less than the 
 
 test "when the musts alone are over budget, the page says so and still spares them" {
   tab = open_board(small_hall(budget: 1_080))
-  expect tab.count(css("aside .alert")) == 0
+  expect tab.count(css(".musts-over")) == 0
   type_budget(tab, "1000")
-  expect tab.has_text(css("aside .alert"), "The musts alone are £80 over budget.")
+  expect tab.has_text(css(".musts-over"), "The musts alone are £80 over budget.")
   tab.click("Fit the budget")
   expect tab.texts(css(".offer dd")) == ["£560", "£80 over budget"]
   tab.click("Cut these: Keep only the musts")

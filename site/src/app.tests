@@ -1,6 +1,10 @@
-import test_tabs { css, open_tab }
-import ./driving { cards_in, open_board, unfunded }
-import ./samples { board_of, feature, groundwork }
+import random
+import test_tabs { BrowserTab, css, open_tab }
+import ./board { Board }
+import ./costing { Priority }
+import ./driving { cards_in, on_card, open_board, shown_total, unfunded }
+import ./money { parse_money }
+import ./samples { board_of, feature, groundwork, plain_total }
 
 with test_tabs
 
@@ -25,4 +29,71 @@ test "the page fits a phone, even with a long name and the largest costs" {
 
   tab.resize(360, 800)
   expect not tab.overflows_horizontally(css("html"))
+}
+
+fn amount_in(texts: [Text]) -> Int {
+  [text] = texts else panic("expected one amount, and found {texts.size}")
+  parse_money(text) else panic("{text} isn't an amount")
+}
+
+fn total(tab: BrowserTab) -> Int { amount_in([shown_total(tab)]) }
+
+// Seven features share four pieces of groundwork. The budget rises with the seed, from nothing.
+fn tangled_board(seed: Size) -> Board {
+  var dice = random.new(seed)
+  works = List.filled_by(4, at => groundwork("w{at}", 100 + dice.below(200)))
+  features = List.filled_by(7, at => {
+    needs = List.filled_by(1 + dice.below(2), _ => "w{dice.below(4)}")
+    priority: Priority = if at == 0 { :must } else if at < 4 { :should } else { :could }
+    feature("f{at}", priority, dice.below(60), 1 + dice.below(10), needs: needs)
+  })
+
+  board_of(seed * 180, features, works)
+}
+
+// Presses each offer's button in turn, and undoes it.
+fn check_offers(tab: BrowserTab) {
+  (before, musts) = (total(tab), cards_in(tab, "must"))
+  for at, saving in tab.texts(css(".offer .real dd")) {
+    tab.click(css(".offer:nth-of-type({at + 1}) button"))
+    expect before - total(tab) == amount_in([saving])
+    expect cards_in(tab, "must") == musts
+    tab.click("Undo")
+  }
+}
+
+// A run takes seconds, so this tries a few boards and leaves the thousands to the rules' own tests.
+test "each saving that's shown is the change in the total that's shown" {
+  set_time_limit(120s)
+  board = tangled_board(each(0..6))
+  tab = open_board(board)
+  before = total(tab)
+  expect before == plain_total(board)
+
+  for name in cards_in(tab, "should") + cards_in(tab, "could") {
+    saving = amount_in(on_card(tab, name, ".effect strong"))
+    tab.click("Cut {name}")
+    expect before - total(tab) == saving
+    expect amount_in(on_card(tab, name, ".effect strong")) == saving
+    tab.click("Restore {name}")
+  }
+
+  check_offers(tab)
+  tab.click("Fit the budget")
+  expect tab.count(css(".offer")) > 0 or before <= board.budget
+  check_offers(tab)
+}
+
+test "clicking and typing at random never breaks the page" {
+  set_time_limit(120s)
+  open_tab("/").run_random_steps(150)
+}
+
+test "leaving a bad budget by a click doesn't move what's being clicked" {
+  tab = open_tab("/")
+  tab.resize(1280, 800)
+  place = tab.bounding_box("Fit the budget")
+  tab.type("Budget", each("lots", "5"))
+  tab.click("Fit the budget")
+  expect tab.bounding_box("Fit the budget") == place
 }

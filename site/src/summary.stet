@@ -1,5 +1,6 @@
 // How the design stands against its budget.
 import ./costing { value_of }
+import ./funding { musts_total }
 import ./money { parse_money }
 import ./session { amount }
 
@@ -16,14 +17,7 @@ pub view Summary() {
         <strong>"Exactly"</strong> " on budget"
       }
     </h2>
-    <p class="lead">
-      if session.board.features.is_empty() {
-        "The board is empty. Set the budget, and then add the first feature."
-      } else {
-        "Drag the cards to rank them, and cut until the hall fits. Shared groundwork is charged "
-        "once, so it's only saved when the last feature that needs it goes."
-      }
-    </p>
+    <Guidance/>
     <dl class="figures">
       <div><dt>"Budget"</dt><dd><BudgetField/></dd></div>
       <div><dt>"Design total"</dt><dd class="total">{amount(session.total)}</dd></div>
@@ -34,6 +28,22 @@ pub view Summary() {
       </div>
     </dl>
   </div>
+}
+
+view Guidance() {
+  live musts_excess = musts_total(session.board) - session.board.budget
+
+  <p class="lead" class.musts-over={@musts_excess > 0} aria-live="polite">
+    if @musts_excess > 0 {
+      "The musts alone are {amount(@musts_excess)} over budget. No suggestion will cut one, so "
+      "raise the budget or decide which isn't a must."
+    } else if session.board.features.is_empty() {
+      "The board is empty. Set the budget, and then add the first feature."
+    } else {
+      "Drag the cards to rank them, and cut until the hall fits. Shared groundwork is charged "
+      "once, so it's only saved when the last feature that needs it goes."
+    }
+  </p>
 }
 
 // The budget changes on Enter or on leaving the field, so that a half-typed one is never used.
