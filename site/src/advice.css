@@ -15,6 +15,7 @@ p, dl, dd { margin: 0 }
 
 .offer:hover, .offer:focus-within { border-color: var(--spot); box-shadow: 0 0 0 1px var(--spot) }
 h3 { margin: 0; font: 700 1.0625rem/1.2 var(--font-heading) }
+.caveat { color: var(--muted-foreground) }
 .freed { color: var(--earth) }
 
 dl { display: block }

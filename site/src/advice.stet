@@ -84,6 +84,9 @@ view PlanOffer(plan: Plan) {
   <Offer suggestion={plan.suggestion} label="Cut these: {title(plan.approach)}">
     <h3>{title(plan.approach)}</h3>
     <p>"Cut {names(@cut)}."</p>
+    if plan.approach is :least_loss | :less_loss {
+      <p class="caveat">"This goes by value alone, so it may cut a should and keep a could."</p>
+    }
     <dl>
       <div class="real"><dt>"Saves"</dt><dd>{amount(@cut.saving)}</dd></div>
       <div><dt>"Leaves"</dt><dd>{session.outlook_after(@cut)}</dd></div>
