@@ -28,6 +28,10 @@ pub fn suggest(board: Board, ids: [Id]) -> Suggestion {
     if ids_of(allowed).has(feature.id) { allowed.has(feature) }
   }
 
+  prove every feature in allowed {
+    board.kept().has(feature) and ids_of(allowed).has(feature.id)
+  }
+
   found = quote(board, ids_of(allowed))
   prove every feature in found.features {
     board.features.has(feature) and ids_of(allowed).has(feature.id)
