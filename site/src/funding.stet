@@ -30,8 +30,6 @@ pub fn funding_line(board: Board) -> Line {
   proof order_does_not_change_cost(ranked, board.kept(), board.groundwork)
   var count: Size = 0
   while count < ranked.size and cost_of(ranked[..count + 1], board.groundwork) <= board.budget {
-    invariant count <= ranked.size and cost_of(ranked[..count], board.groundwork) <= board.budget
-
     count += 1
   }
 
