@@ -48,3 +48,9 @@ test "when the musts alone are over budget, the page says so and still spares th
   expect cards_in(tab, "must") == ["Hall"] and shown_total(tab) == "£1,080"
   expect tab.is_visible("Only musts are left, so there's nothing to suggest.")
 }
+
+test "a plan that spends the budget exactly isn't said to be over it" {
+  tab = open_board(small_hall(budget: 1_570))
+  tab.click("Fit the budget")
+  expect tab.texts(css(".offer dd")) == ["£70", "£0 to spare"]
+}

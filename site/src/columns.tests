@@ -27,6 +27,8 @@ test "cutting and restoring change what the other cards would save" {
   tab.click("Cut Lift")
   expect tab.is_visible("Cut Lift, which saved £30.")
   expect on_card(tab, "Seats", ".effect") == ["Cut saves £420 with Pit"]
+  expect tab.attribute(css("[aria-label=Seats] .need"), "data-tip")
+    == "Nothing else in the design needs it"
   tab.click("Cut Seats")
   expect on_card(tab, "Lift", ".effect") == ["Adds £430"]
   expect unfunded(tab).is_empty()

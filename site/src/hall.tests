@@ -42,3 +42,15 @@ test "a feature or groundwork can be given any part of its kind that's free" {
   offered = ["stage_lift", "cafe", "pit"].map(part => tab.count(css("option[value={part}]")))
   expect offered == [1, 0, 0]
 }
+
+test "a feature or groundwork that's renamed keeps its part" {
+  tab = open_tab("/")
+  tab.click("Edit Pipe organ")
+  tab.type("Name", "Great organ")
+  tab.click("Save feature")
+  tab.click("Edit groundwork Understage pit")
+  tab.type("Groundwork name", "Orchestra pit")
+  tab.click("Save groundwork")
+  expect tab.attribute(css("[data-part=organ]"), "data-tip") == "Great organ"
+  expect tab.attribute(css("[data-part=pit]"), "data-tip") == "Orchestra pit"
+}

@@ -18,8 +18,9 @@ test "a new budget moves the line and changes the verdict" {
   tab = open_board(small_hall())
   type_budget(tab, "1.55k")
   expect tab.value("Budget") == "£1,550" and unfunded(tab) == ["Seats", "Bar"]
+  expect tab.count(css(".over")) == 2
   type_budget(tab, "1640")
-  expect verdict(tab) == "Exactly on budget"
+  expect verdict(tab) == "Exactly on budget" and tab.count(css(".over")) == 0
   type_budget(tab, "2k")
   expect verdict(tab) == "£360 to spare"
 }
@@ -43,6 +44,8 @@ test "the bar has each cost once, in ranked order and to scale" {
     expect tab.attribute(piece, "style") == "width: {width}%;"
   }
 
+  expect ["must", "should", "could"].map(it => tab.count(css(".piece[data-column={it}]")))
+    == [1, 2, 2]
   type_budget(tab, "410")
   expect tab.attribute(css(".beyond"), "style") == "left: 25%;"
 }
