@@ -67,10 +67,13 @@ pub fn Groundwork.charge(self, features: [Feature]) -> Int {
   if @is_needed_by(features) { @cost } else { 0 }
 }
 
-// Every total on the page is this function's answer, or is proved to equal it.
+// Every total on the page is this function's answer.
 pub fn cost_of(features: [Feature], groundwork: [Groundwork]) -> Int {
-  // Nobody pays for more than one of everything, and no feature comes free.
   spec own_costs = features.sum(feature => feature.cost)
+  spec needed = groundwork.filter(work => features.any(feature => feature.needs.has(work.id)))
+  claim result == own_costs + needed.sum(work => work.cost)
+
+  // Nobody pays for more than one of everything, and no feature comes free.
   claim own_costs <= result <= own_costs + groundwork.sum(work => work.cost)
   claim if features.is_empty() { result == 0 }
 
