@@ -83,6 +83,12 @@ pub fn cost_of(features: [Feature], groundwork: [Groundwork]) -> Int {
 pub proof fn order_does_not_change_cost(a: [Feature], b: [Feature], groundwork: [Groundwork]) {
   require is_permutation(a, b)
   claim cost_of(a, groundwork) == cost_of(b, groundwork)
+
+  // The same groundwork is needed in either order.
+  prove every work in groundwork { work.charge(a) == work.charge(b) }
+
+  sum_same(groundwork, work => work.charge(a), work => work.charge(b))
+  permutation_sum(a, b, feature => feature.cost)
 }
 
 pub fn value_of(features: [Feature]) -> Int { features.sum(feature => feature.value) }
