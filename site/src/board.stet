@@ -48,8 +48,11 @@ pub fn Board.kept_without(self, ids: [Id]) -> List<Feature> {
   @features.filter(feature => not feature.is_cut and not ids.has(feature.id))
 }
 
+// What the design would cost if these features were cut.
+pub fn Board.total_without(self, ids: [Id]) -> Int { cost_of(@kept_without(ids), @groundwork) }
+
 // How much the total would fall if these features were cut.
-pub fn Board.saving(self, ids: [Id]) -> Int { @total() - cost_of(@kept_without(ids), @groundwork) }
+pub fn Board.saving(self, ids: [Id]) -> Int { @total() - @total_without(ids) }
 
 // How much the total would rise if this feature were put back.
 pub fn Board.cost_to_restore(self, id: Id) -> Int {

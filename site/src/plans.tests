@@ -1,5 +1,7 @@
-import ./costing { value_of }
-import ./samples { Sketch, board_of, feature, groundwork, plain_total, possible_cuts, small_hall }
+import ./costing { Id, value_of }
+import ./samples {
+  Sketch, board_of, feature, groundwork, large_board, plain_total, possible_cuts, small_hall,
+}
 
 fn summary(board: Board) -> List<Text> {
   plans(board).map(plan => "{plan.approach.name} {plan.suggestion.quote.ids().join("+")}")
@@ -50,4 +52,50 @@ test "a large, tangled board still gets a plan that fits, which isn't called the
   [first, _] = plans(board) else panic("the search should beat the line")
   expect first.approach == :less_loss
   expect plain_total(board, without: first.suggestion.quote.ids()) <= 2_500
+}
+
+// The cards that a plan cuts, though the money that it leaves over would pay for them.
+fn needless_cuts(board: Board, plan: Plan) -> List<Id> {
+  ids = plan.suggestion.quote.ids()
+  ids.filter(id => plain_total(board, without: ids.filter(it => it != id)) <= board.budget)
+}
+
+test "a search that's cut short on 100 features still fits, and cuts nothing needlessly" {
+  set_time_limit(120s)
+  board = large_board(each(0..6))
+  [first, line] = plans(board) else panic("the search should beat the line")
+  expect first.approach == :less_loss
+  expect needless_cuts(board, first) == []
+  for plan in [first, line] {
+    expect plain_total(board, without: plan.suggestion.quote.ids()) <= board.budget
+  }
+}
+
+test "however narrow the search, the first plan cuts nothing needlessly" (sketch: Sketch) {
+  board = sketch.board()
+  first = plans(board, width: each(1, 2, usual_width)).first() else return
+  expect needless_cuts(board, first) == []
+}
+
+test "a card that fits past the line is kept, even if the search misses it" {
+  features = [
+    feature("Lift", :should, 0, 1, needs: ["Pit"]),
+    feature("Bar", :should, 1, 1),
+    feature("Seats", :could, 0, 1, needs: ["Pit"]),
+  ]
+  found = plans(board_of(2, features, [groundwork("Pit", 2)]), width: 1)
+  expect found.map(plan => plan.suggestion.quote.ids().join("+")) == ["Bar", "Bar+Seats"]
+}
+
+test "trimming puts back the best value for money first, and mends a proposal that doesn't fit" {
+  expect trimmed(small_hall(budget: 1_160), ["Bar", "Lights", "Lift", "Seats"]).quote.ids()
+    == ["Seats", "Lift", "Bar"]
+
+  // The seats go back first, and with their pit they spend the budget exactly.
+  expect trimmed(small_hall(), ["Hall", "Bar"]).quote.ids() == ["Lights", "Lift", "Bar"]
+}
+
+test "a plan that's shown beside the line's loses less than it does" (sketch: Sketch) {
+  [first, line] = plans(sketch.board(), width: each(1, 2, usual_width)) else return
+  expect first.suggestion.quote.value_lost() < line.suggestion.quote.value_lost()
 }

@@ -1,4 +1,5 @@
 // Boards for the tests to share, and a slow, plain way to cost one.
+import random
 import ./board { Board }
 import ./costing { Feature, Groundwork, Id, Priority, Value }
 import ./money { Money }
@@ -56,6 +57,22 @@ pub fn Sketch.board(self) -> Board {
     board.save_feature(Feature { ..drawn, is_cut: card.is_cut })
   }
 
+  board
+}
+
+// A board that's too tangled to search in full. Each of its features needs up to two pieces of
+// groundwork, and its budget is 80% of its total.
+pub fn large_board(seed: Size, size: Size = 100) -> Board {
+  var dice = random.new(seed)
+  works = List.filled_by(size / 4, at => groundwork("w{at}", 1_000 * (200 + dice.below(1_300))))
+  features = List.filled_by(size, at => {
+    needs = List.filled_by(dice.below(3), _ => "w{dice.below(works.size)}")
+    priority: Priority = if at % 10 == 0 { :must } else if at % 2 == 0 { :should } else { :could }
+    feature("f{at}", priority, 1_000 * (50 + dice.below(900)), 1 + dice.below(10), needs: needs)
+  })
+
+  var board = board_of(0, features, works)
+  board.budget = plain_total(board) * 4 / 5
   board
 }
 
