@@ -1,6 +1,8 @@
 // The board: a budget, the features in order, and their groundwork.
 import json { Json }
-import ./costing { Column, Feature, Groundwork, Id, cost_of, order_does_not_change_cost }
+import ./costing {
+  Column, Feature, Groundwork, Id, cost_of, exact_cost, order_does_not_change_cost,
+}
 import ./money { Currency, Money }
 
 pub type Board {
@@ -32,8 +34,16 @@ pub proof fn Board.ids_are_unique(self) {
 // The features that are still in the design.
 pub fn Board.kept(self) -> List<Feature> { @features.filter(feature => not feature.is_cut) }
 
+pub spec fn Board.exact_total(self) -> Int {
+  exact_cost(@features.filter(feature => not feature.is_cut), @groundwork)
+}
+
 // What the design costs as it stands.
-pub fn Board.total(self) -> Int { cost_of(@kept(), @groundwork) }
+pub fn Board.total(self) -> Int {
+  claim result == @exact_total()
+
+  cost_of(@kept(), @groundwork)
+}
 
 pub fn Board.column(self, column: Column) -> List<Feature> {
   @features.filter(feature => feature.column() == column)
@@ -48,8 +58,31 @@ pub fn Board.kept_without(self, ids: [Id]) -> List<Feature> {
   @features.filter(feature => not feature.is_cut and not ids.has(feature.id))
 }
 
+pub spec fn Board.exact_total_without(self, ids: [Id]) -> Int {
+  exact_cost(
+    @features.filter(feature => not feature.is_cut and not ids.has(feature.id)),
+    @groundwork,
+  )
+}
+
 // What the design would cost if these features were cut.
-pub fn Board.total_without(self, ids: [Id]) -> Int { cost_of(@kept_without(ids), @groundwork) }
+pub fn Board.total_without(self, ids: [Id]) -> Int {
+  claim result == @exact_total_without(ids)
+
+  cost_of(@kept_without(ids), @groundwork)
+}
+
+pub proof fn Board.cutting_more_costs_no_more(self, fewer: [Id], more: [Id]) {
+  require every id in fewer { more.has(id) }
+  claim @exact_total_without(more) <= @exact_total_without(fewer)
+
+  less = @features.filter(feature => not feature.is_cut and not more.has(feature.id))
+  rest = @features.filter(feature => not feature.is_cut and not fewer.has(feature.id))
+  prove less.sum(feature => feature.cost) <= rest.sum(feature => feature.cost)
+  prove every feature in less { rest.has(feature) }
+  prove every work in @groundwork { work.charge(less) <= work.charge(rest) }
+  sum_le(@groundwork, work => work.charge(less), work => work.charge(rest))
+}
 
 // How much the total would fall if these features were cut.
 pub fn Board.saving(self, ids: [Id]) -> Int { @total() - @total_without(ids) }

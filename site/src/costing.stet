@@ -67,11 +67,17 @@ pub fn Groundwork.charge(self, features: [Feature]) -> Int {
   if @is_needed_by(features) { @cost } else { 0 }
 }
 
+// The cost, for claims about cuts that the page never works out. It can't overflow.
+pub spec fn exact_cost(features: [Feature], groundwork: [Groundwork]) -> Int {
+  features.sum(feature => feature.cost) + groundwork.sum(work => work.charge(features))
+}
+
 // Every total on the page is this function's answer.
 pub fn cost_of(features: [Feature], groundwork: [Groundwork]) -> Int {
   spec own_costs = features.sum(feature => feature.cost)
   spec needed = groundwork.filter(work => features.any(feature => feature.needs.has(work.id)))
   claim result == own_costs + needed.sum(work => work.cost)
+  claim result == exact_cost(features, groundwork)
 
   // Nobody pays for more than one of everything, and no feature comes free.
   claim own_costs <= result <= own_costs + groundwork.sum(work => work.cost)
@@ -83,6 +89,7 @@ pub fn cost_of(features: [Feature], groundwork: [Groundwork]) -> Int {
 pub proof fn order_does_not_change_cost(a: [Feature], b: [Feature], groundwork: [Groundwork]) {
   require is_permutation(a, b)
   claim cost_of(a, groundwork) == cost_of(b, groundwork)
+  claim exact_cost(a, groundwork) == exact_cost(b, groundwork)
 
   // The same groundwork is needed in either order.
   prove every work in groundwork { work.charge(a) == work.charge(b) }

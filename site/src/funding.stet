@@ -1,11 +1,23 @@
 // The funding line. The budget is spent down the ranking, and the line falls before the first
 // feature that it can't pay for. A cheaper feature further down doesn't jump the queue.
 import ./board { Board }
-import ./costing { Feature, Groundwork, cost_of, order_does_not_change_cost }
+import ./costing {
+  Feature, Groundwork, Id, Priority, cost_of, exact_cost, ids_of, order_does_not_change_cost,
+}
+
+part proofs/funding
+
+spec fn cards_in(board: Board, priority: Priority) -> [Feature] {
+  board.features.filter(feature => not feature.is_cut and feature.priority == priority)
+}
 
 // The musts, the shoulds and then the coulds, each from the top of its column.
 pub fn ranking(board: Board) -> List<Feature> {
   claim is_permutation(result, board.kept())
+  claim identical(
+    result,
+    cards_in(board, :must) + cards_in(board, :should) + cards_in(board, :could),
+  )
 
   board.column(:must) + board.column(:should) + board.column(:could)
 }
@@ -26,6 +38,14 @@ pub fn funding_line(board: Board) -> Line {
 
   claim if result.below.is_empty() { result.funded_total == board.total() }
 
+  // The two totals agree once everything below the line is cut.
+  claim result.funded_total == board.exact_total_without(result.below.map(feature => feature.id))
+
+  // If the budget can pay for the musts, no should or could takes their money.
+  claim if exact_musts_total(board) <= board.budget {
+    every feature in result.below { feature.priority != :must }
+  }
+
   ranked = ranking(board)
   proof order_does_not_change_cost(ranked, board.kept(), board.groundwork)
   var count: Size = 0
@@ -33,12 +53,22 @@ pub fn funding_line(board: Board) -> Line {
     count += 1
   }
 
+  proof cutting_the_rest_leaves_the_first(board, ranked, count)
+  proof musts_that_fit_come_first(board, ranked, count)
   above = ranked[..count]
   Line { above, below: ranked[count..], funded_total: cost_of(above, board.groundwork) }
 }
 
+pub spec fn exact_musts_total(board: Board) -> Int {
+  exact_cost(cards_in(board, :must), board.groundwork)
+}
+
 // What the musts cost by themselves, which no suggestion can go below.
-pub fn musts_total(board: Board) -> Int { cost_of(board.column(:must), board.groundwork) }
+pub fn musts_total(board: Board) -> Int {
+  claim result == exact_musts_total(board)
+
+  cost_of(board.column(:must), board.groundwork)
+}
 
 // One feature's part of the total, with the groundwork that no feature ranked above it needs.
 pub data Charge { feature: Feature, groundwork: List<Groundwork> }

@@ -1,9 +1,11 @@
 // Whole plans for bringing the design within its budget.
 import ./board { Board }
-import ./costing { Id, ids_of }
-import ./funding { funding_line, musts_total }
+import ./costing { Feature, Id, ids_of }
+import ./funding { exact_musts_total, funding_line, musts_total, ranking }
 import ./search { most_valuable, usual_width }
 import ./suggestions { Suggestion, negotiable, suggest }
+
+part proofs/plans
 
 pub type Approach =
   | least_loss   // No plan that fits loses less value.
@@ -13,15 +15,42 @@ pub type Approach =
 
 pub data Plan { approach: Approach, suggestion: Suggestion }
 
+// The design is within its budget once these features are cut.
+spec fn fits(board: Board, ids: [Id]) -> Bool { board.exact_total_without(ids) <= board.budget }
+
+// The money that these cuts leave over wouldn't pay for this one of them.
+spec fn is_needed(board: Board, ids: [Id], id: Id) -> Bool {
+  not fits(board, ids.filter(other => other != id))
+}
+
+spec fn are_all_needed(board: Board, ids: [Id]) -> Bool {
+  every id in ids { is_needed(board, ids, id) }
+}
+
 // There are no plans if the design fits, or if it has nothing but musts.
 pub fn plans(board: Board, width: Size = usual_width) -> List<Plan> {
-  if board.total() <= board.budget or negotiable(board).is_empty() { return [] }
+  claim result.is_empty() == (board.total() <= board.budget or negotiable(board).is_empty())
 
-  below = suggest(board, ids_of(funding_line(board).below))
-  if musts_total(board) > board.budget {
-    return [Plan { approach: :only_musts, suggestion: below }]
+  // Every plan fits if the musts do. If they don't, the plan says so, and keeps nothing else.
+  claim every plan in result {
+    if exact_musts_total(board) <= board.budget {
+      plan.approach != :only_musts and plan.suggestion.quote.total_after(board) <= board.budget
+    } else {
+      plan.approach == :only_musts
+        and plan.suggestion.quote.total_after(board) == exact_musts_total(board)
+    }
   }
 
+  // The first plan cuts nothing needlessly, however soon the search gave up.
+  claim if result.first() is some(first) { are_all_needed(board, first.suggestion.quote.ids()) }
+
+  if board.total() <= board.budget or negotiable(board).is_empty() { return [] }
+
+  if musts_total(board) > board.budget {
+    return [Plan { approach: :only_musts, suggestion: only_musts(board) }]
+  }
+
+  below = at_the_line(board)
   found = most_valuable(board, width: width)
   searched = trimmed(board, ids_of(negotiable(board)).filter(id => not found.kept.has(id)))
   past_the_line = trimmed(board, below.quote.ids())
@@ -34,19 +63,84 @@ pub fn plans(board: Board, width: Size = usual_width) -> List<Plan> {
   [Plan { approach, suggestion }, line_plan]
 }
 
+fn only_musts(board: Board) -> Suggestion {
+  proved require exact_musts_total(board) > board.budget
+  claim result.quote.total_after(board) == exact_musts_total(board)
+  claim are_all_needed(board, result.quote.ids())
+
+  proof only_musts_are_left(board, negotiable(board))
+  proof too_few_cuts_are_all_needed(board, ids_of(negotiable(board)))
+  suggest_all(board, ids_of(negotiable(board)))
+}
+
+fn at_the_line(board: Board) -> Suggestion {
+  proved require exact_musts_total(board) <= board.budget
+  claim result.quote.total_after(board) == funding_line(board).funded_total
+
+  line = funding_line(board)
+  prove every feature in line.below { ranking(board).has(feature) }
+  prove every feature in line.below { negotiable(board).has(feature) }
+  suggest_all(board, ids_of(line.below))
+}
+
 // Suggests the proposed cuts, less those that the money left over would pay for. A search that's
 // cut short can leave a lot. The features that cost least for their value are put back first.
 fn trimmed(board: Board, proposed: [Id]) -> Suggestion {
+  proved require exact_musts_total(board) <= board.budget
+  claim result.quote.total_after(board) <= board.budget
+  claim are_all_needed(board, result.quote.ids())
+
   // A proposal isn't trusted to fit. If it doesn't, this starts from just the musts.
   offered = negotiable(board).filter(feature => proposed.has(feature.id))
   does_fit = board.total_without(ids_of(offered)) <= board.budget
   candidates = if does_fit { offered } else { negotiable(board) }
+  proof only_musts_are_left(board, negotiable(board))
+  suggest_all(board, needed_cuts(board, candidates))
+}
 
+fn needed_cuts(board: Board, candidates: [Feature]) -> List<Id> {
+  proved require fits(board, ids_of(candidates))
+  claim fits(board, result) and are_all_needed(board, result)
+  claim every id in result { ids_of(candidates).has(id) }
+
+  queue = ids_of(candidates.sorted_by(it => it.cost / it.value))
   var cuts = ids_of(candidates)
-  for feature in candidates.sorted_by(it => it.cost / it.value) {
-    fewer = cuts.filter(id => id != feature.id)
-    if board.total_without(fewer) <= board.budget { cuts = fewer }
+  prove every id in cuts { queue.has(id) }
+  for at, next in queue {
+    invariant fits(board, cuts)
+    invariant every id in cuts { ids_of(candidates).has(id) }
+    invariant every id in cuts { queue[at..].has(id) or is_needed(board, cuts, id) }
+
+    fewer = cuts.filter(id => id != next)
+    if board.total_without(fewer) <= board.budget {
+      proof needed_cuts_stay_needed(board, cuts, fewer)
+      cuts = fewer
+    }
   }
 
-  suggest(board, cuts)
+  cuts
+}
+
+// `suggest` passes over musts, so what holds for some cuts holds for it only if they spare those.
+fn suggest_all(board: Board, ids: [Id]) -> Suggestion {
+  proved require every id in ids { ids_of(negotiable(board)).has(id) }
+  claim result.quote.total_after(board) == board.exact_total_without(ids)
+  claim if are_all_needed(board, ids) { are_all_needed(board, result.quote.ids()) }
+
+  suggestion = suggest(board, ids)
+  spec quoted = suggestion.quote.ids()
+  prove every id in quoted { ids.has(id) }
+  prove every feature in negotiable(board) {
+    if ids.has(feature.id) { quoted.has(feature.id) }
+  }
+
+  prove every id in ids_of(negotiable(board)) {
+    if ids.has(id) { quoted.has(id) }
+  }
+
+  prove every id in ids { quoted.has(id) }
+  proof board.cutting_more_costs_no_more(ids, quoted)
+  proof board.cutting_more_costs_no_more(quoted, ids)
+  proof needed_cuts_stay_needed(board, ids, quoted)
+  suggestion
 }

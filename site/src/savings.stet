@@ -5,9 +5,13 @@ import ./costing { Feature, Groundwork, Id, ids_of, value_of }
 // A quote for cutting some features. `freed` is the groundwork that nothing would need afterward.
 pub data Quote { features: List<Feature>, freed: List<Groundwork>, saving: Int }
 
+// What the design would cost once this saving is taken off it.
+pub spec fn Quote.total_after(self, board: Board) -> Int { board.exact_total() - @saving }
+
 // Every saving on the page comes from here. Ids that aren't in the design are passed over.
 pub fn quote(board: Board, ids: [Id]) -> Quote {
   claim result.saving == board.saving(ids)
+  claim result.total_after(board) == board.exact_total_without(result.features.map(it => it.id))
 
   // The parts that are shown add up to the saving, so a cut never costs money.
   claim result.saving == result.features.sum(it => it.cost) + result.freed.sum(it => it.cost)
@@ -19,6 +23,7 @@ pub fn quote(board: Board, ids: [Id]) -> Quote {
   }
 
   (before, after) = (board.kept(), board.kept_without(ids))
+  proof other_ids_change_nothing(board, ids)
   proof groundwork_is_freed_or_kept(board.groundwork, before, after)
   prove before.sum(it => it.cost)
     == after.sum(it => it.cost) + before.filter(feature => ids.has(feature.id)).sum(it => it.cost)
@@ -29,6 +34,22 @@ pub fn quote(board: Board, ids: [Id]) -> Quote {
     ),
     saving: board.saving(ids),
   }
+}
+
+proof fn other_ids_change_nothing(board: Board, ids: [Id]) {
+  spec quoted = board.features.filter(it => not it.is_cut).filter(it => ids.has(it.id))
+  spec quoted_ids = quoted.map(it => it.id)
+  claim board.exact_total_without(quoted_ids) == board.exact_total_without(ids)
+
+  prove every feature in board.features {
+    if not feature.is_cut and ids.has(feature.id) { quoted.has(feature) }
+  }
+
+  filter_same(
+    board.features,
+    it => not it.is_cut and not quoted_ids.has(it.id),
+    it => not it.is_cut and not ids.has(it.id),
+  )
 }
 
 proof fn groundwork_is_freed_or_kept(

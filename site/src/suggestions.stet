@@ -19,6 +19,8 @@ pub fn suggest(board: Board, ids: [Id]) -> Suggestion {
   }
 
   claim every feature in result.quote.features { ids.has(feature.id) }
+  claim result.quote.total_after(board)
+    == board.exact_total_without(result.quote.features.map(it => it.id))
 
   allowed = negotiable(board).filter(feature => ids.has(feature.id))
 
