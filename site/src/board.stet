@@ -5,6 +5,8 @@ import ./costing {
 }
 import ./money { Currency, Money }
 
+part proofs/board
+
 pub type Board {
   pub budget: Money,
   pub currency: Currency = :pound,
@@ -87,8 +89,29 @@ pub proof fn Board.cutting_more_costs_no_more(self, fewer: [Id], more: [Id]) {
 // How much the total would fall if these features were cut.
 pub fn Board.saving(self, ids: [Id]) -> Int { @total() - @total_without(ids) }
 
+// What the design would cost if this feature were in it.
+pub spec fn Board.exact_total_with(self, id: Id) -> Int {
+  exact_cost(@features.filter(feature => not feature.is_cut or feature.id == id), @groundwork)
+}
+
+spec fn extra_charge(work: Groundwork, added: Feature, features: [Feature]) -> Int {
+  is_paid_for = any other in features { not other.is_cut and other.needs.has(work.id) }
+  if added.needs.has(work.id) and not is_paid_for { work.cost } else { 0 }
+}
+
 // How much the total would rise if this feature were put back.
 pub fn Board.cost_to_restore(self, id: Id) -> Int {
+  claim result == @exact_total_with(id) - @exact_total()
+
+  // It's the card's own cost and the groundwork that the design isn't already paying for.
+  claim every feature in @features {
+    if feature.id == id and feature.is_cut {
+      result == feature.cost + @groundwork.sum(work => extra_charge(work, feature, @features))
+    }
+  } by {
+    restoring_adds_only_what_is_new(self, feature)
+  }
+
   var restored = self
   restored.restore(id)
   restored.total() - @total()
@@ -104,6 +127,9 @@ pub fn Board.cut(edit self, ids: [Id]) {
 }
 
 pub fn Board.restore(edit self, id: Id) {
+  claim @exact_total() == (old self).exact_total_with(id)
+
+  proof restoring_changes_no_costs(@features, id, @groundwork)
   @features =
     @features.map(feature => Feature { ..feature, is_cut: feature.is_cut and feature.id != id })
 }

@@ -1,7 +1,7 @@
 // Finds groups of features that save far more when they're cut together than one at a time.
 import ./board { Board }
 import ./costing { Id, ids_of }
-import ./savings { savings_alone }
+import ./savings { exact_savings_alone, savings_alone }
 import ./suggestions { Suggestion, suggest }
 
 // Overlapping groups can be joined in very many ways, and the search runs after every change.
@@ -15,14 +15,25 @@ pub fn Group.together(self) -> Int { @suggestion.quote.saving }
 // "Far more" means at least half as much again.
 fn Group.saves_far_more(self) -> Bool { @together() > @alone and 2 * @together() >= 3 * @alone }
 
+// Both figures are real falls in the total, and cutting the cards together gains at least half as
+// much again.
+spec fn Group.is_true_of(self, board: Board) -> Bool {
+  ids = @suggestion.quote.features.map(feature => feature.id)
+  together = board.exact_total() - board.exact_total_without(ids)
+  alone = exact_savings_alone(board, ids)
+  gain = together - alone
+  @suggestion.quote.saving == together and @alone == alone and gain > 0 and 2 * gain >= alone
+}
+
 // The groups, starting with the one that gains most by being cut together.
 pub fn find_groups(board: Board) -> List<Group> {
   claim every group in result { group.saves_far_more() }
+  claim every group in result { group.is_true_of(board) }
 
   sharers = sharers_of_groundwork(board)
   var candidates = copy sharers, found = List<Group>(), next = 0
   while candidates.get(next) is some(ids) {
-    invariant every group in found { group.saves_far_more() }
+    invariant every group in found { group.saves_far_more() and group.is_true_of(board) }
 
     group = group_of(board, ids)
     if group.saves_far_more() {

@@ -68,8 +68,16 @@ pub fn Quote.ids(self) -> List<Id> { ids_of(@features) }
 
 pub fn Quote.value_lost(self) -> Int { value_of(@features) }
 
+pub spec fn exact_savings_alone(board: Board, ids: [Id]) -> Int {
+  ids.sum(id => board.exact_total() - board.exact_total_without([id]))
+}
+
 // What a reader would get by adding up the savings on these features' own cards.
-pub fn savings_alone(board: Board, ids: [Id]) -> Int { ids.sum(id => board.saving([id])) }
+pub fn savings_alone(board: Board, ids: [Id]) -> Int {
+  claim result == exact_savings_alone(board, ids)
+
+  ids.sum(id => board.saving([id]))
+}
 
 // Makes the cut that a quote describes. Returns false, and cuts nothing, if the quote is out of
 // date, as it may be when another tab has just changed the board.

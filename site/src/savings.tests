@@ -50,3 +50,25 @@ test "a quote is refused once its saving or its features have changed" {
   expect not accept(edit board, seats) and not accept(edit board, bar)
   expect board.total() == 1_610
 }
+
+test "what a cut card adds is the rise in the plain total" (sketch: Sketch) {
+  var board = sketch.board()
+  for card in sketch.board().column(:cut) {
+    (before, shown) = (plain_total(board), board.cost_to_restore(card.id))
+    board.restore(card.id)
+    expect shown == plain_total(board) - before
+    expect board.feature(card.id) == Feature { ..card, is_cut: false }
+  }
+}
+
+test "each alone counts the groundwork that a card frees by itself" {
+  var board = small_hall()
+  board.cut(["Lift"])
+  expect savings_alone(board, ["Seats", "Bar"]) == 420 + 70
+}
+
+test "cards never save less together than each alone" (sketch: Sketch, picks: [Bool; 9]) {
+  board = sketch.board()
+  found = quote(board, ids_of(board.features.filter(feature => picks[feature.id[1] - '0'])))
+  expect 0 <= savings_alone(board, found.ids()) <= found.saving
+}

@@ -1,0 +1,49 @@
+part of board
+
+proof fn restoring_adds_only_what_is_new(board: Board, added: Feature) {
+  require board.features.has(added) and added.is_cut
+  claim board.exact_total_with(added.id) - board.exact_total()
+    == added.cost + board.groundwork.sum(work => extra_charge(work, added, board.features))
+
+  before = board.features.filter(feature => not feature.is_cut)
+  after = board.features.filter(feature => not feature.is_cut or feature.id == added.id)
+  board.ids_are_unique()
+  own_cost_is_added(board, added)
+  prove every work in board.groundwork {
+    work.charge(after) == work.charge(before) + extra_charge(work, added, board.features)
+  }
+
+  prove board.groundwork.sum(work => work.charge(after))
+    == board.groundwork.sum(work => work.charge(before))
+      + board.groundwork.sum(work => extra_charge(work, added, board.features))
+}
+
+proof fn own_cost_is_added(board: Board, added: Feature) {
+  require board.features.has(added) and added.is_cut
+  claim board.features.filter(it => not it.is_cut or it.id == added.id).sum(it => it.cost)
+    == board.features.filter(it => not it.is_cut).sum(it => it.cost) + added.cost
+
+  at = board.features.find(added) else return
+  filter_sum(board.features, it => not it.is_cut or it.id == added.id, it => it.cost)
+  filter_sum(board.features, it => not it.is_cut, it => it.cost)
+  sum_differs_at(
+    board.features,
+    at,
+    it => if not it.is_cut or it.id == added.id { it.cost } else { 0 },
+    it => if not it.is_cut { it.cost } else { 0 },
+  )
+}
+
+proof fn restoring_changes_no_costs(features: [Feature], id: Id, groundwork: [Groundwork]) {
+  spec restored = features.map(it => Feature { ..it, is_cut: it.is_cut and it.id != id })
+  spec after = restored.filter(it => not it.is_cut)
+  spec chosen = features.filter(it => not it.is_cut or it.id == id)
+  claim exact_cost(after, groundwork) == exact_cost(chosen, groundwork)
+
+  prove after.sum(it => it.cost) == chosen.sum(it => it.cost)
+  prove every work in groundwork { work.charge(after) == work.charge(chosen) } by {
+    prove after.count(it => it.needs.has(work.id)) == chosen.count(it => it.needs.has(work.id))
+  }
+
+  sum_same(groundwork, work => work.charge(after), work => work.charge(chosen))
+}
