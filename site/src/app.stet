@@ -46,6 +46,9 @@ view Page() {
           "The board that was saved here can't be read, so this is the example."
         </p>
       }
+      if session.repair_warning is some(warning) {
+        <p class="alert warning" role="alert">{warning}</p>
+      }
       <section class="overview dark" aria-label="Budget and total">
         <div class="standing"><Summary/><CostBar/></div>
         <Hall/>

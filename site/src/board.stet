@@ -1,5 +1,5 @@
 // The board: a budget, the features in order, and their groundwork.
-import json { Json }
+import unicode
 import ./costing {
   Column, Feature, Groundwork, Id, cost_of, exact_cost, order_does_not_change_cost,
 }
@@ -14,18 +14,71 @@ pub type Board {
   pub readonly groundwork: List<Groundwork>,
 }
   // Nothing is listed twice, so nothing can be charged twice.
-  // allow(slow-guard): a board is typed in by hand, so it stays small.
   claim every later in 0..@features.size {
     every earlier in 0..later { @features[earlier].id != @features[later].id }
   }
-  // allow(slow-guard): a board is typed in by hand, so it stays small.
   claim every later in 0..@groundwork.size {
     every earlier in 0..later { @groundwork[earlier].id != @groundwork[later].id }
   }
+  // Whatever a feature needs is on the board, so none of it goes uncharged.
+  claim every feature in @features {
+    every need in feature.needs {
+      any work in @groundwork { work.id == need }
+    }
+  }
+  // Suggestions and buttons go by name, so a name has to say which one is meant.
+  claim every later in 0..@features.size {
+    every earlier in 0..later {
+      not is_same_name(@features[earlier].name, @features[later].name)
+    }
+  }
+  claim every later in 0..@groundwork.size {
+    every earlier in 0..later {
+      not is_same_name(@groundwork[earlier].name, @groundwork[later].name)
+    }
+  }
 
-pub Board is Json
+pub type Refusal = name_is_taken | unknown_groundwork
+
+pub fn is_same_name(a: Str, b: Str) -> Bool { unicode.name_key(a) == unicode.name_key(b) }
 
 pub fn Board.new(budget: Money) -> Board { Board { budget, features: [], groundwork: [] } }
+
+// This is none if the lists break any of a board's rules.
+pub fn Board.from_lists(
+  budget: Money,
+  currency: Currency,
+  features: [Feature],
+  groundwork: [Groundwork],
+) -> Board? {
+  claim every board: Board {
+    if board.budget == budget
+        and board.currency == currency
+        and identical(board.features, features)
+        and identical(board.groundwork, groundwork) {
+      identical(result, some(board))
+    }
+  }
+
+  is_sound = all_differ(features, feature => feature.id)
+    and all_differ(groundwork, work => work.id)
+    and features.all(feature => feature.needs.all(need => groundwork.any(work => work.id == need)))
+    and all_differ(features, feature => unicode.name_key(feature.name))
+    and all_differ(groundwork, work => unicode.name_key(work.name))
+  if is_sound { Board { budget, currency, features, groundwork } } else { none }
+}
+
+fn all_differ<T>(items: [T], key_of: pure fn(T) -> Text) -> Bool {
+  claim result == every later in 0..items.size {
+    every earlier in 0..later { key_of(items[earlier]) != key_of(items[later]) }
+  }
+
+  keys = items.map(key_of)
+  prove every at in 0..items.size { keys[at] == key_of(items[at]) }
+  every later in 0..keys.size {
+    every earlier in 0..later { keys[earlier] != keys[later] }
+  }
+}
 
 pub proof fn Board.ids_are_unique(self) {
   claim every a in @features {
@@ -141,7 +194,8 @@ pub fn Board.move(edit self, id: Id, column: Column, before: Id?) {
   if column == :cut {
     @cut([id])
   } else {
-    @save_feature((@feature(id) else return).in_column(column))
+    at = @features.find_where(feature => feature.id == id) else return
+    @features[at] = @features[at].in_column(column)
   }
 
   @reorder(id, before)
@@ -160,6 +214,25 @@ fn Board.reorder(edit self, id: Id, before: Id?) {
 
 // Replaces the feature that has this one's id, or else adds this one at the end.
 pub fn Board.save_feature(edit self, feature: Feature) {
+  claim succeeds
+    == ((every other in old @features {
+      other.id == feature.id or not is_same_name(other.name, feature.name)
+    })
+      and every need in feature.needs {
+        any work in old @groundwork { work.id == need }
+      })
+
+  claim if fails { identical(self, old self) } else { @features.has(feature) }
+  claim every other in old @features { other.id == feature.id or @features.has(other) }
+
+  if @features.any(other => other.id != feature.id and is_same_name(other.name, feature.name)) {
+    fail Refusal.name_is_taken
+  }
+
+  if not feature.needs.all(need => @groundwork.any(work => work.id == need)) {
+    fail Refusal.unknown_groundwork
+  }
+
   match @features.find_where(other => other.id == feature.id) {
     some(at) => @features[at] = feature
     none => @features.push(feature)
@@ -173,6 +246,17 @@ pub fn Board.delete_feature(edit self, id: Str) {
 
 // Replaces the groundwork that has this one's id, or else adds this one at the end.
 pub fn Board.save_groundwork(edit self, work: Groundwork) {
+  claim succeeds == every other in old @groundwork {
+    other.id == work.id or not is_same_name(other.name, work.name)
+  }
+
+  claim if fails { identical(self, old self) } else { @groundwork.has(work) }
+  claim every other in old @groundwork { other.id == work.id or @groundwork.has(other) }
+
+  if @groundwork.any(other => other.id != work.id and is_same_name(other.name, work.name)) {
+    fail Refusal.name_is_taken
+  }
+
   match @groundwork.find_where(other => other.id == work.id) {
     some(at) => @groundwork[at] = work
     none => @groundwork.push(work)

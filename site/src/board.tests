@@ -1,4 +1,3 @@
-import json
 import ./costing { ids_of }
 import ./samples { Sketch, feature, groundwork, plain_total, small_hall }
 
@@ -31,11 +30,15 @@ test "deleted groundwork is no longer needed by anything" {
   expect board.features.flat_map(it => it.needs) == ["Grid", "Grid"]
 }
 
-test "a board that lists something twice can't be read" {
-  saved = json.encode(small_hall())
-  expect json.try_decode<Board>(saved) == small_hall()
-  expect json.try_decode<Board>(saved.replace(`"id":"Dome"`, `"id":"Pit"`)) is none
-  expect json.try_decode<Board>(saved.replace(`"id":"Bar"`, `"id":"Lift"`)) is none
+test "a name that's taken, or groundwork that isn't there, is refused" {
+  var board = small_hall()
+  expect board.save_feature(feature("LIFT", :could, 1, 1)) fails Refusal.name_is_taken
+  expect board.save_groundwork(groundwork("pit ", 1)) fails Refusal.name_is_taken
+  expect board.save_feature(feature("Lift", :could, 1, 1, needs: [
+    "Pit", "Pti",
+  ])) fails Refusal.unknown_groundwork
+  expect board == small_hall()
+  expect board.save_feature(feature("Pit", :could, 1, 1)) succeeds
 }
 
 test "the total agrees with building one feature at a time" (sketch: Sketch) {

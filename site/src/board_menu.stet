@@ -5,9 +5,11 @@ import json
 import uploads
 import widgets/dialog
 import widgets/menus
+import widgets/toasts
 import ./board { Board }
 import ./example { example_board }
 import ./money { Currency }
+import ./saved_board { SavedBoard }
 import ./session
 
 // This is room for hundreds of features. Many thousands would leave the page too slow to use.
@@ -42,7 +44,7 @@ pub view BoardMenu() {
 }
 
 fn download() {
-  Files.download(File([json.pretty(json.encode(session.board))], "board.json"))
+  Files.download(File([json.pretty(json.encode(SavedBoard(session.board)))], "board.json"))
 }
 
 fn emptied(board: Board) -> Board {
@@ -76,8 +78,10 @@ view OpenDialog(on.close) {
     if Files.size(file) > max_file_size {
       @problem = "That file is too large to be a board, so nothing has changed."
     } else if await Files.read_text(file) is some(text)
-        and json.try_decode<Board>(text) is some(board) {
-      session.replace_board(board)
+        and json.try_decode<SavedBoard>(text) is some(saved) {
+      opened = saved.open()
+      session.replace_board(opened.board)
+      if opened.warning() is some(warning) { toasts.show(warning, kind: :warning, duration: 0s) }
       await on.close()
     } else {
       @problem = "That file isn't a board from this page, so nothing has changed."

@@ -1,6 +1,6 @@
 import test_tabs { BrowserTab, css, open_blank_tab, open_tab, role }
-import ./driving { open_board, shown_total }
-import ./samples { small_hall }
+import ./driving { cards_in, open_board, open_saved, shown_total }
+import ./samples { saved_text, small_hall }
 
 with test_tabs
 
@@ -30,7 +30,7 @@ test "a downloaded board opens in another browser, and Undo brings back the one 
 test "a file that isn't a board changes nothing" {
   tab = open_board(small_hall())
   choose(tab, "Open a board…")
-  drop_file(tab, each("hello", `{"budget": 5}`, json.encode(small_hall()).replace("400", "-400")))
+  drop_file(tab, each("hello", `{"budget": 5}`, saved_text(small_hall()).replace("400", "-400")))
   expect tab.is_visible("That file isn't a board from this page, so nothing has changed.")
   drop_file(tab, " ".repeat(max_file_size + 1))
   expect tab.is_visible("That file is too large to be a board, so nothing has changed.")
@@ -63,4 +63,30 @@ test "a saved board that can't be read is owned up to" {
   tab.store(:local, "board", "torn")
   tab.visit("/")
   expect tab.is_visible("The board that was saved here can't be read, so this is the example.")
+}
+
+fn faulty_hall() -> Text {
+  saved_text(small_hall()).replace(`["Grid"]`, `["Gird"]`).replace(`"name":"Bar"`, `"name":"seats"`)
+}
+
+const mended_warning = "This board had to be mended, so check it. "
+  + "Hall needed “Gird”, which isn't on the board, so isn't charged. "
+  + "Lights needed “Gird”, which isn't on the board, so isn't charged. "
+  + "The name seats was used twice, so one is now seats (2)."
+
+test "a saved board that breaks a rule is mended, with a warning that lasts until it's changed" {
+  tab = open_saved(faulty_hall())
+  tab.reload()
+  expect tab.is_visible(mended_warning)
+  expect cards_in(tab, "could") == ["Seats", "seats (2)"] and shown_total(tab) == "£1,560"
+  tab.click("Cut seats (2)")
+  expect shown_total(tab) == "£1,490" and not tab.is_visible(mended_warning)
+}
+
+test "a file that breaks a rule is mended, with a warning that doesn't fade" {
+  tab = open_tab("/")
+  choose(tab, "Open a board…")
+  drop_file(tab, faulty_hall())
+  test_tabs.wait(1m)
+  expect tab.is_visible(mended_warning) and shown_total(tab) == "£1,560"
 }

@@ -1,11 +1,13 @@
 // Ways for the page tests to set up a board, and to read one back from the screen.
-import json
 import test_tabs { BrowserTab, css, open_blank_tab }
 import ./board { Board }
+import ./samples { saved_text }
 
-pub fn open_board(board: Board) -> BrowserTab {
+pub fn open_board(board: Board) -> BrowserTab { open_saved(saved_text(board)) }
+
+pub fn open_saved(text: Str) -> BrowserTab {
   tab = open_blank_tab()
-  tab.store(:local, "board", json.encode(board))
+  tab.store(:local, "board", text)
   tab.visit("/")
   tab
 }

@@ -32,6 +32,10 @@ table Wish       | title: Name        | priority: Priority | cost: Money | value
 }
 
 pub fn example_board() -> Board {
+  build_example() catch _ { panic("the example keeps a board's rules") }
+}
+
+fn build_example() -> Board {
   var board = Board(16_800_000)
   for work in Work.all {
     board.save_groundwork(Groundwork {

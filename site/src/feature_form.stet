@@ -4,8 +4,9 @@ import page
 import text_search
 import unicode
 import widgets/combobox
+import ./board { Refusal }
 import ./costing { Column, Feature, Groundwork, Id, Name, Value, max_value }
-import ./form_parts { FormDialog, PartField, TextField, cost_problem, name_problem }
+import ./form_parts { FormDialog, PartField, Refused, TextField, cost_problem, name_problem }
 import ./groundwork_form { GroundworkForm }
 import ./money { parse_money }
 import ./parts { Part }
@@ -54,6 +55,7 @@ view FeatureForm(original: Feature, on.close) {
   var is_new = session.board.feature(original.id) is none
   var entries = entries_for(original, @is_new)
   var was_sent = false
+  var refusal: Refusal? = none
   var is_adding_groundwork = false
 
   live others = session.board.features.filter(feature => feature.id != original.id)
@@ -62,7 +64,11 @@ view FeatureForm(original: Feature, on.close) {
   fn save() {
     @was_sent = true
     if @name_error is not none { return }
-    session.save_feature(@entries.applied_to(original) else return)
+    session.save_feature(@entries.applied_to(original) else return) catch reason {
+      @refusal = reason
+      return
+    }
+
     on.close()
   }
 
@@ -99,6 +105,7 @@ view FeatureForm(original: Feature, on.close) {
         is_groundwork={false}
         taken={@others.filter_map(feature => feature.part)}
       />
+      <Refused refusal={@refusal}/>
       <footer>
         if not @is_new {
           <button type="button" class="ghost delete" on.click={delete()}>"Delete"</button>

@@ -1,6 +1,7 @@
 // What the forms for a feature and for groundwork have in common.
 import unicode
 import widgets/dialog
+import ./board { Refusal, is_same_name }
 import ./costing { Name }
 import ./money { parse_money }
 import ./parts { Part }
@@ -37,6 +38,16 @@ pub view TextField(label: Str, edit text: Text, problem: Text?, ...input) {
   </div>
 }
 
+table explain(refusal: Refusal) -> Str {
+  :name_is_taken      => "That name is already on the board."
+  :unknown_groundwork => "Some groundwork that it needs is no longer on the board."
+}
+
+// Says why the board didn't take the form's last save.
+pub view Refused(refusal: Refusal?) {
+  if refusal is some(reason) { <p class="alert danger" role="alert">{explain(reason)}</p> }
+}
+
 // `taken` has the parts that the others of its kind stand for.
 pub view PartField(edit part: Part?, is_groundwork: Bool, taken: [Part]) {
   <label>
@@ -56,9 +67,7 @@ pub view PartField(edit part: Part?, is_groundwork: Bool, taken: [Part]) {
 pub fn name_problem(typed: Str, taken: [Name]) -> Text? {
   name = unicode.trim(typed)
   if name.is_blank() { return "Give it a name." }
-  if taken.any(other => unicode.name_key(other) == unicode.name_key(name)) {
-    return "That name is already on the board."
-  }
+  if taken.any(other => is_same_name(other, name)) { return explain(:name_is_taken) }
 
   none
 }

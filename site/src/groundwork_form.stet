@@ -1,8 +1,9 @@
 // The form that adds or changes a piece of groundwork.
 import page
 import unicode
+import ./board { Refusal }
 import ./costing { Groundwork, Id, Name }
-import ./form_parts { FormDialog, PartField, TextField, cost_problem, name_problem }
+import ./form_parts { FormDialog, PartField, Refused, TextField, cost_problem, name_problem }
 import ./money { parse_money }
 import ./parts { Part }
 import ./session
@@ -27,6 +28,7 @@ fn Entries.groundwork(self, id: Id) -> Groundwork? {
 pub view GroundworkForm(original: Groundwork?, on.saved: Id, on.close) {
   var entries = entries_for(original)
   var was_sent = false
+  var refusal: Refusal? = none
 
   live others = session.board.groundwork.filter(work => work.id != original?.id)
   live name_error = name_problem(@entries.name, @others.map(work => work.name))
@@ -35,7 +37,11 @@ pub view GroundworkForm(original: Groundwork?, on.saved: Id, on.close) {
     @was_sent = true
     if @name_error is not none { return }
     work = @entries.groundwork(original?.id else page.uuid()) else return
-    session.save_groundwork(work)
+    session.save_groundwork(work) catch reason {
+      @refusal = reason
+      return
+    }
+
     on.saved(work.id)
     on.close()
   }
@@ -67,6 +73,7 @@ pub view GroundworkForm(original: Groundwork?, on.saved: Id, on.close) {
         is_groundwork={true}
         taken={@others.filter_map(work => work.part)}
       />
+      <Refused refusal={@refusal}/>
       <footer>
         if original is some(work) {
           <button type="button" class="ghost delete" on.click={delete(work)}>"Delete"</button>

@@ -1,8 +1,10 @@
 // Boards for the tests to share, and a slow, plain way to cost one.
+import json
 import random
 import ./board { Board }
 import ./costing { Feature, Groundwork, Id, Priority, Value }
 import ./money { Money }
+import ./saved_board { SavedBoard }
 
 pub fn feature(
   id: Str,
@@ -22,6 +24,8 @@ pub fn board_of(budget: Money, features: [Feature], works: [Groundwork]) -> Boar
   for card in features { board.save_feature(card) }
   board
 }
+
+pub fn saved_text(board: Board) -> Text { json.encode(SavedBoard(board)) }
 
 // The features cost 1,160 and their groundwork 480, so the total is 1,640. Nothing needs the dome.
 pub fn small_hall(budget: Money = 1_500) -> Board {

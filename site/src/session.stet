@@ -7,18 +7,22 @@ import ./costing { Column, Feature, Groundwork, Id }
 import ./example { example_board }
 import ./funding { funding_line }
 import ./money { Currency, Money }
+import ./saved_board { SavedBoard }
 import ./savings { Quote, accept }
 import ./suggestions { Suggestion }
 
 var history = History<Board>.new()
 
 // Undo would erase another tab's work, so its change clears the history.
-live saved = storage.slot("board", example_board(), on.outside_change: @history.clear())
+live saved = storage.slot("board", SavedBoard(example_board()), on.outside_change: @history.clear())
 
-pub live board = @saved.value
+live opened = @saved.value.open()
+
+pub live board = @opened.board
 pub live total = @board.total()
 pub live line = funding_line(@board)
 pub live is_unreadable = @saved.is_unreadable
+pub live repair_warning = @opened.warning()
 pub live can_undo = @history.can_undo()
 pub live can_redo = @history.can_redo()
 
@@ -31,20 +35,26 @@ pub fn outlook_after(cut: Quote) -> Text {
 }
 
 // Saves a change, as one step for Undo.
-fn change<R: Owned>(make_change: pure fn(edit Board) -> R) -> R {
-  (before, outcome) = @saved.change(board => (copy board, make_change(edit board)))
+fn change<R: Owned, E>(make_change: pure fn(edit Board) -> R fails E) -> R fails E {
+  (before, outcome) = @saved.change(newest => {
+    var changed = newest.open().board
+    made = (copy changed, make_change(edit changed))
+    newest = SavedBoard(changed)
+    made
+  })
+
   if before != @board { @history.record(before) }
   outcome
 }
 
 pub fn undo() {
   var earlier = copy @board
-  if @history.undo(edit earlier) { @saved.set(earlier) }
+  if @history.undo(edit earlier) { @saved.set(SavedBoard(earlier)) }
 }
 
 pub fn redo() {
   var later = copy @board
-  if @history.redo(edit later) { @saved.set(later) }
+  if @history.redo(edit later) { @saved.set(SavedBoard(later)) }
 }
 
 pub fn replace_board(other: Board) { change(board => board = copy other) }

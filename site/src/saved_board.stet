@@ -1,0 +1,92 @@
+// A board as it's kept in the browser or in a file. That may have been edited by hand, or saved
+// before a board had all of its rules, so it's mended as it's opened, and not thrown away.
+import json { Json }
+import unicode
+import ./board { Board }
+import ./costing { Feature, Groundwork, Name }
+import ./money { Currency, Money }
+
+const max_repairs_listed = 5
+
+pub type SavedBoard {
+  budget: Money,
+  currency: Currency = :pound,
+  features: List<Feature>,
+  groundwork: List<Groundwork>,
+}
+  // allow(slow-guard): a board is typed in by hand, so it stays small.
+  claim every later in 0..@features.size {
+    every earlier in 0..later { @features[earlier].id != @features[later].id }
+  }
+  // allow(slow-guard): a board is typed in by hand, so it stays small.
+  claim every later in 0..@groundwork.size {
+    every earlier in 0..later { @groundwork[earlier].id != @groundwork[later].id }
+  }
+
+pub SavedBoard is Json
+
+pub fn SavedBoard.new(board: Board) -> SavedBoard {
+  SavedBoard {
+    budget: board.budget,
+    currency: board.currency,
+    features: board.features,
+    groundwork: board.groundwork,
+  }
+}
+
+// `repairs` has a sentence for each thing that had to be changed.
+pub data Opened { board: Board, repairs: List<Text> = [] }
+
+pub fn SavedBoard.open(self) -> Opened {
+  board = Board.from_lists(@budget, @currency, @features, @groundwork) else return @mended()
+  Opened { board }
+}
+
+pub proof fn a_board_that_the_page_saves_is_never_mended(board: Board) {
+  claim if SavedBoard(board).open() returns opened { identical(opened, Opened { board }) }
+}
+
+fn SavedBoard.mended(self) -> Opened {
+  var features = @features, groundwork = @groundwork, repairs = List<Text>()
+  for at, name in told_apart(@features.map(feature => feature.name), edit repairs) {
+    features[at].name = name
+  }
+
+  for at, name in told_apart(@groundwork.map(work => work.name), edit repairs) {
+    groundwork[at].name = name
+  }
+
+  // These come first in the warning, since they may mean that the total is too low.
+  var uncharged = List<Text>()
+  known = @groundwork.map(work => work.id)
+  for edit feature in features {
+    for need in feature.needs.filter(id => not known.has(id)) {
+      uncharged.push("{feature.name} needed “{need}”, which isn't on the board, so isn't charged.")
+    }
+
+    feature.needs.retain(id => known.has(id))
+  }
+
+  board = Board.from_lists(@budget, @currency, features, groundwork)
+    else panic("a mended board keeps every rule")
+  Opened { board, repairs: uncharged + repairs }
+}
+
+// Numbers each name that repeats an earlier one, and leaves all the others as they are.
+fn told_apart(names: [Name], edit repairs: List<Text>) -> List<Name> {
+  var taken = Set.of(names.map(name => unicode.name_key(name))), seen = Set<Text>()
+  names.map(name => {
+    if seen.add(unicode.name_key(name)) { return name }
+    var number = 2
+    while not taken.add(unicode.name_key("{name} ({number})")) { number += 1 }
+    repairs.push("The name {name} was used twice, so one is now {name} ({number}).")
+    Name("{name} ({number})")
+  })
+}
+
+pub fn Opened.warning(self) -> Text? {
+  if @repairs.is_empty() { return none }
+  listed = @repairs[..min(@repairs.size, max_repairs_listed)]
+  rest = if listed.size < @repairs.size { " And {@repairs.size - listed.size} more." } else { "" }
+  "This board had to be mended, so check it. {listed.join(" ")}{rest}"
+}

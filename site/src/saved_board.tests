@@ -1,0 +1,66 @@
+import ./samples { Sketch, feature, groundwork, saved_text, small_hall }
+
+fn opened(text: Str) -> Opened? { json.try_decode<SavedBoard>(text)?.open() }
+
+test "a board that lists something twice can't be read" {
+  saved = saved_text(small_hall())
+  expect opened(saved) == Opened { board: small_hall() }
+  expect opened(saved.replace(`"id":"Dome"`, `"id":"Pit"`)) is none
+  expect opened(saved.replace(`"id":"Bar"`, `"id":"Lift"`)) is none
+}
+
+test "a board reads back as it was saved" (sketch: Sketch, currency: Currency) {
+  var board = sketch.board()
+  board.currency = currency
+  expect opened(saved_text(board)) == Opened { board }
+}
+
+test "a need for groundwork that isn't there is named and dropped, and the others are kept" {
+  text = `{"budget":9,"groundwork":[{"id":"pit","name":"Pit","cost":400},`
+    + `{"id":"grid","name":"Grid","cost":80}],"features":[{"id":"lift","name":"Lift",`
+    + `"cost":30,"value":5,"priority":"should","needs":["pti","grid"]}]}`
+  found = opened(text) else panic("it should open")
+  expect found.repairs == ["Lift needed “pti”, which isn't on the board, so isn't charged."]
+  expect found.board.features[0].needs == ["grid"] and found.board.total() == 110
+}
+
+fn named(names: [Name]) -> SavedBoard {
+  SavedBoard {
+    budget: 7,
+    currency: :euro,
+    features: List.filled_by(names.size, at => Feature {
+      ..feature("f{at}", :could, 1, 1, needs: ["w{at}"]),
+      name: names[at],
+    }),
+    groundwork: List.filled_by(names.size, at => Groundwork {
+      ..groundwork("w{at}", 10),
+      name: names[at],
+    }),
+  }
+}
+
+test "a repeated name gets a number that nothing else has" {
+  found = named(["Café", "CAFÉ", "café (2)", "Café", "Bar", "Bar"]).open()
+  expected = "Café, CAFÉ (3), café (2), Café (4), Bar, Bar (2)"
+  expect found.board.features.map(it => it.name).join(", ") == expected
+  expect found.board.groundwork.map(it => it.name).join(", ") == expected
+  expect (found.warning() else "").ends_with("so one is now Café (4). And 1 more.")
+}
+
+table Spelling | text: Name {
+  plain        | "A"
+  lower        | "a"
+  spaced       | " a "
+  second       | "A (2)"
+  other        | "B"
+}
+
+test "mending loses no card and no cost, and says so if it changes anything" (
+  spellings: List<Spelling>,
+  odd: List<Name>,
+) {
+  saved = named(spellings.map(it => it.text) + odd + odd)
+  Opened { board, repairs } = saved.open()
+  expect board.total() == 11 * saved.features.size and (board.budget, board.currency) == (7, :euro)
+  expect repairs.is_empty() == (SavedBoard(board) == saved)
+}
