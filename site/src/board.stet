@@ -38,7 +38,8 @@ pub type Board {
     }
   }
 
-pub type Refusal = name_is_taken | unknown_groundwork
+// Why a feature or a piece of groundwork wasn't saved.
+pub type Refusal = name_is_taken | unknown_groundwork | part_is_taken | deleted
 
 pub fn is_same_name(a: Str, b: Str) -> Bool { unicode.name_key(a) == unicode.name_key(b) }
 

@@ -6,7 +6,7 @@ import unicode
 import widgets/combobox
 import ./board { Refusal }
 import ./costing { Column, Feature, Groundwork, Id, Name, Value, max_value }
-import ./form_parts { FormDialog, PartField, Refused, TextField, cost_problem, name_problem }
+import ./form_parts { FormDialog, FormNotice, PartField, TextField, cost_problem, name_problem }
 import ./groundwork_form { GroundworkForm }
 import ./money { parse_money }
 import ./parts { Part }
@@ -58,13 +58,15 @@ view FeatureForm(original: Feature, on.close) {
   var refusal: Refusal? = none
   var is_adding_groundwork = false
 
+  live newest = session.board.feature(original.id)
   live others = session.board.features.filter(feature => feature.id != original.id)
   live name_error = name_problem(@entries.name, @others.map(feature => feature.name))
 
   fn save() {
     @was_sent = true
     if @name_error is not none { return }
-    session.save_feature(@entries.applied_to(original) else return) catch reason {
+    edited = @entries.applied_to(original) else return
+    session.save_feature(if @is_new { none } else { original }, edited) catch reason {
       @refusal = reason
       return
     }
@@ -72,8 +74,8 @@ view FeatureForm(original: Feature, on.close) {
     on.close()
   }
 
-  fn delete() {
-    session.delete_feature(original)
+  fn delete(feature: Feature) {
+    session.delete_feature(feature)
     on.close()
   }
 
@@ -105,10 +107,10 @@ view FeatureForm(original: Feature, on.close) {
         is_groundwork={false}
         taken={@others.filter_map(feature => feature.part)}
       />
-      <Refused refusal={@refusal}/>
+      <FormNotice refusal={@refusal} is_stale={@newest is some(feature) and feature != original}/>
       <footer>
-        if not @is_new {
-          <button type="button" class="ghost delete" on.click={delete()}>"Delete"</button>
+        if @newest is some(feature) {
+          <button type="button" class="ghost delete" on.click={delete(feature)}>"Delete"</button>
         }
         <button type="button" on.click={on.close()}>"Cancel"</button>
         <button class="primary">"Save feature"</button>

@@ -1,4 +1,4 @@
-import test_tabs { css, role }
+import test_tabs { BrowserTab, css, open_tab, role }
 import ./driving { cards_in, on_card, open_board, shown_total }
 import ./samples { small_hall }
 
@@ -67,4 +67,77 @@ test "a deleted feature is gone from every column" {
   tab.click("Delete")
   expect tab.texts(css(".feature h3")) == ["Hall", "Lights", "Lift", "Seats"]
   expect shown_total(tab) == "£1,570"
+}
+
+const changed_note = "This has changed since you opened it. Only what you edit here will be saved."
+
+test "renaming a feature doesn't undo another tab's cut of it" {
+  first = open_tab("/")
+  second = open_tab("/")
+  first.click("Edit Stage lift")
+  expect not first.is_visible(changed_note)
+  second.click("Cut Stage lift")
+  expect first.is_visible(changed_note)
+  first.type("Name", "Piano lift")
+  first.click("Save feature")
+  for tab in [first, second] {
+    expect shown_total(tab) == "£20,020,000"
+    expect cards_in(tab, "cut") == ["Piano lift", "Plaza fountain"]
+  }
+}
+
+// The first tab has Lift's form open.
+fn two_tabs() -> (BrowserTab, BrowserTab) {
+  first = open_board(small_hall())
+  first.click("Edit Lift")
+  (first, open_tab("/"))
+}
+
+test "two tabs that edit different fields of a feature both keep their work" {
+  (first, second) = two_tabs()
+  second.click("Edit Lift")
+  first.type("Name", "Hoist")
+  second.type("Own cost, without groundwork", "35")
+  second.click(role(:button, "Must"))
+  for tab in each([first, second], [second, first]) { tab.click("Save feature") }
+  expect cards_in(first, "must") == ["Hall", "Hoist"] and shown_total(first) == "£1,645"
+}
+
+test "a feature that another tab has deleted isn't brought back" {
+  (first, second) = two_tabs()
+  second.click("Edit Lift")
+  second.click("Delete")
+  first.type("Name", "Hoist")
+  first.click("Save feature")
+  expect first.is_visible("This has been deleted since you opened it, so it wasn't saved.")
+  expect first.value("Name") == "Hoist" and not first.is_visible("Delete")
+  expect cards_in(second, "should") == ["Lights"]
+}
+
+test "groundwork that another tab has deleted isn't needed again" {
+  (first, second) = two_tabs()
+  first.type(css("#needs"), "do")
+  first.click(role(:option, "Dome · £900"))
+  for name in ["Pit", "Dome"] {
+    second.click("Edit groundwork {name}")
+    second.click("Delete")
+  }
+
+  first.type("Name", "Hoist")
+  first.click("Save feature")
+  expect on_card(second, "Hoist", ".effect") == ["Cut saves £30"]
+  saved = first.stored(:local, "board") else panic("the board is saved")
+  expect saved.contains("Grid") and not saved.contains("Pit") and not saved.contains("Dome")
+}
+
+test "a part of the drawing that another tab has just taken is refused" {
+  (first, second) = two_tabs()
+  second.click("Edit Bar")
+  for tab in [first, second] { tab.type("In the drawing", "Café") }
+  for tab in [second, first] { tab.click("Save feature") }
+  expect first.is_visible("Something else has just taken that part of the drawing.")
+  first.type("In the drawing", "Stage lift")
+  first.click("Save feature")
+  expect second.attribute(css("[data-part=cafe]"), "data-tip") == "Bar"
+  expect second.attribute(css("[data-part=stage_lift]"), "data-tip") == "Lift"
 }

@@ -41,11 +41,19 @@ pub view TextField(label: Str, edit text: Text, problem: Text?, ...input) {
 table explain(refusal: Refusal) -> Str {
   :name_is_taken      => "That name is already on the board."
   :unknown_groundwork => "Some groundwork that it needs is no longer on the board."
+  :part_is_taken      => "Something else has just taken that part of the drawing."
+  :deleted            => "This has been deleted since you opened it, so it wasn't saved."
 }
 
-// Says why the board didn't take the form's last save.
-pub view Refused(refusal: Refusal?) {
-  if refusal is some(reason) { <p class="alert danger" role="alert">{explain(reason)}</p> }
+// Says why the form's last save was refused, or else that what it edits has changed under it.
+pub view FormNotice(refusal: Refusal?, is_stale: Bool) {
+  if refusal is some(reason) {
+    <p class="alert danger" role="alert">{explain(reason)}</p>
+  } else if is_stale {
+    <p class="alert warning" role="status">
+      "This has changed since you opened it. Only what you edit here will be saved."
+    </p>
+  }
 }
 
 // `taken` has the parts that the others of its kind stand for.
@@ -55,7 +63,7 @@ pub view PartField(edit part: Part?, is_groundwork: Bool, taken: [Part]) {
     <select value={edit @part}>
       <option value="">"Not drawn"</option>
       for choice in Part.all {
-        if choice.is_groundwork == is_groundwork and not taken.has(choice) {
+        if choice.is_groundwork == is_groundwork and (choice == @part or not taken.has(choice)) {
           <option value={choice.name}>{choice.label}</option>
         }
       }

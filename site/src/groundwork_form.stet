@@ -3,7 +3,7 @@ import page
 import unicode
 import ./board { Refusal }
 import ./costing { Groundwork, Id, Name }
-import ./form_parts { FormDialog, PartField, Refused, TextField, cost_problem, name_problem }
+import ./form_parts { FormDialog, FormNotice, PartField, TextField, cost_problem, name_problem }
 import ./money { parse_money }
 import ./parts { Part }
 import ./session
@@ -30,6 +30,7 @@ pub view GroundworkForm(original: Groundwork?, on.saved: Id, on.close) {
   var was_sent = false
   var refusal: Refusal? = none
 
+  live newest = session.board.groundwork.first_where(work => work.id == original?.id)
   live others = session.board.groundwork.filter(work => work.id != original?.id)
   live name_error = name_problem(@entries.name, @others.map(work => work.name))
 
@@ -37,7 +38,7 @@ pub view GroundworkForm(original: Groundwork?, on.saved: Id, on.close) {
     @was_sent = true
     if @name_error is not none { return }
     work = @entries.groundwork(original?.id else page.uuid()) else return
-    session.save_groundwork(work) catch reason {
+    session.save_groundwork(original, work) catch reason {
       @refusal = reason
       return
     }
@@ -73,9 +74,9 @@ pub view GroundworkForm(original: Groundwork?, on.saved: Id, on.close) {
         is_groundwork={true}
         taken={@others.filter_map(work => work.part)}
       />
-      <Refused refusal={@refusal}/>
+      <FormNotice refusal={@refusal} is_stale={@newest is some(work) and work != original}/>
       <footer>
-        if original is some(work) {
+        if @newest is some(work) {
           <button type="button" class="ghost delete" on.click={delete(work)}>"Delete"</button>
         }
         <button type="button" on.click={on.close()}>"Cancel"</button>

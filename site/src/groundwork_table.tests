@@ -1,4 +1,4 @@
-import test_tabs { BrowserTab, css, role }
+import test_tabs { BrowserTab, css, open_tab, role }
 import ./driving { on_card, open_board, shown_total }
 import ./samples { small_hall }
 
@@ -66,4 +66,27 @@ test "Escape asks before it throws away what was typed" {
   tab.press("escape")
   tab.click("Discard")
   expect tab.count(role(:dialog)) == 0 and shown_total(tab) == "£1,640"
+}
+
+test "two tabs that edit different fields of some groundwork both keep their work" {
+  first = open_board(small_hall())
+  second = open_tab("/")
+  for tab in [first, second] { tab.click("Edit groundwork Pit") }
+  first.type("Groundwork name", "Well")
+  second.type("Cost", "500")
+  (early, late) = each((first, second), (second, first))
+  early.click("Save groundwork")
+  expect late.has_text(role(:dialog), "This has changed since you opened it.")
+  late.click("Save groundwork")
+  expect rows(first).first() == "Well | £500 | Seats, Lift | Below the line"
+}
+
+test "groundwork that another tab has deleted isn't brought back" {
+  first = open_board(small_hall())
+  second = open_tab("/")
+  for tab in [first, second] { tab.click("Edit groundwork Pit") }
+  second.click("Delete")
+  first.click("Save groundwork")
+  expect first.is_visible("This has been deleted since you opened it, so it wasn't saved.")
+  expect rows(second).size == 2 and not first.is_visible("Delete")
 }

@@ -4,6 +4,7 @@ import extra/undo as undoing { History }
 import widgets/toasts
 import ./board { Board }
 import ./costing { Column, Feature, Groundwork, Id }
+import ./edits { save_feature_form, save_groundwork_form }
 import ./example { example_board }
 import ./funding { funding_line }
 import ./money { Currency, Money }
@@ -63,13 +64,8 @@ pub fn set_currency(currency: Currency) { change(board => board.currency = curre
 
 pub fn set_budget(budget: Money) { change(board => board.budget = budget) }
 
-// A feature that has changed its column goes to the bottom of the new one.
-pub fn save_feature(feature: Feature) {
-  change(board => {
-    has_moved = board.feature(feature.id)?.column() != feature.column()
-    board.save_feature(feature)
-    if has_moved { board.move(feature.id, feature.column(), none) }
-  })
+pub fn save_feature(original: Feature?, edited: Feature) {
+  change(board => save_feature_form(edit board, original, edited))
 }
 
 pub fn delete_feature(feature: Feature) {
@@ -77,7 +73,9 @@ pub fn delete_feature(feature: Feature) {
   toasts.show("Deleted {feature.name}. Undo brings it back.")
 }
 
-pub fn save_groundwork(work: Groundwork) { change(board => board.save_groundwork(work)) }
+pub fn save_groundwork(original: Groundwork?, edited: Groundwork) {
+  change(board => save_groundwork_form(edit board, original, edited))
+}
 
 pub fn delete_groundwork(work: Groundwork) {
   change(board => board.delete_groundwork(work.id))

@@ -1,0 +1,42 @@
+import ./samples { Card, Sketch, feature, small_hall }
+
+fn as_feature(card: Card, id: Id) -> Feature {
+  needs = Set.of(card.needs.map(work => "{work.name}")).keys()
+  Feature { ..feature(id, card.priority, card.cost, card.value, needs: needs), is_cut: card.is_cut }
+}
+
+fn shown(card: Feature) -> Text {
+  "{card.name} {card.cost} {card.value} {card.column().name} {Set.of(card.needs).keys().sorted().join("+")}"
+}
+
+test "on a board that hasn't changed, a form saves all that it shows" (sketch: Sketch, card: Card) {
+  var board = sketch.board()
+  edited = as_feature(card, each("f0", "new"))
+  save_feature_form(edit board, sketch.board().feature(edited.id), edited)
+  expect board.feature(edited.id).map(shown) == shown(edited)
+  expect board.features.filter(it => it.id != edited.id)
+    == sketch.board().features.filter(it => it.id != edited.id)
+}
+
+test "an untouched form changes nothing, however old it is" (sketch: Sketch, card: Card) {
+  var board = sketch.board()
+  stale = as_feature(card, (board.features.first() else return).id)
+  save_feature_form(edit board, stale, stale)
+  expect board == sketch.board()
+}
+
+test "two forms' changes to a feature's needs are combined" {
+  var board = small_hall()
+  lift = feature("Lift", :should, 30, 5, needs: ["Pit"])
+  save_feature_form(edit board, lift, Feature { ..lift, needs: ["Grid"] })
+  save_feature_form(edit board, lift, Feature { ..lift, needs: ["Pit", "Grid", "Dome"] })
+  expect board.feature("Lift") == Feature { ..lift, needs: ["Grid", "Dome"] }
+}
+
+test "if two forms edit the same field, the later one wins" {
+  var board = small_hall()
+  pit = small_hall().groundwork[0]
+  save_groundwork_form(edit board, pit, Groundwork { ..pit, name: "Well", cost: 1 })
+  save_groundwork_form(edit board, pit, Groundwork { ..pit, cost: 2 })
+  expect board.groundwork[0] == Groundwork { ..pit, name: "Well", cost: 2 }
+}
