@@ -3,16 +3,43 @@ import widgets/shortcuts
 import widgets/toasts
 import widgets/tooltips
 import ./advice { Advice }
+import ./board
 import ./board_menu { BoardOpener }
 import ./columns { Columns }
 import ./cost_bar { CostBar }
+import ./example
 import ./feature_form { FeatureEditor }
 import ./groundwork_table { GroundworkTable }
 import ./hall { Hall }
 import ./session
+import ./suggestions
 import ./summary { Summary }
 import ./toolbar { RunningTotal, Toolbar }
 import ./trial { TrialTray }
+
+// These hold for every handler on the page, including any that's added later.
+//
+// Whatever is saved is one of the session's changes, or the undoing of one.
+claim never uses Storage.set except [session.change, session.undo, session.redo]
+
+claim never uses session.change except [
+  session.follow, session.restore, session.move, session.save_feature, session.delete_feature,
+  session.save_groundwork, session.delete_groundwork, session.set_budget, session.set_currency,
+  session.replace_board,
+]
+
+// So a button can cut cards only by `session.follow`, which checks the quote and spares the musts.
+claim never uses board.Board.cut except [
+  suggestions.follow,
+  board.Board.move,
+  example.example_board,
+]
+
+// The other ways to take a card out of the design belong to dragging, its form and the menu.
+claim never uses session.move except [columns.drop_card]
+claim never uses session.save_feature except [feature_form.FeatureForm]
+claim never uses session.delete_feature except [feature_form.FeatureForm]
+claim never uses session.replace_board except [board_menu.start_again, board_menu.OpenDialog]
 
 type Command = undo | redo
 

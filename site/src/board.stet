@@ -37,6 +37,12 @@ pub type Board {
       not is_same_name(@groundwork[earlier].name, @groundwork[later].name)
     }
   }
+  // No other method takes a card out of the design, or makes a must any less than that.
+  claim every pub method except [cut, move, save_feature, delete_feature] {
+    @features.size == old @features.size and every at, was in old @features {
+      @features[at].id == was.id and (was.is_cut or @features[at].column() == was.column())
+    }
+  }
 
 // Why a feature or a piece of groundwork wasn't saved.
 pub type Refusal = name_is_taken | unknown_groundwork | part_is_taken | deleted

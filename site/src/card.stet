@@ -6,6 +6,7 @@ import ./feature_form { edit_feature }
 import ./savings { Quote, quote }
 import ./session
 import ./spotlight
+import ./suggestions { as_suggestion }
 import ./trial { TrialTick }
 
 pub view Card(feature: Feature, is_unfunded: Bool) {
@@ -77,8 +78,8 @@ view Saving(feature: Feature, offer: Quote) {
       <small>" with {locale.list(offer.freed.map(work => work.name))}"</small>
     }
   </p>
-  if feature.priority != :must {
-    <button class="small" aria-label="Cut {feature.name}" on.click={session.cut(offer)}>
+  if as_suggestion(offer) is some(suggestion) {
+    <button class="small" aria-label="Cut {feature.name}" on.click={session.follow(suggestion)}>
       "Cut"
     </button>
   }

@@ -19,7 +19,7 @@ pub view Columns() {
     @lists,
     feature => feature.id,
     feature => feature.name,
-    on.move: session.move(value.id, Column.all[value.to.list], value.before),
+    on.move: drop_card(value),
   )
   live line = funding_line(as_if_dropped(session.board, @dragging.planned))
 
@@ -44,6 +44,10 @@ pub view Columns() {
       </section>
     }
   </div>
+}
+
+fn drop_card(move: sortable.Move<Id>) {
+  session.move(move.id, Column.all[move.to.list], move.before)
 }
 
 // While a card is held, the line shows where it would fall after the drop.

@@ -84,6 +84,10 @@ pub fn savings_alone(board: Board, ids: [Id]) -> Int {
 pub fn accept(edit board: Board, shown: Quote) -> Bool {
   claim result == (quote(old board, shown.ids()) == shown)
   claim if result { (old board).total() - board.total() == shown.saving }
+  claim if result {
+    identical(board.kept(), (old board).kept_without(shown.ids()))
+  }
+
   claim if not result { identical(board, old board) }
   claim every feature in (old board).kept() {
     board.kept().has(feature) or shown.features.has(feature)

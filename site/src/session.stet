@@ -9,7 +9,7 @@ import ./example { example_board }
 import ./funding { funding_line }
 import ./money { Currency, Money }
 import ./saved_board { SavedBoard }
-import ./savings { Quote, accept }
+import ./savings { Quote }
 import ./suggestions { Suggestion }
 
 var history = History<Board>.new()
@@ -86,20 +86,13 @@ pub fn move(id: Id, column: Column, before: Id?) { change(board => board.move(id
 
 pub fn restore(id: Id) { change(board => board.restore(id)) }
 
-pub fn cut(shown: Quote) {
-  report_cut(shown, change(board => accept(edit board, shown)))
-}
-
 pub fn follow(suggestion: Suggestion) {
-  report_cut(suggestion.quote, change(board => suggestions.follow(edit board, suggestion)))
-}
-
-fn report_cut(shown: Quote, is_done: Bool) {
-  if not is_done {
+  if not change(board => suggestions.follow(edit board, suggestion)) {
     toasts.show("The board has just changed, so nothing was cut.", kind: :warning)
     return
   }
 
+  shown = suggestion.quote
   what = if shown.features is [only] { only.name } else { "{shown.features.size} features" }
   toasts.show("Cut {what}, which saved {amount(shown.saving)}.")
 }

@@ -7,6 +7,16 @@ import ./savings { Quote, accept, quote }
 pub type Suggestion { pub readonly quote: Quote }
   claim every feature in @quote.features { feature.priority != :must }
 
+pub fn as_suggestion(shown: Quote) -> Suggestion? {
+  claim match result {
+    some(suggestion) => identical(suggestion.quote, shown)
+    none => any feature in shown.features { feature.priority == :must }
+  }
+
+  if shown.features.any(feature => feature.priority == :must) { return none }
+  Suggestion { quote: shown }
+}
+
 // The features that a suggestion may cut.
 pub fn negotiable(board: Board) -> List<Feature> {
   board.kept().filter(feature => feature.priority != :must)
@@ -49,6 +59,13 @@ pub fn follow(edit board: Board, suggestion: Suggestion) -> Bool {
   claim every feature in (old board).column(:must) { board.kept().has(feature) }
   claim if result {
     (old board).total() - board.total() == suggestion.quote.saving
+  }
+
+  claim if not result { identical(board, old board) }
+
+  // It cuts the cards that it names, and no others.
+  claim if result {
+    identical(board.kept(), (old board).kept_without(suggestion.quote.ids()))
   }
 
   accept(edit board, suggestion.quote)
