@@ -1,6 +1,6 @@
 import test_tabs { css, open_tab }
 import ./driving { cards_in, open_board, type_budget, shown_total }
-import ./samples { small_hall }
+import ./samples { large_board, small_hall }
 
 with test_tabs
 
@@ -53,4 +53,14 @@ test "a plan that spends the budget exactly isn't said to be over it" {
   tab = open_board(small_hall(budget: 1_570))
   tab.click("Fit the budget")
   expect tab.texts(css(".offer dd")) == ["£70", "£0 to spare"]
+}
+
+test "a plan from a search that was cut short isn't called the best, and leaves what it says" {
+  set_time_limit(120s)
+  tab = open_board(large_board(0))
+  tab.click("Fit the budget")
+  expect tab.texts(css(".offer h3")) == ["Lose less value", "Cut at the line"]
+  leaves = tab.texts(css(".offer dd"))[1]
+  tab.click("Cut these: Lose less value")
+  expect leaves.ends_with(" to spare") and tab.texts(css(".summary h2")) == [leaves]
 }

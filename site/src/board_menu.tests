@@ -56,6 +56,9 @@ test "another currency changes the sign and not the amounts" {
   choose(tab, "Currency sign")
   tab.click("€ Euros")
   expect shown_total(tab) == "€1,640" and tab.value("Budget") == "€1,500"
+  choose(tab, "Start an empty board")
+  tab.click("Replace")
+  expect shown_total(tab) == "€0"
 }
 
 test "a saved board that can't be read is owned up to" {

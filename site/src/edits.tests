@@ -40,3 +40,13 @@ test "if two forms edit the same field, the later one wins" {
   save_groundwork_form(edit board, pit, Groundwork { ..pit, cost: 2 })
   expect board.groundwork[0] == Groundwork { ..pit, name: "Well", cost: 2 }
 }
+
+test "groundwork can't be given a part that other groundwork has just taken" {
+  var board = small_hall()
+  (pit, dome) = (small_hall().groundwork[0], small_hall().groundwork[2])
+  save_groundwork_form(edit board, dome, Groundwork { ..dome, part: :roof })
+  expect save_groundwork_form(edit board, pit, Groundwork {
+    ..pit,
+    part: :roof,
+  }) fails Refusal.part_is_taken
+}

@@ -33,6 +33,16 @@ test "two pairs that fall short may be a group when they're joined" {
     == ["A+B+C 480 300"]
 }
 
+test "a group that already saves far more isn't extended" {
+  features = [
+    feature("A", :could, 10, 1, needs: ["X"]),
+    feature("B", :could, 10, 1, needs: ["X", "Y"]),
+    feature("C", :could, 10, 1, needs: ["Y"]),
+  ]
+  expect summary(board_of(0, features, [groundwork("X", 90), groundwork("Y", 80)]))
+    == ["A+B 110 20", "B+C 100 20"]
+}
+
 test "the group that gains most comes first" {
   var board = small_hall()
   board.save_feature(feature("Stars", :could, 5, 1, needs: ["Dome"]))

@@ -66,10 +66,10 @@ pub fn Sketch.board(self) -> Board {
 
 // A board that's too tangled to search in full. Each of its features needs up to two pieces of
 // groundwork, and its budget is 80% of its total.
-pub fn large_board(seed: Size, size: Size = 100) -> Board {
+pub fn large_board(seed: Size) -> Board {
   var dice = random.new(seed)
-  works = List.filled_by(size / 4, at => groundwork("w{at}", 1_000 * (200 + dice.below(1_300))))
-  features = List.filled_by(size, at => {
+  works = List.filled_by(25, at => groundwork("w{at}", 1_000 * (200 + dice.below(1_300))))
+  features = List.filled_by(100, at => {
     needs = List.filled_by(dice.below(3), _ => "w{dice.below(works.size)}")
     priority: Priority = if at % 10 == 0 { :must } else if at % 2 == 0 { :should } else { :could }
     feature("f{at}", priority, 1_000 * (50 + dice.below(900)), 1 + dice.below(10), needs: needs)
