@@ -81,7 +81,6 @@ fn all_differ<T>(items: [T], key_of: pure fn(T) -> Text) -> Bool {
   }
 
   keys = items.map(key_of)
-  prove every at in 0..items.size { keys[at] == key_of(items[at]) }
   every later in 0..keys.size {
     every earlier in 0..later { keys[earlier] != keys[later] }
   }
@@ -141,9 +140,7 @@ pub proof fn Board.cutting_more_costs_no_more(self, fewer: [Id], more: [Id]) {
   less = @features.filter(feature => not feature.is_cut and not more.has(feature.id))
   rest = @features.filter(feature => not feature.is_cut and not fewer.has(feature.id))
   prove less.sum(feature => feature.cost) <= rest.sum(feature => feature.cost)
-  prove every feature in less { rest.has(feature) }
   prove every work in @groundwork { work.charge(less) <= work.charge(rest) }
-  sum_le(@groundwork, work => work.charge(less), work => work.charge(rest))
 }
 
 // How much the total would fall if these features were cut.

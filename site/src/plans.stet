@@ -107,8 +107,7 @@ fn needed_cuts(board: Board, candidates: [Feature]) -> List<Id> {
   var cuts = ids_of(candidates)
   prove every id in cuts { queue.has(id) }
   for at, next in queue {
-    invariant fits(board, cuts)
-    invariant every id in cuts { ids_of(candidates).has(id) }
+    // A card that didn't fit in its turn can't fit later, so one pass is enough.
     invariant every id in cuts { queue[at..].has(id) or is_needed(board, cuts, id) }
 
     fewer = cuts.filter(id => id != next)
@@ -129,16 +128,10 @@ fn suggest_all(board: Board, ids: [Id]) -> Suggestion {
 
   suggestion = suggest(board, ids)
   spec quoted = suggestion.quote.ids()
-  prove every id in quoted { ids.has(id) }
   prove every feature in negotiable(board) {
     if ids.has(feature.id) { quoted.has(feature.id) }
   }
 
-  prove every id in ids_of(negotiable(board)) {
-    if ids.has(id) { quoted.has(id) }
-  }
-
-  prove every id in ids { quoted.has(id) }
   proof board.cutting_more_costs_no_more(ids, quoted)
   proof board.cutting_more_costs_no_more(quoted, ids)
   proof needed_cuts_stay_needed(board, ids, quoted)

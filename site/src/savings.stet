@@ -41,10 +41,6 @@ proof fn other_ids_change_nothing(board: Board, ids: [Id]) {
   spec quoted_ids = quoted.map(it => it.id)
   claim board.exact_total_without(quoted_ids) == board.exact_total_without(ids)
 
-  prove every feature in board.features {
-    if not feature.is_cut and ids.has(feature.id) { quoted.has(feature) }
-  }
-
   filter_same(
     board.features,
     it => not it.is_cut and not quoted_ids.has(it.id),

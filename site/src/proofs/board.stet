@@ -40,10 +40,7 @@ proof fn restoring_changes_no_costs(features: [Feature], id: Id, groundwork: [Gr
   spec chosen = features.filter(it => not it.is_cut or it.id == id)
   claim exact_cost(after, groundwork) == exact_cost(chosen, groundwork)
 
-  prove after.sum(it => it.cost) == chosen.sum(it => it.cost)
-  prove every work in groundwork { work.charge(after) == work.charge(chosen) } by {
-    prove after.count(it => it.needs.has(work.id)) == chosen.count(it => it.needs.has(work.id))
-  }
+  prove every work in groundwork { work.charge(after) == work.charge(chosen) }
 
   sum_same(groundwork, work => work.charge(after), work => work.charge(chosen))
 }
