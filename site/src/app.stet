@@ -41,6 +41,9 @@ claim never uses session.save_feature except [feature_form.FeatureForm]
 claim never uses session.delete_feature except [feature_form.FeatureForm]
 claim never uses session.replace_board except [board_menu.start_again, board_menu.OpenDialog]
 
+// A saving is announced only after a cut has been made.
+claim before session.report_cut(_) { session.try_to_follow returned true }
+
 type Command = undo | redo
 
 const commands = [

@@ -87,12 +87,18 @@ pub fn move(id: Id, column: Column, before: Id?) { change(board => board.move(id
 pub fn restore(id: Id) { change(board => board.restore(id)) }
 
 pub fn follow(suggestion: Suggestion) {
-  if not change(board => suggestions.follow(edit board, suggestion)) {
+  if try_to_follow(suggestion) {
+    report_cut(suggestion.quote)
+  } else {
     toasts.show("The board has just changed, so nothing was cut.", kind: :warning)
-    return
   }
+}
 
-  shown = suggestion.quote
+fn try_to_follow(suggestion: Suggestion) -> Bool {
+  change(board => suggestions.follow(edit board, suggestion))
+}
+
+fn report_cut(shown: Quote) {
   what = if shown.features is [only] { only.name } else { "{shown.features.size} features" }
   toasts.show("Cut {what}, which saved {amount(shown.saving)}.")
 }
