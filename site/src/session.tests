@@ -1,6 +1,8 @@
-import test_tabs { css, open_tab }
+import json
+import test_tabs { BrowserTab, css, open_tab }
 import ./driving { cards_in, carry, open_board, type_budget, shown_total }
-import ./samples { small_hall }
+import ./samples { feature, saved_text, small_hall }
+import ./saved_board { SavedBoard }
 
 with test_tabs
 
@@ -42,4 +44,22 @@ test "a held card survives another tab's change" {
   second.click("Cut Lights")
   first.press("space")
   expect cards_in(first, "should") == ["Lift"] and cards_in(first, "cut") == ["Lights"]
+}
+
+// Another tab adds a card, and this one isn't told, as happens while it's frozen in the background.
+fn add_shop_unheard(tab: BrowserTab) {
+  text = tab.stored(:local, "board") else panic("the board is saved")
+  var newer = (json.try_decode<SavedBoard>(text) else panic("it can be read")).open().board
+  newer.save_feature(feature("Shop", :could, 7, 1))
+  tab.store(:local, "board", saved_text(newer), is_heard: false)
+}
+
+test "Undo doesn't erase another tab's work that this tab hasn't heard of" {
+  tab = open_board(small_hall())
+  tab.click("Cut Bar")
+  add_shop_unheard(tab)
+  tab.click("Undo")
+  expect cards_in(tab, "could") == ["Seats", "Shop"] and cards_in(tab, "cut") == ["Bar"]
+  expect tab.is_visible("Another tab has changed the board, so there's nothing to undo or redo.")
+  expect tab.is_disabled("Undo") and tab.is_disabled("Redo")
 }
