@@ -63,3 +63,39 @@ test "Undo doesn't erase another tab's work that this tab hasn't heard of" {
   expect tab.is_visible("Another tab has changed the board, so there's nothing to undo or redo.")
   expect tab.is_disabled("Undo") and tab.is_disabled("Redo")
 }
+
+table Change | clicks: List<Text> {
+  undo       | ["Undo"]
+  redo       | ["Redo"]
+  cut        | ["Cut Lights"]
+  group      | ["Cut Seats and Lift together"]
+  restore    | ["Restore Bar"]
+  form       | ["Edit Lift", "Save feature"]
+  delete     | ["Edit Lift", "Delete"]
+  groundwork | ["Edit groundwork Pit", "Delete"]
+  currency   | ["Board menu", "Currency sign", "€ Euros"]
+}
+
+test "whatever is changed, and then undone or redone, another tab's unheard work is kept" {
+  set_time_limit(120s)
+  tab = open_board(small_hall())
+  for step in ["Cut Bar", "Cut Lights", "Undo"] { tab.click(step) }
+  add_shop_unheard(tab)
+  for step in each(Change.all).clicks { tab.click(step) }
+  for key in ["ctrl+z", "ctrl+z", "ctrl+y"] {
+    expect (tab.stored(:local, "board") else "").contains("Shop")
+    tab.press(key)
+  }
+
+  expect cards_in(tab, "could").has("Shop")
+}
+
+test "a saving that this tab's board is too old to give is refused, and isn't announced" {
+  tab = open_board(small_hall())
+  var newer = small_hall()
+  newer.cut(["Lift"])
+  tab.store(:local, "board", saved_text(newer), is_heard: false)
+  tab.click("Cut Seats")
+  expect tab.texts(css(".toast")) == ["The board has just changed, so nothing was cut. ×"]
+  expect cards_in(tab, "cut") == ["Lift"] and shown_total(tab) == "£1,610"
+}
