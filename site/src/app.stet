@@ -19,8 +19,11 @@ import ./trial { TrialTray }
 
 // These hold for every handler on the page, including any that's added later.
 //
-// Whatever is saved is one of the session's changes, or the undoing of one.
-claim never uses Storage.set except [session.change, session.undo, session.redo]
+// Whatever is saved starts from the newest saved board, and is one of the session's changes or the
+// undoing of one.
+claim never uses Storage.set except [session.save]
+claim never uses session.save except [session.change, session.step_to]
+claim never uses session.step_to except [session.undo, session.redo]
 
 claim never uses session.change except [
   session.follow, session.restore, session.move, session.save_feature, session.delete_feature,

@@ -35,27 +35,43 @@ pub fn outlook_after(cut: Quote) -> Text {
   if excess > 0 { "{amount(excess)} over budget" } else { "{amount(-excess)} to spare" }
 }
 
-// Saves a change, as one step for Undo.
-fn change<R: Owned, E>(make_change: pure fn(edit Board) -> R fails E) -> R fails E {
-  (before, outcome) = @saved.change(newest => {
+// Changes the newest saved board, which this tab may not have heard of, and gives it as it was.
+fn save<R: Owned, E>(make_change: pure fn(edit Board) -> R fails E) -> (Board, R) fails E {
+  @saved.change(newest => {
     var changed = newest.open().board
     made = (copy changed, make_change(edit changed))
     newest = SavedBoard(changed)
     made
   })
+}
 
+// Saves a change, as one step for Undo.
+fn change<R: Owned, E>(make_change: pure fn(edit Board) -> R fails E) -> R fails E {
+  (before, outcome) = save(make_change)
   if before != @board { @history.record(before) }
   outcome
 }
 
 pub fn undo() {
   var earlier = copy @board
-  if @history.undo(edit earlier) { @saved.set(SavedBoard(earlier)) }
+  if @history.undo(edit earlier) { step_to(earlier) }
 }
 
 pub fn redo() {
   var later = copy @board
-  if @history.redo(edit later) { @saved.set(SavedBoard(later)) }
+  if @history.redo(edit later) { step_to(later) }
+}
+
+// The history leads only from the board that this tab has seen.
+fn step_to(target: Board) {
+  seen = copy @board
+  (newest, _) = save(board => if board == seen { board = copy target })
+  if newest != seen {
+    toasts.show(
+      "Another tab has changed the board, so there's nothing to undo or redo.",
+      kind: :warning,
+    )
+  }
 }
 
 pub fn replace_board(other: Board) { change(board => board = copy other) }
