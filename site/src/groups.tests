@@ -66,3 +66,12 @@ test "any cut that saves far more has a reported group in it" (sketch: Sketch) {
     }
   }
 }
+
+// Any seven of the eight fall short, and there are more ways to join them than the search tries.
+test "a stage that shares different groundwork with each of eight features makes one group" {
+  works = List.filled_by(8, at => groundwork("w{at}", 110_000))
+  stage = feature("Stage", :should, 900_000, 5, needs: works.map(work => work.id))
+  others = List.filled_by(8, at => feature("f{at}", :could, 100_000, 1, needs: ["w{at}"]))
+  expect summary(board_of(0, [stage] + others, works))
+    == ["Stage+f0+f1+f2+f3+f4+f5+f6+f7 2580000 1700000"]
+}
