@@ -1,3 +1,5 @@
+import random
+import ./costing { Feature, Groundwork }
 import ./money { Money }
 import ./samples { Sketch, board_of, feature, groundwork, plain_total, possible_cuts, small_hall }
 
@@ -74,4 +76,31 @@ test "a stage that shares different groundwork with each of eight features makes
   others = List.filled_by(8, at => feature("f{at}", :could, 100_000, 1, needs: ["w{at}"]))
   expect summary(board_of(0, [stage] + others, works))
     == ["Stage+f0+f1+f2+f3+f4+f5+f6+f7 2580000 1700000"]
+}
+
+type TangleSize = Int where 2 <= it <= 24
+
+// Each tangle is a tree of features, with a piece of groundwork for each branch. It's priced so
+// that cutting all of it saves exactly half as much again, and cutting any part of it falls short.
+test "each tangle that saves far more is a group, whatever its size and shape" (
+  sizes: [TangleSize; 2],
+  seed: Size,
+) {
+  var dice = random.new(seed), features = List<Feature>(), works = List<Groundwork>()
+  var expected = List<List<Id>>()
+  for tangle, size in sizes {
+    unit = 1 + dice.below(each(10, 10_000_000, 10_000_000_000))
+    var cards =
+      List.filled_by(size, at => feature("f{tangle}.{at}", :could, 2 * (size - 1) * unit, 1))
+    for at in 1..size {
+      works.push(groundwork("w{tangle}.{at}", size * unit))
+      for user in [at, dice.below(at)] { cards[user].needs.push("w{tangle}.{at}") }
+    }
+
+    expected.push(ids_of(cards))
+    features.append(cards)
+  }
+
+  groups = find_groups(board_of(0, features, works))
+  expect groups.map(group => group.suggestion.quote.ids()).sorted() == expected
 }
