@@ -3,9 +3,10 @@ import ./board { Board }
 import ./costing { Id, ids_of }
 import ./savings { exact_savings_alone, savings_alone }
 import ./suggestions { Suggestion, suggest }
+import ./tangles { Shared, tangled_cuts }
 
 // Overlapping groups can be joined in very many ways, and the search runs after every change.
-const max_joined_groups = 200
+const usual_max_joins = 200
 
 // `alone` is the sum of what each of the features would save if only it were cut.
 pub data Group { suggestion: Suggestion, alone: Int }
@@ -26,11 +27,12 @@ spec fn Group.is_true_of(self, board: Board) -> Bool {
 }
 
 // The groups, starting with the one that gains most by being cut together.
-pub fn find_groups(board: Board) -> List<Group> {
+pub fn find_groups(board: Board, max_joins: Size = usual_max_joins) -> List<Group> {
   claim every group in result { group.saves_far_more() }
   claim every group in result { group.is_true_of(board) }
 
-  sharers = sharers_of_groundwork(board)
+  pieces = shared_groundwork(board)
+  sharers = Set.of(pieces.map(piece => piece.users)).keys()
   var candidates = copy sharers, found = List<Group>(), next = 0
   while candidates.get(next) is some(ids) {
     invariant every group in found { group.saves_far_more() and group.is_true_of(board) }
@@ -41,12 +43,24 @@ pub fn find_groups(board: Board) -> List<Group> {
     } else {
       // It may yet get there with the features that share its other groundwork.
       for joined in joins(ids, sharers) {
-        is_full = candidates.size >= sharers.size + max_joined_groups
+        is_full = candidates.size >= sharers.size + max_joins
         if not is_full and not candidates.has(joined) { candidates.push(joined) }
       }
     }
 
     next += 1
+  }
+
+  // If the joining gave up, there may still be groups among the features that aren't in one.
+  grouped = Set.of(found.flat_map(group => group.suggestion.quote.ids()))
+  for ids in tangled_cuts(
+    board,
+    pieces.filter(piece => not piece.users.any(id => grouped.has(id))),
+  ) {
+    invariant every group in found { group.saves_far_more() and group.is_true_of(board) }
+
+    group = group_of(board, ids)
+    if group.saves_far_more() { found.push(group) }
   }
 
   found.sorted_by(group => group.alone - group.together())
@@ -57,14 +71,13 @@ fn group_of(board: Board, ids: [Id]) -> Group {
   Group { suggestion, alone: savings_alone(board, suggestion.quote.ids()) }
 }
 
-// For each piece of groundwork that several features need and no must does, those features' ids.
-fn sharers_of_groundwork(board: Board) -> List<List<Id>> {
-  var found = List<List<Id>>()
+// The groundwork that several features need and no must does.
+fn shared_groundwork(board: Board) -> List<Shared> {
+  var found = List<Shared>()
   for work in board.groundwork {
     users = board.kept().filter(feature => feature.needs.has(work.id))
     if users.size < 2 or users.any(feature => feature.priority == :must) { continue }
-    ids = ids_of(users).sorted()
-    if not found.has(ids) { found.push(ids) }
+    found.push(Shared { cost: work.cost, users: ids_of(users).sorted() })
   }
 
   found

@@ -104,3 +104,29 @@ test "each tangle that saves far more is a group, whatever its size and shape" (
   groups = find_groups(board_of(0, features, works))
   expect groups.map(group => group.suggestion.quote.ids()).sorted() == expected
 }
+
+// Nine coulds share eight pieces of groundwork, which is cheap enough that pairs mostly fall short.
+fn knot(seed: Size) -> Board {
+  var dice = random.new(seed)
+  works = List.filled_by(8, at => groundwork("w{at}", dice.below(9)))
+  var features = List.filled_by(9, at => feature("f{at}", :could, dice.below(20), 1))
+  for work in works {
+    for _ in 0..2 + dice.below(2) { features[dice.below(9)].needs.push(work.id) }
+  }
+
+  board_of(0, features, works)
+}
+
+test "however soon the joining gives up, any cut that saves far more overlaps a group" (
+  sketch: Sketch,
+  seed: Size,
+) {
+  board = if each(true, false) { knot(seed) } else { sketch.board() }
+  total = plain_total(board)
+  alone = Map.of(board.features, it => (it.id, total - plain_total(board, without: [it.id])))
+  grouped = find_groups(board, max_joins: each(0, 3)).flat_map(it => it.suggestion.quote.ids())
+  for ids in possible_cuts(board).filter(cut => not cut.any(id => grouped.has(id))) {
+    (together, apart) = (total - plain_total(board, without: ids), ids.sum(id => alone[id]))
+    expect together == apart or 2 * together < 3 * apart
+  }
+}
