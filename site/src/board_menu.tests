@@ -93,3 +93,12 @@ test "a file that breaks a rule is mended, with a warning that doesn't fade" {
   test_tabs.wait(1m)
   expect tab.is_visible(mended_warning) and shown_total(tab) == "£1,560"
 }
+
+test "putting one mended card right doesn't hide that another's groundwork is uncharged" {
+  tab = open_saved(faulty_hall())
+  tab.click("Edit Hall")
+  tab.type(css("#needs"), "gr")
+  tab.click(role(:option, "Grid · £80"))
+  tab.click("Save feature")
+  expect tab.has_text(css("body"), "Lights needed “Gird”")
+}
