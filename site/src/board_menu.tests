@@ -1,6 +1,6 @@
 import test_tabs { BrowserTab, css, open_blank_tab, open_tab, role }
 import ./driving { cards_in, open_board, open_saved, shown_total }
-import ./samples { saved_text, small_hall }
+import ./samples { board_of, feature, groundwork, saved_text, small_hall }
 
 with test_tabs
 
@@ -101,4 +101,28 @@ test "putting one mended card right doesn't hide that another's groundwork is un
   tab.click(role(:option, "Grid · £80"))
   tab.click("Save feature")
   expect tab.has_text(css("body"), "Lights needed “Gird”")
+}
+
+test "every card that lost a need is named, wherever the board came from and whatever is done next" {
+  set_time_limit(120s)
+  cards = List.filled_by(7, at => feature("f{at}", :could, 1, 1, needs: ["Pit"]))
+  text = saved_text(board_of(0, cards, [groundwork("Pit", 400)])).replace(`["Pit"]`, `["Pti"]`)
+  is_file = each(true, false)
+  tab = if is_file { open_tab("/") } else { open_saved(text) }
+  if is_file {
+    choose(tab, "Open a board…")
+    drop_file(tab, text)
+  }
+
+  for step in each(
+    [],
+    ["Cut f0"],
+    ["Cut f0", "Undo"],
+    ["Board menu", "Start an empty board", "Replace", "Undo"],
+  ) {
+    tab.click(step)
+  }
+
+  tab.reload()
+  for card in cards { expect tab.has_text(css("body"), "{card.name} needed “Pti”") }
 }
