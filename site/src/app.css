@@ -5,6 +5,9 @@
 .brand-and-total { display: flex; flex-wrap: wrap; align-items: center; gap: 0.125rem 1rem; padding-block: 0.25rem }
 h1 { margin: 0; font: 700 1.25rem/1.1 var(--font-heading); letter-spacing: 0 }
 
+.repairs { display: grid; justify-items: start; gap: 0.375rem; overflow-wrap: anywhere }
+.repairs > * { margin: 0 }
+
 .overview { display: flex; align-items: end; gap: 2rem }
 .standing { flex: 1; min-width: 0; padding-block: 0.75rem 1rem }
 

@@ -28,7 +28,7 @@ claim never uses session.step_to except [session.undo, session.redo]
 claim never uses session.change except [
   session.follow, session.restore, session.move, session.save_feature, session.delete_feature,
   session.save_groundwork, session.delete_groundwork, session.set_budget, session.set_currency,
-  session.replace_board,
+  session.replace_board, session.dismiss_repairs,
 ]
 
 // So a button can cut cards only by `session.follow`, which checks the quote and spares the musts.
@@ -79,9 +79,7 @@ view Page() {
           "The board that was saved here can't be read, so this is the example."
         </p>
       }
-      if session.repair_warning is some(warning) {
-        <p class="alert warning" role="alert">{warning}</p>
-      }
+      if not session.opened.repairs.is_empty() { <Repairs/> }
       <section class="overview dark" aria-label="Budget and total">
         <div class="standing"><Summary/><CostBar/></div>
         <Hall/>
@@ -94,5 +92,15 @@ view Page() {
     <dialog.ConfirmDialog/>
     <toasts.ToastList/>
     <tooltips.Tooltips/>
+  </div>
+}
+
+view Repairs() {
+  <div class="alert warning repairs" role="alert">
+    <p>"This board had to be mended, so check it."</p>
+    <ul>
+      for at, repair in session.opened.repairs key at { <li>{repair}</li> }
+    </ul>
+    <button class="small" on.click={session.dismiss_repairs()}>"I've checked these"</button>
   </div>
 }

@@ -5,11 +5,10 @@ import json
 import uploads
 import widgets/dialog
 import widgets/menus
-import widgets/toasts
 import ./board { Board }
 import ./example { example_board }
 import ./money { Currency }
-import ./saved_board { SavedBoard }
+import ./saved_board { Opened, SavedBoard }
 import ./session
 
 // This is room for hundreds of features. Many thousands would leave the page too slow to use.
@@ -44,7 +43,7 @@ pub view BoardMenu() {
 }
 
 fn download() {
-  Files.download(File([json.pretty(json.encode(SavedBoard(session.board)))], "board.json"))
+  Files.download(File([json.pretty(json.encode(SavedBoard(session.opened)))], "board.json"))
 }
 
 fn emptied(board: Board) -> Board {
@@ -60,7 +59,7 @@ action start_again(fresh: Board) {
   detail = "Undo brings it back, but only until you leave the page."
   if not has_work
       or await dialog.confirm("Replace this board?", detail: detail, accept: "Replace") {
-    session.replace_board(fresh)
+    session.replace_board(Opened { board: fresh })
   }
 }
 
@@ -79,9 +78,7 @@ view OpenDialog(on.close) {
       @problem = "That file is too large to be a board, so nothing has changed."
     } else if await Files.read_text(file) is some(text)
         and json.try_decode<SavedBoard>(text) is some(saved) {
-      opened = saved.open()
-      session.replace_board(opened.board)
-      if opened.warning() is some(warning) { toasts.show(warning, kind: :warning, duration: 0s) }
+      session.replace_board(saved.open())
       await on.close()
     } else {
       @problem = "That file isn't a board from this page, so nothing has changed."

@@ -72,18 +72,24 @@ fn faulty_hall() -> Text {
   saved_text(small_hall()).replace(`["Grid"]`, `["Gird"]`).replace(`"name":"Bar"`, `"name":"seats"`)
 }
 
-const mended_warning = "This board had to be mended, so check it. "
-  + "Hall needed “Gird”, which isn't on the board, so isn't charged. "
-  + "Lights needed “Gird”, which isn't on the board, so isn't charged. "
-  + "The name seats was used twice, so one is now seats (2)."
+const repairs: List<Text> = [
+  "Hall needed “Gird”, which isn't on the board, so isn't charged.",
+  "Lights needed “Gird”, which isn't on the board, so isn't charged.",
+  "The name seats was used twice, so one is now seats (2).",
+]
 
-test "a saved board that breaks a rule is mended, with a warning that lasts until it's changed" {
+fn shown_repairs(tab: BrowserTab) -> List<Text> { tab.texts(css(".repairs li")) }
+
+test "a saved board that breaks a rule is mended, with a warning that lasts until it's dismissed" {
   tab = open_saved(faulty_hall())
   tab.reload()
-  expect tab.is_visible(mended_warning)
+  expect shown_repairs(tab) == repairs
   expect cards_in(tab, "could") == ["Seats", "seats (2)"] and shown_total(tab) == "£1,560"
   tab.click("Cut seats (2)")
-  expect shown_total(tab) == "£1,490" and not tab.is_visible(mended_warning)
+  expect shown_total(tab) == "£1,490" and shown_repairs(tab) == repairs
+  tab.click("I've checked these")
+  tab.reload()
+  expect shown_total(tab) == "£1,490" and tab.count(css(".repairs")) == 0
 }
 
 test "a file that breaks a rule is mended, with a warning that doesn't fade" {
@@ -91,7 +97,11 @@ test "a file that breaks a rule is mended, with a warning that doesn't fade" {
   choose(tab, "Open a board…")
   drop_file(tab, faulty_hall())
   test_tabs.wait(1m)
-  expect tab.is_visible(mended_warning) and shown_total(tab) == "£1,560"
+  expect shown_repairs(tab) == repairs and shown_total(tab) == "£1,560"
+  choose(tab, "Download this board")
+  expect tab.downloads()[0].text().contains(repairs[0])
+  tab.click("Undo")
+  expect tab.count(css(".repairs")) == 0
 }
 
 test "putting one mended card right doesn't hide that another's groundwork is uncharged" {

@@ -4,7 +4,7 @@ import random
 import ./board { Board }
 import ./costing { Feature, Groundwork, Id, Priority, Value }
 import ./money { Money }
-import ./saved_board { SavedBoard }
+import ./saved_board { Opened, SavedBoard }
 
 pub fn feature(
   id: Str,
@@ -25,7 +25,7 @@ pub fn board_of(budget: Money, features: [Feature], works: [Groundwork]) -> Boar
   board
 }
 
-pub fn saved_text(board: Board) -> Text { json.encode(SavedBoard(board)) }
+pub fn saved_text(board: Board) -> Text { json.encode(SavedBoard(Opened { board })) }
 
 // The features cost 1,160 and their groundwork 480, so the total is 1,640. Nothing needs the dome.
 pub fn small_hall(budget: Money = 1_500) -> Board {

@@ -6,13 +6,13 @@ import ./board { Board }
 import ./costing { Feature, Groundwork, Name }
 import ./money { Currency, Money }
 
-const max_repairs_listed = 5
-
+// `repairs` are those that nobody has checked yet. The faults are gone, so they're all that's left.
 pub type SavedBoard {
   budget: Money,
   currency: Currency = :pound,
   features: List<Feature>,
   groundwork: List<Groundwork>,
+  repairs: List<Text> = [],
 }
   // allow(slow-guard): a board is typed in by hand, so it stays small.
   claim every later in 0..@features.size {
@@ -25,12 +25,13 @@ pub type SavedBoard {
 
 pub SavedBoard is Json
 
-pub fn SavedBoard.new(board: Board) -> SavedBoard {
+pub fn SavedBoard.new(opened: Opened) -> SavedBoard {
   SavedBoard {
-    budget: board.budget,
-    currency: board.currency,
-    features: board.features,
-    groundwork: board.groundwork,
+    budget: opened.board.budget,
+    currency: opened.board.currency,
+    features: opened.board.features,
+    groundwork: opened.board.groundwork,
+    repairs: opened.repairs,
   }
 }
 
@@ -39,11 +40,11 @@ pub data Opened { board: Board, repairs: List<Text> = [] }
 
 pub fn SavedBoard.open(self) -> Opened {
   board = Board.from_lists(@budget, @currency, @features, @groundwork) else return @mended()
-  Opened { board }
+  Opened { board, repairs: @repairs }
 }
 
-pub proof fn a_board_that_the_page_saves_is_never_mended(board: Board) {
-  claim if SavedBoard(board).open() returns opened { identical(opened, Opened { board }) }
+pub proof fn a_board_that_the_page_saves_is_never_mended(before: Opened) {
+  claim if SavedBoard(before).open() returns after { identical(after, before) }
 }
 
 fn SavedBoard.mended(self) -> Opened {
@@ -69,7 +70,7 @@ fn SavedBoard.mended(self) -> Opened {
 
   board = Board.from_lists(@budget, @currency, features, groundwork)
     else panic("a mended board keeps every rule")
-  Opened { board, repairs: uncharged + repairs }
+  Opened { board, repairs: @repairs + uncharged + repairs }
 }
 
 // Numbers each name that repeats an earlier one, and leaves all the others as they are.
@@ -82,11 +83,4 @@ fn told_apart(names: [Name], edit repairs: List<Text>) -> List<Name> {
     repairs.push("The name {name} was used twice, so one is now {name} ({number}).")
     Name("{name} ({number})")
   })
-}
-
-pub fn Opened.warning(self) -> Text? {
-  if @repairs.is_empty() { return none }
-  listed = @repairs[..min(@repairs.size, max_repairs_listed)]
-  rest = if listed.size < @repairs.size { " And {@repairs.size - listed.size} more." } else { "" }
-  "This board had to be mended, so check it. {listed.join(" ")}{rest}"
 }

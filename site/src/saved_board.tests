@@ -44,7 +44,8 @@ test "a repeated name gets a number that nothing else has" {
   expected = "Café, CAFÉ (3), café (2), Café (4), Bar, Bar (2)"
   expect found.board.features.map(it => it.name).join(", ") == expected
   expect found.board.groundwork.map(it => it.name).join(", ") == expected
-  expect (found.warning() else "").ends_with("so one is now Café (4). And 1 more.")
+  expect found.repairs.size == 6
+  expect found.repairs[1] == "The name Café was used twice, so one is now Café (4)."
 }
 
 table Spelling | text: Name {
@@ -62,5 +63,5 @@ test "mending loses no card and no cost, and says so if it changes anything" (
   saved = named(spellings.map(it => it.text) + odd + odd)
   Opened { board, repairs } = saved.open()
   expect board.total() == 11 * saved.features.size and (board.budget, board.currency) == (7, :euro)
-  expect repairs.is_empty() == (SavedBoard(board) == saved)
+  expect repairs.is_empty() == (SavedBoard(Opened { board }) == saved)
 }

@@ -2,28 +2,29 @@
 import storage
 import extra/undo as undoing { History }
 import widgets/toasts
-import ./board { Board }
 import ./costing { Column, Feature, Groundwork, Id }
 import ./edits { save_feature_form, save_groundwork_form }
 import ./example { example_board }
 import ./funding { funding_line }
 import ./money { Currency, Money }
-import ./saved_board { SavedBoard }
+import ./saved_board { Opened, SavedBoard }
 import ./savings { Quote }
 import ./suggestions { Suggestion }
 
-var history = History<Board>.new()
+var history = History<Opened>.new()
 
 // Undo would erase another tab's work, so its change clears the history.
-live saved = storage.slot("board", SavedBoard(example_board()), on.outside_change: @history.clear())
+live saved = storage.slot(
+  "board",
+  SavedBoard(Opened { board: example_board() }),
+  on.outside_change: @history.clear(),
+)
 
-live opened = @saved.value.open()
-
+pub live opened = @saved.value.open()
 pub live board = @opened.board
 pub live total = @board.total()
 pub live line = funding_line(@board)
 pub live is_unreadable = @saved.is_unreadable
-pub live repair_warning = @opened.warning()
 pub live can_undo = @history.can_undo()
 pub live can_redo = @history.can_redo()
 
@@ -36,9 +37,9 @@ pub fn outlook_after(cut: Quote) -> Text {
 }
 
 // Changes the newest saved board, which this tab may not have heard of, and gives it as it was.
-fn save<R: Owned, E>(make_change: pure fn(edit Board) -> R fails E) -> (Board, R) fails E {
+fn save<R: Owned, E>(make_change: pure fn(edit Opened) -> R fails E) -> (Opened, R) fails E {
   @saved.change(newest => {
-    var changed = newest.open().board
+    var changed = newest.open()
     made = (copy changed, make_change(edit changed))
     newest = SavedBoard(changed)
     made
@@ -46,26 +47,26 @@ fn save<R: Owned, E>(make_change: pure fn(edit Board) -> R fails E) -> (Board, R
 }
 
 // Saves a change, as one step for Undo.
-fn change<R: Owned, E>(make_change: pure fn(edit Board) -> R fails E) -> R fails E {
+fn change<R: Owned, E>(make_change: pure fn(edit Opened) -> R fails E) -> R fails E {
   (before, outcome) = save(make_change)
-  if before != @board { @history.record(before) }
+  if before != @opened { @history.record(before) }
   outcome
 }
 
 pub fn undo() {
-  var earlier = copy @board
+  var earlier = copy @opened
   if @history.undo(edit earlier) { step_to(earlier) }
 }
 
 pub fn redo() {
-  var later = copy @board
+  var later = copy @opened
   if @history.redo(edit later) { step_to(later) }
 }
 
 // The history leads only from the board that this tab has seen.
-fn step_to(target: Board) {
-  seen = copy @board
-  (newest, _) = save(board => if board == seen { board = copy target })
+fn step_to(target: Opened) {
+  seen = copy @opened
+  (newest, _) = save(it => if it == seen { it = copy target })
   if newest != seen {
     toasts.show(
       "Another tab has changed the board, so there's nothing to undo or redo.",
@@ -74,33 +75,38 @@ fn step_to(target: Board) {
   }
 }
 
-pub fn replace_board(other: Board) { change(board => board = copy other) }
+pub fn replace_board(other: Opened) { change(it => it = copy other) }
 
-pub fn set_currency(currency: Currency) { change(board => board.currency = currency) }
+pub fn dismiss_repairs() {
+  shown = copy @opened.repairs
+  change(it => it.repairs.retain(repair => not shown.has(repair)))
+}
 
-pub fn set_budget(budget: Money) { change(board => board.budget = budget) }
+pub fn set_currency(currency: Currency) { change(it => it.board.currency = currency) }
+
+pub fn set_budget(budget: Money) { change(it => it.board.budget = budget) }
 
 pub fn save_feature(original: Feature?, edited: Feature) {
-  change(board => save_feature_form(edit board, original, edited))
+  change(it => save_feature_form(edit it.board, original, edited))
 }
 
 pub fn delete_feature(feature: Feature) {
-  change(board => board.delete_feature(feature.id))
+  change(it => it.board.delete_feature(feature.id))
   toasts.show("Deleted {feature.name}. Undo brings it back.")
 }
 
 pub fn save_groundwork(original: Groundwork?, edited: Groundwork) {
-  change(board => save_groundwork_form(edit board, original, edited))
+  change(it => save_groundwork_form(edit it.board, original, edited))
 }
 
 pub fn delete_groundwork(work: Groundwork) {
-  change(board => board.delete_groundwork(work.id))
+  change(it => it.board.delete_groundwork(work.id))
   toasts.show("Deleted {work.name}. Undo brings it back.")
 }
 
-pub fn move(id: Id, column: Column, before: Id?) { change(board => board.move(id, column, before)) }
+pub fn move(id: Id, column: Column, before: Id?) { change(it => it.board.move(id, column, before)) }
 
-pub fn restore(id: Id) { change(board => board.restore(id)) }
+pub fn restore(id: Id) { change(it => it.board.restore(id)) }
 
 pub fn follow(suggestion: Suggestion) {
   if try_to_follow(suggestion) {
@@ -111,7 +117,7 @@ pub fn follow(suggestion: Suggestion) {
 }
 
 fn try_to_follow(suggestion: Suggestion) -> Bool {
-  change(board => suggestions.follow(edit board, suggestion))
+  change(it => suggestions.follow(edit it.board, suggestion))
 }
 
 fn report_cut(shown: Quote) {
