@@ -136,3 +136,10 @@ test "every card that lost a need is named, wherever the board came from and wha
   tab.reload()
   for card in cards { expect tab.has_text(css("body"), "{card.name} needed “Pti”") }
 }
+
+test "a file whose needs are misspelled doesn't open with a lower total and no warning" {
+  tab = open_tab("/")
+  choose(tab, "Open a board…")
+  drop_file(tab, saved_text(small_hall()).replace(`"needs"`, `"need"`))
+  expect shown_total(tab) == "£1,160" and tab.has_text(css("body"), "features[0]")
+}
