@@ -8,7 +8,7 @@ import widgets/menus
 import ./board { Board }
 import ./example { example_board }
 import ./money { Currency }
-import ./saved_board { Opened, SavedBoard }
+import ./saved_board { Opened, SavedBoard, open_file }
 import ./session
 
 // This is room for hundreds of features. Many thousands would leave the page too slow to use.
@@ -76,9 +76,8 @@ view OpenDialog(on.close) {
     file = files.first() else return
     if Files.size(file) > max_file_size {
       @problem = "That file is too large to be a board, so nothing has changed."
-    } else if await Files.read_text(file) is some(text)
-        and json.try_decode<SavedBoard>(text) is some(saved) {
-      session.replace_board(saved.open())
+    } else if await Files.read_text(file) is some(text) and open_file(text) is some(opened) {
+      session.replace_board(opened)
       await on.close()
     } else {
       @problem = "That file isn't a board from this page, so nothing has changed."

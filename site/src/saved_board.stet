@@ -43,6 +43,16 @@ pub fn SavedBoard.open(self) -> Opened {
   Opened { board, repairs: @repairs }
 }
 
+// A misspelled field is skipped, and may have held a need or a cut, so the first one is reported.
+pub fn open_file(text: Str) -> Opened? {
+  var opened = (try json.try_decode<SavedBoard>(text)).open()
+  _ = json.decode_strict<SavedBoard>(text) catch problem {
+    opened.repairs.push("Some of the file was skipped, starting with this: {problem}")
+  }
+
+  opened
+}
+
 pub proof fn a_board_that_the_page_saves_is_never_mended(before: Opened) {
   claim if SavedBoard(before).open() returns after { identical(after, before) }
 }

@@ -65,3 +65,11 @@ test "mending loses no card and no cost, and says so if it changes anything" (
   expect board.total() == 11 * saved.features.size and (board.budget, board.currency) == (7, :euro)
   expect repairs.is_empty() == (SavedBoard(Opened { board }) == saved)
 }
+
+test "a file opens with no warning only if all its fields are spelled right" (sketch: Sketch) {
+  text = json.pretty(saved_text(sketch.board()))
+  expect open_file(text) == Opened { board: sketch.board() }
+  field = each("currency", "needs", "is_cut", "repairs")
+  found = open_file(text.replace(field, "{field}x")) else panic("it should open")
+  expect found.repairs.any(repair => repair.contains("{field}x")) == text.contains(field)
+}
