@@ -143,3 +143,11 @@ test "a file whose needs are misspelled doesn't open with a lower total and no w
   drop_file(tab, saved_text(small_hall()).replace(`"needs"`, `"need"`))
   expect shown_total(tab) == "£1,160" and tab.has_text(css("body"), "features[0]")
 }
+
+test "a saved board that can't be read isn't lost to a click on the example" {
+  text = saved_text(small_hall()).replace(`"id":"Bar"`, `"id":"Lift"`)
+  tab = open_saved(text)
+  tab.click("Cut Stage lift")
+  choose(tab, "Download what couldn't be read")
+  expect tab.downloads().map(file => file.text()) == [text]
+}
