@@ -151,3 +151,18 @@ test "a saved board that can't be read isn't lost to a click on the example" {
   choose(tab, "Download what couldn't be read")
   expect tab.downloads().map(file => file.text()) == [text]
 }
+
+test "every text that couldn't be read can be downloaded, whatever has been done since" {
+  set_time_limit(120s)
+  texts: List<Text> = ["torn", saved_text(small_hall()).replace("should", "would")]
+  tab = open_saved(texts[0])
+  tab.click("Cut Stage lift")
+  tab.store(:local, "board", texts[1])
+  for step in each([], ["Cut Stage lift", "Undo"], ["Board menu", "Start an empty board"]) {
+    tab.click(step)
+  }
+
+  tab.reload()
+  choose(tab, "Download what couldn't be read")
+  expect tab.downloads().map(file => file.text()).sorted() == texts
+}
