@@ -76,7 +76,8 @@ view Page() {
     <main>
       if session.is_unreadable {
         <p class="alert warning" role="alert">
-          "The board that was saved here can't be read, so this is the example."
+          "The board that was saved here can't be read, so another is shown in its place. "
+          "Yours is kept, and you can download it from the menu."
         </p>
       }
       if not session.opened.repairs.is_empty() { <Repairs/> }

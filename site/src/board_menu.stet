@@ -20,6 +20,9 @@ pub view BoardMenu() {
   <menus.Menu class="ghost icon" aria-label="Board menu" data-tip="Files and settings">
     view label() { <Icon name={icons.ellipsis}/> }
     <menus.MenuItem on.click={download()}>"Download this board"</menus.MenuItem>
+    if session.has_unread_boards {
+      <menus.MenuItem on.click={download_unread()}>"Download what couldn't be read"</menus.MenuItem>
+    }
     <menus.MenuItem on.click={@is_opening = true}>"Open a board…"</menus.MenuItem>
     <menus.MenuItem on.click={Window.print()}>"Print"</menus.MenuItem>
     <menus.Submenu>
@@ -44,6 +47,10 @@ pub view BoardMenu() {
 
 fn download() {
   Files.download(File([json.pretty(json.encode(SavedBoard(session.opened)))], "board.json"))
+}
+
+fn download_unread() {
+  for text in session.unread_boards() { Files.download(File([text], "unread-board.json")) }
 }
 
 fn emptied(board: Board) -> Board {

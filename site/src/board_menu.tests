@@ -65,7 +65,14 @@ test "a saved board that can't be read is owned up to" {
   tab = open_blank_tab()
   tab.store(:local, "board", "torn")
   tab.visit("/")
-  expect tab.is_visible("The board that was saved here can't be read, so this is the example.")
+  expect tab.texts(css(".alert")) == [
+    "The board that was saved here can't be read, so another is shown in its place. "
+      + "Yours is kept, and you can download it from the menu.",
+  ]
+
+  tab.store(:local, "board", saved_text(small_hall()))
+  tab.click("Board menu")
+  expect tab.count(css(".alert")) == 0 and not tab.is_visible("Download what couldn't be read")
 }
 
 fn faulty_hall() -> Text {
@@ -158,7 +165,11 @@ test "every text that couldn't be read can be downloaded, whatever has been done
   tab = open_saved(texts[0])
   tab.click("Cut Stage lift")
   tab.store(:local, "board", texts[1])
-  for step in each([], ["Cut Stage lift", "Undo"], ["Board menu", "Start an empty board"]) {
+  for step in each(
+    [],
+    ["Cut Pipe organ", "Undo"],
+    ["Board menu", "Start an empty board", "Replace"],
+  ) {
     tab.click(step)
   }
 

@@ -1,4 +1,5 @@
 // The board that's open, which is saved in the browser. Every change to it goes through here.
+import json
 import storage
 import extra/undo as undoing { History }
 import widgets/toasts
@@ -11,11 +12,13 @@ import ./saved_board { Opened, SavedBoard }
 import ./savings { Quote }
 import ./suggestions { Suggestion }
 
+const board_key = "board"
+
 var history = History<Opened>.new()
 
 // Undo would erase another tab's work, so its change clears the history.
 live saved = storage.slot(
-  "board",
+  board_key,
   SavedBoard(Opened { board: example_board() }),
   on.outside_change: @history.clear(),
 )
@@ -27,6 +30,25 @@ pub live line = funding_line(@board)
 pub live is_unreadable = @saved.is_unreadable
 pub live can_undo = @history.can_undo()
 pub live can_redo = @history.can_redo()
+
+pub var has_unread_boards = false
+
+task look_for_unread_boards {
+  restart on @saved.value, @is_unreadable
+
+  @has_unread_boards = not unread_boards().is_empty()
+}
+
+// The saved texts that couldn't be read. The slot sets one aside before it saves over it.
+pub fn unread_boards() -> List<Text> {
+  keys = Storage.keys(:local).filter(key => key.starts_with("{board_key}.unread"))
+  var texts = keys.filter_map(key => Storage.get(:local, key))
+  if Storage.get(:local, board_key) is some(text) and json.try_decode<SavedBoard>(text) is none {
+    texts.push(text)
+  }
+
+  texts
+}
 
 pub fn amount(units: Int) -> Text { @board.currency.format(units) }
 
