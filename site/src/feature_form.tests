@@ -141,3 +141,20 @@ test "a part of the drawing that another tab has just taken is refused" {
   expect second.attribute(css("[data-part=cafe]"), "data-tip") == "Bar"
   expect second.attribute(css("[data-part=stage_lift]"), "data-tip") == "Lift"
 }
+
+test "the browser asks before leaving only while a form has something typed in it" {
+  (button, field) = each(("Add feature", "Name"), ("Edit groundwork Pit", "Cost"))
+  tab = open_board(small_hall())
+  tab.click(button)
+  tab.reload()
+  tab.click(button)
+  tab.type(field, "7")
+  tab.click("Cancel")
+  tab.reload()
+  expect tab.browser_messages().is_empty()
+
+  tab.click(button)
+  tab.type(field, "7")
+  tab.reload()
+  expect tab.browser_messages() == ["Leave site?"]
+}

@@ -99,3 +99,18 @@ test "a saving that this tab's board is too old to give is refused, and isn't an
   expect tab.texts(css(".toast")) == ["The board has just changed, so nothing was cut. ×"]
   expect cards_in(tab, "cut") == ["Lift"] and shown_total(tab) == "£1,610"
 }
+
+test "the browser asks before leaving only while a change couldn't be saved" {
+  tab = open_board(small_hall())
+  tab.set_storage_full(true)
+  tab.click("Cut Bar")
+  tab.set_storage_full(false)
+  tab.click("Cut Lift")
+  tab.reload()
+  expect cards_in(tab, "cut") == ["Lift", "Bar"] and tab.browser_messages().is_empty()
+
+  tab.set_storage_full(true)
+  tab.click("Cut Lights")
+  tab.reload()
+  expect tab.browser_messages() == ["Leave site?"]
+}
