@@ -1,4 +1,5 @@
 // What the forms for a feature and for groundwork have in common.
+import router
 import unicode
 import widgets/dialog
 import ./board { Refusal, is_same_name }
@@ -6,8 +7,14 @@ import ./costing { Name }
 import ./money { parse_money }
 import ./parts { Part }
 
-// Escape or a stray click outside asks first, if it would lose what has been typed.
+// Escape, a stray click outside or leaving the page asks first, if it would lose what has been typed.
 pub view FormDialog(title: Str, is_changed: Bool, on.close, children: view()) {
+  task guard_typing {
+    run while is_changed
+
+    await router.ask_before_leaving("Discard your changes?")
+  }
+
   action dismiss() {
     skip if running
 

@@ -1,5 +1,6 @@
 // The board that's open, which is saved in the browser. Every change to it goes through here.
 import json
+import router
 import storage
 import extra/undo as undoing { History }
 import widgets/toasts
@@ -30,6 +31,12 @@ pub live line = funding_line(@board)
 pub live is_unreadable = @saved.is_unreadable
 pub live can_undo = @history.can_undo()
 pub live can_redo = @history.can_redo()
+
+task guard_unsaved_changes {
+  run while @saved.has_failed
+
+  await router.ask_before_leaving("Leave without saving?")
+}
 
 pub var has_unread_boards = false
 
