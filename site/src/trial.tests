@@ -39,3 +39,12 @@ test "a ticked card that's cut by itself or made a must leaves the trial for goo
   tab.click("Clear")
   expect tab.count(css(".tray")) == 0 and not tab.is_checked("Try cutting Seats")
 }
+
+test "the keyboard lights up what a trial cut would free, as the pointer does" {
+  tab = open_board(small_hall())
+  for name in ["Lift", "Seats"] { tab.press_in("Try cutting {name}", "space") }
+  tab.focus("Cut the ticked cards")
+  expect tab.count(css(".piece.lit")) == 3
+  tab.focus("Budget")
+  expect tab.count(css(".lit")) == 0
+}
