@@ -48,3 +48,19 @@ test "the keyboard lights up what a trial cut would free, as the pointer does" {
   tab.focus("Budget")
   expect tab.count(css(".lit")) == 0
 }
+
+test "whatever offers a cut lights up the same things for the keyboard as for the pointer" {
+  tab = open_board(small_hall())
+  for name in ["Lift", "Seats"] { tab.press_in("Try cutting {name}", "space") }
+  (topic, button) = each(
+    ("Cut together", "Cut the ticked cards"),
+    ("Cut together", "Cut Seats and Lift together"),
+    ("Fit the budget", "Cut these: Cut at the line"),
+  )
+  tab.press_in(topic, "enter")
+  tab.focus(button)
+  by_keyboard = tab.texts(css(".lit"))
+  tab.focus("Budget")
+  tab.hover(button)
+  expect tab.texts(css(".lit")) == by_keyboard and not by_keyboard.is_empty()
+}
