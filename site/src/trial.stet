@@ -38,6 +38,8 @@ pub view TrialTray() {
       aria-label="Trial cut"
       on.pointerenter={spotlight.shine_on(@cut)}
       on.pointerleave={spotlight.turn_off()}
+      on.focusin={spotlight.shine_on(@cut)}
+      on.focusout={spotlight.turn_off()}
     >
       <div aria-live="polite">
         <p class="headline">
