@@ -54,3 +54,11 @@ test "a feature or groundwork that's renamed keeps its part" {
   expect tab.attribute(css("[data-part=organ]"), "data-tip") == "Great organ"
   expect tab.attribute(css("[data-part=pit]"), "data-tip") == "Orchestra pit"
 }
+
+test "groundwork is drawn even if no feature is" {
+  tab = open_board(small_hall())
+  tab.click("Edit groundwork Pit")
+  tab.type("In the drawing", "Pit")
+  tab.click("Save groundwork")
+  expect tab.count(css(".hall [data-part=pit]")) == 1
+}
