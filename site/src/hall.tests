@@ -1,6 +1,7 @@
 import test_tabs { BrowserTab, css, open_tab }
+import ./costing { Feature, Groundwork }
 import ./driving { open_board }
-import ./samples { small_hall }
+import ./samples { saved_text, small_hall }
 
 with test_tabs
 
@@ -61,4 +62,20 @@ test "groundwork is drawn even if no feature is" {
   tab.type("In the drawing", "Pit")
   tab.click("Save groundwork")
   expect tab.count(css(".hall [data-part=pit]")) == 1
+}
+
+test "any part is drawn when it's the only one that's chosen" {
+  tab = open_board(small_hall())
+  for part in Part.all {
+    var board = small_hall()
+    if part.is_groundwork {
+      board.save_groundwork(Groundwork { ..board.groundwork[0], part })
+    } else {
+      board.save_feature(Feature { ..board.features[0], part })
+    }
+
+    tab.store(:local, "board", saved_text(board))
+    expect tab.count(css(".hall [data-part]")) == 1
+    expect tab.count(css(".hall [data-part={part.name}]")) == 1
+  }
 }
