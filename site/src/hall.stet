@@ -8,7 +8,8 @@ import ./spotlight
 pub view Hall() {
   live board = session.board
 
-  if @board.features.any(feature => feature.part is not none) {
+  if @board.features.any(feature => feature.part is not none)
+      or @board.groundwork.any(work => work.part is not none) {
     <svg
       class="hall"
       viewBox="0 0 620 250"
