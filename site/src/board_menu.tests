@@ -177,3 +177,9 @@ test "every text that couldn't be read can be downloaded, whatever has been done
   choose(tab, "Download what couldn't be read")
   expect tab.downloads().map(file => file.text()).sorted() == texts
 }
+
+test "each way of replacing the board says when the old one is lost for good" {
+  tab = open_board(small_hall())
+  choose(tab, each("Start an empty board", "Go back to the example", "Open a board…"))
+  expect tab.has_text(css("dialog"), "until you leave the page or another tab changes the board.")
+}
