@@ -14,6 +14,9 @@ import ./session
 // This is room for hundreds of features. Many thousands would leave the page too slow to use.
 const max_file_size = 200_000
 
+const undo_caveat =
+  "Undo brings it back, but only until you leave the page or another tab changes " + "the board."
+
 var is_opening = false
 
 pub view BoardMenu() {
@@ -63,9 +66,8 @@ action start_again(fresh: Board) {
   skip if running
 
   has_work = session.board != example_board() and session.board != emptied(session.board)
-  detail = "Undo brings it back, but only until you leave the page."
   if not has_work
-      or await dialog.confirm("Replace this board?", detail: detail, accept: "Replace") {
+      or await dialog.confirm("Replace this board?", detail: undo_caveat, accept: "Replace") {
     session.replace_board(Opened { board: fresh })
   }
 }
@@ -94,7 +96,7 @@ view OpenDialog(on.close) {
   <dialog.Dialog aria-label="Open a board" class="form-dialog" on.close={on.close()}>
     <h2>"Open a board"</h2>
     <uploads.DropZone class="empty" on.files={open(value)}>
-      <p>"Drop a board that you've downloaded. It takes the place of this one."</p>
+      <p>"Drop a board that you've downloaded. It takes the place of this one. {undo_caveat}"</p>
       <uploads.FileButton accept=".json" multiple={false} on.files={open(value)}>
         "Choose a file"
       </uploads.FileButton>
