@@ -43,6 +43,12 @@ claim never uses session.move except [columns.drop_card]
 claim never uses session.save_feature except [feature_form.FeatureForm]
 claim never uses session.delete_feature except [feature_form.FeatureForm]
 claim never uses session.replace_board except [board_menu.start_again, board_menu.OpenDialog]
+claim never uses board_menu.start_again except [board_menu.BoardMenu]
+
+// Nor can another of the session's changes, such as setting the budget, do those jobs on the side.
+claim never uses board.Board.move except [session.move, session.save_feature, columns.as_if_dropped]
+claim never uses board.Board.save_feature except [session.save_feature, example.example_board]
+claim never uses board.Board.delete_feature except [session.delete_feature]
 
 // A saving is announced only after a cut has been made.
 claim before session.report_cut(_) { session.try_to_follow returned true }

@@ -174,10 +174,18 @@ pub fn Board.cost_to_restore(self, id: Id) -> Int {
   restored.total() - @total()
 }
 
+// Every card keeps its place and its priority, so a restored one goes back where it was.
+spec fn Board.differs_only_in_cuts(self, earlier: Board) -> Bool {
+  @features.size == earlier.features.size and every at, was in earlier.features {
+    identical(@features[at], Feature { ..was, is_cut: @features[at].is_cut })
+  }
+}
+
 pub fn Board.cut(edit self, ids: [Id]) {
   claim identical(@kept(), (old self).kept_without(ids))
   claim identical(self, Board { ..old self, features: @features })
   claim (old self).total() - @total() == (old self).saving(ids)
+  claim @differs_only_in_cuts(old self)
 
   @features =
     @features.map(feature => Feature { ..feature, is_cut: feature.is_cut or ids.has(feature.id) })
@@ -185,6 +193,8 @@ pub fn Board.cut(edit self, ids: [Id]) {
 
 pub fn Board.restore(edit self, id: Id) {
   claim @exact_total() == (old self).exact_total_with(id)
+  claim @differs_only_in_cuts(old self)
+  claim every at, was in old @features { @features[at].is_cut == (was.is_cut and was.id != id) }
 
   proof restoring_changes_no_costs(@features, id, @groundwork)
   @features =
@@ -194,6 +204,13 @@ pub fn Board.restore(edit self, id: Id) {
 // Puts a feature in a column, just above the feature `before`, or else at the bottom.
 pub fn Board.move(edit self, id: Id, column: Column, before: Id?) {
   claim if column == :cut { (old self).total() - @total() == (old self).saving([id]) }
+
+  // No card is added or lost, and only this one changes, in nothing but its column.
+  claim identical(self, Board { ..old self, features: @features })
+  claim @features.size == old @features.size
+  claim every was in old @features {
+    @features.has(if was.id == id { was.in_column(column) } else { was })
+  }
 
   if column == :cut {
     @cut([id])
@@ -208,6 +225,7 @@ pub fn Board.move(edit self, id: Id, column: Column, before: Id?) {
 fn Board.reorder(edit self, id: Id, before: Id?) {
   claim is_permutation(@features, old @features)
   claim @total() == (old self).total()
+  claim identical(self, Board { ..old self, features: @features })
 
   from = @features.find_where(feature => feature.id == id) else return
   moved = @features.remove(from)
@@ -244,6 +262,9 @@ pub fn Board.save_feature(edit self, feature: Feature) {
 }
 
 pub fn Board.delete_feature(edit self, id: Str) {
+  claim identical(self, Board { ..old self, features: @features })
+  claim every was in old @features { @features.has(was) == (was.id != id) }
+
   at = @features.find_where(feature => feature.id == id) else return
   _ = @features.remove(at)
 }
@@ -268,6 +289,14 @@ pub fn Board.save_groundwork(edit self, work: Groundwork) {
 }
 
 pub fn Board.delete_groundwork(edit self, id: Str) {
+  claim every was in old @groundwork { @groundwork.has(was) == (was.id != id) }
+
+  // No other groundwork goes uncharged.
+  claim every at, was in old @features {
+    identical(@features[at], Feature { ..was, needs: @features[at].needs })
+      and every need in was.needs { need == id or @features[at].needs.has(need) }
+  }
+
   at = @groundwork.find_where(work => work.id == id) else return
   _ = @groundwork.remove(at)
   @features = @features.map(feature => without_need(feature, id))

@@ -7,7 +7,8 @@ import ./costing { Name }
 import ./money { parse_money }
 import ./parts { Part }
 
-// Escape, a stray click outside or leaving the page asks first, if it would lose what has been typed.
+// Escape, a stray click outside or leaving the page asks first, if it would lose what has been
+// typed.
 pub view FormDialog(title: Str, is_changed: Bool, on.close, children: view()) {
   task guard_typing {
     run while is_changed
