@@ -53,10 +53,8 @@ pub fn find_groups(board: Board, max_joins: Size = usual_max_joins) -> List<Grou
 
   // If the joining gave up, there may still be groups among the features that aren't in one.
   grouped = Set.of(found.flat_map(group => group.suggestion.quote.ids()))
-  for ids in tangled_cuts(
-    board,
-    pieces.filter(piece => not piece.users.any(id => grouped.has(id))),
-  ) {
+  left_over = pieces.filter(piece => not piece.users.any(id => grouped.has(id)))
+  for ids in tangled_cuts(board, left_over) {
     invariant every group in found { group.saves_far_more() and group.is_true_of(board) }
 
     group = group_of(board, ids)
