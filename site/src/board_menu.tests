@@ -1,4 +1,5 @@
 import test_tabs { BrowserTab, css, open_blank_tab, open_tab, role }
+import ./costing { Feature }
 import ./driving { cards_in, open_board, open_saved, shown_total }
 import ./samples { board_of, feature, groundwork, saved_text, small_hall }
 
@@ -35,6 +36,43 @@ test "a file that isn't a board changes nothing" {
   drop_file(tab, " ".repeat(max_file_size + 1))
   expect tab.is_visible("That file is too large to be a board, so nothing has changed.")
   expect shown_total(tab) == "£1,640"
+}
+
+// All but the first ten of its features are cut.
+fn long_board(size: Size) -> Board {
+  features = List.filled_by(size, at => Feature {
+    ..feature("f{at + 1}", :could, 1_000, 5),
+    name: "Feature {at + 1}",
+    is_cut: at >= 10,
+  })
+
+  Board.from_lists(1_000_000_000, :pound, features, []) else panic("its names all differ")
+}
+
+fn download_of(board: Board) -> List<u8> {
+  tab = open_board(board)
+  choose(tab, "Download this board")
+  tab.downloads()[0].body
+}
+
+const large_file_question = "Open this large file?"
+
+test "a download of 1,500 features opens again, but only once that's been accepted" {
+  set_time_limit(300s)
+  file = download_of(long_board(1_500))
+  tab = open_tab("/", browser: "other")
+  choose(tab, "Open a board…")
+  drop_file(tab, file)
+  expect tab.is_visible(large_file_question)
+  expect tab.has_text(css("body"), "may make the page slow")
+  tab.click("Don't open")
+  expect shown_total(tab) == "£20,400,000" and tab.stored(:local, "board") is none
+
+  drop_file(tab, file)
+  tab.click("Open it")
+  expect shown_total(tab) == "£10,000" and tab.texts(css(".figures dd")).last() == "50 of 7500"
+  tab.click("Undo")
+  expect shown_total(tab) == "£20,400,000"
 }
 
 test "starting again asks first if there's work to lose" {
