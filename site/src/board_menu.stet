@@ -1,14 +1,13 @@
 // What can be done with the board as a whole: files, printing, its currency, and starting again.
 import browser
 import icons { Icon }
-import json
 import uploads
 import widgets/dialog
 import widgets/menus
 import ./board { Board }
 import ./example { example_board }
 import ./money { Currency }
-import ./saved_board { Opened, SavedBoard, open_file }
+import ./saved_board { Opened, file_text, open_file }
 import ./session
 
 // This is room for hundreds of features. Many thousands would leave the page too slow to use.
@@ -49,7 +48,7 @@ pub view BoardMenu() {
 }
 
 fn download() {
-  Files.download(File([json.pretty(json.encode(SavedBoard(session.opened)))], "board.json"))
+  Files.download(File([file_text(session.opened)], "board.json"))
 }
 
 fn download_unread() {

@@ -75,6 +75,26 @@ test "a download of 1,500 features opens again, but only once that's been accept
   expect shown_total(tab) == "£20,400,000"
 }
 
+// The download of a small board, which a long id pads to this many bytes.
+fn download_of_size(size: Size) -> Text {
+  text = file_text(Opened { board: small_hall() })
+  text.replace(`"id": "Dome"`, "\"id\": \"Dome{"e".repeat(size - text.size)}\"")
+}
+
+// The largest is more than a browser will store.
+test "a download of any size opens unchanged, and only one of over 200 KB asks first" {
+  set_time_limit(120s)
+  size = each(199_999, 200_000, 200_001, 1_500_000, 12_000_000)
+  file = download_of_size(size)
+  tab = open_tab("/")
+  choose(tab, "Open a board…")
+  drop_file(tab, file)
+  expect tab.is_visible(large_file_question) == (size > 200_000)
+  if size > 200_000 { tab.click("Open it") }
+  choose(tab, "Download this board")
+  expect file.size == size and tab.downloads()[0].text() == file
+}
+
 test "starting again asks first if there's work to lose" {
   tab = open_board(small_hall())
   choose(tab, "Start an empty board")

@@ -43,6 +43,13 @@ pub fn SavedBoard.open(self) -> Opened {
   Opened { board, repairs: @repairs }
 }
 
+pub fn file_text(opened: Opened) -> Text {
+  // Whatever its size or its names, a download reads back as the board that it was made from.
+  claim json.try_decode<SavedBoard>(result) == SavedBoard(opened)
+
+  json.pretty(json.encode(SavedBoard(opened)))
+}
+
 // A misspelled field is skipped, and may have held a need or a cut, so the first one is reported.
 pub fn open_file(text: Str) -> Opened? {
   var opened = (try json.try_decode<SavedBoard>(text)).open()

@@ -15,6 +15,26 @@ test "a board reads back as it was saved" (sketch: Sketch, currency: Currency) {
   expect opened(saved_text(board)) == Opened { board }
 }
 
+test "a download opens unchanged, whatever is written on its cards" (
+  features: List<Feature>,
+  works: List<Groundwork>,
+  currency: Currency,
+  repairs: List<Text>,
+) {
+  var board = Board(7)
+  board.currency = currency
+  for work in works {
+    board.save_groundwork(work) catch _ { continue }
+  }
+
+  for card in features {
+    needs = board.groundwork[..min(card.needs.size, board.groundwork.size)].map(work => work.id)
+    board.save_feature(Feature { ..card, needs }) catch _ { continue }
+  }
+
+  expect open_file(file_text(Opened { board, repairs })) == Opened { board, repairs }
+}
+
 test "a need for groundwork that isn't there is named and dropped, and the others are kept" {
   text = `{"budget":9,"groundwork":[{"id":"pit","name":"Pit","cost":400},`
     + `{"id":"grid","name":"Grid","cost":80}],"features":[{"id":"lift","name":"Lift",`
