@@ -10,8 +10,8 @@ import ./money { Currency }
 import ./saved_board { Opened, file_text, open_file }
 import ./session
 
-// This is room for hundreds of features. Many thousands would leave the page too slow to use.
-const max_file_size = 200_000
+// This is some 600 features. A larger file may be someone's only copy, so it's never refused.
+const large_file_size = 200_000
 
 const undo_caveat =
   "Undo brings it back, but only until you leave the page or another tab changes " + "the board."
@@ -82,9 +82,18 @@ view OpenDialog(on.close) {
     restart if running
 
     file = files.first() else return
-    if Files.size(file) > max_file_size {
-      @problem = "That file is too large to be a board, so nothing has changed."
-    } else if await Files.read_text(file) is some(text) and open_file(text) is some(opened) {
+    @problem = none
+    if Files.size(file) > large_file_size
+        and not await dialog.confirm(
+          "Open this large file?",
+          detail: "It's large, and may make the page slow.",
+          accept: "Open it",
+          decline: "Don't open",
+        ) {
+      return
+    }
+
+    if await Files.read_text(file) is some(text) and open_file(text) is some(opened) {
       session.replace_board(opened)
       await on.close()
     } else {

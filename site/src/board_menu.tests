@@ -33,8 +33,10 @@ test "a file that isn't a board changes nothing" {
   choose(tab, "Open a board…")
   drop_file(tab, each("hello", `{"budget": 5}`, saved_text(small_hall()).replace("400", "-400")))
   expect tab.is_visible("That file isn't a board from this page, so nothing has changed.")
-  drop_file(tab, " ".repeat(max_file_size + 1))
-  expect tab.is_visible("That file is too large to be a board, so nothing has changed.")
+  drop_file(tab, " ".repeat(300_000))
+  expect tab.count(css(".alert")) == 0
+  tab.click("Open it")
+  expect tab.is_visible("That file isn't a board from this page, so nothing has changed.")
   expect shown_total(tab) == "£1,640"
 }
 
@@ -93,6 +95,18 @@ test "a download of any size opens unchanged, and only one of over 200 KB asks f
   if size > 200_000 { tab.click("Open it") }
   choose(tab, "Download this board")
   expect file.size == size and tab.downloads()[0].text() == file
+}
+
+test "a large file that was declined, by Escape too, can be chosen again" {
+  tab = open_tab("/")
+  tab.add_file("board.json", "application/json", download_of_size(250_000))
+  choose(tab, "Open a board…")
+  tab.type(css("input[type=file]"), "board.json")
+  tab.press("escape")
+  expect shown_total(tab) == "£20,400,000" and not tab.is_visible(large_file_question)
+  tab.type(css("input[type=file]"), "board.json")
+  tab.click("Open it")
+  expect shown_total(tab) == "£1,640" and tab.count(role(:dialog)) == 0
 }
 
 test "starting again asks first if there's work to lose" {
