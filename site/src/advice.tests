@@ -1,6 +1,6 @@
 import test_tabs { css, open_tab }
 import ./driving { cards_in, open_board, type_budget, shown_total }
-import ./samples { large_board, small_hall }
+import ./samples { board_of, feature, groundwork, large_board, small_hall }
 
 with test_tabs
 
@@ -44,9 +44,50 @@ test "when the musts alone are over budget, the page says so and still spares th
   expect tab.has_text(css(".musts-over"), "The musts alone are £80 over budget.")
   tab.click("Fit the budget")
   expect tab.texts(css(".offer dd")) == ["£560", "£80 over budget"]
+  expect not tab.is_visible(free_cards_stay)
   tab.click("Cut these: Keep only the musts")
   expect cards_in(tab, "must") == ["Hall"] and shown_total(tab) == "£1,080"
   expect tab.is_visible("Only musts are left, so there's nothing to suggest.")
+}
+
+const free_cards_stay = "Cards which add no cost stay."
+
+test "a gift isn't cut when the musts are over budget, and then nothing is left to suggest" {
+  features = [
+    feature("Hall", :must, 200, 10),
+    feature("Gift piano", :should, 0, 8),
+    feature("Cafe", :could, 30, 3),
+  ]
+  tab = open_board(board_of(100, features, []))
+  tab.click("Fit the budget")
+  expect tab.texts(css(".offer :is(h3, p, dd, footer span)")) == [
+    "Keep only the musts",
+    "Cut Cafe.",
+    free_cards_stay,
+    "£30",
+    "£100 over budget",
+    "Loses 3 points",
+  ]
+  tab.click("Cut these: Keep only the musts")
+  expect cards_in(tab, "cut") == ["Cafe"] and tab.count(css(".offer")) == 0
+  expect tab.texts(css(".offers .nothing"))
+    == ["The shoulds and coulds that are left add no cost, so cutting them would save nothing."]
+}
+
+test "a card that costs nothing itself is cut only if it adds groundwork that costs something" {
+  features = [
+    feature("Hall", :must, 200, 10, needs: ["Grid"]),
+    feature("Banner", :could, 0, 2, needs: ["Grid"]),
+    feature("Bench", :could, 0, 2, needs: ["Shed"]),
+    feature("Lift", :could, 0, 2, needs: ["Pit"]),
+    feature("Seats", :could, 0, 2, needs: ["Pit"]),
+  ]
+  works = [groundwork("Grid", 40), groundwork("Pit", 50), groundwork("Shed", 0)]
+  tab = open_board(board_of(100, features, works))
+  tab.click("Fit the budget")
+  expect shown_total(tab) == "£290"
+  expect tab.texts(css(".offer :is(p, dd, footer span)"))
+    == ["Cut Lift and Seats.", free_cards_stay, "£50", "£140 over budget", "Loses 4 points"]
 }
 
 test "a plan that spends the budget exactly isn't said to be over it" {
