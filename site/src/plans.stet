@@ -27,6 +27,13 @@ spec fn are_all_needed(board: Board, ids: [Id]) -> Bool {
   every id in ids { is_needed(board, ids, id) }
 }
 
+// Keeping any one of these cards would cost something.
+spec fn all_save_money(board: Board, ids: [Id]) -> Bool {
+  every id in ids {
+    board.exact_total_without(ids.filter(other => other != id)) > board.exact_total_without(ids)
+  }
+}
+
 // There are no plans if the design fits, or if it has nothing but musts.
 pub fn plans(board: Board, width: Size = usual_width) -> List<Plan> {
   claim result.is_empty() == (board.total() <= board.budget or negotiable(board).is_empty())
@@ -43,6 +50,9 @@ pub fn plans(board: Board, width: Size = usual_width) -> List<Plan> {
 
   // The first plan cuts nothing needlessly, however soon the search gave up.
   claim if result.first() is some(first) { are_all_needed(board, first.suggestion.quote.ids()) }
+
+  // Nor does it give up a card for nothing, even if the budget can't be met.
+  claim if result.first() is some(first) { all_save_money(board, first.suggestion.quote.ids()) }
 
   if board.total() <= board.budget or negotiable(board).is_empty() { return [] }
 

@@ -77,6 +77,19 @@ test "however narrow the search, the first plan cuts nothing needlessly" (sketch
   expect needless_cuts(board, first) == []
 }
 
+test "whatever the budget, the first plan cuts no must and no card that's free to keep" (
+  sketch: Sketch,
+) {
+  var board = sketch.board()
+  board.budget = each(0, board.budget)
+  ids = plans(board).first()?.suggestion.quote.ids() else return
+  left = plain_total(board, without: ids)
+  for id in ids {
+    expect board.feature(id)?.priority != :must
+    expect plain_total(board, without: ids.filter(other => other != id)) > left
+  }
+}
+
 test "a card that fits past the line is kept, even if the search misses it" {
   features = [
     feature("Lift", :should, 0, 1, needs: ["Pit"]),
