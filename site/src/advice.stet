@@ -6,7 +6,7 @@ import ./plans { Approach, Plan, plans }
 import ./savings { Quote }
 import ./session { amount }
 import ./spotlight
-import ./suggestions { Suggestion }
+import ./suggestions { Suggestion, negotiable }
 
 table Topic | label: Str {
   groups    | "Cut together"
@@ -72,8 +72,12 @@ view Plans() {
 
   if session.total <= session.board.budget {
     <p class="nothing">"The design fits its budget, so nothing more has to go."</p>
-  } else if @found.is_empty() {
+  } else if negotiable(session.board).is_empty() {
     <p class="nothing">"Only musts are left, so there's nothing to suggest."</p>
+  } else if @found.is_empty() {
+    <p class="nothing">
+      "The shoulds and coulds that are left add no cost, so cutting them would save nothing."
+    </p>
   }
   for plan in @found key plan.approach { <PlanOffer plan={plan}/> }
 }
@@ -86,6 +90,8 @@ view PlanOffer(plan: Plan) {
     <p>"Cut {names(@cut)}."</p>
     if plan.approach is :least_loss | :less_loss {
       <p class="caveat">"This goes by value alone, so it may cut a should and keep a could."</p>
+    } else if plan.approach == :only_musts and @cut.features != negotiable(session.board) {
+      <p class="caveat">"Cards which add no cost stay."</p>
     }
     <dl>
       <div class="real"><dt>"Saves"</dt><dd>{amount(@cut.saving)}</dd></div>

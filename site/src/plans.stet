@@ -1,6 +1,6 @@
 // Whole plans for bringing the design within its budget.
 import ./board { Board }
-import ./costing { Feature, Id, ids_of }
+import ./costing { Feature, Groundwork, Id, ids_of }
 import ./funding { exact_musts_total, funding_line, musts_total, ranking }
 import ./search { most_valuable, usual_width }
 import ./suggestions { Suggestion, negotiable, suggest }
@@ -34,11 +34,11 @@ spec fn all_save_money(board: Board, ids: [Id]) -> Bool {
   }
 }
 
-// There are no plans if the design fits, or if it has nothing but musts.
+// There are no plans if the design fits, or if it costs no more than its musts.
 pub fn plans(board: Board, width: Size = usual_width) -> List<Plan> {
-  claim result.is_empty() == (board.total() <= board.budget or negotiable(board).is_empty())
+  claim result.is_empty() == (board.total() <= max(board.budget, exact_musts_total(board)))
 
-  // Every plan fits if the musts do. If they don't, the plan says so, and keeps nothing else.
+  // Every plan fits if the musts do. If they don't, the plan says so, and leaves just their cost.
   claim every plan in result {
     if exact_musts_total(board) <= board.budget {
       plan.approach != :only_musts and plan.suggestion.quote.total_after(board) <= board.budget
@@ -54,7 +54,7 @@ pub fn plans(board: Board, width: Size = usual_width) -> List<Plan> {
   // Nor does it give up a card for nothing, even if the budget can't be met.
   claim if result.first() is some(first) { all_save_money(board, first.suggestion.quote.ids()) }
 
-  if board.total() <= board.budget or negotiable(board).is_empty() { return [] }
+  if board.total() <= max(board.budget, musts_total(board)) { return [] }
 
   if musts_total(board) > board.budget {
     return [Plan { approach: :only_musts, suggestion: only_musts(board) }]
@@ -77,10 +77,18 @@ fn only_musts(board: Board) -> Suggestion {
   proved require exact_musts_total(board) > board.budget
   claim result.quote.total_after(board) == exact_musts_total(board)
   claim are_all_needed(board, result.quote.ids())
+  claim all_save_money(board, result.quote.ids())
 
-  proof only_musts_are_left(board, negotiable(board))
-  proof too_few_cuts_are_all_needed(board, ids_of(negotiable(board)))
-  suggest_all(board, ids_of(negotiable(board)))
+  musts = board.column(:must)
+  unpaid = board.groundwork.filter(work => work.cost > 0 and not work.is_needed_by(musts))
+  costly = negotiable(board).filter(feature => adds_cost(feature, unpaid))
+  proof only_free_cards_are_left(board, unpaid, costly)
+  proof too_few_cuts_are_all_needed(board, ids_of(costly))
+  suggest_all(board, ids_of(costly))
+}
+
+fn adds_cost(feature: Feature, unpaid: [Groundwork]) -> Bool {
+  feature.cost > 0 or unpaid.any(work => feature.needs.has(work.id))
 }
 
 fn at_the_line(board: Board) -> Suggestion {
@@ -135,6 +143,7 @@ fn suggest_all(board: Board, ids: [Id]) -> Suggestion {
   proved require every id in ids { ids_of(negotiable(board)).has(id) }
   claim result.quote.total_after(board) == board.exact_total_without(ids)
   claim if are_all_needed(board, ids) { are_all_needed(board, result.quote.ids()) }
+  claim if all_save_money(board, ids) { all_save_money(board, result.quote.ids()) }
 
   suggestion = suggest(board, ids)
   spec quoted = suggestion.quote.ids()
@@ -145,5 +154,15 @@ fn suggest_all(board: Board, ids: [Id]) -> Suggestion {
   proof board.cutting_more_costs_no_more(ids, quoted)
   proof board.cutting_more_costs_no_more(quoted, ids)
   proof needed_cuts_stay_needed(board, ids, quoted)
+  prove every id in quoted {
+    board.exact_total_without(quoted.filter(other => other != id))
+      >= board.exact_total_without(ids.filter(other => other != id))
+  } by {
+    board.cutting_more_costs_no_more(
+      quoted.filter(other => other != id),
+      ids.filter(other => other != id),
+    )
+  }
+
   suggestion
 }

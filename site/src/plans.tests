@@ -90,6 +90,16 @@ test "whatever the budget, the first plan cuts no must and no card that's free t
   }
 }
 
+test "over budget, the plan leaves just the musts' cost, unless that's all there is" (
+  sketch: Sketch,
+) {
+  var board = sketch.board()
+  board.budget = 0
+  least = plain_total(board, without: ids_of(negotiable(board)))
+  left = plans(board).map(plan => plain_total(board, without: plan.suggestion.quote.ids()))
+  expect left.first() == if plain_total(board) > least { least } else { none }
+}
+
 test "a card that fits past the line is kept, even if the search misses it" {
   features = [
     feature("Lift", :should, 0, 1, needs: ["Pit"]),

@@ -20,6 +20,54 @@ proof fn only_musts_are_left(board: Board, others: [Feature]) {
   )
 }
 
+proof fn only_free_cards_are_left(board: Board, unpaid: [Groundwork], costly: [Feature]) {
+  spec musts = board.features.filter(feature => feature.column() == :must)
+
+  require every work in board.groundwork {
+    unpaid.has(work) == (work.cost > 0 and not work.is_needed_by(musts))
+  }
+
+  require every work in unpaid { board.groundwork.has(work) }
+  require every feature in costly { board.features.has(feature) }
+  require every feature in board.features {
+    costly.has(feature)
+      == (not feature.is_cut and feature.priority != :must and adds_cost(feature, unpaid))
+  }
+
+  spec ids = costly.map(feature => feature.id)
+  claim board.exact_total_without(ids) == exact_musts_total(board)
+  claim all_save_money(board, ids)
+
+  board.ids_are_unique()
+  prove every feature in board.features { ids.has(feature.id) == costly.has(feature) }
+  left = board.features.filter(feature => not feature.is_cut and not ids.has(feature.id))
+  prove left.sum(it => it.cost) == musts.sum(it => it.cost)
+  prove every work in board.groundwork { work.charge(left) == work.charge(musts) }
+  prove every feature in costly {
+    board.exact_total_without(ids.filter(other => other != feature.id))
+      > board.exact_total_without(ids)
+  } by {
+    keeping_it_costs_something(board, ids, feature, unpaid)
+  }
+}
+
+proof fn keeping_it_costs_something(board: Board, ids: [Id], card: Feature, unpaid: [Groundwork]) {
+  spec left = board.features.filter(it => not it.is_cut and not ids.has(it.id))
+
+  require board.features.has(card) and not card.is_cut and ids.has(card.id)
+  require adds_cost(card, unpaid)
+  require every work in unpaid {
+    board.groundwork.has(work) and work.cost > 0 and not work.is_needed_by(left)
+  }
+
+  claim board.exact_total_without(ids.filter(other => other != card.id))
+    > board.exact_total_without(ids)
+
+  board.keeping_adds_only_what_is_new(ids, card)
+  added = board.groundwork.filter(work => card.needs.has(work.id) and not work.is_needed_by(left))
+  prove every work in added { work.cost <= added.sum(it => it.cost) }
+}
+
 proof fn too_few_cuts_are_all_needed(board: Board, ids: [Id]) {
   require not fits(board, ids)
   claim are_all_needed(board, ids)
