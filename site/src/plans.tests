@@ -1,6 +1,7 @@
 import ./costing { Id, value_of }
 import ./samples {
-  Sketch, board_of, feature, groundwork, large_board, plain_total, possible_cuts, small_hall,
+  Recipe, Sketch, board_of, feature, groundwork, large_board, least_loss, patterned_board,
+  plain_total, possible_cuts, small_hall,
 }
 
 fn summary(board: Board) -> List<Text> {
@@ -30,12 +31,36 @@ test "every plan fits, and the first loses as little as any cut that fits" (sket
   board = sketch.board()
   fitting = possible_cuts(board).filter(ids => plain_total(board, without: ids) <= board.budget)
   losses = fitting.map(ids => value_of(board.features.filter(it => ids.has(it.id))))
+  expect least_loss(board) == losses.min()
   least = losses.min() else return
   expect (plans(board).first()?.suggestion.quote.value_lost() else 0) == least
 
   for plan in plans(board, width: each(1, 2, usual_width)) {
     expect fitting.has(plan.suggestion.quote.ids())
     if plan.approach == :least_loss { expect plan.suggestion.quote.value_lost() == least }
+  }
+}
+
+test "on 30 features, the first plan is called the best, and loses just the 18 points that it must" {
+  board = patterned_board(30, 15)
+  first = plans(board)[0]
+  expect (board.total(), board.budget) == (25_690_000, 20_552_000)
+  expect (first.approach, first.suggestion.quote.value_lost()) == (:least_loss, 18)
+  expect least_loss(board) == 18
+}
+
+test "on a few dozen features, a search that ran in full loses the least, and is titled so" (
+  recipe: Recipe,
+) {
+  set_time_limit(120s)
+  board = recipe.board()
+  least = least_loss(board) else return
+  found = most_valuable(board)
+  first = plans(board).first() else return
+  expect first.approach != :least_loss or found.is_best
+  if found.is_best {
+    expect value_of(negotiable(board).filter(card => not found.kept.has(card.id))) == least
+    expect first.approach != :less_loss and first.suggestion.quote.value_lost() == least
   }
 }
 

@@ -80,6 +80,21 @@ pub fn large_board(seed: Size) -> Board {
   board
 }
 
+// A board whose features each need one or two of its pieces of groundwork, in a fixed pattern. The
+// first three are musts, and the budget is a share of the total.
+pub fn patterned_board(size: Size, pieces: Size, percent: Size = 80) -> Board {
+  works = List.filled_by(pieces, at => groundwork("w{at}", (37 * at % 150 + 1) * 10_000))
+  features = List.filled_by(size, at => {
+    needs: List<Id> = Set.of<Id>(["w{at % pieces}", "w{at * at % 101 % pieces}"]).keys()
+    priority: Priority = if at < 3 { :must } else { :could }
+    feature("f{at}", priority, (53 * at % 89 + 1) * 10_000, 7 * at % 10 + 1, needs: needs)
+  })
+
+  var board = board_of(0, features, works)
+  board.budget = plain_total(board) * percent / 100
+  board
+}
+
 // What the design would cost without these features, found by building them one at a time.
 pub fn plain_total(board: Board, without: [Id] = []) -> Int {
   var total = 0, built = Set<Id>()
@@ -106,4 +121,59 @@ pub fn possible_cuts(board: Board) -> List<List<Id>> {
   }
 
   cuts
+}
+
+// The fewest points that a cut which fits can lose, for boards with too many cuts to try. For each
+// set of groundwork to build, it finds the cheapest way to keep each number of points.
+pub fn least_loss(board: Board) -> Int? {
+  cards = board.features.filter(card => not card.is_cut)
+  musts = cards.filter(card => card.priority == :must)
+  others = cards.filter(card => card.priority != :must)
+  points = others.sum(card => card.value)
+
+  var sets: List<List<Groundwork>> = [[]]
+  for work in board.groundwork {
+    with_work = sets.map(built => built + [work])
+    sets = if musts.any(card => card.needs.has(work.id)) { with_work } else { sets + with_work }
+  }
+
+  var losses = List<Int>()
+  for built in sets {
+    var cheapest = List.filled(points + 1, board.budget + 1)
+    cheapest[0] = musts.sum(card => card.cost) + built.sum(work => work.cost)
+    for card in others {
+      if not card.needs.all(need => built.any(work => work.id == need)) { continue }
+      for kept in reverse card.value..=points {
+        cheapest[kept] = min(cheapest[kept], cheapest[kept - card.value] + card.cost)
+      }
+    }
+
+    if cheapest.find_last_where(cost => cost <= board.budget) is some(kept) {
+      losses.push(points - kept)
+    }
+  }
+
+  losses.min()
+}
+
+pub type Dozens = Int where 20 <= it <= 48
+pub type Pieces = Int where 1 <= it <= 9
+pub type Percent = Int where 20 <= it <= 99
+pub data Recipe { size: Dozens, pieces: Pieces, percent: Percent, seed: u16 }
+
+// A board of a few dozen features, with costs in pounds, thousands or billions. Some cost nothing.
+pub fn Recipe.board(self) -> Board {
+  var dice = random.new(@seed)
+  unit = [1, 1_000, 1_000_000_000][dice.below(3)]
+  works = List.filled_by(@pieces, at => groundwork("w{at}", unit * dice.below(30)))
+  features = List.filled_by(@size, at => {
+    needs = List.filled_by(dice.below(4), _ => "w{dice.below(@pieces)}")
+    priority: Priority = if at == 0 { :must } else if at % 2 == 0 { :should } else { :could }
+    card = feature("f{at}", priority, dice.below(12 * unit), 1 + dice.below(10), needs: needs)
+    Feature { ..card, is_cut: dice.below(12) == 0 }
+  })
+
+  var board = board_of(0, features, works)
+  board.budget = plain_total(board) * @percent / 100
+  board
 }
