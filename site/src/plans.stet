@@ -2,7 +2,7 @@
 import ./board { Board }
 import ./costing { Feature, Groundwork, Id, ids_of }
 import ./funding { exact_musts_total, funding_line, musts_total, ranking }
-import ./search { most_valuable, usual_width }
+import ./search { most_valuable, no_cut_loses_less, usual_width }
 import ./suggestions { Suggestion, negotiable, suggest }
 
 part proofs/plans
@@ -54,6 +54,11 @@ pub fn plans(board: Board, width: Size = usual_width) -> List<Plan> {
   // Nor does it give up a card for nothing, even if the budget can't be met.
   claim if result.first() is some(first) { all_save_money(board, first.suggestion.quote.ids()) }
 
+  // No cut that fits and spares the musts loses less than the plan that's called the best.
+  claim every plan in result {
+    if plan.approach == :least_loss { no_cut_loses_less(board, plan.suggestion.quote.value_lost()) }
+  }
+
   if board.total() <= max(board.budget, musts_total(board)) { return [] }
 
   if musts_total(board) > board.budget {
@@ -68,8 +73,9 @@ pub fn plans(board: Board, width: Size = usual_width) -> List<Plan> {
   is_search_better = searched.quote.value_lost() < past_the_line.quote.value_lost()
   if not is_search_better and past_the_line == below { return [line_plan] }
 
-  approach: Approach = if found.is_best { :least_loss } else { :less_loss }
   suggestion = if found.is_best or is_search_better { searched } else { past_the_line }
+  is_least = found.is_best and suggestion.quote.value_lost() == found.loss
+  approach: Approach = if is_least { :least_loss } else { :less_loss }
   [Plan { approach, suggestion }, line_plan]
 }
 

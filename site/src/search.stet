@@ -4,8 +4,10 @@
 // same groundwork that later features need, so one that's no cheaper and worth no more is dropped.
 import ./board { Board }
 import ./costing { Feature, Groundwork, Id, value_of }
-import ./funding { musts_total }
+import ./funding { exact_musts_total, musts_total }
 import ./suggestions { negotiable }
+
+part proofs/search
 
 // With this many choices open, the search drops the least promising, so that it stays quick.
 pub const usual_width = 1_500
@@ -14,37 +16,120 @@ pub const usual_width = 1_500
 data Choice { kept: List<Id> = [], built: List<Id> = [], cost: Int, value: Int = 0 }
 
 // `is_best` is false if the search had to drop choices that might have been better.
-pub data Found { kept: List<Id>, is_best: Bool }
+pub data Found { kept: List<Id>, loss: Int, is_best: Bool }
+
+// The design is within its budget once these features are cut, and none of them is a must.
+spec fn is_a_way_to_fit(board: Board, ids: [Id]) -> Bool {
+  board.exact_total_without(ids) <= board.budget and every feature in board.features {
+    feature.is_cut or feature.priority != :must or not ids.has(feature.id)
+  }
+}
+
+pub spec fn no_cut_loses_less(board: Board, loss: Int) -> Bool {
+  every ids: List<Id> {
+    if is_a_way_to_fit(board, ids) {
+      loss <= board.features.filter(it => not it.is_cut and ids.has(it.id)).sum(it => it.value)
+    }
+  }
+}
 
 pub fn most_valuable(board: Board, width: Size = usual_width) -> Found {
+  claim if result.is_best { no_cut_loses_less(board, result.loss) }
+
   musts = board.column(:must)
   unpaid = board.groundwork.filter(work => not work.is_needed_by(musts))
   features = sharers_together(negotiable(board), unpaid)
   value_per_cost = F64(value_of(features)) / F64(max(board.total() - musts_total(board), 1))
 
   var choices: List<Choice> = [Choice { cost: musts_total(board) }], is_best = true
-  for at, feature in features {
+  prove is_permutation(
+    features,
+    board.features.filter(it => not it.is_cut).filter(it => it.priority != :must),
+  )
+  prove identical(musts, board.features.filter(feature => feature.column() == :must))
+  prove every ids: List<Id> {
+    if is_a_way_to_fit(board, ids) {
+      choices[0].can_reach(value_left(board, ids), features, ids, unpaid, board.budget)
+    }
+  } by {
+    the_musts_lead_to_every_way(board, ids, features, unpaid, choices[0])
+  }
+
+  for at in 0..features.size {
+    // Whichever cuts fit, some choice can still do as well by making the rest of them.
+    invariant every ids: List<Id> {
+      if is_best and is_a_way_to_fit(board, ids) {
+        any_can_reach(choices, value_left(board, ids), features[at..], ids, unpaid, board.budget)
+      }
+    }
+
     if choices.size > width {
       choices.sort_by(choice => F64(choice.cost) * value_per_cost - F64(choice.value))
       choices.truncate(width)
       is_best = false
     }
 
-    with_feature = choices.map(choice => choice.keeping(feature, unpaid))
-    choices.append(with_feature.filter(choice => choice.cost <= board.budget))
-    needed_later = unpaid.filter(work => work.is_needed_by(features[at + 1..])).map(work => work.id)
-    for edit choice in choices {
-      choice.built = needed_later.filter(id => choice.built.has(id))
+    spec before = choices
+    choices = deciding_first(choices, features[at..], unpaid, board.budget)
+    prove every ids: List<Id> {
+      if any_can_reach(before, value_left(board, ids), features[at..], ids, unpaid, board.budget) {
+        any_can_reach(
+          choices,
+          value_left(board, ids),
+          features[at + 1..],
+          ids,
+          unpaid,
+          board.budget,
+        )
+      }
+    } by {
+      one_step(before, choices, value_left(board, ids), features[at..], ids, unpaid, board.budget)
     }
-
-    choices = without_the_beaten(choices)
   }
 
   best = choices.max_by(choice => choice.value) else panic("the search always keeps a choice")
-  Found { kept: best.kept, is_best }
+  prove every ids: List<Id> {
+    if is_best and is_a_way_to_fit(board, ids) { value_left(board, ids) <= best.value }
+  }
+
+  proof what_is_not_left_is_lost(board, features, best.value)
+  Found { kept: best.kept, loss: value_of(features) - best.value, is_best }
+}
+
+// Each choice either keeps the first of the undecided features, or goes without it.
+fn deciding_first(
+  take choices: List<Choice>,
+  undecided: [Feature],
+  unpaid: [Groundwork],
+  budget: Int,
+) -> List<Choice> {
+  proved require not undecided.is_empty()
+  claim every choice in old choices { is_followed(choice, result, undecided, unpaid, budget) }
+
+  spec earlier = choices
+  with_feature = choices.map(choice => choice.keeping(undecided[0], unpaid))
+  prove every at, choice in earlier { with_feature[at].adds(undecided[0], choice, unpaid) }
+  spec grown = with_feature
+  choices.append(with_feature.filter(choice => choice.cost <= budget))
+  spec both = choices
+  prove every choice in grown { choice.cost > budget or both.has(choice) }
+  needed_later = unpaid.filter(work => work.is_needed_by(undecided[1..])).map(work => work.id)
+  for edit choice in choices {
+    choice.built = needed_later.filter(id => choice.built.has(id))
+  }
+
+  prove every at, was in both { choices[at].is_as_good_as(was, undecided[1..], unpaid) }
+  unbeaten = without_the_beaten(choices)
+  prove every was in both {
+    any choice in unbeaten { choice.is_as_good_as(was, undecided[1..], unpaid) }
+  }
+
+  unbeaten
 }
 
 fn Choice.keeping(self, feature: Feature, unpaid: [Groundwork]) -> Choice {
+  claim result.adds(feature, self, unpaid)
+
   new_work = unpaid.filter(work => feature.needs.has(work.id) and not @built.has(work.id))
   Choice {
     kept: @kept + [feature.id],
@@ -60,9 +145,21 @@ fn sharers_together(features: [Feature], groundwork: [Groundwork]) -> List<Featu
 }
 
 fn without_the_beaten(take choices: List<Choice>) -> List<Choice> {
+  claim every choice in old choices { is_matched(choice, result) }
+
   var cheapest = Map<List<Id>, Int>(), unbeaten = List<Choice>()
   choices.sort_by(choice => (-choice.value, choice.cost))
-  for choice in take choices {
+  spec sorted = choices
+  for at, choice in take choices {
+    invariant every done in sorted[..at] { is_matched(done, unbeaten) }
+    invariant every kept in unbeaten {
+      every later in sorted[at..] { kept.value >= later.value }
+    }
+
+    invariant every built, cost in cheapest {
+      any kept in unbeaten { kept.built == built and kept.cost == cost }
+    }
+
     if cheapest.get(choice.built) is some(cost) and cost <= choice.cost { continue }
     cheapest[choice.built] = choice.cost
     unbeaten.push(choice)
