@@ -64,6 +64,15 @@ test "on a few dozen features, a search that ran in full loses the least, and is
   }
 }
 
+test "on 60 and 100 features, the first plan loses no more than a cut that's known to fit" {
+  (size, pieces, total, budget, loss) =
+    each((60, 30, 52_090_000, 41_672_000, 26), (100, 40, 77_780_000, 62_224_000, 44))
+  board = patterned_board(size, pieces)
+  cut = plans(board)[0].suggestion.quote
+  expect (board.total(), board.budget) == (total, budget)
+  expect plain_total(board, without: cut.ids()) <= budget and cut.value_lost() <= loss
+}
+
 test "a large, tangled board still gets a plan that fits, which isn't called the best" {
   works = List.filled_by(20, at => groundwork("w{at}", 100 + at * 37 % 90))
   features = List.filled_by(
