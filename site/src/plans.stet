@@ -2,6 +2,7 @@
 import ./board { Board }
 import ./costing { Feature, Groundwork, Id, ids_of }
 import ./funding { exact_musts_total, funding_line, musts_total, ranking }
+import ./savings { Quote }
 import ./search { most_valuable, no_cut_loses_less, usual_width }
 import ./suggestions { Suggestion, negotiable, suggest }
 
@@ -25,6 +26,24 @@ spec fn is_needed(board: Board, ids: [Id], id: Id) -> Bool {
 
 spec fn are_all_needed(board: Board, ids: [Id]) -> Bool {
   every id in ids { is_needed(board, ids, id) }
+}
+
+// The budget wouldn't allow keeping `spared` by cutting a less valuable should or could instead.
+spec fn cannot_be_swapped(board: Board, ids: [Id], spared: Feature) -> Bool {
+  every other in board.features {
+    if not other.is_cut
+        and other.priority != :must
+        and not ids.has(other.id)
+        and other.value < spared.value {
+      not fits(board, ids.filter(id => id != spared.id) + [other.id])
+    }
+  }
+}
+
+spec fn no_swap_loses_less(board: Board, cut: Quote) -> Bool {
+  every spared in cut.features {
+    cannot_be_swapped(board, cut.features.map(it => it.id), spared)
+  }
 }
 
 // Keeping any one of these cards would cost something.
@@ -51,7 +70,12 @@ pub fn plans(board: Board, width: Size = usual_width) -> List<Plan> {
   // The first plan cuts nothing needlessly, however soon the search gave up.
   claim if result.first() is some(first) { are_all_needed(board, first.suggestion.quote.ids()) }
 
-  // Nor does it give up a card for nothing, even if the budget can't be met.
+  // If the musts fit, it can't be bettered by swapping one of its cards for one that it keeps.
+  claim if result.first() is some(first) and exact_musts_total(board) <= board.budget {
+    no_swap_loses_less(board, first.suggestion.quote)
+  }
+
+  // It doesn't give up a card for nothing, even if the budget can't be met.
   claim if result.first() is some(first) { all_save_money(board, first.suggestion.quote.ids()) }
 
   // No cut that fits and spares the musts loses less than the plan that's called the best.

@@ -134,6 +134,55 @@ test "over budget, the plan leaves just the musts' cost, unless that's all there
   expect left.first() == if plain_total(board) > least { least } else { none }
 }
 
+// The swaps of one of a plan's cards for one that it keeps, which fit and lose less.
+fn better_swaps(board: Board, plan: Plan) -> List<(Id, Id)> {
+  cut = plan.suggestion.quote
+  var swaps = List<(Id, Id)>()
+  for spared in cut.features {
+    for other in negotiable(board) {
+      if cut.features.has(other) or other.value >= spared.value { continue }
+      ids = cut.ids().filter(id => id != spared.id) + [other.id]
+      if plain_total(board, without: ids) <= board.budget { swaps.push((spared.id, other.id)) }
+    }
+  }
+
+  swaps
+}
+
+test "however narrow the search, no swap of one card betters the first plan" (recipe: Recipe) {
+  set_time_limit(120s)
+  board = recipe.board()
+  first = plans(board, width: each(1, 20)).first() else return
+  expect better_swaps(board, first) == []
+}
+
+test "on a few dozen features, the first plan loses the least even if the search is cut short" (
+  recipe: Recipe,
+) {
+  set_time_limit(120s)
+  board = recipe.board()
+  least = least_loss(board) else return
+  first = plans(board, width: each(1, 20)).first() else return
+  expect first.suggestion.quote.value_lost() == least
+}
+
+// These are too large for `least_loss`. A separate, exhaustive search found the least that each can
+// lose, at budgets of 90%, 80%, 60% and 40% of its total.
+test "on 50 to 100 tangled features, the first plan loses the least, at loose and tight budgets" {
+  set_time_limit(300s)
+  (size, pieces, least) = each(
+    (50, 25, [8, 26, 74, 132]),
+    (70, 30, [9, 28, 95, 181]),
+    (80, 40, [11, 35, 99, 186]),
+    (90, 35, [12, 38, 121, 220]),
+    (100, 20, [9, 33, 117, 229]),
+    (100, 60, [14, 44, 126, 237]),
+  )
+  at = each(0..4)
+  board = patterned_board(size, pieces, percent: [90, 80, 60, 40][at])
+  expect plans(board)[0].suggestion.quote.value_lost() == least[at]
+}
+
 test "a card that fits past the line is kept, even if the search misses it" {
   features = [
     feature("Lift", :should, 0, 1, needs: ["Pit"]),
