@@ -2,6 +2,7 @@
 import ./board { Board }
 import ./costing { Feature, Groundwork, Id, ids_of }
 import ./funding { exact_musts_total, funding_line, musts_total, ranking }
+import ./rework { reworked }
 import ./savings { Quote }
 import ./search { most_valuable, no_cut_loses_less, usual_width }
 import ./suggestions { Suggestion, negotiable, suggest }
@@ -95,9 +96,19 @@ pub fn plans(board: Board, width: Size = usual_width) -> List<Plan> {
   past_the_line = trimmed(board, below.quote.ids())
   line_plan = Plan { approach: :at_the_line, suggestion: below }
   is_search_better = searched.quote.value_lost() < past_the_line.quote.value_lost()
-  if not is_search_better and past_the_line == below { return [line_plan] }
+  is_line_unbeaten = not is_search_better and past_the_line == below
+  var suggestion = if is_search_better or (found.is_best and not is_line_unbeaten) {
+    searched
+  } else {
+    past_the_line
+  }
 
-  suggestion = if found.is_best or is_search_better { searched } else { past_the_line }
+  if not found.is_best and reworked(board, suggestion.quote) is some(ids) {
+    suggestion = trimmed(board, ids)
+  }
+
+  if suggestion == below { return [line_plan] }
+
   is_least = found.is_best and suggestion.quote.value_lost() == found.loss
   approach: Approach = if is_least { :least_loss } else { :less_loss }
   [Plan { approach, suggestion }, line_plan]
