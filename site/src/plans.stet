@@ -29,6 +29,13 @@ spec fn are_all_needed(board: Board, ids: [Id]) -> Bool {
   every id in ids { is_needed(board, ids, id) }
 }
 
+spec fn is_trim(board: Board, cut: Quote) -> Bool {
+  ids = cut.features.map(it => it.id)
+  cut.total_after(board) == board.exact_total_without(ids)
+    and fits(board, ids)
+    and are_all_needed(board, ids)
+}
+
 // The budget wouldn't allow keeping `spared` by cutting a less valuable should or could instead.
 spec fn cannot_be_swapped(board: Board, ids: [Id], spared: Feature) -> Bool {
   every other in board.features {
@@ -94,24 +101,29 @@ pub fn plans(board: Board, width: Size = usual_width) -> List<Plan> {
   found = most_valuable(board, width: width)
   searched = trimmed(board, ids_of(negotiable(board)).filter(id => not found.kept.has(id)))
   past_the_line = trimmed(board, below.quote.ids())
-  line_plan = Plan { approach: :at_the_line, suggestion: below }
-  is_search_better = searched.quote.value_lost() < past_the_line.quote.value_lost()
-  is_line_unbeaten = not is_search_better and past_the_line == below
-  var suggestion = if is_search_better or (found.is_best and not is_line_unbeaten) {
-    searched
+
+  // In a tie, the line's own cut comes first, and then that of a search which ran in full.
+  var suggestion = if found.is_best and past_the_line != below {
+    better_of(searched, past_the_line)
   } else {
-    past_the_line
+    better_of(past_the_line, searched)
   }
 
   if not found.is_best and reworked(board, suggestion.quote) is some(ids) {
-    suggestion = trimmed(board, ids)
+    suggestion = better_of(suggestion, trimmed(board, ids))
   }
 
+  suggestion = after_swaps(board, suggestion)
+  line_plan = Plan { approach: :at_the_line, suggestion: below }
   if suggestion == below { return [line_plan] }
 
   is_least = found.is_best and suggestion.quote.value_lost() == found.loss
   approach: Approach = if is_least { :least_loss } else { :less_loss }
   [Plan { approach, suggestion }, line_plan]
+}
+
+fn better_of(first: Suggestion, second: Suggestion) -> Suggestion {
+  if second.quote.value_lost() < first.quote.value_lost() { second } else { first }
 }
 
 fn only_musts(board: Board) -> Suggestion {
@@ -146,8 +158,7 @@ fn at_the_line(board: Board) -> Suggestion {
 // cut short can leave a lot. The features that cost least for their value are put back first.
 fn trimmed(board: Board, proposed: [Id]) -> Suggestion {
   proved require exact_musts_total(board) <= board.budget
-  claim result.quote.total_after(board) <= board.budget
-  claim are_all_needed(board, result.quote.ids())
+  claim is_trim(board, result.quote)
 
   // A proposal isn't trusted to fit. If it doesn't, this starts from just the musts.
   offered = negotiable(board).filter(feature => proposed.has(feature.id))
@@ -179,10 +190,72 @@ fn needed_cuts(board: Board, candidates: [Feature]) -> List<Id> {
   cuts
 }
 
+// Each swap loses less than the plan before it, so they come to an end.
+fn after_swaps(board: Board, take suggestion: Suggestion) -> Suggestion {
+  proved require exact_musts_total(board) <= board.budget and is_trim(board, suggestion.quote)
+  claim is_trim(board, result.quote) and no_swap_loses_less(board, result.quote)
+
+  loop {
+    invariant is_trim(board, suggestion.quote)
+
+    ids = better_swap(board, suggestion.quote) else return suggestion
+    suggestion = trimmed(board, ids)
+  }
+}
+
+// The cuts after a swap that fits and loses less, if there is one.
+fn better_swap(board: Board, cut: Quote) -> List<Id>? {
+  claim if result is none { no_swap_loses_less(board, cut) }
+
+  ids = cut.ids()
+  for at, spared in cut.features {
+    invariant every tried in cut.features[..at] { cannot_be_swapped(board, ids, tried) }
+
+    fewer = ids.filter(id => id != spared.id)
+    if stand_in(board, fewer, spared.value) is some(other) { return fewer + [other.id] }
+  }
+
+  none
+}
+
+// A should or could that's worth less than `value`, and fits the design if it's cut with `ids`.
+fn stand_in(board: Board, ids: [Id], value: Int) -> Feature? {
+  claim if result is none {
+    every other in board.features {
+      if not other.is_cut
+          and other.priority != :must
+          and not ids.has(other.id)
+          and other.value < value {
+        not fits(board, ids + [other.id])
+      }
+    }
+  } by {
+    cutting_one_more(board, ids, other)
+  }
+
+  left = board.kept_without(ids)
+  excess = board.total_without(ids) - board.budget
+  left.first_where(
+    other => other.priority != :must
+      and other.value < value
+      and saving_among(left, other, board.groundwork) >= excess
+  )
+}
+
+// There are thousands of swaps to try, and this is far quicker than a whole new total for each.
+fn saving_among(features: [Feature], feature: Feature, groundwork: [Groundwork]) -> Int {
+  freed = groundwork.filter(
+    work => feature.needs.has(work.id)
+      and not features.any(other => other.id != feature.id and other.needs.has(work.id))
+  )
+  feature.cost + freed.sum(work => work.cost)
+}
+
 // `suggest` passes over musts, so what holds for some cuts holds for it only if they spare those.
 fn suggest_all(board: Board, ids: [Id]) -> Suggestion {
   proved require every id in ids { ids_of(negotiable(board)).has(id) }
   claim result.quote.total_after(board) == board.exact_total_without(ids)
+  claim result.quote.total_after(board) == board.exact_total_without(result.quote.ids())
   claim if are_all_needed(board, ids) { are_all_needed(board, result.quote.ids()) }
   claim if all_save_money(board, ids) { all_save_money(board, result.quote.ids()) }
 

@@ -96,8 +96,12 @@ fn needless_cuts(board: Board, plan: Plan) -> List<Id> {
 
 test "a search that's cut short on 100 features still fits, and cuts nothing needlessly" {
   set_time_limit(120s)
-  board = large_board(each(0..6))
+  seed = each(0..6)
+  board = large_board(seed)
   [first, line] = plans(board) else panic("the search should beat the line")
+
+  // The first search alone loses 57, 47, 73, 56, 51 and 53.
+  expect first.suggestion.quote.value_lost() <= [51, 35, 54, 41, 44, 42][seed]
   expect first.approach == :less_loss
   expect needless_cuts(board, first) == []
   for plan in [first, line] {
@@ -135,8 +139,7 @@ test "over budget, the plan leaves just the musts' cost, unless that's all there
 }
 
 // The swaps of one of a plan's cards for one that it keeps, which fit and lose less.
-fn better_swaps(board: Board, plan: Plan) -> List<(Id, Id)> {
-  cut = plan.suggestion.quote
+fn better_swaps(board: Board, cut: Quote) -> List<(Id, Id)> {
   var swaps = List<(Id, Id)>()
   for spared in cut.features {
     for other in negotiable(board) {
@@ -153,7 +156,26 @@ test "however narrow the search, no swap of one card betters the first plan" (re
   set_time_limit(120s)
   board = recipe.board()
   first = plans(board, width: each(1, 20)).first() else return
-  expect better_swaps(board, first) == []
+  expect better_swaps(board, first.suggestion.quote) == []
+}
+
+test "swaps leave a poor cut fitting, losing no more, and with no better swap" (recipe: Recipe) {
+  set_time_limit(120s)
+  board = recipe.board()
+  if musts_total(board) > board.budget { return }
+  poor = trimmed(board, at_the_line(board).quote.ids())
+  cut = after_swaps(board, poor).quote
+  expect plain_total(board, without: cut.ids()) <= board.budget and better_swaps(board, cut) == []
+  expect cut == poor.quote or cut.value_lost() < poor.quote.value_lost()
+}
+
+// The losses are those of the first search alone, which is all that the page used to have.
+test "a board that's too large to rework in full loses no more than the first search did" {
+  set_time_limit(300s)
+  (percent, loss) = each((80, 93), (40, 583))
+  board = patterned_board(200, 60, percent: percent)
+  cut = plans(board)[0].suggestion.quote
+  expect cut.value_lost() <= loss and better_swaps(board, cut) == []
 }
 
 test "on a few dozen features, the first plan loses the least even if the search is cut short" (

@@ -88,3 +88,27 @@ proof fn needed_cuts_stay_needed(board: Board, ids: [Id], fewer: [Id]) {
     )
   }
 }
+
+proof fn cutting_one_more(board: Board, ids: [Id], card: Feature) {
+  require board.features.has(card) and not card.is_cut and not ids.has(card.id)
+
+  spec left = board.features.filter(it => not it.is_cut and not ids.has(it.id))
+  claim board.exact_total_without(ids + [card.id])
+    == board.exact_total_without(ids) - saving_among(left, card, board.groundwork)
+
+  more = ids + [card.id]
+  rest = board.features.filter(it => not it.is_cut and not more.has(it.id))
+  board.keeping_adds_only_what_is_new(more, card)
+  board.cutting_more_costs_no_more(ids, more.filter(other => other != card.id))
+  board.cutting_more_costs_no_more(more.filter(other => other != card.id), ids)
+  prove every work in board.groundwork {
+    work.is_needed_by(rest) == left.any(other => other.id != card.id and other.needs.has(work.id))
+  }
+
+  filter_same(
+    board.groundwork,
+    work => card.needs.has(work.id) and not work.is_needed_by(rest),
+    work => card.needs.has(work.id)
+      and not left.any(other => other.id != card.id and other.needs.has(work.id)),
+  )
+}
