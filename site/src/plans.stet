@@ -196,8 +196,6 @@ fn after_swaps(board: Board, take suggestion: Suggestion) -> Suggestion {
   claim is_trim(board, result.quote) and no_swap_loses_less(board, result.quote)
 
   loop {
-    invariant is_trim(board, suggestion.quote)
-
     ids = better_swap(board, suggestion.quote) else return suggestion
     suggestion = trimmed(board, ids)
   }
@@ -267,7 +265,6 @@ fn suggest_all(board: Board, ids: [Id]) -> Suggestion {
 
   proof board.cutting_more_costs_no_more(ids, quoted)
   proof board.cutting_more_costs_no_more(quoted, ids)
-  proof needed_cuts_stay_needed(board, ids, quoted)
   prove every id in quoted {
     board.exact_total_without(quoted.filter(other => other != id))
       >= board.exact_total_without(ids.filter(other => other != id))

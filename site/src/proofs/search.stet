@@ -155,14 +155,6 @@ proof fn keeping_fits(
   require not undecided.is_empty() and not ids.has(undecided[0].id)
   require choice.can_reach(value, undecided, ids, unpaid, budget)
   claim cost_with(choice, undecided[0], unpaid) <= budget
-
-  added = uncut(undecided, ids)
-  prove added.has(undecided[0])
-  prove undecided[0].cost <= added.sum(it => it.cost)
-  prove unpaid
-      .filter(work => undecided[0].needs.has(work.id) and not choice.built.has(work.id))
-      .sum(work => work.cost)
-    <= unpaid.sum(work => new_charge(work, choice.built, added))
 }
 
 proof fn going_with(
@@ -258,7 +250,6 @@ proof fn what_is_not_left_is_lost(board: Board, features: [Feature], most: Int) 
     no_cut_loses_less(board, features.sum(it => it.value) - most)
   }
 
-  permutation_sum(features, others, it => it.value)
   prove every ids: List<Id> {
     others.sum(it => it.value)
       <= value_left(board, ids)
