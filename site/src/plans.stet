@@ -29,6 +29,7 @@ spec fn are_all_needed(board: Board, ids: [Id]) -> Bool {
   every id in ids { is_needed(board, ids, id) }
 }
 
+// The quote is up to date, its cut fits, and none of its cards could be kept.
 spec fn is_trim(board: Board, cut: Quote) -> Bool {
   ids = cut.features.map(it => it.id)
   cut.total_after(board) == board.exact_total_without(ids)

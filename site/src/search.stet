@@ -15,7 +15,8 @@ pub const usual_width = 1_500
 // `built` is the groundwork that's paid for, and that a later feature may use.
 data Choice { kept: List<Id> = [], built: List<Id> = [], cost: Int, value: Int = 0 }
 
-// `is_best` is false if the search had to drop choices that might have been better.
+// `loss` is the points that `kept` leaves out. `is_best` is false if the search had to drop choices
+// that might have been better.
 pub data Found { kept: List<Id>, loss: Int, is_best: Bool }
 
 // The design is within its budget once these features are cut, and none of them is a must.
@@ -42,26 +43,9 @@ pub fn most_valuable(board: Board, width: Size = usual_width) -> Found {
   value_per_cost = F64(value_of(features)) / F64(max(board.total() - musts_total(board), 1))
 
   var choices: List<Choice> = [Choice { cost: musts_total(board) }], is_best = true
-  prove is_permutation(
-    features,
-    board.features.filter(it => not it.is_cut).filter(it => it.priority != :must),
-  )
-  prove identical(musts, board.features.filter(feature => feature.column() == :must))
-  prove every ids: List<Id> {
-    if is_a_way_to_fit(board, ids) {
-      choices[0].can_reach(value_left(board, ids), features, ids, unpaid, board.budget)
-    }
-  } by {
-    the_musts_lead_to_every_way(board, ids, features, unpaid, choices[0])
-  }
-
+  proof every_way_starts_open(board, choices, features, unpaid)
   for at in 0..features.size {
-    // Whichever cuts fit, some choice can still do as well by making the rest of them.
-    invariant every ids: List<Id> {
-      if is_best and is_a_way_to_fit(board, ids) {
-        any_can_reach(choices, value_left(board, ids), features[at..], ids, unpaid, board.budget)
-      }
-    }
+    invariant if is_best { every_way_is_open(board, choices, features[at..], unpaid) }
 
     if choices.size > width {
       choices.sort_by(choice => F64(choice.cost) * value_per_cost - F64(choice.value))
@@ -71,20 +55,7 @@ pub fn most_valuable(board: Board, width: Size = usual_width) -> Found {
 
     spec before = choices
     choices = deciding_first(choices, features[at..], unpaid, board.budget)
-    prove every ids: List<Id> {
-      if any_can_reach(before, value_left(board, ids), features[at..], ids, unpaid, board.budget) {
-        any_can_reach(
-          choices,
-          value_left(board, ids),
-          features[at + 1..],
-          ids,
-          unpaid,
-          board.budget,
-        )
-      }
-    } by {
-      one_step(before, choices, value_left(board, ids), features[at..], ids, unpaid, board.budget)
-    }
+    proof every_way_stays_open(board, before, choices, features[at..], unpaid)
   }
 
   best = choices.max_by(choice => choice.value) else panic("the search always keeps a choice")

@@ -1,3 +1,5 @@
+// Why a search that drops only beaten choices finds the best. For any cuts that fit, it always has
+// a choice that could still do as well by making the rest of them.
 part of search
 
 // The points of the shoulds and coulds that these cuts leave in the design.
@@ -39,6 +41,19 @@ spec fn any_can_reach(
   budget: Int,
 ) -> Bool {
   any choice in choices { choice.can_reach(value, undecided, ids, unpaid, budget) }
+}
+
+spec fn every_way_is_open(
+  board: Board,
+  choices: [Choice],
+  undecided: [Feature],
+  unpaid: [Groundwork],
+) -> Bool {
+  every ids: List<Id> {
+    if is_a_way_to_fit(board, ids) {
+      any_can_reach(choices, value_left(board, ids), undecided, ids, unpaid, board.budget)
+    }
+  }
 }
 
 spec fn is_matched(choice: Choice, others: [Choice]) -> Bool {
@@ -84,6 +99,7 @@ spec fn Choice.is_as_good_as_keeping(
     }
 }
 
+// The next choices cover going without the first undecided feature, and keeping it if that fits.
 spec fn is_followed(
   choice: Choice,
   next: [Choice],
@@ -96,6 +112,28 @@ spec fn is_followed(
   (any other in next { other.is_as_good_as(choice, undecided[1..], unpaid) })
     and (cost_with(choice, undecided[0], unpaid) > budget
       or any other in next { other.is_as_good_as_keeping(choice, undecided, unpaid) })
+}
+
+proof fn every_way_stays_open(
+  board: Board,
+  before: [Choice],
+  after: [Choice],
+  undecided: [Feature],
+  unpaid: [Groundwork],
+) {
+  require not undecided.is_empty()
+  require every choice in before { is_followed(choice, after, undecided, unpaid, board.budget) }
+  claim if every_way_is_open(board, before, undecided, unpaid) {
+    every_way_is_open(board, after, undecided[1..], unpaid)
+  }
+
+  prove every ids: List<Id> {
+    if any_can_reach(before, value_left(board, ids), undecided, ids, unpaid, board.budget) {
+      any_can_reach(after, value_left(board, ids), undecided[1..], ids, unpaid, board.budget)
+    }
+  } by {
+    one_step(before, after, value_left(board, ids), undecided, ids, unpaid, board.budget)
+  }
 }
 
 proof fn one_step(
@@ -186,6 +224,32 @@ proof fn going_with(
         .sum(work => work.cost)
       + unpaid.sum(work => new_charge(work, next.built, added))
     <= unpaid.sum(work => new_charge(work, choice.built, all))
+}
+
+proof fn every_way_starts_open(
+  board: Board,
+  choices: [Choice],
+  features: [Feature],
+  unpaid: [Groundwork],
+) {
+  spec musts = board.features.filter(feature => feature.column() == :must)
+  spec others = board.features.filter(it => not it.is_cut).filter(it => it.priority != :must)
+
+  require is_permutation(features, others)
+  require identical(unpaid, board.groundwork.filter(work => not work.is_needed_by(musts)))
+  require choices.size == 1
+    and choices[0].cost == exact_musts_total(board)
+    and choices[0].value == 0
+
+  claim every_way_is_open(board, choices, features, unpaid)
+
+  prove every ids: List<Id> {
+    if is_a_way_to_fit(board, ids) {
+      choices[0].can_reach(value_left(board, ids), features, ids, unpaid, board.budget)
+    }
+  } by {
+    the_musts_lead_to_every_way(board, ids, features, unpaid, choices[0])
+  }
 }
 
 proof fn the_musts_lead_to_every_way(
