@@ -1,6 +1,6 @@
 // Whole plans for bringing the design within its budget.
 import ./board { Board }
-import ./costing { Feature, Groundwork, Id, ids_of }
+import ./costing { Feature, Groundwork, Id, cost_of, ids_of }
 import ./funding { exact_musts_total, funding_line, musts_total, ranking }
 import ./rework { reworked }
 import ./savings { Quote }
@@ -233,7 +233,7 @@ fn stand_in(board: Board, ids: [Id], value: Int) -> Feature? {
   }
 
   left = board.kept_without(ids)
-  excess = board.total_without(ids) - board.budget
+  excess = cost_of(left, board.groundwork) - board.budget
   left.first_where(
     other => other.priority != :must
       and other.value < value
