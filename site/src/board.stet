@@ -1,7 +1,7 @@
 // The board: a budget, the features in order, and their groundwork.
 import unicode
 import ./costing {
-  Column, Feature, Groundwork, Id, cost_of, exact_cost, order_does_not_change_cost,
+  Column, Fallback, Feature, Groundwork, Id, cost_of, exact_cost, order_does_not_change_cost,
 }
 import ./money { Currency, Money }
 
@@ -20,12 +20,9 @@ pub type Board {
   claim every later in 0..@groundwork.size {
     every earlier in 0..later { @groundwork[earlier].id != @groundwork[later].id }
   }
-  // Whatever a feature needs is on the board, so none of it goes uncharged.
-  claim every feature in @features {
-    every need in feature.needs {
-      any work in @groundwork { work.id == need }
-    }
-  }
+  // Whatever either version of a feature needs is on the board, so none of it goes uncharged.
+  claim every feature in @features { has_all_it_needs(feature, @groundwork) }
+  claim every feature in @features { feature.has_sound_versions() }
   // Suggestions and buttons go by name, so a name has to say which one is meant.
   claim every later in 0..@features.size {
     every earlier in 0..later {
@@ -45,7 +42,36 @@ pub type Board {
   }
 
 // Why a feature or a piece of groundwork wasn't saved.
-pub type Refusal = name_is_taken | unknown_groundwork | part_is_taken | deleted
+pub type Refusal =
+  | name_is_taken
+  | unknown_groundwork
+  | part_is_taken
+  | deleted
+  | fallback_is_worth_more
+  | fallback_is_gone
+
+fn has_all_it_needs(feature: Feature, groundwork: [Groundwork]) -> Bool {
+  claim result
+    == ((every need in feature.needs {
+      any work in groundwork { work.id == need }
+    })
+      and if feature.fallback is some(fallback) {
+        every need in fallback.needs {
+          any work in groundwork { work.id == need }
+        }
+      })
+
+  are_all_in(feature.needs, groundwork)
+    and (if feature.fallback is some(fallback) {
+      are_all_in(fallback.needs, groundwork)
+    } else {
+      true
+    })
+}
+
+fn are_all_in(needs: [Id], groundwork: [Groundwork]) -> Bool {
+  needs.all(need => groundwork.any(work => work.id == need))
+}
 
 pub fn is_same_name(a: Str, b: Str) -> Bool { unicode.name_key(a) == unicode.name_key(b) }
 
@@ -69,7 +95,8 @@ pub fn Board.from_lists(
 
   is_sound = all_differ(features, feature => feature.id)
     and all_differ(groundwork, work => work.id)
-    and features.all(feature => feature.needs.all(need => groundwork.any(work => work.id == need)))
+    and features.all(feature => has_all_it_needs(feature, groundwork))
+    and features.all(feature => feature.has_sound_versions())
     and all_differ(features, feature => unicode.name_key(feature.name))
     and all_differ(groundwork, work => unicode.name_key(work.name))
   if is_sound { Board { budget, currency, features, groundwork } } else { none }
@@ -139,7 +166,7 @@ pub proof fn Board.cutting_more_costs_no_more(self, fewer: [Id], more: [Id]) {
 
   less = @features.filter(feature => not feature.is_cut and not more.has(feature.id))
   rest = @features.filter(feature => not feature.is_cut and not fewer.has(feature.id))
-  prove less.sum(feature => feature.cost) <= rest.sum(feature => feature.cost)
+  prove less.sum(feature => feature.cost_in_use()) <= rest.sum(feature => feature.cost_in_use())
   prove every work in @groundwork { work.charge(less) <= work.charge(rest) }
 }
 
@@ -149,24 +176,24 @@ pub proof fn Board.keeping_adds_only_what_is_new(self, ids: [Id], spared: Featur
 
   spec left = @features.filter(it => not it.is_cut and not ids.has(it.id))
   spec fewer = ids.filter(other => other != spared.id)
-  spec added = @groundwork.filter(work => spared.needs.has(work.id) and not work.is_needed_by(left))
+  spec added = @groundwork.filter(work => spared.uses(work.id) and not work.is_needed_by(left))
   claim @exact_total_without(fewer)
-    == @exact_total_without(ids) + spared.cost + added.sum(work => work.cost)
+    == @exact_total_without(ids) + spared.cost_in_use() + added.sum(work => work.cost)
 
   @ids_are_unique()
   more = @features.filter(it => not it.is_cut and not fewer.has(it.id))
   at = @features.find(spared) else return
-  filter_sum(@features, it => not it.is_cut and not fewer.has(it.id), it => it.cost)
-  filter_sum(@features, it => not it.is_cut and not ids.has(it.id), it => it.cost)
+  filter_sum(@features, it => not it.is_cut and not fewer.has(it.id), it => it.cost_in_use())
+  filter_sum(@features, it => not it.is_cut and not ids.has(it.id), it => it.cost_in_use())
   sum_differs_at(
     @features,
     at,
-    it => if not it.is_cut and not fewer.has(it.id) { it.cost } else { 0 },
-    it => if not it.is_cut and not ids.has(it.id) { it.cost } else { 0 },
+    it => if not it.is_cut and not fewer.has(it.id) { it.cost_in_use() } else { 0 },
+    it => if not it.is_cut and not ids.has(it.id) { it.cost_in_use() } else { 0 },
   )
-  prove more.sum(it => it.cost) == left.sum(it => it.cost) + spared.cost
+  prove more.sum(it => it.cost_in_use()) == left.sum(it => it.cost_in_use()) + spared.cost_in_use()
   prove every work in @groundwork {
-    work.is_needed_by(more) == (work.is_needed_by(left) or spared.needs.has(work.id))
+    work.is_needed_by(more) == (work.is_needed_by(left) or spared.uses(work.id))
   }
 
   prove @groundwork.sum(work => work.charge(more))
@@ -182,8 +209,8 @@ pub spec fn Board.exact_total_with(self, id: Id) -> Int {
 }
 
 spec fn extra_charge(work: Groundwork, added: Feature, features: [Feature]) -> Int {
-  is_paid_for = any other in features { not other.is_cut and other.needs.has(work.id) }
-  if added.needs.has(work.id) and not is_paid_for { work.cost } else { 0 }
+  is_paid_for = any other in features { not other.is_cut and other.uses(work.id) }
+  if added.uses(work.id) and not is_paid_for { work.cost } else { 0 }
 }
 
 // How much the total would rise if this feature were put back.
@@ -193,7 +220,8 @@ pub fn Board.cost_to_restore(self, id: Id) -> Int {
   // It's the card's own cost and the groundwork that the design isn't already paying for.
   claim every feature in @features {
     if feature.id == id and feature.is_cut {
-      result == feature.cost + @groundwork.sum(work => extra_charge(work, feature, @features))
+      result
+        == feature.cost_in_use() + @groundwork.sum(work => extra_charge(work, feature, @features))
     }
   } by {
     restoring_adds_only_what_is_new(self, feature)
@@ -270,9 +298,8 @@ pub fn Board.save_feature(edit self, feature: Feature) {
     == ((every other in old @features {
       other.id == feature.id or not is_same_name(other.name, feature.name)
     })
-      and every need in feature.needs {
-        any work in old @groundwork { work.id == need }
-      })
+      and has_all_it_needs(feature, old @groundwork)
+      and feature.has_sound_versions())
 
   claim if fails { identical(self, old self) } else { @features.has(feature) }
   claim every other in old @features { other.id == feature.id or @features.has(other) }
@@ -281,9 +308,9 @@ pub fn Board.save_feature(edit self, feature: Feature) {
     fail Refusal.name_is_taken
   }
 
-  if not feature.needs.all(need => @groundwork.any(work => work.id == need)) {
-    fail Refusal.unknown_groundwork
-  }
+  if not has_all_it_needs(feature, @groundwork) { fail Refusal.unknown_groundwork }
+  if feature.is_switched and feature.fallback is none { fail Refusal.fallback_is_gone }
+  if not feature.has_sound_versions() { fail Refusal.fallback_is_worth_more }
 
   match @features.find_where(other => other.id == feature.id) {
     some(at) => @features[at] = feature
@@ -322,16 +349,20 @@ pub fn Board.delete_groundwork(edit self, id: Str) {
   claim every was in old @groundwork { @groundwork.has(was) == (was.id != id) }
 
   // No other groundwork goes uncharged.
-  claim every at, was in old @features {
-    identical(@features[at], Feature { ..was, needs: @features[at].needs })
-      and every need in was.needs { need == id or @features[at].needs.has(need) }
-  }
+  claim every at, was in old @features { has_lost_only(id, was, @features[at]) }
 
   at = @groundwork.find_where(work => work.id == id) else return
   _ = @groundwork.remove(at)
-  @features = @features.map(feature => without_need(feature, id))
+  @features = @features.map(feature => feature.needing_only(need => need != id))
 }
 
-fn without_need(feature: Feature, id: Str) -> Feature {
-  Feature { ..feature, needs: feature.needs.filter(need => need != id) }
+spec fn has_lost_only(id: Str, was: Feature, now: Feature) -> Bool {
+  identical(now, Feature { ..was, needs: now.needs, fallback: now.fallback })
+    and (every need in was.needs { need == id or now.needs.has(need) })
+    and match (was.fallback, now.fallback) {
+      (some(before), some(after)) => identical(after, Fallback { ..before, needs: after.needs })
+        and every need in before.needs { need == id or after.needs.has(need) }
+      (none, none) => true
+      else => false
+    }
 }

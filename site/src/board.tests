@@ -1,5 +1,7 @@
 import ./costing { ids_of }
-import ./samples { Sketch, feature, groundwork, plain_total, small_hall }
+import ./samples {
+  MixedSketch, Sketch, feature, groundwork, pit_or_beam, plain_total, small_hall, with_fallback,
+}
 
 test "shared groundwork is charged once, and unused groundwork not at all" {
   expect small_hall().total() == 1_640
@@ -68,4 +70,33 @@ test "moving a feature that has gone changes nothing" {
   var board = small_hall()
   board.move("Moat", each(Column.cut, Column.must), "Hall")
   expect board == small_hall()
+}
+
+test "only the groundwork of the version in use is charged" {
+  expect pit_or_beam().total() == 510
+  expect pit_or_beam(is_switched: true).total() == 250
+}
+
+test "with fallbacks, the total agrees with building each version in use" (sketch: MixedSketch) {
+  expect sketch.board().total() == plain_total(sketch.board())
+}
+
+test "deleted groundwork is dropped from fallbacks too" {
+  var board = pit_or_beam(is_switched: true)
+  board.delete_groundwork("Beam")
+  expect board.total() == 150
+  expect board.features.filter_map(it => it.fallback).map(it => it.needs.size) == [0, 0]
+  expect board.features.flat_map(it => it.needs) == ["Pit", "Pit"]
+}
+
+test "a fallback may cost anything, but can't be worth more, or need unknown groundwork" {
+  var board = small_hall()
+  bar = feature("Bar", :could, 70, 3)
+  expect board.save_feature(with_fallback(bar, "Urn", 1, 4)) fails Refusal.fallback_is_worth_more
+  expect board.save_feature(with_fallback(bar, "Urn", 1, 1, needs: [
+    "Pti",
+  ])) fails Refusal.unknown_groundwork
+  expect board.save_feature(Feature { ..bar, is_switched: true }) fails Refusal.fallback_is_gone
+  expect board == small_hall()
+  expect board.save_feature(with_fallback(bar, "Urn", 9_000, 3)) succeeds
 }

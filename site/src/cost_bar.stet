@@ -27,8 +27,8 @@ pub view CostBar() {
           class="piece"
           class.lit={spotlight.is_on_feature(feature.id)}
           data-column={feature.column().name}
-          style.width="{percent(feature.cost, @full_scale)}%"
-          data-tip="{feature.name}: {amount(feature.cost)}"
+          style.width="{percent(feature.cost_in_use(), @full_scale)}%"
+          data-tip="{feature.name}: {amount(feature.cost_in_use())}"
         ></span>
       }
       <span class="beyond" class.near-start={@budget_at < 15.0} style.left="{@budget_at}%">

@@ -22,8 +22,14 @@ pub table Column | label: Str | priority: Priority? {
 
 pub data Groundwork { key id: Id, name: Name, cost: Money, part: Part? = none }
 
-// `cost` leaves out the groundwork that `needs` names. A cut feature keeps its priority, so that it
-// can be put back where it was.
+// A board keeps this within its feature's value. A file may not, and still has to be read.
+pub type FallbackValue = Int where it >= 1
+
+// Another way to have a feature, which is usually cheaper and is never worth more.
+pub data Fallback { name: Name, cost: Money, value: FallbackValue, needs: List<Id> = [] }
+
+// `cost`, `value` and `needs` are the full version's, and `cost` leaves out the groundwork. A cut
+// feature keeps its priority and its version, so that it can be put back as it was.
 pub data Feature {
   key id: Id,
   name: Name,
@@ -33,10 +39,40 @@ pub data Feature {
   needs: List<Id> = [],
   is_cut: Bool = false,
   part: Part? = none,
+  fallback: Fallback? = none,
+  is_switched: Bool = false,
 }
 
 pub Groundwork is Json
+pub Fallback is Json
 pub Feature is Json
+
+pub fn Feature.cost_in_use(self) -> Money {
+  if @is_switched and @fallback is some(fallback) { fallback.cost } else { @cost }
+}
+
+pub fn Feature.value_in_use(self) -> Int {
+  if @is_switched and @fallback is some(fallback) { fallback.value } else { @value }
+}
+
+// Whether the version in use needs this groundwork.
+pub fn Feature.uses(self, id: Id) -> Bool {
+  if @is_switched and @fallback is some(fallback) { fallback.needs.has(id) } else { @needs.has(id) }
+}
+
+// Drops the other needs, from both versions.
+pub fn Feature.needing_only(self, is_kept: pure fn(Id) -> Bool) -> Feature {
+  Feature {
+    ..self,
+    needs: @needs.filter(is_kept),
+    fallback: @fallback.map(it => Fallback { ..it, needs: it.needs.filter(is_kept) }),
+  }
+}
+
+// It's switched only if it has a fallback, and that's worth no more than the full version.
+pub fn Feature.has_sound_versions(self) -> Bool {
+  if @fallback is some(fallback) { fallback.value <= @value } else { not @is_switched }
+}
 
 pub fn Feature.column(self) -> Column {
   if @is_cut { return :cut }
@@ -55,13 +91,13 @@ pub fn Feature.in_column(self, column: Column) -> Feature {
 }
 
 pub fn Groundwork.is_needed_by(self, features: [Feature]) -> Bool {
-  features.any(feature => feature.needs.has(@id))
+  features.any(feature => feature.uses(@id))
 }
 
 // What this groundwork adds to the cost of these features.
 pub fn Groundwork.charge(self, features: [Feature]) -> Int {
   // It's charged once, however many of them need it, and not at all if none does.
-  spec users = features.count(feature => feature.needs.has(@id))
+  spec users = features.count(feature => feature.uses(@id))
   claim result == if users == 0 { 0 } else { @cost }
 
   if @is_needed_by(features) { @cost } else { 0 }
@@ -69,13 +105,13 @@ pub fn Groundwork.charge(self, features: [Feature]) -> Int {
 
 // The cost, for claims about cuts that the page never works out. It can't overflow.
 pub spec fn exact_cost(features: [Feature], groundwork: [Groundwork]) -> Int {
-  features.sum(feature => feature.cost) + groundwork.sum(work => work.charge(features))
+  features.sum(feature => feature.cost_in_use()) + groundwork.sum(work => work.charge(features))
 }
 
 // Every total on the page is this function's answer.
 pub fn cost_of(features: [Feature], groundwork: [Groundwork]) -> Int {
-  spec own_costs = features.sum(feature => feature.cost)
-  spec needed = groundwork.filter(work => features.any(feature => feature.needs.has(work.id)))
+  spec own_costs = features.sum(feature => feature.cost_in_use())
+  spec needed = groundwork.filter(work => features.any(feature => feature.uses(work.id)))
   claim result == own_costs + needed.sum(work => work.cost)
   claim result == exact_cost(features, groundwork)
 
@@ -83,7 +119,7 @@ pub fn cost_of(features: [Feature], groundwork: [Groundwork]) -> Int {
   claim own_costs <= result <= own_costs + groundwork.sum(work => work.cost)
   claim if features.is_empty() { result == 0 }
 
-  features.sum(feature => feature.cost) + groundwork.sum(work => work.charge(features))
+  features.sum(feature => feature.cost_in_use()) + groundwork.sum(work => work.charge(features))
 }
 
 pub proof fn order_does_not_change_cost(a: [Feature], b: [Feature], groundwork: [Groundwork]) {
@@ -95,9 +131,24 @@ pub proof fn order_does_not_change_cost(a: [Feature], b: [Feature], groundwork: 
   prove every work in groundwork { work.charge(a) == work.charge(b) }
 
   sum_same(groundwork, work => work.charge(a), work => work.charge(b))
-  permutation_sum(a, b, feature => feature.cost)
+  permutation_sum(a, b, feature => feature.cost_in_use())
 }
 
-pub fn value_of(features: [Feature]) -> Int { features.sum(feature => feature.value) }
+// A card counts in one version alone. Switched, it's costed as its fallback would be by itself.
+pub proof fn only_one_version_counts(feature: Feature, id: Id) {
+  claim if not feature.is_switched {
+    feature.cost_in_use() == feature.cost
+      and feature.value_in_use() == feature.value
+      and feature.uses(id) == feature.needs.has(id)
+  }
+
+  claim if feature.is_switched and feature.fallback is some(fallback) {
+    feature.cost_in_use() == fallback.cost
+      and feature.value_in_use() == fallback.value
+      and feature.uses(id) == fallback.needs.has(id)
+  }
+}
+
+pub fn value_of(features: [Feature]) -> Int { features.sum(feature => feature.value_in_use()) }
 
 pub fn ids_of(features: [Feature]) -> List<Id> { features.map(feature => feature.id) }

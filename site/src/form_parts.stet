@@ -47,10 +47,12 @@ pub view TextField(label: Str, edit text: Text, problem: Text?, ...input) {
 }
 
 table explain(refusal: Refusal) -> Str {
-  :name_is_taken      => "That name is already on the board."
-  :unknown_groundwork => "Some groundwork that it needs is no longer on the board."
-  :part_is_taken      => "Something else has just taken that part of the drawing."
-  :deleted            => "This has been deleted since you opened it, so it wasn't saved."
+  :name_is_taken          => "That name is already on the board."
+  :unknown_groundwork     => "Some groundwork that it needs is no longer on the board."
+  :part_is_taken          => "Something else has just taken that part of the drawing."
+  :deleted                => "This has been deleted since you opened it, so it wasn't saved."
+  :fallback_is_worth_more => "A fallback can't be worth more than the full version, so this wasn't saved."
+  :fallback_is_gone       => "Its fallback has been removed since you opened it, so this wasn't saved."
 }
 
 // Says why the form's last save was refused, or else that what it edits has changed under it.

@@ -79,7 +79,7 @@ pub fn charges(board: Board) -> List<Charge> {
   List.filled_by(ranked.size, at => Charge {
     feature: ranked[at],
     groundwork: board.groundwork.filter(
-      work => ranked[at].needs.has(work.id) and not work.is_needed_by(ranked[..at])
+      work => ranked[at].uses(work.id) and not work.is_needed_by(ranked[..at])
     ),
   })
 }
@@ -87,7 +87,7 @@ pub fn charges(board: Board) -> List<Charge> {
 pub type Standing = funded | below_the_line | not_needed
 
 pub fn Line.standing_of(self, work: Groundwork) -> Standing {
-  claim (result == :funded) == (any feature in @above { feature.needs.has(work.id) })
+  claim (result == :funded) == (any feature in @above { feature.uses(work.id) })
 
   if work.is_needed_by(@above) { return :funded }
   if work.is_needed_by(@below) { :below_the_line } else { :not_needed }

@@ -1,5 +1,5 @@
 import ./costing { ids_of }
-import ./samples { Sketch, plain_total, small_hall }
+import ./samples { MixedSketch, Sketch, plain_total, small_hall }
 
 // The running totals are Hall 1,080, Lights 1,120, Lift 1,550, Seats 1,570 and Bar 1,640.
 test "the line falls before the first feature that the budget can't reach" {
@@ -31,10 +31,13 @@ test "groundwork is charged with the highest feature that needs it" {
     == [80, 0, 400, 0, 0]
 }
 
-test "the charges add up to the total, and the line agrees with it" (sketch: Sketch) {
-  board = sketch.board()
-  charged =
-    charges(board).sum(charge => charge.feature.cost + charge.groundwork.sum(work => work.cost))
+test "the charges add up to the total, and the line agrees with it" (
+  sketch: Sketch,
+  mixed: MixedSketch,
+) {
+  board = each(sketch.board(), mixed.board())
+  charged = charges(board)
+    .sum(charge => charge.feature.cost_in_use() + charge.groundwork.sum(work => work.cost))
   expect charged == plain_total(board)
 
   line = funding_line(board)

@@ -19,7 +19,7 @@ table describe(standing: Standing) -> Str {
 }
 
 fn row_for(work: Groundwork) -> Row {
-  users = session.board.kept().filter(feature => feature.needs.has(work.id))
+  users = session.board.kept().filter(feature => feature.uses(work.id))
   Row {
     id: work.id,
     name: work.name,

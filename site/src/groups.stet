@@ -73,7 +73,7 @@ fn group_of(board: Board, ids: [Id]) -> Group {
 pub fn shared_groundwork(board: Board) -> List<Shared> {
   var found = List<Shared>()
   for work in board.groundwork {
-    users = board.kept().filter(feature => feature.needs.has(work.id))
+    users = board.kept().filter(feature => feature.uses(work.id))
     if users.size < 2 or users.any(feature => feature.priority == :must) { continue }
     found.push(Shared { cost: work.cost, users: ids_of(users).sorted() })
   }

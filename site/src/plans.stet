@@ -43,7 +43,7 @@ spec fn cannot_be_swapped(board: Board, ids: [Id], spared: Feature) -> Bool {
     if not other.is_cut
         and other.priority != :must
         and not ids.has(other.id)
-        and other.value < spared.value {
+        and other.value_in_use() < spared.value_in_use() {
       not fits(board, ids.filter(id => id != spared.id) + [other.id])
     }
   }
@@ -142,7 +142,7 @@ fn only_musts(board: Board) -> Suggestion {
 }
 
 fn adds_cost(feature: Feature, unpaid: [Groundwork]) -> Bool {
-  feature.cost > 0 or unpaid.any(work => feature.needs.has(work.id))
+  feature.cost_in_use() > 0 or unpaid.any(work => feature.uses(work.id))
 }
 
 fn at_the_line(board: Board) -> Suggestion {
@@ -174,7 +174,7 @@ fn needed_cuts(board: Board, candidates: [Feature]) -> List<Id> {
   claim fits(board, result) and are_all_needed(board, result)
   claim every id in result { ids_of(candidates).has(id) }
 
-  queue = ids_of(candidates.sorted_by(it => it.cost / it.value))
+  queue = ids_of(candidates.sorted_by(it => it.cost_in_use() / it.value_in_use()))
   var cuts = ids_of(candidates)
   prove every id in cuts { queue.has(id) }
   for at, next in queue {
@@ -211,7 +211,7 @@ fn better_swap(board: Board, cut: Quote) -> List<Id>? {
     invariant every tried in cut.features[..at] { cannot_be_swapped(board, ids, tried) }
 
     fewer = ids.filter(id => id != spared.id)
-    if stand_in(board, fewer, spared.value) is some(other) { return fewer + [other.id] }
+    if stand_in(board, fewer, spared.value_in_use()) is some(other) { return fewer + [other.id] }
   }
 
   none
@@ -224,7 +224,7 @@ fn stand_in(board: Board, ids: [Id], value: Int) -> Feature? {
       if not other.is_cut
           and other.priority != :must
           and not ids.has(other.id)
-          and other.value < value {
+          and other.value_in_use() < value {
         not fits(board, ids + [other.id])
       }
     }
@@ -236,7 +236,7 @@ fn stand_in(board: Board, ids: [Id], value: Int) -> Feature? {
   excess = cost_of(left, board.groundwork) - board.budget
   left.first_where(
     other => other.priority != :must
-      and other.value < value
+      and other.value_in_use() < value
       and saving_among(left, other, board.groundwork) >= excess
   )
 }
@@ -244,10 +244,10 @@ fn stand_in(board: Board, ids: [Id], value: Int) -> Feature? {
 // There are thousands of swaps to try, and this is far quicker than a whole new total for each.
 fn saving_among(features: [Feature], feature: Feature, groundwork: [Groundwork]) -> Int {
   freed = groundwork.filter(
-    work => feature.needs.has(work.id)
-      and not features.any(other => other.id != feature.id and other.needs.has(work.id))
+    work => feature.uses(work.id)
+      and not features.any(other => other.id != feature.id and other.uses(work.id))
   )
-  feature.cost + freed.sum(work => work.cost)
+  feature.cost_in_use() + freed.sum(work => work.cost)
 }
 
 // `suggest` passes over musts, so what holds for some cuts holds for it only if they spare those.

@@ -59,7 +59,7 @@ fn Problem.new(board: Board) -> Problem {
   shared = shared_groundwork(board).filter(piece => piece.cost > 0)
   cards = negotiable(board).map(feature => Card {
     id: feature.id,
-    value: feature.value,
+    value: feature.value_in_use(),
     saving: board.saving([feature.id]),
     needs: positions(shared, piece => piece.users.has(feature.id)),
   })

@@ -2,7 +2,7 @@
 import json
 import random
 import ./board { Board }
-import ./costing { Feature, Groundwork, Id, Priority, Value }
+import ./costing { Fallback, Feature, Groundwork, Id, Priority, Value }
 import ./money { Money }
 import ./saved_board { Opened, SavedBoard }
 
@@ -14,6 +14,16 @@ pub fn feature(
   needs: List<Id> = [],
 ) -> Feature {
   Feature { id, name: id, cost, value, priority, needs }
+}
+
+pub fn with_fallback(
+  full: Feature,
+  name: Str,
+  cost: Money,
+  value: Value,
+  needs: List<Id> = [],
+) -> Feature {
+  Feature { ..full, fallback: Fallback { name, cost, value, needs } }
 }
 
 pub fn groundwork(id: Str, cost: Money) -> Groundwork { Groundwork { id, name: id, cost } }
@@ -41,6 +51,21 @@ pub fn small_hall(budget: Money = 1_500) -> Board {
   ])
 }
 
+// The total is 510. Either fallback alone adds to that, since the other card still needs the pit.
+pub fn pit_or_beam(is_switched: Bool = false) -> Board {
+  lift =
+    with_fallback(feature("Lift", :should, 60, 6, needs: ["Pit"]), "Hoist", 20, 5, needs: ["Beam"])
+  seats = with_fallback(feature("Seats", :could, 50, 5, needs: ["Pit"]), "Benches", 30, 4, needs: [
+    "Beam",
+  ])
+  features = [
+    feature("Hall", :must, 100, 10),
+    Feature { ..lift, is_switched },
+    Feature { ..seats, is_switched },
+  ]
+  board_of(260, features, [groundwork("Pit", 300), groundwork("Beam", 100)])
+}
+
 // Generated boards have few pieces of groundwork and small costs, so that sharing and ties are
 // common.
 pub type Small = Int where 0 <= it <= 60
@@ -62,6 +87,36 @@ pub fn Sketch.board(self) -> Board {
   }
 
   board
+}
+
+// A fallback for a generated card, which is worth `drop` points less, or else 1.
+pub type Drop = Int where 0 <= it <= 4
+pub data Spare { cost: Small, drop: Drop, needs: List<Work>, is_in_use: Bool }
+pub data MixedSketch { sketch: Sketch, spares: [Spare?; 7] }
+
+// It has at most seven features, so that a test can try every mix of cuts and switches.
+pub fn MixedSketch.board(self) -> Board {
+  var board = @sketch.board()
+  for at, card in copy board.features {
+    if at >= @spares.size {
+      board.delete_feature(card.id)
+    } else if @spares[at] is some(spare) {
+      needs = spare.needs[..min(spare.needs.size, 2)].map(work => "{work.name}")
+      both =
+        with_fallback(card, "{card.id}b", spare.cost, max(card.value - spare.drop, 1), needs: needs)
+      board.save_feature(Feature { ..both, is_switched: spare.is_in_use and at % 2 == 0 })
+    }
+  }
+
+  board
+}
+
+// The card as it would be if the version that's asked for were its only one.
+pub fn plain_version(card: Feature, wants_fallback: Bool) -> Feature {
+  only = Feature { ..card, fallback: none, is_switched: false }
+  if not wants_fallback { return only }
+  fallback = card.fallback else panic("{card.name} has no fallback")
+  Feature { ..only, cost: fallback.cost, value: fallback.value, needs: fallback.needs }
 }
 
 // A board that's too tangled to search in full. Each of its features needs up to two pieces of
@@ -95,11 +150,16 @@ pub fn patterned_board(size: Size, pieces: Size, percent: Size = 80) -> Board {
   board
 }
 
-// What the design would cost without these features, found by building them one at a time.
-pub fn plain_total(board: Board, without: [Id] = []) -> Int {
+// The design without some features, and with others switched to their fallbacks.
+pub fn plain_design(board: Board, without: [Id] = [], switching: [Id] = []) -> List<Feature> {
+  left = board.features.filter(card => not card.is_cut and not without.has(card.id))
+  left.map(card => plain_version(card, card.is_switched or switching.has(card.id)))
+}
+
+// What that design would cost, found by building its features one at a time.
+pub fn plain_total(board: Board, without: [Id] = [], switching: [Id] = []) -> Int {
   var total = 0, built = Set<Id>()
-  for card in board.features {
-    if card.is_cut or without.has(card.id) { continue }
+  for card in plain_design(board, without: without, switching: switching) {
     total += card.cost
     for work in board.groundwork {
       if card.needs.has(work.id) and not built.has(work.id) {

@@ -3,7 +3,7 @@
 import json { Json }
 import unicode
 import ./board { Board }
-import ./costing { Feature, Groundwork, Name }
+import ./costing { Feature, Groundwork, Id, Name }
 import ./money { Currency, Money }
 
 // `repairs` are those that nobody has checked yet. The faults are gone, so they're all that's left.
@@ -78,16 +78,42 @@ fn SavedBoard.mended(self) -> Opened {
   var uncharged = List<Text>()
   known = @groundwork.map(work => work.id)
   for edit feature in features {
-    for need in feature.needs.filter(id => not known.has(id)) {
-      uncharged.push("{feature.name} needed “{need}”, which isn't on the board, so isn't charged.")
+    uncharged.append(unknown_needs(feature.name, feature.needs, known))
+    if feature.fallback is some(fallback) {
+      uncharged.append(
+        unknown_needs("{fallback.name}, the fallback for {feature.name},", fallback.needs, known)
+      )
     }
 
-    feature.needs.retain(id => known.has(id))
+    feature = feature.needing_only(id => known.has(id))
+    mend_versions(edit feature, edit repairs)
   }
 
   board = Board.from_lists(@budget, @currency, features, groundwork)
     else panic("a mended board keeps every rule")
   Opened { board, repairs: @repairs + uncharged + repairs }
+}
+
+fn unknown_needs(who: Str, needs: [Id], known: [Id]) -> List<Text> {
+  unknown = needs.filter(id => not known.has(id))
+  unknown.map(need => "{who} needed “{need}”, which isn't on the board, so isn't charged.")
+}
+
+fn mend_versions(edit feature: Feature, edit repairs: List<Text>) {
+  claim feature.has_sound_versions()
+  claim (repairs.size == old repairs.size) == (old feature).has_sound_versions()
+
+  if edit feature.fallback is some(fallback) {
+    if fallback.value <= feature.value { return }
+    repairs.push(
+      "{fallback.name}, the fallback for {feature.name}, was worth more than the full version, "
+        + "so its value is now {feature.value} and not {fallback.value}."
+    )
+    fallback.value = feature.value
+  } else if feature.is_switched {
+    repairs.push("{feature.name} was switched, but has no fallback, so it's back in full.")
+    feature.is_switched = false
+  }
 }
 
 // Numbers each name that repeats an earlier one, and leaves all the others as they are.

@@ -1,4 +1,5 @@
-import ./samples { Sketch, feature, groundwork, saved_text, small_hall }
+import ./costing { Fallback }
+import ./samples { MixedSketch, Sketch, feature, groundwork, pit_or_beam, saved_text, small_hall }
 
 fn opened(text: Str) -> Opened? { json.try_decode<SavedBoard>(text)?.open() }
 
@@ -29,7 +30,9 @@ test "a download opens unchanged, whatever is written on its cards" (
 
   for card in features {
     needs = board.groundwork[..min(card.needs.size, board.groundwork.size)].map(work => work.id)
-    board.save_feature(Feature { ..card, needs }) catch _ { continue }
+    fallback = card.fallback.map(it => Fallback { ..it, value: min(it.value, card.value), needs })
+    is_switched = card.is_switched and fallback is not none
+    board.save_feature(Feature { ..card, needs, fallback, is_switched }) catch _ { continue }
   }
 
   expect open_file(file_text(Opened { board, repairs })) == Opened { board, repairs }
@@ -92,4 +95,41 @@ test "a file opens with no warning only if all its fields are spelled right" (sk
   field = each("currency", "needs", "is_cut", "repairs")
   found = open_file(text.replace(field, "{field}x")) else panic("it should open")
   expect found.repairs.any(repair => repair.contains("{field}x")) == text.contains(field)
+}
+
+test "fallbacks and switches are downloaded, and open with no warning" (sketch: MixedSketch) {
+  board = sketch.board()
+  expect open_file(file_text(Opened { board })) == Opened { board }
+}
+
+test "a board from before there were fallbacks opens unchanged" {
+  text = `{"budget":9,"currency":"pound","features":[{"id":"Lift","name":"Lift","cost":30,`
+    + `"value":5,"priority":"should","needs":["Pit"],"is_cut":false}],`
+    + `"groundwork":[{"id":"Pit","name":"Pit","cost":400}],"repairs":[]}`
+  found = open_file(text) else panic("it should open")
+  expect found.board.features == [feature("Lift", :should, 30, 5, needs: ["Pit"])]
+  expect found.repairs.is_empty() and found.board.total() == 430
+}
+
+test "a fallback's value that's too high is lowered to its feature's, with a warning" {
+  value = each(7, 9, 11, Int.max_value())
+  text = saved_text(pit_or_beam()).replace(`"cost":20,"value":5`, `"cost":20,"value":` + "{value}")
+  found = open_file(text) else panic("it should open")
+  expect found.board.features.filter_map(it => it.fallback).map(it => it.value) == [6, 4]
+  expect found.repairs == [
+    "Hoist, the fallback for Lift, was worth more than the full version, so its value is now 6 and not {value}.",
+  ]
+}
+
+test "a fallback's unknown groundwork and a switch with no fallback are mended, with a warning each" {
+  text = saved_text(pit_or_beam(is_switched: true))
+    .replace(`"value":5,"needs":["Beam"]`, `"value":5,"needs":["Baem","Pit"]`)
+    .replace(`"is_switched":false`, `"is_switched":true`)
+  found = open_file(text) else panic("it should open")
+  expect found.repairs == [
+    "Hoist, the fallback for Lift, needed “Baem”, which isn't on the board, so isn't charged.",
+    "Hall was switched, but has no fallback, so it's back in full.",
+  ]
+  expect found.board.features.map(it => it.is_switched) == [false, true, true]
+  expect found.board.total() == 550
 }

@@ -14,19 +14,21 @@ pub fn quote(board: Board, ids: [Id]) -> Quote {
   claim result.total_after(board) == board.exact_total_without(result.features.map(it => it.id))
 
   // The parts that are shown add up to the saving, so a cut never costs money.
-  claim result.saving == result.features.sum(it => it.cost) + result.freed.sum(it => it.cost)
+  claim result.saving
+    == result.features.sum(it => it.cost_in_use()) + result.freed.sum(it => it.cost)
   claim result.saving >= 0
 
   // No saving counts on groundwork that a remaining feature still needs.
   claim every work in result.freed {
-    every feature in board.kept_without(ids) { not feature.needs.has(work.id) }
+    every feature in board.kept_without(ids) { not feature.uses(work.id) }
   }
 
   (before, after) = (board.kept(), board.kept_without(ids))
   proof other_ids_change_nothing(board, ids)
   proof groundwork_is_freed_or_kept(board.groundwork, before, after)
-  prove before.sum(it => it.cost)
-    == after.sum(it => it.cost) + before.filter(feature => ids.has(feature.id)).sum(it => it.cost)
+  prove before.sum(it => it.cost_in_use())
+    == after.sum(it => it.cost_in_use())
+      + before.filter(feature => ids.has(feature.id)).sum(it => it.cost_in_use())
   Quote {
     features: before.filter(feature => ids.has(feature.id)),
     freed: board.groundwork.filter(

@@ -29,7 +29,9 @@ spec fn is_a_way_to_fit(board: Board, ids: [Id]) -> Bool {
 pub spec fn no_cut_loses_less(board: Board, loss: Int) -> Bool {
   every ids: List<Id> {
     if is_a_way_to_fit(board, ids) {
-      loss <= board.features.filter(it => not it.is_cut and ids.has(it.id)).sum(it => it.value)
+      loss <= board.features
+        .filter(it => not it.is_cut and ids.has(it.id))
+        .sum(it => it.value_in_use())
     }
   }
 }
@@ -101,18 +103,18 @@ fn deciding_first(
 fn Choice.keeping(self, feature: Feature, unpaid: [Groundwork]) -> Choice {
   claim result.adds(feature, self, unpaid)
 
-  new_work = unpaid.filter(work => feature.needs.has(work.id) and not @built.has(work.id))
+  new_work = unpaid.filter(work => feature.uses(work.id) and not @built.has(work.id))
   Choice {
     kept: @kept + [feature.id],
     built: @built + new_work.map(work => work.id),
-    cost: @cost + feature.cost + new_work.sum(work => work.cost),
-    value: @value + feature.value,
+    cost: @cost + feature.cost_in_use() + new_work.sum(work => work.cost),
+    value: @value + feature.value_in_use(),
   }
 }
 
 // The sooner a piece of groundwork's last feature is decided, the fewer choices stay open.
 fn sharers_together(features: [Feature], groundwork: [Groundwork]) -> List<Feature> {
-  features.sorted_by(feature => groundwork.find_where(work => feature.needs.has(work.id)) else -1)
+  features.sorted_by(feature => groundwork.find_where(work => feature.uses(work.id)) else -1)
 }
 
 fn without_the_beaten(take choices: List<Choice>) -> List<Choice> {

@@ -6,6 +6,7 @@ import ./session { amount }
 
 pub view Summary() {
   live excess = session.total - session.board.budget
+  live full_value = session.board.features.sum(feature => feature.value)
 
   <div class="summary">
     <h2 class.over={@excess > 0} aria-live="polite">
@@ -24,7 +25,7 @@ pub view Summary() {
       <div><dt>"Funded, above the line"</dt><dd>{amount(session.line.funded_total)}</dd></div>
       <div>
         <dt>"Value kept"</dt>
-        <dd>"{value_of(session.board.kept())} of {value_of(session.board.features)}"</dd>
+        <dd>"{value_of(session.board.kept())} of {@full_value}"</dd>
       </div>
     </dl>
   </div>

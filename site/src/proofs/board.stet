@@ -3,7 +3,7 @@ part of board
 proof fn restoring_adds_only_what_is_new(board: Board, added: Feature) {
   require board.features.has(added) and added.is_cut
   claim board.exact_total_with(added.id) - board.exact_total()
-    == added.cost + board.groundwork.sum(work => extra_charge(work, added, board.features))
+    == added.cost_in_use() + board.groundwork.sum(work => extra_charge(work, added, board.features))
 
   before = board.features.filter(feature => not feature.is_cut)
   after = board.features.filter(feature => not feature.is_cut or feature.id == added.id)
@@ -20,17 +20,17 @@ proof fn restoring_adds_only_what_is_new(board: Board, added: Feature) {
 
 proof fn own_cost_is_added(board: Board, added: Feature) {
   require board.features.has(added) and added.is_cut
-  claim board.features.filter(it => not it.is_cut or it.id == added.id).sum(it => it.cost)
-    == board.features.filter(it => not it.is_cut).sum(it => it.cost) + added.cost
+  claim board.features.filter(it => not it.is_cut or it.id == added.id).sum(it => it.cost_in_use())
+    == board.features.filter(it => not it.is_cut).sum(it => it.cost_in_use()) + added.cost_in_use()
 
   at = board.features.find(added) else return
-  filter_sum(board.features, it => not it.is_cut or it.id == added.id, it => it.cost)
-  filter_sum(board.features, it => not it.is_cut, it => it.cost)
+  filter_sum(board.features, it => not it.is_cut or it.id == added.id, it => it.cost_in_use())
+  filter_sum(board.features, it => not it.is_cut, it => it.cost_in_use())
   sum_differs_at(
     board.features,
     at,
-    it => if not it.is_cut or it.id == added.id { it.cost } else { 0 },
-    it => if not it.is_cut { it.cost } else { 0 },
+    it => if not it.is_cut or it.id == added.id { it.cost_in_use() } else { 0 },
+    it => if not it.is_cut { it.cost_in_use() } else { 0 },
   )
 }
 

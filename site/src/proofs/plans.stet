@@ -41,7 +41,7 @@ proof fn only_free_cards_are_left(board: Board, unpaid: [Groundwork], costly: [F
   board.ids_are_unique()
   prove every feature in board.features { ids.has(feature.id) == costly.has(feature) }
   left = board.features.filter(feature => not feature.is_cut and not ids.has(feature.id))
-  prove left.sum(it => it.cost) == musts.sum(it => it.cost)
+  prove left.sum(it => it.cost_in_use()) == musts.sum(it => it.cost_in_use())
   prove every work in board.groundwork { work.charge(left) == work.charge(musts) }
   prove every feature in costly {
     board.exact_total_without(ids.filter(other => other != feature.id))
@@ -64,7 +64,7 @@ proof fn keeping_it_costs_something(board: Board, ids: [Id], card: Feature, unpa
     > board.exact_total_without(ids)
 
   board.keeping_adds_only_what_is_new(ids, card)
-  added = board.groundwork.filter(work => card.needs.has(work.id) and not work.is_needed_by(left))
+  added = board.groundwork.filter(work => card.uses(work.id) and not work.is_needed_by(left))
   prove every work in added { work.cost <= added.sum(it => it.cost) }
 }
 
@@ -102,13 +102,13 @@ proof fn cutting_one_more(board: Board, ids: [Id], card: Feature) {
   board.cutting_more_costs_no_more(ids, more.filter(other => other != card.id))
   board.cutting_more_costs_no_more(more.filter(other => other != card.id), ids)
   prove every work in board.groundwork {
-    work.is_needed_by(rest) == left.any(other => other.id != card.id and other.needs.has(work.id))
+    work.is_needed_by(rest) == left.any(other => other.id != card.id and other.uses(work.id))
   }
 
   filter_same(
     board.groundwork,
-    work => card.needs.has(work.id) and not work.is_needed_by(rest),
-    work => card.needs.has(work.id)
-      and not left.any(other => other.id != card.id and other.needs.has(work.id)),
+    work => card.uses(work.id) and not work.is_needed_by(rest),
+    work => card.uses(work.id)
+      and not left.any(other => other.id != card.id and other.uses(work.id)),
   )
 }

@@ -6,7 +6,7 @@ part of search
 spec fn value_left(board: Board, ids: [Id]) -> Int {
   board.features
     .filter(it => not it.is_cut and it.priority != :must and not ids.has(it.id))
-    .sum(it => it.value)
+    .sum(it => it.value_in_use())
 }
 
 spec fn uncut(features: [Feature], ids: [Id]) -> [Feature] {
@@ -14,7 +14,7 @@ spec fn uncut(features: [Feature], ids: [Id]) -> [Feature] {
 }
 
 spec fn new_charge(work: Groundwork, built: [Id], added: [Feature]) -> Int {
-  is_needed = any feature in added { feature.needs.has(work.id) }
+  is_needed = any feature in added { feature.uses(work.id) }
   if is_needed and not built.has(work.id) { work.cost } else { 0 }
 }
 
@@ -28,8 +28,8 @@ spec fn Choice.can_reach(
   budget: Int,
 ) -> Bool {
   added = uncut(undecided, ids)
-  cost = added.sum(it => it.cost) + unpaid.sum(work => new_charge(work, @built, added))
-  @cost + cost <= budget and @value + added.sum(it => it.value) >= value
+  cost = added.sum(it => it.cost_in_use()) + unpaid.sum(work => new_charge(work, @built, added))
+  @cost + cost <= budget and @value + added.sum(it => it.value_in_use()) >= value
 }
 
 spec fn any_can_reach(
@@ -69,15 +69,15 @@ spec fn Choice.is_as_good_as(self, other: Choice, later: [Feature], unpaid: [Gro
 }
 
 spec fn cost_with(choice: Choice, feature: Feature, unpaid: [Groundwork]) -> Int {
-  new_work = unpaid.filter(work => feature.needs.has(work.id) and not choice.built.has(work.id))
-  choice.cost + feature.cost + new_work.sum(work => work.cost)
+  new_work = unpaid.filter(work => feature.uses(work.id) and not choice.built.has(work.id))
+  choice.cost + feature.cost_in_use() + new_work.sum(work => work.cost)
 }
 
 spec fn Choice.adds(self, feature: Feature, earlier: Choice, unpaid: [Groundwork]) -> Bool {
   @cost == cost_with(earlier, feature, unpaid)
-    and @value == earlier.value + feature.value
+    and @value == earlier.value + feature.value_in_use()
     and every work in unpaid {
-      if earlier.built.has(work.id) or feature.needs.has(work.id) { @built.has(work.id) }
+      if earlier.built.has(work.id) or feature.uses(work.id) { @built.has(work.id) }
     }
 }
 
@@ -90,9 +90,9 @@ spec fn Choice.is_as_good_as_keeping(
   require not undecided.is_empty()
 
   @cost <= cost_with(other, undecided[0], unpaid)
-    and @value >= other.value + undecided[0].value
+    and @value >= other.value + undecided[0].value_in_use()
     and every work in unpaid {
-      if (other.built.has(work.id) or undecided[0].needs.has(work.id))
+      if (other.built.has(work.id) or undecided[0].uses(work.id))
           and work.is_needed_by(undecided[1..]) {
         @built.has(work.id)
       }
@@ -212,7 +212,7 @@ proof fn going_with(
   (all, added) = (uncut(undecided, ids), uncut(undecided[1..], ids))
   prove identical(all, [undecided[0]] + added)
   prove every work in unpaid {
-    work.is_needed_by(all) == (undecided[0].needs.has(work.id) or work.is_needed_by(added))
+    work.is_needed_by(all) == (undecided[0].uses(work.id) or work.is_needed_by(added))
   }
 
   prove every work in unpaid {
@@ -220,7 +220,7 @@ proof fn going_with(
   }
 
   prove unpaid
-        .filter(work => undecided[0].needs.has(work.id) and not choice.built.has(work.id))
+        .filter(work => undecided[0].uses(work.id) and not choice.built.has(work.id))
         .sum(work => work.cost)
       + unpaid.sum(work => new_charge(work, next.built, added))
     <= unpaid.sum(work => new_charge(work, choice.built, all))
@@ -271,12 +271,13 @@ proof fn the_musts_lead_to_every_way(
   added = uncut(features, ids)
   left = board.features.filter(it => not it.is_cut and not ids.has(it.id))
   prove is_permutation(added, uncut(others, ids))
-  permutation_sum(added, uncut(others, ids), it => it.cost)
-  permutation_sum(added, uncut(others, ids), it => it.value)
-  prove added.sum(it => it.value) == value_left(board, ids)
-  prove musts.sum(it => it.cost) + uncut(others, ids).sum(it => it.cost) == left.sum(it => it.cost)
+  permutation_sum(added, uncut(others, ids), it => it.cost_in_use())
+  permutation_sum(added, uncut(others, ids), it => it.value_in_use())
+  prove added.sum(it => it.value_in_use()) == value_left(board, ids)
+  prove musts.sum(it => it.cost_in_use()) + uncut(others, ids).sum(it => it.cost_in_use())
+    == left.sum(it => it.cost_in_use())
   prove start.cost
-      == musts.sum(it => it.cost) + board.groundwork.sum(work => work.charge(musts)) by {
+      == musts.sum(it => it.cost_in_use()) + board.groundwork.sum(work => work.charge(musts)) by {
     filter_same(
       board.features,
       it => it.column() == :must,
@@ -284,7 +285,8 @@ proof fn the_musts_lead_to_every_way(
     )
   }
 
-  prove left.sum(it => it.cost) + board.groundwork.sum(work => work.charge(left)) <= board.budget
+  prove left.sum(it => it.cost_in_use()) + board.groundwork.sum(work => work.charge(left))
+    <= board.budget
   prove every it in added { left.has(it) }
   prove every it in musts { left.has(it) }
   filter_sum(
@@ -311,12 +313,12 @@ proof fn what_is_not_left_is_lost(board: Board, features: [Feature], most: Int) 
   claim if (every ids: List<Id> {
     if is_a_way_to_fit(board, ids) { value_left(board, ids) <= most }
   }) {
-    no_cut_loses_less(board, features.sum(it => it.value) - most)
+    no_cut_loses_less(board, features.sum(it => it.value_in_use()) - most)
   }
 
   prove every ids: List<Id> {
-    others.sum(it => it.value)
+    others.sum(it => it.value_in_use())
       <= value_left(board, ids)
-        + board.features.filter(it => not it.is_cut and ids.has(it.id)).sum(it => it.value)
+        + board.features.filter(it => not it.is_cut and ids.has(it.id)).sum(it => it.value_in_use())
   }
 }
