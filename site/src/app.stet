@@ -16,6 +16,7 @@ import ./suggestions
 import ./summary { Summary }
 import ./toolbar { RunningTotal, Toolbar }
 import ./trial { TrialTray }
+import ./card
 
 // These hold for every handler on the page, including any that's added later.
 //
@@ -28,7 +29,7 @@ claim never uses session.step_to except [session.undo, session.redo]
 claim never uses session.change except [
   session.follow, session.restore, session.move, session.save_feature, session.delete_feature,
   session.save_groundwork, session.delete_groundwork, session.set_budget, session.set_currency,
-  session.replace_board, session.dismiss_repairs,
+  session.replace_board, session.dismiss_repairs, session.switch,
 ]
 
 // So a button can cut cards only by `session.follow`, which checks the quote and spares the musts.
@@ -49,6 +50,10 @@ claim never uses board_menu.start_again except [board_menu.BoardMenu]
 claim never uses board.Board.move except [session.move, session.save_feature, columns.as_if_dropped]
 claim never uses board.Board.save_feature except [session.save_feature, example.example_board]
 claim never uses board.Board.delete_feature except [session.delete_feature]
+
+// A card is switched back, and a must is switched at all, only by the button on that card.
+claim never uses board.Board.switch except [session.switch, board.Board.switch_saving]
+claim never uses session.switch except [card.Switch]
 
 // A saving is announced only after a cut has been made.
 claim before session.report_cut(_) { session.try_to_follow returned true }

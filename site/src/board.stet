@@ -40,6 +40,11 @@ pub type Board {
       @features[at].id == was.id and (was.is_cut or @features[at].column() == was.column())
     }
   }
+  // No other method changes which version a card uses.
+  claim every pub method except [switch, move, save_feature, delete_feature] {
+    @features.size == old @features.size
+      and every at, was in old @features { @features[at].is_switched == was.is_switched }
+  }
 
 // Why a feature or a piece of groundwork wasn't saved.
 pub type Refusal =
@@ -257,6 +262,39 @@ pub fn Board.restore(edit self, id: Id) {
   proof restoring_changes_no_costs(@features, id, @groundwork)
   @features =
     @features.map(feature => Feature { ..feature, is_cut: feature.is_cut and feature.id != id })
+}
+
+// What the design would cost if this card used its other version.
+pub spec fn Board.exact_total_if_switched(self, id: Id) -> Int {
+  switched = @features.map(feature => if feature.id == id { feature.toggled() } else { feature })
+  exact_cost(switched.filter(feature => not feature.is_cut), @groundwork)
+}
+
+// How much the total would fall if this card were switched. It's negative if the total would rise.
+pub fn Board.switch_saving(self, id: Id) -> Int {
+  claim result == @exact_total() - @exact_total_if_switched(id)
+
+  // Switching a cut card changes nothing in the design.
+  claim every feature in @features {
+    if feature.id == id and feature.is_cut { result == 0 }
+  }
+
+  var switched = self
+  switched.switch(id)
+  @total() - switched.total()
+}
+
+// Switches a card to its fallback, or back. It keeps its name, its column and its place.
+pub fn Board.switch(edit self, id: Id) {
+  claim @exact_total() == (old self).exact_total_if_switched(id)
+  claim identical(self, Board { ..old self, features: @features })
+  claim @features.size == old @features.size and every at, was in old @features {
+    identical(@features[at], Feature { ..was, is_switched: @features[at].is_switched })
+      and (@features[at].is_switched != was.is_switched)
+        == (was.id == id and was.fallback is not none)
+  }
+
+  @features = @features.map(feature => if feature.id == id { feature.toggled() } else { feature })
 }
 
 // Puts a feature in a column, just above the feature `before`, or else at the bottom.

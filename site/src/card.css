@@ -17,7 +17,7 @@ header { display: flex; gap: 0.375rem; margin-right: 1.25rem }
 h3 { margin: 0; font: 600 0.9375rem/1.25 var(--font-sans); overflow-wrap: anywhere }
 p { margin: 0 }
 
-.facts, .need, footer { display: flex; align-items: center; justify-content: space-between; gap: 0.375rem }
+.facts, .need, .version-name, .switch, footer { display: flex; align-items: center; justify-content: space-between; gap: 0.375rem }
 .own-cost { flex: 1 }
 .edit { width: 1.5rem; min-width: 0; height: 1.5rem; min-height: 0; margin: -0.125rem -0.25rem -0.125rem 0; padding: 0; color: var(--muted-foreground) }
 .worth { display: inline-flex; align-items: center; gap: 0.2rem; color: var(--tone); font-weight: 600 }
@@ -29,9 +29,18 @@ p { margin: 0 }
 .need.lit { text-decoration: line-through }
 .need > :first-child { flex: 1; min-width: 0; overflow-wrap: anywhere }
 
+/* The version in use has a bar down its side and says so, and the other is grayed. */
+.version { display: grid; grid-template-columns: minmax(0, 1fr); gap: 0.125rem; padding-left: 0.375rem; border-left: 3px solid var(--border) }
+.version.in-use { border-color: var(--tone) }
+.version:not(.in-use), .version:not(.in-use) :is(.worth, .need) { color: var(--muted-foreground) }
+.version-name { align-items: baseline; font-size: 0.75rem; line-height: 1.25 }
+.version-name span { min-width: 0; overflow-wrap: anywhere }
+.in-use .version-name { font-weight: 600 }
+.version-name b { flex: none; padding-inline: 0.375rem; border-radius: 1rem; background: var(--tone); color: var(--card); font-size: 0.6875rem }
+
 footer { min-height: 2.25rem; margin-top: 0.125rem; padding-top: 0.25rem; border-top: 1px solid var(--border) }
-.effect { flex: 1; color: var(--muted-foreground) }
+.effect, .switch p { flex: 1; color: var(--muted-foreground) }
 .effect small { display: block; color: var(--earth); font-size: 0.75rem; overflow-wrap: anywhere }
-.effect strong { color: var(--foreground) }
+.effect strong, .switch strong { color: var(--foreground) }
 
 @media print { .feature { break-inside: avoid } button { display: none } }

@@ -1,9 +1,9 @@
 // One feature's card.
 import icons { Icon }
 import locale
-import ./costing { Feature, Groundwork, max_value }
+import ./costing { Feature, Groundwork, Id, max_value }
 import ./feature_form { edit_feature }
-import ./savings { Quote, quote }
+import ./savings { Quote, quote, switch_quote }
 import ./session
 import ./spotlight
 import ./suggestions { as_suggestion }
@@ -23,20 +23,20 @@ pub view Card(feature: Feature, is_unfunded: Bool) {
       <h3>{feature.name}</h3>
     </header>
     if is_unfunded { <span class="sr-only">"Below the funding line"</span> }
-    <div class="facts">
-      <span class="own-cost">{session.amount(feature.cost)}</span>
-      <Worth points={feature.value}/>
-      <button
-        class="ghost icon edit"
-        aria-label="Edit {feature.name}"
-        data-tip="Edit"
-        on.click={edit_feature(feature)}
-      >
-        <Icon name={icons.pencil}/>
-      </button>
-    </div>
-    for work in session.board.groundwork {
-      if feature.needs.has(work.id) { <Need work={work} user={feature}/> }
+    if feature.fallback is some(fallback) {
+      <Version name="Full version" is_in_use={not feature.is_switched}>
+        <Facts user={feature} cost={feature.cost} points={feature.value} needs={feature.needs}>
+          <EditButton feature={feature}/>
+        </Facts>
+      </Version>
+      <Version name="Fallback: {fallback.name}" is_in_use={feature.is_switched}>
+        <Facts user={feature} cost={fallback.cost} points={fallback.value} needs={fallback.needs}/>
+      </Version>
+      <Switch feature={feature}/>
+    } else {
+      <Facts user={feature} cost={feature.cost} points={feature.value} needs={feature.needs}>
+        <EditButton feature={feature}/>
+      </Facts>
     }
     <footer>
       if feature.is_cut {
@@ -48,6 +48,39 @@ pub view Card(feature: Feature, is_unfunded: Bool) {
   </article>
 }
 
+view Version(name: Str, is_in_use: Bool, children: view()) {
+  <div class="version" class.in-use={is_in_use}>
+    <p class="version-name">
+      <span>{name}</span>
+      if is_in_use { <b>"In use"</b> }
+    </p>
+    children()
+  </div>
+}
+
+// What one version of a feature costs, is worth and needs.
+view Facts(user: Feature, cost: Int, points: Int, needs: [Id], children: view()) {
+  <div class="facts">
+    <span class="own-cost">{session.amount(cost)}</span>
+    <Worth points={points}/>
+    children()
+  </div>
+  for work in session.board.groundwork {
+    if needs.has(work.id) { <Need work={work} user={user}/> }
+  }
+}
+
+view EditButton(feature: Feature) {
+  <button
+    class="ghost icon edit"
+    aria-label="Edit {feature.name}"
+    data-tip="Edit"
+    on.click={edit_feature(feature)}
+  >
+    <Icon name={icons.pencil}/>
+  </button>
+}
+
 view Worth(points: Int) {
   <span class="worth" data-tip="Worth {points} of {max_value} to the client">
     <Icon name={icons.star}/>
@@ -57,7 +90,7 @@ view Worth(points: Int) {
 }
 
 view Need(work: Groundwork, user: Feature) {
-  live others = session.board.kept_without([user.id]).filter(other => other.needs.has(work.id))
+  live others = session.board.kept_without([user.id]).filter(other => other.uses(work.id))
   live sharing = if @others.is_empty() {
     "Nothing else in the design needs it"
   } else {
@@ -68,6 +101,29 @@ view Need(work: Groundwork, user: Feature) {
     <span>{work.name}</span>
     <span>{session.amount(work.cost)}</span>
   </p>
+}
+
+view Switch(feature: Feature) {
+  live offer = switch_quote(session.board, feature)
+
+  <div class="switch">
+    <p>
+      if feature.is_cut {
+        "Switch saves nothing while it's cut"
+      } else {
+        if @offer.saving < 0 { "Switch adds " } else { "Switch saves " }
+        <strong>{session.amount(@offer.saving.abs())}</strong>
+      }
+    </p>
+    <button
+      class="small"
+      aria-label="Switch {feature.name}"
+      data-tip={if feature.is_switched { "Use the full version" } else { "Use the fallback" }}
+      on.click={session.switch(@offer)}
+    >
+      "Switch"
+    </button>
+  </div>
 }
 
 // A must shows what it would save, but has no button to invite the cut.

@@ -1,4 +1,5 @@
 // The total as one bar, built up in the order of the ranking, with the budget marked across it.
+import ./costing { Feature }
 import ./funding { charges }
 import ./session { amount }
 import ./spotlight
@@ -28,7 +29,7 @@ pub view CostBar() {
           class.lit={spotlight.is_on_feature(feature.id)}
           data-column={feature.column().name}
           style.width="{percent(feature.cost_in_use(), @full_scale)}%"
-          data-tip="{feature.name}: {amount(feature.cost_in_use())}"
+          data-tip="{label(feature)}: {amount(feature.cost_in_use())}"
         ></span>
       }
       <span class="beyond" class.near-start={@budget_at < 15.0} style.left="{@budget_at}%">
@@ -42,6 +43,14 @@ pub view CostBar() {
       <span class="groundwork">"Groundwork"</span>
     </figcaption>
   </figure>
+}
+
+fn label(feature: Feature) -> Text {
+  if feature.fallback_name_in_use() is some(name) {
+    "{feature.name}, as {name}"
+  } else {
+    feature.name
+  }
 }
 
 fn percent(part: Int, whole: Int) -> F64 { (F64(part) * 100_000.0 / F64(whole)).round() / 1000.0 }

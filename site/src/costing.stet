@@ -55,9 +55,19 @@ pub fn Feature.value_in_use(self) -> Int {
   if @is_switched and @fallback is some(fallback) { fallback.value } else { @value }
 }
 
+// This is none while the card is in full.
+pub fn Feature.fallback_name_in_use(self) -> Text? {
+  if @is_switched and @fallback is some(fallback) { fallback.name } else { none }
+}
+
 // Whether the version in use needs this groundwork.
 pub fn Feature.uses(self, id: Id) -> Bool {
   if @is_switched and @fallback is some(fallback) { fallback.needs.has(id) } else { @needs.has(id) }
+}
+
+// The card in its other version, if it has one.
+pub fn Feature.toggled(self) -> Feature {
+  Feature { ..self, is_switched: not @is_switched and @fallback is not none }
 }
 
 // Drops the other needs, from both versions.

@@ -1,6 +1,6 @@
 // The concert hall that a first visit opens on. Each row is named after its part of the drawing.
 import ./board { Board }
-import ./costing { Feature, Groundwork, Id, Name, Priority, Value }
+import ./costing { Fallback, Feature, Groundwork, Id, Name, Priority, Value }
 import ./money { Money }
 import ./parts { Part }
 
@@ -29,6 +29,13 @@ table Wish       | title: Name        | priority: Priority | cost: Money | value
   terrace        | "Roof terrace"     | :could             | 290_000     | 3            | [:roof, :shaft]
   solar          | "Solar panels"     | :could             | 260_000     | 4            | [:roof]
   fountain       | "Plaza fountain"   | :could             | 450_000     | 2            | []
+}
+
+table fallback_for(wish: Wish) -> Fallback? {
+  :canopy     => Fallback { name: "Fixed reflectors", cost: 500_000, value: 7 }
+  :organ      => Fallback { name: "Digital organ", cost: 200_000, value: 6 }
+  :stage_lift => Fallback { name: "Portable staging", cost: 420_000, value: 3 }
+  else        => none
 }
 
 pub fn example_board() -> Board {
@@ -61,5 +68,6 @@ fn Wish.feature(self) -> Feature {
     priority: @priority,
     needs,
     part: Part.from_name(@name),
+    fallback: fallback_for(self),
   }
 }

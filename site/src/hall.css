@@ -15,6 +15,10 @@ path { stroke: transparent; stroke-width: 0.8; transition: fill 0.5s, stroke 0.5
 .leaf { fill: #6fb585 }
 .hatched { fill: url(#hatch); stroke: #b8935e }
 
+.stripe { fill: #7fdcc8 }
+.switched path { stroke: #7fdcc8 }
+.switched path:not(.line, .beam) { fill: url(#stripes) }
+
 .lit path { stroke: var(--spot); stroke-width: 1.4 }
 .lit path:not(.line, .room, .beam) { fill: var(--spot) }
 .gone path { stroke: rgb(243 231 211 / 0.35); stroke-width: 0.7; stroke-dasharray: 2 2 }

@@ -79,3 +79,16 @@ test "any part is drawn when it's the only one that's chosen" {
     expect tab.count(css(".hall [data-part={part.name}]")) == 1
   }
 }
+
+test "a switched part is drawn apart from a full one and a cut one" {
+  tab = open_tab("/")
+  expect drawn_as(tab, "switched").is_empty()
+  tab.click("Switch Pipe organ")
+  expect drawn_as(tab, "switched") == [:organ] and drawn_as(tab, "gone") == [:fountain]
+  expect tab.attribute(css("[data-part=organ]"), "data-tip")
+    == "Pipe organ: switched to Digital organ"
+  tab.click("Cut Choir stalls")
+  tab.click("Cut Pipe organ")
+  expect drawn_as(tab, "switched").is_empty()
+  expect drawn_as(tab, "gone") == [:gallery, :organ, :choir, :fountain]
+}

@@ -1,4 +1,4 @@
-// What a cut saves, and where the saving comes from.
+// What a cut or a switch saves, and where the saving comes from.
 import ./board { Board }
 import ./costing { Feature, Groundwork, Id, ids_of, value_of }
 
@@ -93,5 +93,34 @@ pub fn accept(edit board: Board, shown: Quote) -> Bool {
 
   if quote(board, shown.ids()) != shown { return false }
   board.cut(shown.ids())
+  true
+}
+
+// A quote for switching one card, either way. The saving is negative if the switch adds to the
+// total.
+pub data SwitchQuote { feature: Feature, saving: Int }
+
+pub fn switch_quote(board: Board, feature: Feature) -> SwitchQuote {
+  claim result.saving == board.exact_total() - board.exact_total_if_switched(feature.id)
+
+  SwitchQuote { feature, saving: board.switch_saving(feature.id) }
+}
+
+// Returns false, and switches nothing, if the card or its saving has changed. Otherwise a tab that
+// hadn't heard of another's switch would undo it.
+pub fn accept_switch(edit board: Board, shown: SwitchQuote) -> Bool {
+  claim result
+    == ((old board).features.has(shown.feature) and switch_quote(old board, shown.feature) == shown)
+  claim if result {
+    (old board).exact_total() - board.exact_total() == shown.saving
+  }
+
+  claim if not result { identical(board, old board) }
+
+  if not board.features.has(shown.feature) or switch_quote(board, shown.feature) != shown {
+    return false
+  }
+
+  board.switch(shown.feature.id)
   true
 }

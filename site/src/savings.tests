@@ -1,4 +1,4 @@
-import ./samples { Sketch, plain_total, small_hall }
+import ./samples { MixedSketch, Sketch, plain_total, small_hall }
 
 test "one feature alone doesn't free the groundwork that it shares" {
   lift = quote(small_hall(), ["Lift"])
@@ -71,4 +71,19 @@ test "cards never save less together than each alone" (sketch: Sketch, picks: [B
   board = sketch.board()
   found = quote(board, ids_of(board.features.filter(feature => picks[feature.id[1] - '0'])))
   expect 0 <= savings_alone(board, found.ids()) <= found.saving
+}
+
+test "a fresh switch is accepted, changes the plain total as quoted, and can be switched back" (
+  sketch: MixedSketch,
+) {
+  var board = sketch.board()
+  for card in sketch.board().features.filter(it => it.fallback is not none) {
+    shown = switch_quote(board, card)
+    expect accept_switch(edit board, shown)
+    expect board.feature(card.id) == Feature { ..card, is_switched: not card.is_switched }
+    expect shown.saving == plain_total(sketch.board()) - plain_total(board)
+    expect not accept_switch(edit board, shown)
+    board.switch(card.id)
+    expect board == sketch.board()
+  }
 }
