@@ -30,6 +30,8 @@ body { background: var(--paper); font-variant-numeric: tabular-nums }
 .form-dialog .field { display: grid; gap: 0.25rem }
 .form-dialog .delete { margin-inline-end: auto; color: var(--destructive) }
 .form-dialog .add-more { justify-self: start }
+.form-dialog .fallback-fields { display: grid; gap: 0.75rem; padding-inline-start: 0.75rem; border-inline-start: 3px solid var(--border) }
+.form-dialog .alert { overflow-wrap: anywhere }
 .form-dialog .segmented > button { flex: 1 }
 
 /* Notices stay clear of the trial cut's buttons. */

@@ -52,7 +52,7 @@ pub type Refusal =
   | unknown_groundwork
   | part_is_taken
   | deleted
-  | fallback_is_worth_more
+  | fallback_is_worth_more(name: Text, value: Int, full_value: Int)
   | fallback_is_gone
 
 fn has_all_it_needs(feature: Feature, groundwork: [Groundwork]) -> Bool {
@@ -348,7 +348,9 @@ pub fn Board.save_feature(edit self, feature: Feature) {
 
   if not has_all_it_needs(feature, @groundwork) { fail Refusal.unknown_groundwork }
   if feature.is_switched and feature.fallback is none { fail Refusal.fallback_is_gone }
-  if not feature.has_sound_versions() { fail Refusal.fallback_is_worth_more }
+  if feature.fallback is some(fallback) and fallback.value > feature.value {
+    fail Refusal.fallback_is_worth_more(fallback.name, fallback.value, feature.value)
+  }
 
   match @features.find_where(other => other.id == feature.id) {
     some(at) => @features[at] = feature

@@ -92,7 +92,11 @@ test "deleted groundwork is dropped from fallbacks too" {
 test "a fallback may cost anything, but can't be worth more, or need unknown groundwork" {
   var board = small_hall()
   bar = feature("Bar", :could, 70, 3)
-  expect board.save_feature(with_fallback(bar, "Urn", 1, 4)) fails Refusal.fallback_is_worth_more
+  expect board.save_feature(with_fallback(bar, "Urn", 1, 4)) fails Refusal.fallback_is_worth_more(
+    "Urn",
+    4,
+    3,
+  )
   expect board.save_feature(with_fallback(bar, "Urn", 1, 1, needs: [
     "Pti",
   ])) fails Refusal.unknown_groundwork

@@ -1,7 +1,7 @@
 // Saves a form. The board may have changed since the form was opened, so only what the person
 // edited is saved. `opened` is what the form started from, and is none for something new.
 import ./board { Board, Refusal }
-import ./costing { Feature, Groundwork, Id }
+import ./costing { Fallback, Feature, Groundwork, Id }
 
 pub fn save_feature_form(edit board: Board, opened: Feature?, edited: Feature) {
   claim if fails { identical(board, old board) }
@@ -16,6 +16,15 @@ pub fn save_feature_form(edit board: Board, opened: Feature?, edited: Feature) {
     }
   }
 
+  // Nor does a form switch a card, except that one which is left with no fallback is in full.
+  claim if succeeds and opened is not none and (old board).feature(edited.id) is some(before) {
+    every after in board.features {
+      if after.id == edited.id {
+        after.is_switched == (before.is_switched and after.fallback is not none)
+      }
+    }
+  }
+
   was = board.feature(edited.id)
   var feature = match opened {
     some(start) => merged_feature(start, edited, was else fail Refusal.deleted)
@@ -23,7 +32,7 @@ pub fn save_feature_form(edit board: Board, opened: Feature?, edited: Feature) {
   }
 
   // The form has already stopped showing any groundwork that was deleted.
-  feature.needs.retain(need => board.groundwork.any(work => work.id == need))
+  feature = feature.needing_only(need => board.groundwork.any(work => work.id == need))
   is_new_part = feature.part is not none and feature.part != was?.part
   if is_new_part and board.features.any(other => other.part == feature.part) {
     fail Refusal.part_is_taken
@@ -61,32 +70,78 @@ spec fn loses_no_edit<T: Equal>(opened: T, edited: T, newest: T, saved: T) -> Bo
   if edited == opened { saved == newest } else { saved == edited }
 }
 
-fn merged_feature(opened: Feature, edited: Feature, newest: Feature) -> Feature {
-  claim result.id == newest.id
-  claim loses_no_edit(opened.name, edited.name, newest.name, result.name)
-    and loses_no_edit(opened.cost, edited.cost, newest.cost, result.cost)
-    and loses_no_edit(opened.value, edited.value, newest.value, result.value)
-    and loses_no_edit(opened.part, edited.part, newest.part, result.part)
-    and loses_no_edit(opened.column(), edited.column(), newest.column(), result.column())
-  claim every id: Id {
-    loses_no_edit(
-      opened.needs.has(id),
-      edited.needs.has(id),
-      newest.needs.has(id),
-      result.needs.has(id),
+spec fn loses_no_need(opened: [Id], edited: [Id], newest: [Id], saved: [Id]) -> Bool {
+  every id: Id {
+    loses_no_edit(opened.has(id), edited.has(id), newest.has(id), saved.has(id))
+  }
+}
+
+// A fallback's fields are merged one by one, unless it has been added or removed.
+spec fn loses_no_fallback_edit(
+  opened: Fallback?,
+  edited: Fallback?,
+  newest: Fallback?,
+  saved: Fallback?,
+) -> Bool {
+  match (opened, edited, newest, saved) {
+    (some(start), some(typed), some(latest), some(kept)) => loses_no_edit(
+      start.name, typed.name, latest.name, kept.name,
     )
+      and loses_no_edit(start.cost, typed.cost, latest.cost, kept.cost)
+      and loses_no_edit(start.value, typed.value, latest.value, kept.value)
+      and loses_no_need(start.needs, typed.needs, latest.needs, kept.needs)
+    else => loses_no_edit(opened, edited, newest, saved)
+  }
+}
+
+fn merged_feature(opened: Feature, edited: Feature, newest: Feature) -> Feature {
+  claim if succeeds {
+    result.id == newest.id
+      and loses_no_edit(opened.name, edited.name, newest.name, result.name)
+      and loses_no_edit(opened.cost, edited.cost, newest.cost, result.cost)
+      and loses_no_edit(opened.value, edited.value, newest.value, result.value)
+      and loses_no_edit(opened.part, edited.part, newest.part, result.part)
+      and loses_no_edit(opened.column(), edited.column(), newest.column(), result.column())
+      and loses_no_need(opened.needs, edited.needs, newest.needs, result.needs)
+      and loses_no_fallback_edit(opened.fallback, edited.fallback, newest.fallback, result.fallback)
+      and result.is_switched == (newest.is_switched and result.fallback is not none)
   }
 
-  still_needed = newest.needs.filter(id => edited.needs.has(id) or not opened.needs.has(id))
-  added = edited.needs.filter(id => not opened.needs.has(id) and not newest.needs.has(id))
+  fallback = merged_fallback(opened.fallback, edited.fallback, newest.fallback)
   Feature {
     ..newest.in_column(merged(opened.column(), edited.column(), newest.column())),
     name: merged(opened.name, edited.name, newest.name),
     cost: merged(opened.cost, edited.cost, newest.cost),
     value: merged(opened.value, edited.value, newest.value),
-    needs: still_needed + added,
+    needs: merged_needs(opened.needs, edited.needs, newest.needs),
     part: merged(opened.part, edited.part, newest.part),
+    is_switched: newest.is_switched and fallback is not none,
+    fallback,
   }
+}
+
+fn merged_fallback(opened: Fallback?, edited: Fallback?, newest: Fallback?) -> Fallback? {
+  claim if succeeds { loses_no_fallback_edit(opened, edited, newest, result) }
+
+  // Edits to a fallback that has been removed neither bring it back nor vanish unannounced.
+  claim fails == (opened is not none and edited is not none and edited != opened and newest is none)
+
+  if edited == opened { return newest }
+  (some(start), some(typed)) = (opened, edited) else return edited
+  latest = newest else fail Refusal.fallback_is_gone
+  Fallback {
+    name: merged(start.name, typed.name, latest.name),
+    cost: merged(start.cost, typed.cost, latest.cost),
+    value: merged(start.value, typed.value, latest.value),
+    needs: merged_needs(start.needs, typed.needs, latest.needs),
+  }
+}
+
+fn merged_needs(opened: [Id], edited: [Id], newest: [Id]) -> List<Id> {
+  claim loses_no_need(opened, edited, newest, result)
+
+  still_needed = newest.filter(id => edited.has(id) or not opened.has(id))
+  still_needed + edited.filter(id => not opened.has(id) and not newest.has(id))
 }
 
 fn merged_groundwork(opened: Groundwork, edited: Groundwork, newest: Groundwork) -> Groundwork {

@@ -1,4 +1,4 @@
-import ./samples { Card, Sketch, feature, small_hall }
+import ./samples { Card, MixedSketch, Sketch, feature, pit_or_beam, small_hall, with_fallback }
 
 fn as_feature(card: Card, id: Id) -> Feature {
   needs = Set.of(card.needs.map(work => "{work.name}")).keys()
@@ -49,4 +49,36 @@ test "groundwork can't be given a part that other groundwork has just taken" {
     ..pit,
     part: :roof,
   }) fails Refusal.part_is_taken
+}
+
+test "an untouched form changes no fallback and no switch, however old it is" (
+  then: MixedSketch,
+  now: MixedSketch,
+) {
+  var board = now.board()
+  for stale in then.board().features.filter(it => now.board().feature(it.id) is not none) {
+    save_feature_form(edit board, stale, stale)
+  }
+
+  expect board == now.board()
+}
+
+test "two forms' changes to a fallback are combined, unless that leaves it worth too much" {
+  var board = pit_or_beam(is_switched: true)
+  lift = pit_or_beam().features[1]
+  save_feature_form(edit board, lift, with_fallback(lift, "Winch", 20, 6, needs: ["Beam", "Pit"]))
+  save_feature_form(edit board, lift, with_fallback(lift, "Hoist", 25, 5))
+  expect board.features[1] == with_fallback(lift, "Winch", 25, 6, needs: ["Pit"]).toggled()
+  expect save_feature_form(edit board, lift, Feature {
+    ..lift,
+    value: 5,
+  }) fails Refusal.fallback_is_worth_more("Winch", 6, 5)
+}
+
+test "a form doesn't give a fallback groundwork that has been deleted" {
+  var board = pit_or_beam()
+  hall = pit_or_beam().features[0]
+  board.delete_groundwork("Beam")
+  save_feature_form(edit board, hall, with_fallback(hall, "Tent", 5, 1, needs: ["Beam", "Pit"]))
+  expect board.features[0] == with_fallback(hall, "Tent", 5, 1, needs: ["Pit"])
 }

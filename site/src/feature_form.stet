@@ -5,7 +5,7 @@ import text_search
 import unicode
 import widgets/combobox
 import ./board { Refusal }
-import ./costing { Column, Feature, Groundwork, Id, Name, Value, max_value }
+import ./costing { Column, Fallback, Feature, Groundwork, Id, Name, Value, max_value }
 import ./form_parts { FormDialog, FormNotice, PartField, TextField, cost_problem, name_problem }
 import ./groundwork_form { GroundworkForm }
 import ./money { parse_money }
@@ -27,51 +27,91 @@ pub view FeatureEditor() {
   }
 }
 
-data Entries { name: Text, cost: Text, value: Value, column: Column, needs: List<Id>, part: Part? }
+// What's typed for one version of a feature.
+data Version { name: Text = "", cost: Text = "", value: Value, needs: List<Id> = [] }
+
+data Entries { full: Version, column: Column, part: Part?, has_fallback: Bool, fallback: Version }
 
 fn entries_for(feature: Feature, is_new: Bool) -> Entries {
   Entries {
-    name: if is_new { "" } else { feature.name },
-    cost: if is_new { "" } else { session.amount(feature.cost) },
-    value: feature.value,
+    full: Version {
+      name: if is_new { "" } else { feature.name },
+      cost: if is_new { "" } else { session.amount(feature.cost) },
+      value: feature.value,
+      needs: feature.needs,
+    },
     column: feature.column(),
-    needs: feature.needs,
     part: feature.part,
+    has_fallback: feature.fallback is not none,
+    fallback: match feature.fallback {
+      some(it) => Version {
+        name: it.name,
+        cost: session.amount(it.cost),
+        value: it.value,
+        needs: it.needs,
+      }
+      none => Version { value: feature.value }
+    },
   }
 }
 
 fn Entries.applied_to(self, original: Feature) -> Feature? {
   Feature {
     ..original.in_column(@column),
+    name: try Name.of(unicode.trim(@full.name)),
+    cost: try parse_money(@full.cost),
+    value: @full.value,
+    needs: @full.needs,
+    part: @part,
+    fallback: if @has_fallback { try @fallback.as_fallback() } else { none },
+  }
+}
+
+fn Version.as_fallback(self) -> Fallback? {
+  Fallback {
     name: try Name.of(unicode.trim(@name)),
     cost: try parse_money(@cost),
     value: @value,
     needs: @needs,
-    part: @part,
   }
 }
+
+type Side = full | fallback
 
 view FeatureForm(original: Feature, on.close) {
   var is_new = session.board.feature(original.id) is none
   var entries = entries_for(original, @is_new)
   var was_sent = false
   var refusal: Refusal? = none
-  var is_adding_groundwork = false
+  var adding_groundwork_to: Side? = none
 
   live newest = session.board.feature(original.id)
   live others = session.board.features.filter(feature => feature.id != original.id)
-  live name_error = name_problem(@entries.name, @others.map(feature => feature.name))
+  live name_error = name_problem(@entries.full.name, @others.map(feature => feature.name))
 
   fn save() {
     @was_sent = true
-    if @name_error is not none { return }
-    edited = @entries.applied_to(original) else return
+    if @name_error is not none { return show_problem() }
+    edited = @entries.applied_to(original) else return show_problem()
     session.save_feature(if @is_new { none } else { original }, edited) catch reason {
       @refusal = reason
-      return
+      return show_problem()
     }
 
     on.close()
+  }
+
+  // A new fallback starts at a value that can be saved.
+  fn set_has_fallback(has_fallback: Bool) {
+    @entries.has_fallback = has_fallback
+    if original.fallback is none { @entries.fallback.value = @entries.full.value }
+  }
+
+  fn add_need(side: Side, id: Id) {
+    match side {
+      :full => @entries.full.needs.push(id)
+      :fallback => @entries.fallback.needs.push(id)
+    }
   }
 
   fn delete(feature: Feature) {
@@ -87,26 +127,44 @@ view FeatureForm(original: Feature, on.close) {
     <form on.submit={save()}>
       <TextField
         label="Name"
-        text={edit @entries.name}
+        text={edit @entries.full.name}
         problem={if @was_sent { @name_error } else { none }}
         autofocus
       />
       <TextField
         label="Own cost, without groundwork"
-        text={edit @entries.cost}
-        problem={if @was_sent { cost_problem(@entries.cost) } else { none }}
+        text={edit @entries.full.cost}
+        problem={if @was_sent { cost_problem(@entries.full.cost) } else { none }}
       />
-      <label>
-        "Value to the client: {@entries.value} of {max_value}"
-        <input type="range" min="1" max={max_value} value={edit @entries.value}/>
-      </label>
+      <ValueField label="Value to the client" points={edit @entries.full.value}/>
       <ColumnPicker column={edit @entries.column}/>
-      <NeedsPicker needs={edit @entries.needs} on.add={@is_adding_groundwork = true}/>
+      <NeedsPicker
+        id="needs"
+        label="Groundwork that it needs"
+        add_label="New groundwork"
+        needs={edit @entries.full.needs}
+        on.add={@adding_groundwork_to = :full}
+      />
       <PartField
         part={edit @entries.part}
         is_groundwork={false}
         taken={@others.filter_map(feature => feature.part)}
       />
+      <label>
+        <input
+          type="checkbox"
+          checked={@entries.has_fallback}
+          on.change={set_has_fallback(checked)}
+        />
+        "It has a fallback"
+      </label>
+      if @entries.has_fallback {
+        <FallbackFields
+          version={edit @entries.fallback}
+          was_sent={@was_sent}
+          on.add={@adding_groundwork_to = :fallback}
+        />
+      }
       <FormNotice refusal={@refusal} is_stale={@newest is some(feature) and feature != original}/>
       <footer>
         if @newest is some(feature) {
@@ -117,14 +175,49 @@ view FeatureForm(original: Feature, on.close) {
       </footer>
     </form>
   </FormDialog>
-  if @is_adding_groundwork {
+  if @adding_groundwork_to is some(side) {
     <GroundworkForm
       key="new"
       original={none}
-      on.saved={@entries.needs.push(value)}
-      on.close={@is_adding_groundwork = false}
+      on.saved={add_need(side, value)}
+      on.close={@adding_groundwork_to = none}
     />
   }
+}
+
+// With a fallback, the form is taller than many windows, so what's wrong may be out of sight.
+fn show_problem() {
+  Window.focus_match("dialog :is([aria-invalid=true], .alert.danger)", 0)
+}
+
+view FallbackFields(edit version: Version, was_sent: Bool, on.add) {
+  <div class="fallback-fields" role="group" aria-label="Fallback">
+    <TextField
+      label="Fallback's name"
+      text={edit @version.name}
+      problem={if was_sent { name_problem(@version.name, []) } else { none }}
+    />
+    <TextField
+      label="Fallback's own cost"
+      text={edit @version.cost}
+      problem={if was_sent { cost_problem(@version.cost) } else { none }}
+    />
+    <ValueField label="Fallback's value" points={edit @version.value}/>
+    <NeedsPicker
+      id="fallback-needs"
+      label="Groundwork that the fallback needs"
+      add_label="New groundwork for the fallback"
+      needs={edit @version.needs}
+      on.add={on.add()}
+    />
+  </div>
+}
+
+view ValueField(label: Str, edit points: Value) {
+  <label>
+    "{label}: {@points} of {max_value}"
+    <input type="range" min="1" max={max_value} value={edit @points}/>
+  </label>
 }
 
 view ColumnPicker(edit column: Column) {
@@ -137,25 +230,25 @@ view ColumnPicker(edit column: Column) {
   </div>
 }
 
-view NeedsPicker(edit needs: List<Id>, on.add) {
+view NeedsPicker(id: Literal, label: Str, add_label: Str, edit needs: List<Id>, on.add) {
   var search = ""
 
   live chosen = session.board.groundwork.filter(work => @needs.has(work.id))
   live matches = session.board.groundwork.filter(work => text_search.contains(work.name, @search))
 
   <div class="field">
-    <label for="needs">"Groundwork that it needs"</label>
+    <label for={id}>{label}</label>
     <combobox.MultiSelect
-      id="needs"
+      id={id}
       placeholder="Search…"
-      aria-label="Groundwork that it needs"
+      aria-label={label}
       chosen={options_for(@chosen)}
       options={options_for(@matches)}
       on.search={@search = value}
       on.change={@needs = value.map(option => option.value)}
     />
     <button type="button" class="ghost small add-more" on.click={on.add()}>
-      <Icon name={icons.plus}/>"New groundwork"
+      <Icon name={icons.plus}/>{add_label}
     </button>
   </div>
 }

@@ -1,6 +1,6 @@
 import test_tabs { BrowserTab, css, open_tab, role }
 import ./driving { cards_in, on_card, open_board, shown_total }
-import ./samples { small_hall }
+import ./samples { pit_or_beam, small_hall }
 
 with test_tabs
 
@@ -157,4 +157,92 @@ test "the browser asks before leaving only while a form has something typed in i
   tab.type(field, "7")
   tab.reload()
   expect tab.browser_messages() == ["Leave site?"]
+}
+
+const full_slider = "form > label input[type=range]"
+const fallback_slider = ".fallback-fields input[type=range]"
+
+test "a feature is given a fallback, with groundwork of its own, and starts in full" {
+  tab = open_board(small_hall())
+  tab.click("Edit Lift")
+  tab.click("It has a fallback")
+  tab.type("Fallback's name", " Ramp ")
+  tab.type("Fallback's own cost", "1k")
+  tab.type(css(fallback_slider), "2")
+  tab.type(css("#fallback-needs"), "gr")
+  tab.click(role(:option, "Grid · £80"))
+  tab.click("New groundwork for the fallback")
+  tab.type("Groundwork name", "Slab")
+  tab.type("Cost", "7")
+  tab.click("Save groundwork")
+  tab.click("Save feature")
+  expect on_card(tab, "Lift", ":is(.version-name > *, .facts > span, .need, .switch p)") == [
+    "Full version", "In use", "£30", "Value 5", "Pit £400",
+    "Fallback: Ramp", "£1,000", "Value 2", "Grid £80", "Slab £7",
+    "Switch adds £977",
+  ]
+  expect shown_total(tab) == "£1,640"
+}
+
+test "a fallback with a blank name or a bad cost isn't saved, and a new one isn't worth too much" {
+  tab = open_board(small_hall())
+  tab.click("Edit Lift")
+  tab.type(css(full_slider), "3")
+  tab.click("It has a fallback")
+  tab.type("Fallback's name", " ")
+  tab.click("Save feature")
+  expect tab.texts(css(".field small"))
+    == ["Give it a name.", "Write a whole amount, like 450,000 or 1.2m."]
+  expect tab.is_disabled("Undo") and tab.value(css(fallback_slider)) == "3"
+  expect tab.is_focused("Fallback's name")
+}
+
+test "a save that would leave the fallback worth more is refused, with the reason" {
+  (slider, typed, reason) = each(
+    (full_slider, "4", "Hoist is worth 5 and the full version 4"),
+    (fallback_slider, "7", "Hoist is worth 7 and the full version 6"),
+  )
+  tab = open_board(pit_or_beam(is_switched: true))
+  tab.click("Edit Lift")
+  tab.type(css(slider), typed)
+  tab.click("Save feature")
+  expect tab.texts(css("form .alert"))
+    == ["A fallback can't be worth more than the full version. {reason}, so this wasn't saved."]
+  expect tab.is_disabled("Undo") and tab.is_focused(css("form .alert"))
+}
+
+test "removing a fallback that's in use puts the card back in full" {
+  tab = open_board(pit_or_beam(is_switched: true))
+  tab.click("Edit Lift")
+  tab.click("It has a fallback")
+  tab.click("Save feature")
+  expect shown_total(tab) == "£590" and on_card(tab, "Lift", ".version").is_empty()
+  tab.click("Edit groundwork Beam")
+  tab.click("Delete")
+  expect shown_total(tab) == "£490" and on_card(tab, "Seats", ".need") == ["Pit £300"]
+}
+
+test "a form that was open while another tab switched the card doesn't undo that" {
+  (is_switched, total) = each((false, "£575"), (true, "£590"))
+  first = open_board(pit_or_beam(is_switched: is_switched))
+  second = open_tab("/")
+  first.click("Edit Lift")
+  second.click("Switch Lift")
+  expect first.is_visible(changed_note)
+  first.type("Fallback's own cost", "25")
+  first.click("Save feature")
+  expect on_card(second, "Lift", ".own-cost") == ["£60", "£25"] and shown_total(second) == total
+}
+
+test "a fallback that another tab has removed isn't brought back by editing it" {
+  first = open_board(pit_or_beam())
+  second = open_tab("/")
+  for tab in [first, second] { tab.click("Edit Lift") }
+  for step in ["It has a fallback", "Save feature"] { second.click(step) }
+  first.type("Own cost, without groundwork", "65")
+  first.type("Fallback's name", "Winch")
+  first.click("Save feature")
+  expect first.has_text(css("form .alert"), "The fallback has been removed")
+  for step in ["It has a fallback", "Save feature"] { first.click(step) }
+  expect on_card(second, "Lift", ".own-cost") == ["£65"]
 }

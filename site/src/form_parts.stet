@@ -46,19 +46,25 @@ pub view TextField(label: Str, edit text: Text, problem: Text?, ...input) {
   </div>
 }
 
-table explain(refusal: Refusal) -> Str {
-  :name_is_taken          => "That name is already on the board."
-  :unknown_groundwork     => "Some groundwork that it needs is no longer on the board."
-  :part_is_taken          => "Something else has just taken that part of the drawing."
-  :deleted                => "This has been deleted since you opened it, so it wasn't saved."
-  :fallback_is_worth_more => "A fallback can't be worth more than the full version, so this wasn't saved."
-  :fallback_is_gone       => "Its fallback has been removed since you opened it, so this wasn't saved."
+fn explain(refusal: Refusal) -> Text {
+  match refusal {
+    :name_is_taken => "That name is already on the board."
+    :unknown_groundwork => "Some groundwork that it needs is no longer on the board."
+    :part_is_taken => "Something else has just taken that part of the drawing."
+    :deleted => "This has been deleted since you opened it, so it wasn't saved."
+    :fallback_is_worth_more(name, value, full_value) =>
+      "A fallback can't be worth more than the full version. "
+        + "{name} is worth {value} and the full version {full_value}, so this wasn't saved."
+    :fallback_is_gone =>
+      "The fallback has been removed since you opened this, so nothing was saved. "
+        + "Remove it here too to save your other changes."
+  }
 }
 
 // Says why the form's last save was refused, or else that what it edits has changed under it.
 pub view FormNotice(refusal: Refusal?, is_stale: Bool) {
   if refusal is some(reason) {
-    <p class="alert danger" role="alert">{explain(reason)}</p>
+    <p class="alert danger" role="alert" tabindex="-1">{explain(reason)}</p>
   } else if is_stale {
     <p class="alert warning" role="status">
       "This has changed since you opened it. Only what you edit here will be saved."
