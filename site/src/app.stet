@@ -33,11 +33,8 @@ claim never uses session.change except [
 ]
 
 // So a button can cut cards only by `session.follow`, which checks the quote and spares the musts.
-claim never uses board.Board.cut except [
-  suggestions.follow,
-  board.Board.move,
-  example.example_board,
-]
+claim never uses board.Board.cut_and_switch except [suggestions.follow]
+claim never uses board.Board.cut except [board.Board.move, example.example_board]
 
 // The other ways to take a card out of the design belong to dragging, its form and the menu.
 claim never uses session.move except [columns.drop_card]
@@ -55,8 +52,8 @@ claim never uses board.Board.delete_feature except [session.delete_feature]
 claim never uses board.Board.switch except [session.switch, board.Board.switch_saving]
 claim never uses session.switch except [card.Switch]
 
-// A saving is announced only after a cut has been made.
-claim before session.report_cut(_) { session.try_to_follow returned true }
+// A saving is announced only after its suggestion has been followed.
+claim before session.report_saving(_) { session.try_to_follow returned true }
 
 type Command = undo | redo
 

@@ -35,13 +35,13 @@ pub type Board {
     }
   }
   // No other method takes a card out of the design, or makes a must any less than that.
-  claim every pub method except [cut, move, save_feature, delete_feature] {
+  claim every pub method except [cut, cut_and_switch, move, save_feature, delete_feature] {
     @features.size == old @features.size and every at, was in old @features {
       @features[at].id == was.id and (was.is_cut or @features[at].column() == was.column())
     }
   }
   // No other method changes which version a card uses.
-  claim every pub method except [switch, move, save_feature, delete_feature] {
+  claim every pub method except [switch, cut_and_switch, move, save_feature, delete_feature] {
     @features.size == old @features.size
       and every at, was in old @features { @features[at].is_switched == was.is_switched }
   }
@@ -252,6 +252,24 @@ pub fn Board.cut(edit self, ids: [Id]) {
 
   @features =
     @features.map(feature => Feature { ..feature, is_cut: feature.is_cut or ids.has(feature.id) })
+}
+
+pub spec fn Board.exact_after(self, cuts: [Id], switches: [Id]) -> [Feature] {
+  @features.map(feature => feature.after(cuts, switches))
+}
+
+// Every card, as it would be if some were cut and others were switched to their fallbacks.
+pub fn Board.after(self, cuts: [Id], switches: [Id]) -> List<Feature> {
+  claim identical(result, @exact_after(cuts, switches))
+
+  @features.map(feature => feature.after(cuts, switches))
+}
+
+pub fn Board.cut_and_switch(edit self, cuts: [Id], switches: [Id]) {
+  claim identical(@features, (old self).exact_after(cuts, switches))
+  claim identical(self, Board { ..old self, features: @features })
+
+  @features = @features.map(feature => feature.after(cuts, switches))
 }
 
 pub fn Board.restore(edit self, id: Id) {

@@ -70,6 +70,30 @@ pub fn Feature.toggled(self) -> Feature {
   Feature { ..self, is_switched: not @is_switched and @fallback is not none }
 }
 
+pub fn Feature.can_fall_back(self) -> Bool { @fallback is not none and not @is_switched }
+
+// What a plan can do to a card. It never restores one, or switches one back.
+pub type Treatment = leave | switch | cut
+
+pub fn Feature.treated(self, treatment: Treatment) -> Feature {
+  match treatment {
+    :leave => self
+    :switch => Feature { ..self, is_switched: @is_switched or @fallback is not none }
+    :cut => Feature { ..self, is_cut: true }
+  }
+}
+
+// The card after these cuts and switches. If it ends up cut, it keeps its version.
+pub fn Feature.after(self, cuts: [Id], switches: [Id]) -> Feature {
+  if @is_cut or cuts.has(@id) { return @treated(:cut) }
+  if switches.has(@id) { @treated(:switch) } else { self }
+}
+
+// The points that the card gives the design.
+pub fn Feature.points(self) -> Int {
+  if @is_cut { 0 } else { @value_in_use() }
+}
+
 // Drops the other needs, from both versions.
 pub fn Feature.needing_only(self, is_kept: pure fn(Id) -> Bool) -> Feature {
   Feature {
@@ -131,6 +155,19 @@ pub fn cost_of(features: [Feature], groundwork: [Groundwork]) -> Int {
 
   features.sum(feature => feature.cost_in_use()) + groundwork.sum(work => work.charge(features))
 }
+
+pub spec fn exact_design_cost(features: [Feature], groundwork: [Groundwork]) -> Int {
+  exact_cost(features.filter(feature => not feature.is_cut), groundwork)
+}
+
+// The cost of those that aren't cut.
+pub fn design_cost(features: [Feature], groundwork: [Groundwork]) -> Int {
+  claim result == exact_design_cost(features, groundwork)
+
+  cost_of(features.filter(feature => not feature.is_cut), groundwork)
+}
+
+pub spec fn exact_points(features: [Feature]) -> Int { features.sum(feature => feature.points()) }
 
 pub proof fn order_does_not_change_cost(a: [Feature], b: [Feature], groundwork: [Groundwork]) {
   require is_permutation(a, b)

@@ -145,9 +145,10 @@ pub fn switch(shown: SwitchQuote) {
 
 pub fn follow(suggestion: Suggestion) {
   if try_to_follow(suggestion) {
-    report_cut(suggestion.quote)
+    report_saving(suggestion.quote)
   } else {
-    toasts.show("The board has just changed, so nothing was cut.", kind: :warning)
+    what = if suggestion.quote.switched.is_empty() { "cut" } else { "cut or switched" }
+    toasts.show("The board has just changed, so nothing was {what}.", kind: :warning)
   }
 }
 
@@ -155,7 +156,18 @@ fn try_to_follow(suggestion: Suggestion) -> Bool {
   change(it => suggestions.follow(edit it.board, suggestion))
 }
 
-fn report_cut(shown: Quote) {
-  what = if shown.features is [only] { only.name } else { "{shown.features.size} features" }
-  toasts.show("Cut {what}, which saved {amount(shown.saving)}.")
+fn report_saving(shown: Quote) {
+  what = if shown.switched.is_empty() {
+    "Cut {name_or_count(shown.features)}"
+  } else if shown.features.is_empty() {
+    "Switched {name_or_count(shown.switched)}"
+  } else {
+    "Switched {name_or_count(shown.switched)} and cut {name_or_count(shown.features)}"
+  }
+
+  toasts.show("{what}, which saved {amount(shown.saving)}.")
+}
+
+fn name_or_count(features: [Feature]) -> Text {
+  if features is [only] { only.name } else { "{features.size} features" }
 }

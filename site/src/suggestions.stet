@@ -1,37 +1,52 @@
-// Every cut that the page suggests is a Suggestion, and no Suggestion has a must in it. So the
-// searches that propose them needn't be trusted with that rule.
+// Every cut or switch that the page suggests is a Suggestion, and no Suggestion has a must in it.
+// So the searches that propose them needn't be trusted with that rule.
 import ./board { Board }
-import ./costing { Feature, Id, ids_of }
+import ./costing { Feature, Id, exact_design_cost, exact_points, ids_of }
 import ./savings { Quote, accept, quote }
 
 pub type Suggestion { pub readonly quote: Quote }
   claim every feature in @quote.features { feature.priority != :must }
+  claim every feature in @quote.switched { feature.priority != :must }
 
 pub fn as_suggestion(shown: Quote) -> Suggestion? {
   claim match result {
     some(suggestion) => identical(suggestion.quote, shown)
-    none => any feature in shown.features { feature.priority == :must }
+    none => any feature in shown.features + shown.switched { feature.priority == :must }
   }
 
-  if shown.features.any(feature => feature.priority == :must) { return none }
+  if (shown.features + shown.switched).any(feature => feature.priority == :must) { return none }
   Suggestion { quote: shown }
 }
 
-// The features that a suggestion may cut.
+pub fn is_negotiable(feature: Feature) -> Bool { not feature.is_cut and feature.priority != :must }
+
+// The features that a suggestion may cut or switch.
 pub fn negotiable(board: Board) -> List<Feature> {
   board.kept().filter(feature => feature.priority != :must)
 }
 
-// Suggests cutting these features, apart from any that are musts.
-pub fn suggest(board: Board, ids: [Id]) -> Suggestion {
+// Suggests cutting these features and switching those, apart from any that are musts.
+pub fn suggest(board: Board, ids: [Id], switches: [Id] = []) -> Suggestion {
   claim every feature in negotiable(board) {
     if ids.has(feature.id) { result.quote.features.has(feature) }
   }
 
   claim every feature in result.quote.features { ids.has(feature.id) }
+  claim identical(
+    result.quote.outcome(board),
+    board.features.map(it => if is_negotiable(it) { it.after(ids, switches) } else { it }),
+  )
   claim result.quote.total_after(board)
-    == board.exact_total_without(result.quote.features.map(it => it.id))
+    == exact_design_cost(result.quote.outcome(board), board.groundwork)
+  claim result.quote.value_lost()
+    == exact_points(board.features) - exact_points(result.quote.outcome(board))
+  claim if switches.is_empty() {
+    result.quote.switched.is_empty()
+      and result.quote.total_after(board)
+        == board.exact_total_without(result.quote.features.map(it => it.id))
+  }
 
+  to_switch = negotiable(board).filter(feature => switches.has(feature.id))
   allowed = negotiable(board).filter(feature => ids.has(feature.id))
 
   // No must shares an id with a feature that's allowed.
@@ -44,7 +59,7 @@ pub fn suggest(board: Board, ids: [Id]) -> Suggestion {
     board.kept().has(feature) and ids_of(allowed).has(feature.id)
   }
 
-  found = quote(board, ids_of(allowed))
+  found = quote(board, ids_of(allowed), switches: ids_of(to_switch))
   prove every feature in found.features {
     board.features.has(feature) and ids_of(allowed).has(feature.id)
   }
@@ -53,9 +68,10 @@ pub fn suggest(board: Board, ids: [Id]) -> Suggestion {
   Suggestion { quote: found }
 }
 
-// Returns false, and cuts nothing, if the suggestion is out of date.
+// Returns false, and changes nothing, if the suggestion is out of date.
 pub fn follow(edit board: Board, suggestion: Suggestion) -> Bool {
-  // This holds for any budget, and even for a suggestion that was made for some other board.
+  // Each must stays, in the version that it had. This holds for any budget, and even for a
+  // suggestion that was made for some other board.
   claim every feature in (old board).column(:must) { board.kept().has(feature) }
   claim if result {
     (old board).total() - board.total() == suggestion.quote.saving
@@ -63,9 +79,15 @@ pub fn follow(edit board: Board, suggestion: Suggestion) -> Bool {
 
   claim if not result { identical(board, old board) }
 
-  // It cuts the cards that it names, and no others.
+  // It cuts and switches the cards that it names, and no others.
   claim if result {
-    identical(board.kept(), (old board).kept_without(suggestion.quote.ids()))
+    identical(board.features, suggestion.quote.outcome(old board))
+  }
+
+  // It restores no card, and switches none back.
+  claim board.features.size == old board.features.size and every at, was in old board.features {
+    (board.features[at].is_cut or not was.is_cut)
+      and (board.features[at].is_switched or not was.is_switched)
   }
 
   accept(edit board, suggestion.quote)
