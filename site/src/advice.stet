@@ -84,13 +84,16 @@ view Plans() {
 
 view PlanOffer(plan: Plan) {
   live cut = plan.suggestion.quote
+  live verb = if @cut.switched.is_empty() { "Cut these" } else { "Follow this plan" }
+  live spares_some = @cut.features.size + @cut.switched.size < negotiable(session.board).size
 
-  <Offer suggestion={plan.suggestion} label="Cut these: {title(plan.approach)}">
+  <Offer suggestion={plan.suggestion} label="{@verb}: {title(plan.approach)}">
     <h3>{title(plan.approach)}</h3>
-    <p>"Cut {names(@cut)}."</p>
+    if not @cut.switched.is_empty() { <p>"Switch {switches(@cut)}."</p> }
+    if not @cut.features.is_empty() { <p>"Cut {names(@cut)}."</p> }
     if plan.approach is :least_loss | :less_loss {
       <p class="caveat">"This goes by value alone, so it may cut a should and keep a could."</p>
-    } else if plan.approach == :only_musts and @cut.features != negotiable(session.board) {
+    } else if plan.approach == :only_musts and @spares_some {
       <p class="caveat">"Cards which add no cost stay."</p>
     }
     <dl>
@@ -114,10 +117,11 @@ view Offer(suggestion: Suggestion, label: Str, children: view()) {
     <footer>
       <span>"Loses {@cut.value_lost().with_noun("point", "points")}"</span>
       <button class="small" aria-label={label} on.click={session.follow(suggestion)}>
-        match @cut.features.size {
-          1 => "Cut it"
-          2 => "Cut both"
-          else => "Cut all {@cut.features.size}"
+        match (@cut.features.size, @cut.switched.size) {
+          (1, 0) => "Cut it"
+          (2, 0) => "Cut both"
+          (count, 0) => "Cut all {count}"
+          else => "Follow this plan"
         }
       </button>
     </footer>
@@ -125,3 +129,7 @@ view Offer(suggestion: Suggestion, label: Str, children: view()) {
 }
 
 fn names(cut: Quote) -> Text { locale.list(cut.features.map(feature => feature.name)) }
+
+fn switches(cut: Quote) -> Text {
+  locale.list(cut.switched.filter_map(card => card.fallback.map(it => "{card.name} to {it.name}")))
+}

@@ -1,6 +1,6 @@
-import test_tabs { css, open_tab }
-import ./driving { cards_in, open_board, type_budget, shown_total }
-import ./samples { board_of, feature, groundwork, large_board, small_hall }
+import test_tabs { BrowserTab, css, open_tab }
+import ./driving { cards_in, on_card, open_board, type_budget, shown_total }
+import ./samples { board_of, feature, groundwork, large_board, small_hall, with_fallback }
 
 with test_tabs
 
@@ -104,4 +104,37 @@ test "a plan from a search that was cut short isn't called the best, and leaves 
   leaves = tab.texts(css(".offer dd"))[1]
   tab.click("Cut these: Lose less value")
   expect leaves.ends_with(" to spare") and tab.texts(css(".summary h2")) == [leaves]
+}
+
+fn offer_texts(tab: BrowserTab) -> List<Text> {
+  tab.texts(css(".offer :is(h3, p, dd, footer span)"))
+}
+
+test "when the musts are over budget, a card whose fallback is free is switched, and no must is" {
+  features = [
+    with_fallback(feature("Hall", :must, 200, 10, needs: ["Grid"]), "Tent", 50, 4),
+    with_fallback(feature("Piano", :should, 80, 8), "Loaned piano", 0, 5, needs: ["Grid"]),
+    with_fallback(feature("Cafe", :could, 30, 3), "Kiosk", 10, 2),
+  ]
+  tab = open_board(board_of(100, features, [groundwork("Grid", 40)]))
+  expect shown_total(tab) == "£350" and on_card(tab, "Hall", ".switch p") == ["Switch saves £190"]
+  tab.click("Fit the budget")
+  expect offer_texts(tab) == [
+    "Keep only the musts",
+    "Switch Piano to Loaned piano.",
+    "Cut Cafe.",
+    "£110",
+    "£140 over budget",
+    "Loses 6 points",
+  ]
+
+  tab.hover(css(".offer"))
+  expect tab.texts(css(".feature.lit h3")) == ["Piano", "Cafe"]
+    and tab.count(css(".piece.lit")) == 2
+  expect tab.texts(css(".proposed .version-name")) == ["Fallback: Loaned piano"]
+
+  tab.click("Follow this plan: Keep only the musts")
+  expect tab.is_visible("Switched Piano and cut Cafe, which saved £110.")
+  expect shown_total(tab) == "£240" and tab.count(css(".offer")) == 0
+  expect on_card(tab, "Hall", ".switch p") == ["Switch saves £150"]
 }

@@ -33,6 +33,7 @@ p { margin: 0 }
 .version { display: grid; grid-template-columns: minmax(0, 1fr); gap: 0.125rem; padding-left: 0.375rem; border-left: 3px solid var(--border) }
 .version.in-use { border-color: var(--tone) }
 .version:not(.in-use), .version:not(.in-use) :is(.worth, .need) { color: var(--muted-foreground) }
+.version.proposed { border-color: var(--spot); background: color-mix(in srgb, var(--spot) 15%, transparent); color: inherit }
 .version-name { align-items: baseline; font-size: 0.75rem; line-height: 1.25 }
 .version-name span { min-width: 0; overflow-wrap: anywhere }
 .in-use .version-name { font-weight: 600 }

@@ -29,7 +29,11 @@ pub view Card(feature: Feature, is_unfunded: Bool) {
           <EditButton feature={feature}/>
         </Facts>
       </Version>
-      <Version name="Fallback: {fallback.name}" is_in_use={feature.is_switched}>
+      <Version
+        name="Fallback: {fallback.name}"
+        is_in_use={feature.is_switched}
+        is_lit={spotlight.is_on_switch(feature.id)}
+      >
         <Facts user={feature} cost={fallback.cost} points={fallback.value} needs={fallback.needs}/>
       </Version>
       <Switch feature={feature}/>
@@ -48,8 +52,8 @@ pub view Card(feature: Feature, is_unfunded: Bool) {
   </article>
 }
 
-view Version(name: Str, is_in_use: Bool, children: view()) {
-  <div class="version" class.in-use={is_in_use}>
+view Version(name: Str, is_in_use: Bool, is_lit: Bool = false, children: view()) {
+  <div class="version" class.in-use={is_in_use} class.proposed={is_lit}>
     <p class="version-name">
       <span>{name}</span>
       if is_in_use { <b>"In use"</b> }

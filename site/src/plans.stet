@@ -136,9 +136,10 @@ fn only_musts(board: Board) -> Suggestion {
   musts = board.column(:must)
   unpaid = board.groundwork.filter(work => work.cost > 0 and not work.is_needed_by(musts))
   costly = negotiable(board).filter(feature => adds_cost(feature, unpaid))
+  cuts = costly.filter(feature => adds_cost(feature.treated(:switch), unpaid))
   proof only_free_cards_are_left(board, unpaid, costly)
   proof too_few_cuts_are_all_needed(board, ids_of(costly))
-  suggest_all(board, ids_of(costly))
+  suggest(board, ids_of(cuts), switches: ids_of(costly))
 }
 
 fn adds_cost(feature: Feature, unpaid: [Groundwork]) -> Bool {

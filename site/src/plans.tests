@@ -1,7 +1,7 @@
 import ./costing { Id, value_of }
 import ./samples {
-  Recipe, Sketch, board_of, feature, groundwork, large_board, least_loss, patterned_board,
-  plain_total, possible_cuts, small_hall,
+  MixedSketch, Recipe, Sketch, board_of, feature, groundwork, large_board, least_loss,
+  patterned_board, plain_total, possible_cuts, possible_mixes, small_hall,
 }
 
 fn summary(board: Board) -> List<Text> {
@@ -226,4 +226,22 @@ test "trimming puts back the best value for money first, and mends a proposal th
 test "a plan that's shown beside the line's loses less than it does" (sketch: Sketch) {
   [first, line] = plans(sketch.board(), width: each(1, 2, usual_width)) else return
   expect first.suggestion.quote.value_lost() < line.suggestion.quote.value_lost()
+}
+
+test "over budget, the plan leaves just the musts' cost, and loses the least that does" (
+  sketch: MixedSketch,
+) {
+  var board = sketch.board()
+  least = plain_total(board, without: ids_of(negotiable(board)))
+  if least == 0 { return }
+  board.budget = least - 1
+  [plan] = plans(board) else {
+    expect plain_total(board) == least
+    return
+  }
+
+  found = plan.suggestion.quote
+  expect plain_total(board, without: found.ids(), switching: found.switched_ids()) == least
+  cheapest = possible_mixes(board).filter(mix => mix.total(board) == least)
+  expect cheapest.map(mix => mix.loss(board)).min() == found.value_lost()
 }

@@ -1,4 +1,5 @@
-// The cut that someone is pointing at, whose features light up wherever they're drawn.
+// The cuts and switches that someone is pointing at, whose features light up wherever they're
+// drawn.
 import ./costing { Id }
 import ./savings { Quote }
 import ./session
@@ -10,7 +11,11 @@ pub fn shine_on(cut: Quote) { @pointed_at = cut }
 pub fn turn_off() { @pointed_at = none }
 
 pub fn is_on_feature(id: Id) -> Bool {
-  @pointed_at is some(cut) and cut.features.any(feature => feature.id == id)
+  is_on_switch(id) or (@pointed_at is some(cut) and cut.features.any(feature => feature.id == id))
+}
+
+pub fn is_on_switch(id: Id) -> Bool {
+  @pointed_at is some(cut) and cut.switched.any(feature => feature.id == id)
 }
 
 pub fn is_on_groundwork(id: Id) -> Bool {
