@@ -1,6 +1,10 @@
 import test_tabs { BrowserTab, css, open_tab }
+import ./costing { Feature }
+import ./example { example_board }
 import ./driving { cards_in, on_card, open_board, type_budget, shown_total }
-import ./samples { board_of, feature, groundwork, large_board, small_hall, with_fallback }
+import ./samples {
+  board_of, feature, groundwork, large_board, pit_or_beam, saved_text, small_hall, with_fallback,
+}
 
 with test_tabs
 
@@ -23,9 +27,29 @@ test "pointing at a group lights up its cards and its part of the bar, until it'
   expect tab.count(css(".lit")) == 0
 }
 
-test "the example's best plan is two of its groups, and loses far less than the line" {
+test "the example's best plan switches one card and cuts a group, and loses far less than the line" {
   tab = open_tab("/")
   expect tab.texts(css(".offer .real dd")) == ["£2,000,000", "£2,150,000", "£1,650,000"]
+  tab.click("Fit the budget")
+  expect tab.texts(css(".offer p"))[..2]
+    == ["Switch Pipe organ to Digital organ.", "Cut Stage lift and Extra seating."]
+  expect tab.texts(css(".offer dd"))
+    == ["£3,700,000", "£100,000 to spare", "£4,990,000", "£1,390,000 to spare"]
+  expect tab.texts(css(".offer footer span")) == ["Loses 12 points", "Loses 43 points"]
+  tab.hover(css(".offer", showing: "Lose the least value"))
+  expect tab.texts(css(".feature.lit h3")) == ["Pipe organ", "Stage lift", "Extra seating"]
+  expect tab.count(css(".hall .lit")) == 4 and tab.count(css(".hall .lit[data-part=organ]")) == 1
+  tab.click("Follow this plan: Lose the least value")
+  expect shown_total(tab) == "£16,700,000" and tab.is_visible("78 of 92")
+  expect tab.is_visible("The design fits its budget, so nothing more has to go.")
+  tab.click("Undo")
+  expect shown_total(tab) == "£20,400,000" and tab.is_disabled("Undo")
+}
+
+test "with no fallbacks, the example's best plan is two of its groups" {
+  var board = example_board()
+  for card in example_board().features { board.save_feature(Feature { ..card, fallback: none }) }
+  tab = open_board(board)
   tab.click("Fit the budget")
   expect tab.texts(css(".offer p")).first()
     == "Cut Stage lift, Extra seating, Roof terrace, and Solar panels."
@@ -34,7 +58,6 @@ test "the example's best plan is two of its groups, and loses far less than the 
   expect tab.texts(css(".offer footer span")) == ["Loses 16 points", "Loses 43 points"]
   tab.click("Cut these: Lose the least value")
   expect shown_total(tab) == "£16,750,000"
-  expect tab.is_visible("The design fits its budget, so nothing more has to go.")
 }
 
 test "when the musts alone are over budget, the page says so and still spares them" {
@@ -137,4 +160,32 @@ test "when the musts are over budget, a card whose fallback is free is switched,
   expect tab.is_visible("Switched Piano and cut Cafe, which saved £110.")
   expect shown_total(tab) == "£240" and tab.count(css(".offer")) == 0
   expect on_card(tab, "Hall", ".switch p") == ["Switch saves £150"]
+}
+
+test "the best plan may be two switches that would each add to the total" {
+  tab = open_board(pit_or_beam())
+  tab.click("Fit the budget")
+  expect offer_texts(tab)[..6] == [
+    "Lose the least value",
+    "Switch Lift to Hoist and Seats to Benches.",
+    "This goes by value alone, so it may cut a should and keep a could.",
+    "£260",
+    "£10 to spare",
+    "Loses 2 points",
+  ]
+  tab.click("Follow this plan: Lose the least value")
+  expect tab.is_visible("Switched 2 features, which saved £260.")
+  expect shown_total(tab) == "£250" and cards_in(tab, "cut").is_empty()
+}
+
+test "a plan that has gone out of date is refused, and switches nothing" {
+  tab = open_board(pit_or_beam())
+  tab.click("Fit the budget")
+  var newer = pit_or_beam()
+  newer.switch("Seats")
+  tab.store(:local, "board", saved_text(newer), is_heard: false)
+  tab.click("Follow this plan: Lose the least value")
+  expect tab.texts(css(".toast"))
+    == ["The board has just changed, so nothing was cut or switched. ×"]
+  expect shown_total(tab) == "£590"
 }

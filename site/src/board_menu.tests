@@ -1,7 +1,7 @@
 import test_tabs { BrowserTab, css, open_blank_tab, open_tab, role }
 import ./costing { Feature }
 import ./driving { cards_in, open_board, open_saved, shown_total }
-import ./samples { board_of, feature, groundwork, saved_text, small_hall }
+import ./samples { board_of, feature, groundwork, pit_or_beam, saved_text, small_hall }
 
 with test_tabs
 
@@ -26,6 +26,19 @@ test "a downloaded board opens in another browser, and Undo brings back the one 
   expect shown_total(second) == "£1,570" and second.count(role(:dialog)) == 0
   second.click("Undo")
   expect shown_total(second) == "£20,400,000"
+}
+
+test "a download opens in another browser with its cards switched, and no warning" {
+  first = open_board(pit_or_beam())
+  first.click("Fit the budget")
+  first.click("Follow this plan: Lose the least value")
+  choose(first, "Download this board")
+
+  second = open_tab("/", browser: "other")
+  choose(second, "Open a board…")
+  drop_file(second, first.downloads()[0].body)
+  expect second.texts(css(".in-use .version-name span")) == ["Fallback: Hoist", "Fallback: Benches"]
+  expect shown_total(second) == "£250" and second.count(css(".alert")) == 0
 }
 
 test "a file that isn't a board changes nothing" {

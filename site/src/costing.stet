@@ -89,9 +89,22 @@ pub fn Feature.after(self, cuts: [Id], switches: [Id]) -> Feature {
   if switches.has(@id) { @treated(:switch) } else { self }
 }
 
-// The points that the card gives the design.
+// A cut card gives the design no points, costs it nothing, and keeps no groundwork in it.
 pub fn Feature.points(self) -> Int {
   if @is_cut { 0 } else { @value_in_use() }
+}
+
+pub fn Feature.outlay(self) -> Money {
+  if @is_cut { 0 } else { @cost_in_use() }
+}
+
+pub fn Feature.relies_on(self, id: Id) -> Bool { not @is_cut and @uses(id) }
+
+// Whether the card needs this groundwork now, or would once a plan had switched it.
+pub fn Feature.may_use(self, id: Id) -> Bool {
+  claim result == (@uses(id) or @treated(:switch).uses(id))
+
+  @uses(id) or (@fallback is some(fallback) and fallback.needs.has(id))
 }
 
 // Drops the other needs, from both versions.

@@ -1,7 +1,9 @@
 import ./costing { Id, value_of }
+import ./savings { Quote }
+import ./suggestions { negotiable }
 import ./samples {
-  MixedSketch, Recipe, Sketch, board_of, feature, groundwork, large_board, least_loss,
-  patterned_board, plain_total, possible_cuts, possible_mixes, small_hall,
+  MixedSketch, PlainMix, Recipe, with_fallback, Sketch, board_of, feature, groundwork, large_board,
+  least_loss, patterned_board, plain_total, possible_cuts, possible_mixes, small_hall,
 }
 
 fn summary(board: Board) -> List<Text> {
@@ -59,7 +61,7 @@ test "on a few dozen features, a search that ran in full loses the least, and is
   first = plans(board).first() else return
   expect first.approach != :least_loss or found.is_best
   if found.is_best {
-    expect value_of(negotiable(board).filter(card => not found.kept.has(card.id))) == least
+    expect value_of(negotiable(board).filter(card => found.mix.cuts.has(card.id))) == least
     expect first.approach != :less_loss and first.suggestion.quote.value_lost() == least
   }
 }
@@ -163,8 +165,8 @@ test "swaps leave a poor cut fitting, losing no more, and with no better swap" (
   set_time_limit(120s)
   board = recipe.board()
   if musts_total(board) > board.budget { return }
-  poor = trimmed(board, at_the_line(board).quote.ids())
-  cut = after_swaps(board, poor).quote
+  draft = trimmed(board, Mix { cuts: at_the_line(board).quote.ids() })
+  (poor, cut) = (suggestion_of(board, draft), suggestion_of(board, settled(board, draft)).quote)
   expect plain_total(board, without: cut.ids()) <= board.budget and better_swaps(board, cut) == []
   expect cut == poor.quote or cut.value_lost() < poor.quote.value_lost()
 }
@@ -215,12 +217,16 @@ test "a card that fits past the line is kept, even if the search misses it" {
   expect found.map(plan => plan.suggestion.quote.ids().join("+")) == ["Bar", "Bar+Seats"]
 }
 
+fn trimmed_cuts(board: Board, cuts: List<Id>) -> List<Id> {
+  suggestion_of(board, trimmed(board, Mix { cuts })).quote.ids()
+}
+
 test "trimming puts back the best value for money first, and mends a proposal that doesn't fit" {
-  expect trimmed(small_hall(budget: 1_160), ["Bar", "Lights", "Lift", "Seats"]).quote.ids()
+  expect trimmed_cuts(small_hall(budget: 1_160), ["Bar", "Lights", "Lift", "Seats"])
     == ["Seats", "Lift", "Bar"]
 
   // The seats go back first, and with their pit they spend the budget exactly.
-  expect trimmed(small_hall(), ["Hall", "Bar"]).quote.ids() == ["Lights", "Lift", "Bar"]
+  expect trimmed_cuts(small_hall(), ["Hall", "Bar"]) == ["Lights", "Lift", "Bar"]
 }
 
 test "a plan that's shown beside the line's loses less than it does" (sketch: Sketch) {
@@ -244,4 +250,75 @@ test "over budget, the plan leaves just the musts' cost, and loses the least tha
   expect plain_total(board, without: found.ids(), switching: found.switched_ids()) == least
   cheapest = possible_mixes(board).filter(mix => mix.total(board) == least)
   expect cheapest.map(mix => mix.loss(board)).min() == found.value_lost()
+}
+
+fn mix_of(plan: Plan) -> PlainMix {
+  PlainMix { cuts: plan.suggestion.quote.ids(), switches: plan.suggestion.quote.switched_ids() }
+}
+
+test "a switch that loses nothing is made only if it's needed" {
+  features = [
+    with_fallback(feature("Oak", :could, 100, 5), "Ash", 40, 5),
+    with_fallback(feature("Stone", :could, 100, 5), "Tile", 70, 5),
+  ]
+  first = plans(board_of(150, features, []))[0]
+  expect mix_of(first) == PlainMix { switches: ["Oak"] } and first.approach == :least_loss
+  expect (first.suggestion.quote.saving, first.suggestion.quote.value_lost()) == (60, 0)
+}
+
+test "two switches that can only be left out together are left out" {
+  features = [
+    with_fallback(feature("Lift", :could, 0, 5, needs: ["Pit"]), "Hoist", 0, 5, needs: ["Beam"]),
+    with_fallback(feature("Seats", :could, 0, 5, needs: ["Pit"]), "Benches", 0, 5, needs: ["Beam"]),
+    with_fallback(feature("Oak", :could, 1_000, 5), "Ash", 0, 5),
+  ]
+  board = board_of(300, features, [groundwork("Pit", 300), groundwork("Beam", 100)])
+  expect mix_of(plans(board)[0]) == PlainMix { switches: ["Oak"] }
+}
+
+test "with fallbacks, every plan fits, and the first loses as little as any mix that fits" (
+  sketch: MixedSketch,
+) {
+  board = sketch.board()
+  fitting = possible_mixes(board).filter(mix => mix.total(board) <= board.budget)
+  least = fitting.map(mix => mix.loss(board)).min() else return
+  expect (plans(board).first()?.suggestion.quote.value_lost() else 0) == least
+  expect plans(board).all(plan => plan.approach != :less_loss)
+
+  for plan in plans(board, width: each(1, 2, usual_width)) {
+    expect fitting.has(mix_of(plan))
+    if plan.approach == :least_loss { expect mix_of(plan).loss(board) == least }
+    if plan.approach == :at_the_line { expect mix_of(plan).switches.is_empty() }
+  }
+}
+
+// The mixes that treat one or two cards differently, and that fit and lose less.
+fn better_neighbors(board: Board, mix: PlainMix) -> List<PlainMix> {
+  near = board.features.flat_map(card => mix.variations(card))
+  neighbors =
+    Set.of(near.flat_map(it => board.features.flat_map(card => it.variations(card)))).keys()
+  loss = mix.loss(board)
+  neighbors.filter(it => it.loss(board) < loss and it.total(board) <= board.budget)
+}
+
+fn needless_switches(board: Board, mix: PlainMix) -> List<Id> {
+  mix.switches.filter(
+    id => PlainMix { ..mix, switches: mix.switches.filter(it => it != id) }.total(board)
+      <= board.budget
+  )
+}
+
+test "any mix, once it's settled, fits, has no needless switch, and has no better neighbor" (
+  sketch: MixedSketch,
+  pick: u16,
+) {
+  board = sketch.board()
+  if musts_total(board) > board.budget { return }
+  mixes = possible_mixes(board)
+  start = mixes[Int(pick) % mixes.size]
+  draft = settled(board, trimmed(board, Mix { cuts: start.cuts, switches: start.switches }))
+  mix = mix_of(Plan { approach: :less_loss, suggestion: suggestion_of(board, draft) })
+  expect mix.total(board) <= board.budget
+  expect needless_switches(board, mix) == [] and better_neighbors(board, mix) == []
+  expect start.total(board) > board.budget or mix.loss(board) <= start.loss(board)
 }

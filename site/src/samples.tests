@@ -183,36 +183,36 @@ pub fn possible_cuts(board: Board) -> List<List<Id>> {
   cuts
 }
 
-pub data Mix { cuts: List<Id> = [], switches: List<Id> = [] }
+pub data PlainMix { cuts: List<Id> = [], switches: List<Id> = [] }
 
 // Every way to cut, switch or leave each feature that's in the design and isn't a must.
-pub fn possible_mixes(board: Board) -> List<Mix> {
-  var mixes: List<Mix> = [Mix {}]
+pub fn possible_mixes(board: Board) -> List<PlainMix> {
+  var mixes: List<PlainMix> = [PlainMix {}]
   for card in board.features { mixes = mixes.flat_map(mix => mix.variations(card)) }
   mixes
 }
 
 // The mixes that differ from this one in this card at most.
-pub fn Mix.variations(self, card: Feature) -> List<Mix> {
+pub fn PlainMix.variations(self, card: Feature) -> List<PlainMix> {
   if card.is_cut or card.priority == :must { return [self] }
-  left = Mix {
+  left = PlainMix {
     cuts: @cuts.filter(id => id != card.id),
     switches: @switches.filter(id => id != card.id),
   }
 
-  var found: List<Mix> = [left, Mix { ..left, cuts: left.cuts + [card.id] }]
+  var found: List<PlainMix> = [left, PlainMix { ..left, cuts: left.cuts + [card.id] }]
   if card.fallback is not none and not card.is_switched {
-    found.push(Mix { ..left, switches: left.switches + [card.id] })
+    found.push(PlainMix { ..left, switches: left.switches + [card.id] })
   }
 
   found
 }
 
-pub fn Mix.total(self, board: Board) -> Int {
+pub fn PlainMix.total(self, board: Board) -> Int {
   plain_total(board, without: @cuts, switching: @switches)
 }
 
-pub fn Mix.loss(self, board: Board) -> Int {
+pub fn PlainMix.loss(self, board: Board) -> Int {
   left = plain_design(board, without: @cuts, switching: @switches)
   plain_design(board).sum(card => card.value) - left.sum(card => card.value)
 }

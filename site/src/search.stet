@@ -1,43 +1,54 @@
-// Searches for the most valuable set of features that the budget can pay for beside the musts.
+// Searches for the most valuable set of features, each in one of its versions, that the budget can
+// pay for beside the musts.
 //
 // It decides on one feature at a time. Two choices so far have the same future if they've built the
-// same groundwork that later features need, so one that's no cheaper and worth no more is dropped.
+// same groundwork that later features may need, so one that's no cheaper and worth no more is
+// dropped.
 import ./board { Board }
-import ./costing { Feature, Groundwork, Id, value_of }
+import ./costing { Feature, Groundwork, Id, exact_design_cost, exact_points, ids_of, value_of }
+import ./drafts { Mix }
 import ./funding { exact_musts_total, musts_total }
-import ./suggestions { negotiable }
+import ./suggestions { is_negotiable, negotiable }
 
 part proofs/search
 
 // With this many choices open, the search drops the least promising, so that it stays quick.
 pub const usual_width = 1_500
 
-// `built` is the groundwork that's paid for, and that a later feature may use.
-data Choice { kept: List<Id> = [], built: List<Id> = [], cost: Int, value: Int = 0 }
-
-// `loss` is the points that `kept` leaves out. `is_best` is false if the search had to drop choices
-// that might have been better.
-pub data Found { kept: List<Id>, loss: Int, is_best: Bool }
-
-// The design is within its budget once these features are cut, and none of them is a must.
-spec fn is_a_way_to_fit(board: Board, ids: [Id]) -> Bool {
-  board.exact_total_without(ids) <= board.budget and every feature in board.features {
-    feature.is_cut or feature.priority != :must or not ids.has(feature.id)
-  }
+// `switched` is those of `kept` that are in their fallbacks. `built` is the groundwork that's paid
+// for, and that a later feature may use.
+data Choice {
+  kept: List<Id> = [],
+  switched: List<Id> = [],
+  built: List<Id> = [],
+  cost: Int,
+  value: Int = 0,
 }
 
-pub spec fn no_cut_loses_less(board: Board, loss: Int) -> Bool {
-  every ids: List<Id> {
-    if is_a_way_to_fit(board, ids) {
-      loss <= board.features
-        .filter(it => not it.is_cut and ids.has(it.id))
-        .sum(it => it.value_in_use())
+// `loss` is the points that `mix` gives up. `is_best` is false if the search had to drop choices
+// that might have been better.
+pub data Found { mix: Mix, loss: Int, is_best: Bool }
+
+// The design is within its budget after these cuts and switches, and none of them is of a must.
+spec fn is_a_way_to_fit(board: Board, mix: Mix) -> Bool {
+  exact_design_cost(board.exact_after(mix.cuts, mix.switches), board.groundwork) <= board.budget
+    and every feature in board.features {
+      feature.is_cut
+        or feature.priority != :must
+        or not (mix.cuts.has(feature.id) or mix.switches.has(feature.id))
+    }
+}
+
+pub spec fn no_mix_loses_less(board: Board, loss: Int) -> Bool {
+  every mix: Mix {
+    if is_a_way_to_fit(board, mix) {
+      loss <= exact_points(board.features) - exact_points(board.exact_after(mix.cuts, mix.switches))
     }
   }
 }
 
 pub fn most_valuable(board: Board, width: Size = usual_width) -> Found {
-  claim if result.is_best { no_cut_loses_less(board, result.loss) }
+  claim if result.is_best { no_mix_loses_less(board, result.loss) }
 
   musts = board.column(:must)
   unpaid = board.groundwork.filter(work => not work.is_needed_by(musts))
@@ -61,15 +72,20 @@ pub fn most_valuable(board: Board, width: Size = usual_width) -> Found {
   }
 
   best = choices.max_by(choice => choice.value) else panic("the search always keeps a choice")
-  prove every ids: List<Id> {
-    if is_best and is_a_way_to_fit(board, ids) { value_left(board, ids) <= best.value }
+  prove every mix: Mix {
+    if is_best and is_a_way_to_fit(board, mix) { value_left(board, mix) <= best.value }
   }
 
   proof what_is_not_left_is_lost(board, features, best.value)
-  Found { kept: best.kept, loss: value_of(features) - best.value, is_best }
+  cuts = ids_of(negotiable(board)).filter(id => not best.kept.has(id))
+  Found {
+    mix: Mix { cuts, switches: best.switched },
+    loss: value_of(features) - best.value,
+    is_best,
+  }
 }
 
-// Each choice either keeps the first of the undecided features, or goes without it.
+// Each choice keeps the first of the undecided features, switches it, or goes without it.
 fn deciding_first(
   take choices: List<Choice>,
   undecided: [Feature],
@@ -79,25 +95,46 @@ fn deciding_first(
   proved require not undecided.is_empty()
   claim every choice in old choices { is_followed(choice, result, undecided, unpaid, budget) }
 
-  spec earlier = choices
-  with_feature = choices.map(choice => choice.keeping(undecided[0], unpaid))
-  prove every at, choice in earlier { with_feature[at].adds(undecided[0], choice, unpaid) }
-  spec grown = with_feature
-  choices.append(with_feature.filter(choice => choice.cost <= budget))
-  spec both = choices
-  prove every choice in grown { choice.cost > budget or both.has(choice) }
-  needed_later = unpaid.filter(work => work.is_needed_by(undecided[1..])).map(work => work.id)
+  (first, later) = (undecided[0], undecided[1..])
+  var grown = keeping_if_it_fits(choices, first, unpaid, budget)
+  if first.can_fall_back() {
+    grown.append(keeping_if_it_fits(choices, first.treated(:switch), unpaid, budget))
+  }
+
+  choices.append(grown)
+  spec all = choices
+  needed_later = unpaid.filter(work => may_be_needed(work, later)).map(work => work.id)
   for edit choice in choices {
     choice.built = needed_later.filter(id => choice.built.has(id))
   }
 
-  prove every at, was in both { choices[at].is_as_good_as(was, undecided[1..], unpaid) }
+  prove every at, was in all { choices[at].is_as_good_as(was, later, unpaid) }
   unbeaten = without_the_beaten(choices)
-  prove every was in both {
-    any choice in unbeaten { choice.is_as_good_as(was, undecided[1..], unpaid) }
+  prove every was in all {
+    any choice in unbeaten { choice.is_as_good_as(was, later, unpaid) }
   }
 
   unbeaten
+}
+
+fn may_be_needed(work: Groundwork, features: [Feature]) -> Bool {
+  features.any(feature => feature.may_use(work.id))
+}
+
+fn keeping_if_it_fits(
+  choices: [Choice],
+  feature: Feature,
+  unpaid: [Groundwork],
+  budget: Int,
+) -> List<Choice> {
+  claim every choice in choices {
+    cost_with(choice, feature, unpaid) > budget
+      or any grown in result { grown.adds(feature, choice, unpaid) }
+  }
+
+  grown = choices.map(choice => choice.keeping(feature, unpaid))
+  prove every at, choice in choices { grown[at].adds(feature, choice, unpaid) }
+  grown.filter(choice => choice.cost <= budget)
 }
 
 fn Choice.keeping(self, feature: Feature, unpaid: [Groundwork]) -> Choice {
@@ -106,6 +143,7 @@ fn Choice.keeping(self, feature: Feature, unpaid: [Groundwork]) -> Choice {
   new_work = unpaid.filter(work => feature.uses(work.id) and not @built.has(work.id))
   Choice {
     kept: @kept + [feature.id],
+    switched: if feature.is_switched { @switched + [feature.id] } else { @switched },
     built: @built + new_work.map(work => work.id),
     cost: @cost + feature.cost_in_use() + new_work.sum(work => work.cost),
     value: @value + feature.value_in_use(),
@@ -114,7 +152,7 @@ fn Choice.keeping(self, feature: Feature, unpaid: [Groundwork]) -> Choice {
 
 // The sooner a piece of groundwork's last feature is decided, the fewer choices stay open.
 fn sharers_together(features: [Feature], groundwork: [Groundwork]) -> List<Feature> {
-  features.sorted_by(feature => groundwork.find_where(work => feature.uses(work.id)) else -1)
+  features.sorted_by(feature => groundwork.find_where(work => feature.may_use(work.id)) else -1)
 }
 
 fn without_the_beaten(take choices: List<Choice>) -> List<Choice> {

@@ -1,46 +1,42 @@
-// Why a search that drops only beaten choices finds the best. For any cuts that fit, it always has
-// a choice that could still do as well by making the rest of them.
+// Why a search that drops only beaten choices finds the best. For any mix that fits, it always has
+// a choice that could still do as well by treating the undecided features as that mix does.
 part of search
 
-// The points of the shoulds and coulds that these cuts leave in the design.
-spec fn value_left(board: Board, ids: [Id]) -> Int {
-  board.features
-    .filter(it => not it.is_cut and it.priority != :must and not ids.has(it.id))
-    .sum(it => it.value_in_use())
+spec fn under(feature: Feature, mix: Mix) -> Feature { feature.after(mix.cuts, mix.switches) }
+
+// The points of the shoulds and coulds that this mix leaves in the design.
+spec fn value_left(board: Board, mix: Mix) -> Int {
+  board.features.sum(it => if is_negotiable(it) { under(it, mix).points() } else { 0 })
 }
 
-spec fn uncut(features: [Feature], ids: [Id]) -> [Feature] {
-  features.filter(feature => not ids.has(feature.id))
-}
-
-spec fn new_charge(work: Groundwork, built: [Id], added: [Feature]) -> Int {
-  is_needed = any feature in added { feature.uses(work.id) }
+spec fn new_charge(work: Groundwork, built: [Id], undecided: [Feature], mix: Mix) -> Int {
+  is_needed = any feature in undecided { under(feature, mix).relies_on(work.id) }
   if is_needed and not built.has(work.id) { work.cost } else { 0 }
 }
 
-// This choice is worth `value`, and within the budget, if it keeps all the undecided but `ids`.
+// This choice is worth `value`, and within the budget, if it treats the undecided as `mix` does.
 spec fn Choice.can_reach(
   self,
   value: Int,
   undecided: [Feature],
-  ids: [Id],
+  mix: Mix,
   unpaid: [Groundwork],
   budget: Int,
 ) -> Bool {
-  added = uncut(undecided, ids)
-  cost = added.sum(it => it.cost_in_use()) + unpaid.sum(work => new_charge(work, @built, added))
-  @cost + cost <= budget and @value + added.sum(it => it.value_in_use()) >= value
+  cost = undecided.sum(it => under(it, mix).outlay())
+    + unpaid.sum(work => new_charge(work, @built, undecided, mix))
+  @cost + cost <= budget and @value + undecided.sum(it => under(it, mix).points()) >= value
 }
 
 spec fn any_can_reach(
   choices: [Choice],
   value: Int,
   undecided: [Feature],
-  ids: [Id],
+  mix: Mix,
   unpaid: [Groundwork],
   budget: Int,
 ) -> Bool {
-  any choice in choices { choice.can_reach(value, undecided, ids, unpaid, budget) }
+  any choice in choices { choice.can_reach(value, undecided, mix, unpaid, budget) }
 }
 
 spec fn every_way_is_open(
@@ -49,9 +45,9 @@ spec fn every_way_is_open(
   undecided: [Feature],
   unpaid: [Groundwork],
 ) -> Bool {
-  every ids: List<Id> {
-    if is_a_way_to_fit(board, ids) {
-      any_can_reach(choices, value_left(board, ids), undecided, ids, unpaid, board.budget)
+  every mix: Mix {
+    if is_a_way_to_fit(board, mix) {
+      any_can_reach(choices, value_left(board, mix), undecided, mix, unpaid, board.budget)
     }
   }
 }
@@ -64,7 +60,7 @@ spec fn is_matched(choice: Choice, others: [Choice]) -> Bool {
 
 spec fn Choice.is_as_good_as(self, other: Choice, later: [Feature], unpaid: [Groundwork]) -> Bool {
   @cost <= other.cost and @value >= other.value and every work in unpaid {
-    if other.built.has(work.id) and work.is_needed_by(later) { @built.has(work.id) }
+    if other.built.has(work.id) and may_be_needed(work, later) { @built.has(work.id) }
   }
 }
 
@@ -83,23 +79,34 @@ spec fn Choice.adds(self, feature: Feature, earlier: Choice, unpaid: [Groundwork
 
 spec fn Choice.is_as_good_as_keeping(
   self,
+  feature: Feature,
   other: Choice,
-  undecided: [Feature],
+  later: [Feature],
   unpaid: [Groundwork],
 ) -> Bool {
-  require not undecided.is_empty()
-
-  @cost <= cost_with(other, undecided[0], unpaid)
-    and @value >= other.value + undecided[0].value_in_use()
+  @cost <= cost_with(other, feature, unpaid)
+    and @value >= other.value + feature.value_in_use()
     and every work in unpaid {
-      if (other.built.has(work.id) or undecided[0].uses(work.id))
-          and work.is_needed_by(undecided[1..]) {
+      if (other.built.has(work.id) or feature.uses(work.id)) and may_be_needed(work, later) {
         @built.has(work.id)
       }
     }
 }
 
-// The next choices cover going without the first undecided feature, and keeping it if that fits.
+// The next choices cover keeping this version of a feature, if that fits.
+spec fn can_keep(
+  feature: Feature,
+  choice: Choice,
+  next: [Choice],
+  later: [Feature],
+  unpaid: [Groundwork],
+  budget: Int,
+) -> Bool {
+  cost_with(choice, feature, unpaid) > budget
+    or any other in next { other.is_as_good_as_keeping(feature, choice, later, unpaid) }
+}
+
+// The next choices cover each way to treat the first undecided feature.
 spec fn is_followed(
   choice: Choice,
   next: [Choice],
@@ -110,8 +117,8 @@ spec fn is_followed(
   require not undecided.is_empty()
 
   (any other in next { other.is_as_good_as(choice, undecided[1..], unpaid) })
-    and (cost_with(choice, undecided[0], unpaid) > budget
-      or any other in next { other.is_as_good_as_keeping(choice, undecided, unpaid) })
+    and can_keep(undecided[0], choice, next, undecided[1..], unpaid, budget)
+    and can_keep(undecided[0].treated(:switch), choice, next, undecided[1..], unpaid, budget)
 }
 
 proof fn every_way_stays_open(
@@ -127,12 +134,12 @@ proof fn every_way_stays_open(
     every_way_is_open(board, after, undecided[1..], unpaid)
   }
 
-  prove every ids: List<Id> {
-    if any_can_reach(before, value_left(board, ids), undecided, ids, unpaid, board.budget) {
-      any_can_reach(after, value_left(board, ids), undecided[1..], ids, unpaid, board.budget)
+  prove every mix: Mix {
+    if any_can_reach(before, value_left(board, mix), undecided, mix, unpaid, board.budget) {
+      any_can_reach(after, value_left(board, mix), undecided[1..], mix, unpaid, board.budget)
     }
   } by {
-    one_step(before, after, value_left(board, ids), undecided, ids, unpaid, board.budget)
+    one_step(before, after, value_left(board, mix), undecided, mix, unpaid, board.budget)
   }
 }
 
@@ -141,23 +148,25 @@ proof fn one_step(
   after: [Choice],
   value: Int,
   undecided: [Feature],
-  ids: [Id],
+  mix: Mix,
   unpaid: [Groundwork],
   budget: Int,
 ) {
   require not undecided.is_empty()
   require every choice in before { is_followed(choice, after, undecided, unpaid, budget) }
-  require any_can_reach(before, value, undecided, ids, unpaid, budget)
-  claim any_can_reach(after, value, undecided[1..], ids, unpaid, budget)
+  require any_can_reach(before, value, undecided, mix, unpaid, budget)
+  claim any_can_reach(after, value, undecided[1..], mix, unpaid, budget)
 
-  choice = before.first_where(it => it.can_reach(value, undecided, ids, unpaid, budget)) else return
-  if ids.has(undecided[0].id) {
-    next = after.first_where(it => it.is_as_good_as(choice, undecided[1..], unpaid)) else return
-    going_without(choice, next, value, undecided, ids, unpaid, budget)
+  choice = before.first_where(it => it.can_reach(value, undecided, mix, unpaid, budget)) else return
+  (first, later) = (under(undecided[0], mix), undecided[1..])
+  if first.is_cut {
+    next = after.first_where(it => it.is_as_good_as(choice, later, unpaid)) else return
+    going_without(choice, next, value, undecided, mix, unpaid, budget)
   } else {
-    keeping_fits(choice, value, undecided, ids, unpaid, budget)
-    next = after.first_where(it => it.is_as_good_as_keeping(choice, undecided, unpaid)) else return
-    going_with(choice, next, value, undecided, ids, unpaid, budget)
+    keeping_fits(choice, value, undecided, mix, unpaid, budget)
+    next =
+      after.first_where(it => it.is_as_good_as_keeping(first, choice, later, unpaid)) else return
+    going_with(choice, next, value, undecided, mix, unpaid, budget)
   }
 }
 
@@ -166,19 +175,18 @@ proof fn going_without(
   next: Choice,
   value: Int,
   undecided: [Feature],
-  ids: [Id],
+  mix: Mix,
   unpaid: [Groundwork],
   budget: Int,
 ) {
-  require not undecided.is_empty() and ids.has(undecided[0].id)
-  require choice.can_reach(value, undecided, ids, unpaid, budget)
+  require not undecided.is_empty() and under(undecided[0], mix).is_cut
+  require choice.can_reach(value, undecided, mix, unpaid, budget)
   require next.is_as_good_as(choice, undecided[1..], unpaid)
-  claim next.can_reach(value, undecided[1..], ids, unpaid, budget)
+  claim next.can_reach(value, undecided[1..], mix, unpaid, budget)
 
-  added = uncut(undecided[1..], ids)
-  prove identical(uncut(undecided, ids), added)
   prove every work in unpaid {
-    new_charge(work, next.built, added) <= new_charge(work, choice.built, added)
+    new_charge(work, next.built, undecided[1..], mix)
+      <= new_charge(work, choice.built, undecided, mix)
   }
 }
 
@@ -186,13 +194,13 @@ proof fn keeping_fits(
   choice: Choice,
   value: Int,
   undecided: [Feature],
-  ids: [Id],
+  mix: Mix,
   unpaid: [Groundwork],
   budget: Int,
 ) {
-  require not undecided.is_empty() and not ids.has(undecided[0].id)
-  require choice.can_reach(value, undecided, ids, unpaid, budget)
-  claim cost_with(choice, undecided[0], unpaid) <= budget
+  require not undecided.is_empty() and not under(undecided[0], mix).is_cut
+  require choice.can_reach(value, undecided, mix, unpaid, budget)
+  claim cost_with(choice, under(undecided[0], mix), unpaid) <= budget
 }
 
 proof fn going_with(
@@ -200,30 +208,21 @@ proof fn going_with(
   next: Choice,
   value: Int,
   undecided: [Feature],
-  ids: [Id],
+  mix: Mix,
   unpaid: [Groundwork],
   budget: Int,
 ) {
-  require not undecided.is_empty() and not ids.has(undecided[0].id)
-  require choice.can_reach(value, undecided, ids, unpaid, budget)
-  require next.is_as_good_as_keeping(choice, undecided, unpaid)
-  claim next.can_reach(value, undecided[1..], ids, unpaid, budget)
+  require not undecided.is_empty() and not under(undecided[0], mix).is_cut
+  require choice.can_reach(value, undecided, mix, unpaid, budget)
+  require next.is_as_good_as_keeping(under(undecided[0], mix), choice, undecided[1..], unpaid)
+  claim next.can_reach(value, undecided[1..], mix, unpaid, budget)
 
-  (all, added) = (uncut(undecided, ids), uncut(undecided[1..], ids))
-  prove identical(all, [undecided[0]] + added)
-  prove every work in unpaid {
-    work.is_needed_by(all) == (undecided[0].uses(work.id) or work.is_needed_by(added))
-  }
-
-  prove every work in unpaid {
-    if work.is_needed_by(added) { work.is_needed_by(undecided[1..]) }
-  }
-
+  (first, later) = (under(undecided[0], mix), undecided[1..])
   prove unpaid
-        .filter(work => undecided[0].uses(work.id) and not choice.built.has(work.id))
+        .filter(work => first.uses(work.id) and not choice.built.has(work.id))
         .sum(work => work.cost)
-      + unpaid.sum(work => new_charge(work, next.built, added))
-    <= unpaid.sum(work => new_charge(work, choice.built, all))
+      + unpaid.sum(work => new_charge(work, next.built, later, mix))
+    <= unpaid.sum(work => new_charge(work, choice.built, undecided, mix))
 }
 
 proof fn every_way_starts_open(
@@ -243,18 +242,18 @@ proof fn every_way_starts_open(
 
   claim every_way_is_open(board, choices, features, unpaid)
 
-  prove every ids: List<Id> {
-    if is_a_way_to_fit(board, ids) {
-      choices[0].can_reach(value_left(board, ids), features, ids, unpaid, board.budget)
+  prove every mix: Mix {
+    if is_a_way_to_fit(board, mix) {
+      choices[0].can_reach(value_left(board, mix), features, mix, unpaid, board.budget)
     }
   } by {
-    the_musts_lead_to_every_way(board, ids, features, unpaid, choices[0])
+    the_musts_lead_to_every_way(board, mix, features, unpaid, choices[0])
   }
 }
 
 proof fn the_musts_lead_to_every_way(
   board: Board,
-  ids: [Id],
+  mix: Mix,
   features: [Feature],
   unpaid: [Groundwork],
   start: Choice,
@@ -262,47 +261,14 @@ proof fn the_musts_lead_to_every_way(
   spec musts = board.features.filter(feature => feature.column() == :must)
   spec others = board.features.filter(it => not it.is_cut).filter(it => it.priority != :must)
 
-  require is_a_way_to_fit(board, ids) and is_permutation(features, others)
+  require is_a_way_to_fit(board, mix) and is_permutation(features, others)
   require identical(unpaid, board.groundwork.filter(work => not work.is_needed_by(musts)))
   require start.cost == exact_musts_total(board) and start.value == 0
 
-  claim start.can_reach(value_left(board, ids), features, ids, unpaid, board.budget)
+  claim start.can_reach(value_left(board, mix), features, mix, unpaid, board.budget)
 
-  added = uncut(features, ids)
-  left = board.features.filter(it => not it.is_cut and not ids.has(it.id))
-  prove is_permutation(added, uncut(others, ids))
-  permutation_sum(added, uncut(others, ids), it => it.cost_in_use())
-  permutation_sum(added, uncut(others, ids), it => it.value_in_use())
-  prove added.sum(it => it.value_in_use()) == value_left(board, ids)
-  prove musts.sum(it => it.cost_in_use()) + uncut(others, ids).sum(it => it.cost_in_use())
-    == left.sum(it => it.cost_in_use())
-  prove start.cost
-      == musts.sum(it => it.cost_in_use()) + board.groundwork.sum(work => work.charge(musts)) by {
-    filter_same(
-      board.features,
-      it => it.column() == :must,
-      it => not it.is_cut and it.priority == :must,
-    )
-  }
-
-  prove left.sum(it => it.cost_in_use()) + board.groundwork.sum(work => work.charge(left))
-    <= board.budget
-  prove every it in added { left.has(it) }
-  prove every it in musts { left.has(it) }
-  filter_sum(
-    board.groundwork,
-    work => not work.is_needed_by(musts),
-    work => new_charge(work, start.built, added),
-  )
-  prove every work in board.groundwork {
-    work.charge(musts)
-        + (if not work.is_needed_by(musts) { new_charge(work, start.built, added) } else { 0 })
-      <= work.charge(left)
-  }
-
-  prove board.groundwork.sum(work => work.charge(musts))
-      + unpaid.sum(work => new_charge(work, start.built, added))
-    <= board.groundwork.sum(work => work.charge(left))
+  permutation_sum(features, others, it => under(it, mix).outlay())
+  permutation_sum(features, others, it => under(it, mix).points())
 }
 
 proof fn what_is_not_left_is_lost(board: Board, features: [Feature], most: Int) {
@@ -310,15 +276,9 @@ proof fn what_is_not_left_is_lost(board: Board, features: [Feature], most: Int) 
 
   require is_permutation(features, others)
 
-  claim if (every ids: List<Id> {
-    if is_a_way_to_fit(board, ids) { value_left(board, ids) <= most }
+  claim if (every mix: Mix {
+    if is_a_way_to_fit(board, mix) { value_left(board, mix) <= most }
   }) {
-    no_cut_loses_less(board, features.sum(it => it.value_in_use()) - most)
-  }
-
-  prove every ids: List<Id> {
-    others.sum(it => it.value_in_use())
-      <= value_left(board, ids)
-        + board.features.filter(it => not it.is_cut and ids.has(it.id)).sum(it => it.value_in_use())
+    no_mix_loses_less(board, features.sum(it => it.value_in_use()) - most)
   }
 }
