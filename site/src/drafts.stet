@@ -12,7 +12,7 @@ import ./suggestions { Suggestion, is_negotiable, negotiable, suggest }
 pub data Mix { cuts: List<Id>, switches: List<Id> = [] }
 
 // A plan may cut or switch only a should or a could that's in the design.
-fn may_treat(card: Feature, treatment: Treatment) -> Bool {
+pub fn may_treat(card: Feature, treatment: Treatment) -> Bool {
   match treatment {
     :leave => true
     :switch => is_negotiable(card) and card.can_fall_back()

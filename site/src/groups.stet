@@ -70,7 +70,7 @@ fn group_of(board: Board, ids: [Id]) -> Group {
 }
 
 // The groundwork that several features need and no must does.
-pub fn shared_groundwork(board: Board) -> List<Shared> {
+fn shared_groundwork(board: Board) -> List<Shared> {
   var found = List<Shared>()
   for work in board.groundwork {
     users = board.kept().filter(feature => feature.uses(work.id))

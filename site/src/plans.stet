@@ -99,8 +99,8 @@ fn best_found(board: Board, width: Size) -> Best {
     better_of(past_the_line, searched)
   }
 
-  if not found.is_best and reworked(board, suggestion_of(board, draft).quote) is some(ids) {
-    draft = better_of(draft, trimmed(board, Mix { cuts: ids }))
+  if not found.is_best and reworked(board, suggestion_of(board, draft).quote) is some(mix) {
+    draft = better_of(draft, trimmed(board, mix))
   }
 
   Best { draft: settled(board, draft), least_loss: if found.is_best { found.loss } else { none } }

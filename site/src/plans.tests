@@ -3,7 +3,8 @@ import ./savings { Quote }
 import ./suggestions { negotiable }
 import ./samples {
   MixedSketch, PlainMix, Recipe, with_fallback, Sketch, board_of, feature, groundwork, large_board,
-  least_loss, patterned_board, plain_total, possible_cuts, possible_mixes, small_hall,
+  least_loss, patterned_board, patterned_board_with_fallbacks, plain_total, possible_cuts,
+  possible_mixes, small_hall,
 }
 
 fn summary(board: Board) -> List<Text> {
@@ -282,6 +283,7 @@ test "with fallbacks, every plan fits, and the first loses as little as any mix 
   board = sketch.board()
   fitting = possible_mixes(board).filter(mix => mix.total(board) <= board.budget)
   least = fitting.map(mix => mix.loss(board)).min() else return
+  expect least_loss(board) == least
   expect (plans(board).first()?.suggestion.quote.value_lost() else 0) == least
   expect plans(board).all(plan => plan.approach != :less_loss)
 
@@ -321,4 +323,33 @@ test "any mix, once it's settled, fits, has no needless switch, and has no bette
   expect mix.total(board) <= board.budget
   expect needless_switches(board, mix) == [] and better_neighbors(board, mix) == []
   expect start.total(board) > board.budget or mix.loss(board) <= start.loss(board)
+}
+
+test "on 30 and 100 features with fallbacks, the first plan fits and loses the least that's known" {
+  set_time_limit(120s)
+  (size, pieces, least) = each((30, 15, 12), (100, 40, 27))
+  board = patterned_board_with_fallbacks(size, pieces)
+  mix = mix_of(plans(board)[0])
+  expect mix.total(board) <= board.budget and mix.loss(board) == least
+  expect needless_switches(board, mix) == []
+}
+
+test "the plain model agrees with a plan for 30 features that was worked out elsewhere" {
+  board = patterned_board_with_fallbacks(30, 15)
+  found = suggest(board, ["f10", "f20", "f26"], switches: ["f3", "f5", "f13", "f23", "f25"]).quote
+  expect (found.saving, found.value_lost()) == (5_597_500, 12) and least_loss(board) == 12
+}
+
+test "on a few dozen features with fallbacks, the first plan loses the least, however narrow the search" (
+  recipe: Recipe,
+) {
+  set_time_limit(120s)
+  board = recipe.mixed_board()
+  least = least_loss(board) else return
+  width = each(1, 20, usual_width)
+  first = plans(board, width: width).first() else return
+  expect mix_of(first).total(board) <= board.budget and mix_of(first).loss(board) == least
+  expect needless_switches(board, mix_of(first)) == []
+  expect first.approach == :at_the_line
+    or (first.approach == :least_loss) == most_valuable(board, width: width).is_best
 }

@@ -1,38 +1,45 @@
-// Looks for a cut that loses less than a known one, on a board too tangled to search in full.
+// Looks for a mix that loses less than a known one, on a board too tangled to search in full.
 //
-// Once it's settled which shared groundwork to go without, the best cut is quick to find: it's the
-// cards that need that groundwork, and then the others that save most for their points. So this
-// changes the groundwork a step at a time, always from the best attempt that it hasn't yet left.
+// Once it's settled which shared groundwork to go without, the best mix is quick to find: it gives
+// up the versions that need that groundwork, and then the others that save most for their points.
+// So this changes the groundwork a step at a time, always from the best attempt that it hasn't yet
+// left.
 import ./board { Board }
-import ./costing { Id, max_value }
-import ./groups { shared_groundwork }
+import ./costing { Feature, Groundwork, Id, Treatment, design_cost, max_value }
+import ./drafts { Mix, may_treat }
 import ./savings { Quote }
-import ./suggestions { negotiable }
+import ./suggestions { is_negotiable, negotiable }
 
 // Roughly how many sums it may do. It runs after every change.
 const max_work = 40_000_000
 
-// The way to a better cut may lead through worse ones, so those this near the best are ranked too.
+// The way to a better mix may lead through worse ones, so those this near the best are ranked too.
 const detour = 2 * max_value
 
-// `saving` is what cutting it alone saves. It `needs`, and a piece's `users` are, positions.
-data Card { id: Id, value: Int, saving: Int, needs: List<Int> }
-data Piece { cost: Int, users: List<Int> }
+// One way to treat a card. `saving` counts only the groundwork that no other card may use, and
+// `needs` has the positions of the shared pieces.
+data Option { treatment: Treatment, loss: Int, saving: Int, needs: List<Int> }
 
-// `excess` is what a cut has to save.
-data Problem { cards: List<Card>, pieces: List<Piece>, excess: Int }
+// The options run from leaving the card to cutting it, which is always open.
+data Card { id: Id, options: List<Option> }
 
-// The pieces to go without, and the cards that have to be cut for that, each by position.
-data Outline { is_freed: List<Bool>, is_cut: List<Bool>, loss: Int, saving: Int }
+// `pieces` has the costs of the shared groundwork. `excess` is what would have to be saved if it
+// were all built.
+data Problem { cards: List<Card>, pieces: List<Int>, excess: Int }
 
-// The least that an outline loses, once enough other cards are cut to fit, and what that saves.
+// The pieces to go without, by position, and what's lost and saved by the mildest options that
+// allows.
+data Outline { is_freed: List<Bool>, loss: Int, saving: Int }
+
+// The least that an outline loses, once enough else is given up to fit, and what that saves.
 data Attempt { outline: Outline, loss: Int, saving: Int }
 
-// Returns none if it finds no cut that fits and loses less than `known`.
-pub fn reworked(board: Board, known: Quote) -> List<Id>? {
-  problem = Problem(board)
-  known_ids = known.ids()
-  is_freed = problem.pieces.map(it => it.users.all(at => known_ids.has(problem.cards[at].id)))
+// Returns none if it finds no mix that fits and loses less than `known`.
+pub fn reworked(board: Board, known: Quote) -> Mix? {
+  shared = board.groundwork.filter(work => is_shared(board, work))
+  problem = Problem(board, shared)
+  left = board.after(known.ids(), known.switched_ids())
+  is_freed = shared.map(work => not left.any(card => card.relies_on(work.id)))
   var best = problem.attempt(problem.outline(is_freed), known.value_lost())
   var waiting = Heap.of([copy best], is_better), seen = Set.of([is_freed]), work = 0
   while work < max_work and waiting.pop(is_better) is some(from) {
@@ -50,26 +57,55 @@ pub fn reworked(board: Board, known: Quote) -> List<Id>? {
     }
   }
 
-  if best.loss < known.value_lost() { problem.cut_of(best) } else { none }
+  if best.loss < known.value_lost() { problem.mix_of(best) } else { none }
 }
 
 fn is_better(a: Attempt, b: Attempt) -> Bool { (a.loss, -a.saving) < (b.loss, -b.saving) }
 
-fn Problem.new(board: Board) -> Problem {
-  shared = shared_groundwork(board).filter(piece => piece.cost > 0)
-  cards = negotiable(board).map(feature => Card {
-    id: feature.id,
-    value: feature.value_in_use(),
-    saving: board.saving([feature.id]),
-    needs: positions(shared, piece => piece.users.has(feature.id)),
+// It costs something, no must needs it, and several cards may.
+fn is_shared(board: Board, work: Groundwork) -> Bool {
+  work.cost > 0
+    and not work.is_needed_by(board.column(:must))
+    and board.features.count(card => is_negotiable(card) and card.may_use(work.id)) >= 2
+}
+
+fn Problem.new(board: Board, shared: [Groundwork]) -> Problem {
+  (musts, kept) = (board.column(:must), board.kept())
+  own = board.groundwork.filter(work => not work.is_needed_by(musts) and not shared.has(work))
+  cards = negotiable(board).map(card => Card {
+    id: card.id,
+    options: Treatment.all
+      .filter(it => may_treat(card, it))
+      .map(it => Option(card, it, own, shared)),
   })
 
-  pieces = List.filled_by(shared.size, at => Piece {
-    cost: shared[at].cost,
-    users: positions(cards, card => card.needs.has(at)),
-  })
+  unbuilt = shared.filter(work => not work.is_needed_by(kept)).sum(work => work.cost)
+  Problem {
+    cards,
+    pieces: shared.map(work => Int(work.cost)),
+    excess: board.total() + unbuilt - board.budget,
+  }
+}
 
-  Problem { cards, pieces, excess: board.total() - board.budget }
+fn Option.new(
+  card: Feature,
+  treatment: Treatment,
+  own: [Groundwork],
+  shared: [Groundwork],
+) -> Option {
+  treated = card.treated(treatment)
+  Option {
+    treatment,
+    loss: card.points() - treated.points(),
+    saving: design_cost([card], own) - design_cost([treated], own),
+    needs: positions(shared, work => treated.relies_on(work.id)),
+  }
+}
+
+fn Option.is_open(self, is_dropped: [Bool]) -> Bool { not @needs.any(at => is_dropped[at]) }
+
+fn Card.mildest(self, is_dropped: [Bool]) -> Int {
+  @options.find_where(option => option.is_open(is_dropped)) else panic("a card can always be cut")
 }
 
 fn positions<T>(items: [T], is_wanted: fn(T) -> Bool) -> List<Int> {
@@ -81,23 +117,26 @@ fn positions<T>(items: [T], is_wanted: fn(T) -> Bool) -> List<Int> {
   found
 }
 
-// Cutting the cards that need the dropped pieces may free other pieces too.
+// Giving up the versions that need the dropped pieces may free other pieces too.
 fn Problem.outline(self, is_dropped: [Bool]) -> Outline {
-  is_cut = @cards.map(card => card.needs.any(at => is_dropped[at]))
-  is_freed = @pieces.map(piece => piece.users.all(at => is_cut[at]))
-  var loss = 0, saving = 0
-  for at, card in @cards {
-    if is_cut[at] { (loss, saving) = (loss + card.value, saving + card.saving) }
+  var is_freed = List.filled(@pieces.size, true), loss = 0, saving = 0
+  for card in @cards {
+    mildest = card.options[card.mildest(is_dropped)]
+    (loss, saving) = (loss + mildest.loss, saving + mildest.saving)
+    for option in card.options {
+      if not option.is_open(is_dropped) { continue }
+      for need in option.needs { is_freed[need] = false }
+    }
   }
 
-  for at, piece in @pieces {
-    if is_freed[at] { saving += piece.cost }
+  for at, cost in @pieces {
+    if is_freed[at] { saving += cost }
   }
 
-  Outline { is_freed, is_cut, loss, saving }
+  Outline { is_freed, loss, saving }
 }
 
-// A step drops one more piece, or builds all that one of the cut cards needs.
+// A step drops one more piece, or builds all that one of the closed options needs.
 fn Problem.steps_from(self, outline: Outline) -> List<List<Bool>> {
   var steps = List<List<Bool>>()
   for at in positions(outline.is_freed, is_freed => not is_freed) {
@@ -106,10 +145,13 @@ fn Problem.steps_from(self, outline: Outline) -> List<List<Bool>> {
     steps.push(is_dropped)
   }
 
-  for at in positions(outline.is_cut, is_cut => is_cut) {
-    var is_dropped = copy outline.is_freed
-    for need in @cards[at].needs { is_dropped[need] = false }
-    steps.push(is_dropped)
+  for card in @cards {
+    for option in card.options {
+      if option.is_open(outline.is_freed) { continue }
+      var is_dropped = copy outline.is_freed
+      for need in option.needs { is_dropped[need] = false }
+      steps.push(is_dropped)
+    }
   }
 
   steps
@@ -118,40 +160,52 @@ fn Problem.steps_from(self, outline: Outline) -> List<List<Bool>> {
 // An outline that can't fit within `max_loss` points is given a loss of more than that.
 fn Problem.attempt(self, take outline: Outline, max_loss: Int) -> Attempt {
   var most_saved = List.filled(max(max_loss - outline.loss, 0) + 1, outline.saving)
-  for at, card in @cards {
-    if not outline.is_cut[at] { allow_cutting(edit most_saved, card) }
-  }
+  for card in @cards { allow_harsher(edit most_saved, card, outline) }
 
   points = most_saved.partition_point(saving => saving < @excess)
   saving = most_saved[min(points, most_saved.size - 1)]
   Attempt { loss: outline.loss + points, saving, outline }
 }
 
-// `most_saved` has the most that can be saved by losing up to each further number of points.
-fn allow_cutting(edit most_saved: List<Int>, card: Card) {
-  for points in reverse card.value..most_saved.size {
-    most_saved[points] = max(most_saved[points], most_saved[points - card.value] + card.saving)
+// `most_saved` has the most that can be saved by losing up to each further number of points. This
+// lets the card take any one open option in place of its mildest.
+fn allow_harsher(edit most_saved: List<Int>, card: Card, outline: Outline) {
+  at = card.mildest(outline.is_freed)
+  (mildest, without) = (card.options[at], copy most_saved)
+  for option in card.options[at + 1..] {
+    if not option.is_open(outline.is_freed) { continue }
+    (loss, saving) = (option.loss - mildest.loss, option.saving - mildest.saving)
+    for points in loss..most_saved.size {
+      most_saved[points] = max(most_saved[points], without[points - loss] + saving)
+    }
   }
 }
 
-// Works an attempt out again, and then back from its last card to see which ones it cut.
-fn Problem.cut_of(self, attempt: Attempt) -> List<Id> {
-  var points = attempt.loss - attempt.outline.loss
+// Works an attempt out again, and then back from its last card to see which option each one took.
+fn Problem.mix_of(self, attempt: Attempt) -> Mix {
+  outline = attempt.outline
+  var points = attempt.loss - outline.loss
   var most_saved = List.filled(points + 1, 0), without = List<List<Int>>()
-  for at, card in @cards {
+  for card in @cards {
     without.push(copy most_saved)
-    if not attempt.outline.is_cut[at] { allow_cutting(edit most_saved, card) }
+    allow_harsher(edit most_saved, card, outline)
   }
 
-  var ids = List<Id>(), to_save = most_saved[points]
+  var mix = Mix { cuts: [] }, to_save = most_saved[points]
   for at, card in reverse @cards {
-    is_chosen = without[at][points] < to_save
-    if is_chosen {
-      (points, to_save) = (points - card.value, to_save - card.saving)
-    }
+    mildest = card.options[card.mildest(outline.is_freed)]
+    for option in card.options {
+      if not option.is_open(outline.is_freed) { continue }
+      (points_left, still_to_save) =
+        (points - option.loss + mildest.loss, to_save - option.saving + mildest.saving)
+      if points_left < 0 or without[at][points_left] < still_to_save { continue }
 
-    if is_chosen or attempt.outline.is_cut[at] { ids.push(card.id) }
+      (points, to_save) = (points_left, still_to_save)
+      if option.treatment == :cut { mix.cuts.push(card.id) }
+      if option.treatment == :switch { mix.switches.push(card.id) }
+      break
+    }
   }
 
-  ids
+  mix
 }

@@ -7,10 +7,12 @@ test "starting from a cut of everything, it finds one that fits and loses the le
   recipe: Recipe,
 ) {
   set_time_limit(120s)
-  board = recipe.board()
+  board = each(recipe.board(), recipe.mixed_board())
   least = least_loss(board) else return
   everything = quote(board, ids_of(negotiable(board)))
-  found = quote(board, reworked(board, everything) else everything.ids())
-  expect plain_total(board, without: found.ids()) <= board.budget and found.value_lost() == least
+  mix = reworked(board, everything) else Mix { cuts: everything.ids() }
+  found = quote(board, mix.cuts, switches: mix.switches)
+  expect plain_total(board, without: mix.cuts, switching: mix.switches) <= board.budget
+  expect found.value_lost() == least
   expect reworked(board, found) is none
 }

@@ -150,6 +150,20 @@ pub fn patterned_board(size: Size, pieces: Size, percent: Size = 80) -> Board {
   board
 }
 
+// The patterned board, with a fallback for every other feature.
+pub fn patterned_board_with_fallbacks(size: Size, pieces: Size, percent: Size = 80) -> Board {
+  var board = patterned_board(size, pieces, percent: percent)
+  for at, card in copy board.features {
+    if at % 2 == 0 { continue }
+    needs: List<Id> = ["w{(at + 1) % pieces}"]
+    board.save_feature(
+      with_fallback(card, "f{at}b", card.cost / 4, max(card.value - 2, 1), needs: needs)
+    )
+  }
+
+  board
+}
+
 // The design without some features, and with others switched to their fallbacks.
 pub fn plain_design(board: Board, without: [Id] = [], switching: [Id] = []) -> List<Feature> {
   left = board.features.filter(card => not card.is_cut and not without.has(card.id))
@@ -217,13 +231,13 @@ pub fn PlainMix.loss(self, board: Board) -> Int {
   plain_design(board).sum(card => card.value) - left.sum(card => card.value)
 }
 
-// The fewest points that a cut which fits can lose, for boards with too many cuts to try. For each
+// The fewest points that a mix which fits can lose, for boards with too many mixes to try. For each
 // set of groundwork to build, it finds the cheapest way to keep each number of points.
 pub fn least_loss(board: Board) -> Int? {
-  cards = board.features.filter(card => not card.is_cut)
-  musts = cards.filter(card => card.priority == :must)
-  others = cards.filter(card => card.priority != :must)
-  points = others.sum(card => card.value)
+  musts = plain_design(board).filter(card => card.priority == :must)
+  others =
+    board.features.filter(card => not card.is_cut and card.priority != :must).map(plain_versions)
+  points = others.sum(versions => versions[0].value)
 
   var sets: List<List<Groundwork>> = [[]]
   for work in board.groundwork {
@@ -235,10 +249,13 @@ pub fn least_loss(board: Board) -> Int? {
   for built in sets {
     var cheapest = List.filled(points + 1, board.budget + 1)
     cheapest[0] = musts.sum(card => card.cost) + built.sum(work => work.cost)
-    for card in others {
-      if not card.needs.all(need => built.any(work => work.id == need)) { continue }
-      for kept in reverse card.value..=points {
-        cheapest[kept] = min(cheapest[kept], cheapest[kept - card.value] + card.cost)
+    for versions in others {
+      without = copy cheapest
+      for card in versions {
+        if not card.needs.all(need => built.any(work => work.id == need)) { continue }
+        for kept in card.value..=points {
+          cheapest[kept] = min(cheapest[kept], without[kept - card.value] + card.cost)
+        }
       }
     }
 
@@ -248,6 +265,16 @@ pub fn least_loss(board: Board) -> Int? {
   }
 
   losses.min()
+}
+
+// The version in use, and then the fallback if a plan could switch to it.
+fn plain_versions(card: Feature) -> List<Feature> {
+  in_use = plain_version(card, card.is_switched)
+  if card.is_switched or card.fallback is none {
+    [in_use]
+  } else {
+    [in_use, plain_version(card, true)]
+  }
 }
 
 pub type Dozens = Int where 20 <= it <= 48
@@ -268,6 +295,21 @@ pub fn Recipe.board(self) -> Board {
   })
 
   var board = board_of(0, features, works)
+  board.budget = plain_total(board) * @percent / 100
+  board
+}
+
+// That board with fallbacks for most of its features. Some cost more, and a few are in use.
+pub fn Recipe.mixed_board(self) -> Board {
+  var board = @board(), dice = random.new(Int(@seed) + 1)
+  for card in copy board.features {
+    if dice.below(3) == 0 { continue }
+    needs = List.filled_by(dice.below(3), _ => "w{dice.below(@pieces)}")
+    (cost, value) = (card.cost * dice.below(6) / 4, max(card.value - dice.below(4), 1))
+    both = with_fallback(card, "{card.id}b", cost, value, needs: needs)
+    board.save_feature(Feature { ..both, is_switched: dice.below(8) == 0 })
+  }
+
   board.budget = plain_total(board) * @percent / 100
   board
 }
