@@ -146,6 +146,14 @@ pub fn Board.feature(self, id: Str) -> Feature? {
   @features.first_where(feature => feature.id == id)
 }
 
+// The same design, with no fallback left for a plan to switch to.
+pub fn Board.without_spare_fallbacks(self) -> Board {
+  claim identical(result, Board { ..self, features: result.features })
+  claim identical(result.features, @features.map(feature => feature.without_spare_fallback()))
+
+  Board { ..self, features: @features.map(feature => feature.without_spare_fallback()) }
+}
+
 // The features that would still be in the design if these were cut.
 pub fn Board.kept_without(self, ids: [Id]) -> List<Feature> {
   @features.filter(feature => not feature.is_cut and not ids.has(feature.id))

@@ -72,6 +72,10 @@ pub fn Feature.toggled(self) -> Feature {
 
 pub fn Feature.can_fall_back(self) -> Bool { @fallback is not none and not @is_switched }
 
+pub fn Feature.without_spare_fallback(self) -> Feature {
+  if @is_switched { self } else { Feature { ..self, fallback: none } }
+}
+
 // What a plan can do to a card. It never restores one, or switches one back.
 pub type Treatment = leave | switch | cut
 

@@ -1,9 +1,9 @@
 // Whole plans for bringing the design within its budget.
 import ./board { Board }
-import ./costing { Feature, Groundwork, Treatment, ids_of }
+import ./costing { Feature, Groundwork, Treatment, exact_points, ids_of }
 import ./drafts {
-  Mix, are_all_needed, drafted, fits, is_draft_of, no_two_cards_do_better, points_of, settled,
-  suggestion_of, trimmed,
+  Mix, are_all_needed, drafted, fits, is_draft_of, may_treat, no_two_cards_do_better, points_of,
+  settled, suggestion_of, trimmed,
 }
 import ./funding { exact_musts_total, funding_line, musts_total }
 import ./rework { reworked }
@@ -52,6 +52,14 @@ pub fn plans(board: Board, width: Size = usual_width) -> List<Plan> {
     )
   }
 
+  // Having switches to choose from never makes it worse.
+  claim if result.first() is some(first)
+      and exact_musts_total(board) <= board.budget
+      and has_switches(board) {
+    exact_points(first.suggestion.quote.outcome(board))
+      >= exact_points(best_found(board.without_spare_fallbacks(), width).draft)
+  }
+
   // No mix that fits and spares the musts loses less than the plan that's called the best.
   claim every plan in result {
     if plan.approach == :least_loss { no_mix_loses_less(board, plan.suggestion.quote.value_lost()) }
@@ -68,7 +76,12 @@ pub fn plans(board: Board, width: Size = usual_width) -> List<Plan> {
     return [Plan { approach: :only_musts, suggestion: only_musts(board) }]
   }
 
-  best = best_found(board, width)
+  var best = best_found(board, width)
+  if has_switches(board) {
+    // Switches crowd a search that's cut short, and can hide a cut that it would have found.
+    best.draft = better_of(best.draft, from_cuts_alone(board, width))
+  }
+
   suggestion = suggestion_of(board, best.draft)
   line_plan = Plan { approach: :at_the_line, suggestion: at_the_line(board) }
   if suggestion == line_plan.suggestion { return [line_plan] }
@@ -77,6 +90,8 @@ pub fn plans(board: Board, width: Size = usual_width) -> List<Plan> {
   approach: Approach = if is_least { :least_loss } else { :less_loss }
   [Plan { approach, suggestion }, line_plan]
 }
+
+fn has_switches(board: Board) -> Bool { board.features.any(card => may_treat(card, :switch)) }
 
 // `least_loss` is what no plan can beat, and is known only if the search ran in full.
 data Best { draft: List<Feature>, least_loss: Int? }
@@ -104,6 +119,18 @@ fn best_found(board: Board, width: Size) -> Best {
   }
 
   Best { draft: settled(board, draft), least_loss: if found.is_best { found.loss } else { none } }
+}
+
+// The first plan that there would be with no switches to choose from, and then any that better it.
+fn from_cuts_alone(board: Board, width: Size) -> List<Feature> {
+  proved require exact_musts_total(board) <= board.budget
+  claim is_draft_of(board, result) and fits(board, result)
+  claim are_all_needed(board, result, board.budget) and no_two_cards_do_better(board, result)
+  claim exact_points(result)
+    >= exact_points(best_found(board.without_spare_fallbacks(), width).draft)
+
+  cuts_alone = best_found(board.without_spare_fallbacks(), width).draft
+  settled(board, drafted(board, Mix { cuts: ids_of(cuts_alone.filter(card => card.is_cut)) }))
 }
 
 fn better_of(first: List<Feature>, second: List<Feature>) -> List<Feature> {

@@ -3,8 +3,8 @@ import ./savings { Quote }
 import ./suggestions { negotiable }
 import ./samples {
   MixedSketch, PlainMix, Recipe, with_fallback, Sketch, board_of, feature, groundwork, large_board,
-  least_loss, patterned_board, patterned_board_with_fallbacks, plain_total, possible_cuts,
-  possible_mixes, small_hall,
+  least_loss, patterned_board, patterned_board_with_fallbacks, plain_design, plain_total,
+  possible_cuts, possible_mixes, small_hall,
 }
 
 fn summary(board: Board) -> List<Text> {
@@ -331,7 +331,7 @@ test "on 30 and 100 features with fallbacks, the first plan fits and loses the l
   board = patterned_board_with_fallbacks(size, pieces)
   mix = mix_of(plans(board)[0])
   expect mix.total(board) <= board.budget and mix.loss(board) == least
-  expect needless_switches(board, mix) == []
+  expect needless_switches(board, mix) == [] and least < loss_with_cuts_alone(board, usual_width)
 }
 
 test "the plain model agrees with a plan for 30 features that was worked out elsewhere" {
@@ -352,4 +352,39 @@ test "on a few dozen features with fallbacks, the first plan loses the least, ho
   expect needless_switches(board, mix_of(first)) == []
   expect first.approach == :at_the_line
     or (first.approach == :least_loss) == most_valuable(board, width: width).is_best
+}
+
+// The first plan's loss if each card had only the version that it's using.
+fn loss_with_cuts_alone(board: Board, width: Size) -> Int {
+  plain = board_of(board.budget, plain_design(board), board.groundwork)
+  plans(plain, width: width)[0].suggestion.quote.value_lost()
+}
+
+// Searching all the mixes at once loses 263 points here, where cuts alone lose 262.
+test "on a large board, fallbacks that are no help don't make the first plan worse" {
+  set_time_limit(300s)
+  var board = patterned_board(200, 90, percent: 60)
+  for at, card in copy board.features {
+    needs: List<Id> = ["w{at * 7 % 90}", "w{at * 11 % 90}"]
+    board.save_feature(with_fallback(card, "Spare", card.cost, 1, needs: needs))
+  }
+
+  first = plans(board, width: 1)[0]
+  expect mix_of(first).total(board) <= board.budget
+  expect mix_of(first).loss(board) <= loss_with_cuts_alone(board, 1)
+}
+
+// No exhaustive search was run on these. A separate one, by simulated annealing, did no better.
+test "on 50 to 100 tangled features with fallbacks, the first plan loses the least that's known" {
+  set_time_limit(300s)
+  (size, pieces, least) = each(
+    (50, 25, [6, 32, 109]),
+    (70, 30, [8, 38, 137]),
+    (100, 20, [9, 48, 177]),
+    (100, 60, [11, 53, 198]),
+  )
+  at = each(0..3)
+  board = patterned_board_with_fallbacks(size, pieces, percent: [90, 70, 40][at])
+  mix = mix_of(plans(board)[0])
+  expect mix.total(board) <= board.budget and mix.loss(board) == least[at]
 }
