@@ -1,7 +1,8 @@
 // The board: a budget, the features in order, and their groundwork.
 import unicode
 import ./costing {
-  Column, Fallback, Feature, Groundwork, Id, cost_of, exact_cost, order_does_not_change_cost,
+  Column, Fallback, Feature, Groundwork, Id, cards_that_count_alike_total_alike, cost_of,
+  exact_cost, order_does_not_change_cost,
 }
 import ./money { Currency, Money }
 
@@ -303,6 +304,8 @@ pub fn Board.switch_saving(self, id: Id) -> Int {
   // Switching a cut card changes nothing in the design.
   claim every feature in @features {
     if feature.id == id and feature.is_cut { result == 0 }
+  } by {
+    switching_a_cut_card_changes_nothing(self, feature)
   }
 
   var switched = self

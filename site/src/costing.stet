@@ -186,6 +186,46 @@ pub fn design_cost(features: [Feature], groundwork: [Groundwork]) -> Int {
 
 pub spec fn exact_points(features: [Feature]) -> Int { features.sum(feature => feature.points()) }
 
+// What a piece of groundwork adds to the cost of the features that aren't cut.
+pub spec fn Groundwork.due(self, features: [Feature]) -> Int {
+  if any feature in features { feature.relies_on(@id) } { @cost } else { 0 }
+}
+
+pub proof fn design_cost_is_outlay_and_dues(features: [Feature], groundwork: [Groundwork]) {
+  claim exact_design_cost(features, groundwork)
+    == features.sum(it => it.outlay()) + groundwork.sum(work => work.due(features))
+
+  kept = features.filter(feature => not feature.is_cut)
+  filter_sum(features, feature => not feature.is_cut, feature => feature.cost_in_use())
+  prove kept.sum(it => it.cost_in_use()) == features.sum(it => it.outlay())
+  prove every work in groundwork { work.charge(kept) == work.due(features) }
+  sum_same(groundwork, work => work.charge(kept), work => work.due(features))
+}
+
+pub spec fn Feature.counts_as(self, other: Feature) -> Bool {
+  @outlay() == other.outlay()
+    and @points() == other.points()
+    and every id: Id { @relies_on(id) == other.relies_on(id) }
+}
+
+pub proof fn cards_that_count_alike_total_alike(
+  a: [Feature],
+  b: [Feature],
+  groundwork: [Groundwork],
+) {
+  require a.size == b.size and every at, card in a { card.counts_as(b[at]) }
+  claim exact_design_cost(a, groundwork) == exact_design_cost(b, groundwork)
+  claim exact_points(a) == exact_points(b)
+
+  design_cost_is_outlay_and_dues(a, groundwork)
+  design_cost_is_outlay_and_dues(b, groundwork)
+  prove identical(a.map(it => it.outlay()), b.map(it => it.outlay()))
+  prove a.sum(it => it.outlay()) == b.sum(it => it.outlay())
+  prove identical(a.map(it => it.points()), b.map(it => it.points()))
+  prove every work in groundwork { work.due(a) == work.due(b) }
+  sum_same(groundwork, work => work.due(a), work => work.due(b))
+}
+
 pub proof fn order_does_not_change_cost(a: [Feature], b: [Feature], groundwork: [Groundwork]) {
   require is_permutation(a, b)
   claim cost_of(a, groundwork) == cost_of(b, groundwork)

@@ -3,10 +3,13 @@
 // better.
 import ./board { Board }
 import ./costing {
-  Feature, Groundwork, Id, Treatment, design_cost, exact_design_cost, exact_points, ids_of,
+  Feature, Groundwork, Id, Treatment, design_cost, design_cost_is_outlay_and_dues,
+  exact_design_cost, exact_points, ids_of,
 }
-import ./funding { exact_musts_total }
-import ./suggestions { Suggestion, is_negotiable, negotiable, suggest }
+import ./funding { exact_musts_total, musts_and_free_cards_cost_the_musts }
+import ./suggestions { Suggestion, is_negotiable, suggest }
+
+part proofs/drafts
 
 // The cards to cut, and those to switch to their fallbacks. A card that's in both is cut.
 pub data Mix { cuts: List<Id>, switches: List<Id> = [] }
@@ -38,7 +41,7 @@ fn treatment_of(card: Feature, drafted: Feature) -> Treatment {
 }
 
 // Leaving a card is milder than switching it, which is milder than cutting it.
-fn is_milder(treatment: Treatment, card: Feature, drafted: Feature) -> Bool {
+pub fn is_milder(treatment: Treatment, card: Feature, drafted: Feature) -> Bool {
   may_treat(card, treatment) and Int(treatment) < Int(treatment_of(card, drafted))
 }
 
@@ -58,24 +61,27 @@ pub spec fn no_two_cards_do_better(board: Board, draft: [Feature]) -> Bool {
   draft.size == board.features.size and every at, card in board.features {
     every treatment: Treatment {
       if may_treat(card, treatment) {
-        no_card_keeps_more(
-          board,
-          draft.with_item_at(at, card.treated(treatment)),
-          exact_points(draft),
-        )
+        every other in 0..draft.size {
+          keeps_no_more(
+            board,
+            draft.with_item_at(at, card.treated(treatment)),
+            other,
+            exact_points(draft),
+          )
+        }
       }
     }
   }
 }
 
-// However one card is treated, the draft is over budget or has no more than these points.
-spec fn no_card_keeps_more(board: Board, draft: [Feature], points: Int) -> Bool {
-  draft.size == board.features.size and every at, card in board.features {
-    every treatment: Treatment {
-      if may_treat(card, treatment)
-          and fits(board, draft.with_item_at(at, card.treated(treatment))) {
-        exact_points(draft.with_item_at(at, card.treated(treatment))) <= points
-      }
+// However this card is treated, the draft is over budget or has no more than these points.
+spec fn keeps_no_more(board: Board, draft: [Feature], at: Int, points: Int) -> Bool {
+  require 0 <= at < draft.size and draft.size == board.features.size
+
+  card = board.features[at]
+  every treatment: Treatment {
+    if may_treat(card, treatment) and fits(board, draft.with_item_at(at, card.treated(treatment))) {
+      exact_points(draft.with_item_at(at, card.treated(treatment))) <= points
     }
   }
 }
@@ -103,11 +109,10 @@ pub fn suggestion_of(board: Board, draft: [Feature]) -> Suggestion {
   claim result.quote.total_after(board) == exact_design_cost(draft, board.groundwork)
   claim result.quote.value_lost() == exact_points(board.features) - exact_points(draft)
 
-  suggest(
-    board,
-    ids_of(draft.filter(card => card.is_cut)),
-    switches: ids_of(draft.filter(card => card.is_switched)),
-  )
+  cuts = ids_of(draft.filter(card => card.is_cut))
+  switches = ids_of(draft.filter(card => card.is_switched))
+  proof a_draft_is_told_by_its_ids(board, draft, cuts, switches)
+  suggest(board, cuts, switches: switches)
 }
 
 // Drafts the proposed cuts and switches, less those that the money left over would pay for.
@@ -118,7 +123,8 @@ pub fn trimmed(board: Board, proposed: Mix) -> List<Feature> {
   // A proposal isn't trusted to fit. If it doesn't, this starts from just the musts.
   var draft = drafted(board, proposed)
   if design_cost(draft, board.groundwork) > board.budget {
-    draft = drafted(board, Mix { cuts: ids_of(negotiable(board)) })
+    draft = board.features.map(card => if is_negotiable(card) { card.treated(:cut) } else { card })
+    proof musts_and_free_cards_cost_the_musts(board, draft)
   }
 
   with_cards_put_back(board, draft)
@@ -166,38 +172,64 @@ fn improved(board: Board, draft: [Feature]) -> List<Feature>? {
     none => are_all_needed(board, draft, board.budget) and no_two_cards_do_better(board, draft)
   }
 
-  for at, card in board.features {
-    for treatment in Treatment.all {
-      if not is_milder(treatment, card, draft[at]) { continue }
-      var eased: List<Feature> = draft
-      eased[at] = card.treated(treatment)
-      gain = eased[at].points() - draft[at].points()
-      if made_to_fit(board, eased, gain) is some(better) { return better }
+  for at in 0..draft.size {
+    invariant every done in 0..at {
+      every treatment: Treatment { is_no_help(board, draft, done, treatment) }
     }
+
+    if eased(board, draft, at, :leave) is some(better) { return better }
+    if eased(board, draft, at, :switch) is some(better) { return better }
+  }
+
+  proof only_easing_can_better(board, draft)
+  none
+}
+
+// Treats one card more mildly, if that fits or can be made to by treating one more differently.
+fn eased(board: Board, draft: [Feature], at: Int, treatment: Treatment) -> List<Feature>? {
+  proved require is_draft_of(board, draft) and 0 <= at < draft.size
+  claim match result {
+    some(better) => is_draft_of(board, better)
+      and fits(board, better)
+      and exact_points(better) >= exact_points(draft)
+    none => is_no_help(board, draft, at, treatment)
+  }
+
+  if not is_milder(treatment, board.features[at], draft[at]) { return none }
+  var tried: List<Feature> = draft
+  tried[at] = board.features[at].treated(treatment)
+  gain = tried[at].points() - draft[at].points()
+  prove gain >= 0 and exact_points(tried) == exact_points(draft) + gain
+  excess = design_cost(tried, board.groundwork) - board.budget
+  if excess <= 0 { return tried }
+
+  for place, card in board.features {
+    invariant every done in 0..place { keeps_no_more(board, tried, done, exact_points(draft)) }
+
+    other =
+      Treatment.all.first_where(it => pays_for(board, tried, place, it, gain, excess)) else continue
+    tried[place] = card.treated(other)
+    return tried
   }
 
   none
 }
 
-// Fits the draft by treating at most one more card differently. That card has to lose less than
-// `gain`, or else be put back as it was, which can save money if it was switched.
-fn made_to_fit(board: Board, take draft: List<Feature>, gain: Int) -> List<Feature>? {
-  excess = design_cost(draft, board.groundwork) - board.budget
-  if excess <= 0 { return draft }
-
-  for at, card in board.features {
-    for treatment in Treatment.all {
-      if not may_treat(card, treatment) or treatment == treatment_of(card, draft[at]) { continue }
-      other = card.treated(treatment)
-      is_worth_it = treatment == :leave or draft[at].points() - other.points() < gain
-      if is_worth_it and saving_from(draft, at, other, board.groundwork) >= excess {
-        draft[at] = other
-        return draft
-      }
-    }
-  }
-
-  none
+// Treating this card so saves `excess`. It also has to lose less than `gain`, or else put the card
+// back as it was, which can save money if it was switched.
+fn pays_for(
+  board: Board,
+  draft: [Feature],
+  at: Int,
+  treatment: Treatment,
+  gain: Int,
+  excess: Int,
+) -> Bool {
+  card = board.features[at]
+  if not may_treat(card, treatment) or treatment == treatment_of(card, draft[at]) { return false }
+  other = card.treated(treatment)
+  (treatment == :leave or draft[at].points() - other.points() < gain)
+    and saving_from(draft, at, other, board.groundwork) >= excess
 }
 
 // What putting `other` in a card's place would save. There are thousands of these to try, and this
@@ -208,19 +240,19 @@ fn saving_from(draft: [Feature], at: Int, other: Feature, groundwork: [Groundwor
     == exact_design_cost(draft, groundwork)
       - exact_design_cost(draft.with_item_at(at, other), groundwork)
 
-  draft[at].outlay()
-    - other.outlay()
-    + groundwork.sum(work => groundwork_saving(draft, at, other, work))
+  proof replacing_a_card(draft, at, other, groundwork)
+  cost_in_place(draft, at, draft[at], groundwork) - cost_in_place(draft, at, other, groundwork)
 }
 
-fn groundwork_saving(draft: [Feature], at: Int, other: Feature, work: Groundwork) -> Int {
-  proved require 0 <= at < draft.size
+// What a card in this place adds to the cost of all the others.
+fn cost_in_place(draft: [Feature], at: Int, card: Feature, groundwork: [Groundwork]) -> Int {
+  claim result == card.outlay() + groundwork.sum(work => sole_charge(work, draft, at, card))
 
-  (was_needed, is_needed) = (draft[at].relies_on(work.id), other.relies_on(work.id))
-  if was_needed == is_needed
-      or any place, card in draft { place != at and card.relies_on(work.id) } {
-    return 0
-  }
+  card.outlay() + groundwork.sum(work => sole_charge(work, draft, at, card))
+}
 
-  if was_needed { work.cost } else { -work.cost }
+fn sole_charge(work: Groundwork, draft: [Feature], at: Int, card: Feature) -> Int {
+  is_alone = card.relies_on(work.id)
+    and every place, other in draft { place == at or not other.relies_on(work.id) }
+  if is_alone { work.cost } else { 0 }
 }

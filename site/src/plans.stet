@@ -1,14 +1,22 @@
 // Whole plans for bringing the design within its budget.
 import ./board { Board }
-import ./costing { Feature, Groundwork, Treatment, exact_points, ids_of }
-import ./drafts {
-  Mix, are_all_needed, drafted, fits, is_draft_of, may_treat, no_two_cards_do_better, points_of,
-  settled, suggestion_of, trimmed,
+import ./costing {
+  Feature, Groundwork, Treatment, cards_that_count_alike_total_alike,
+  design_cost_is_outlay_and_dues, exact_design_cost, exact_points, ids_of,
 }
-import ./funding { exact_musts_total, funding_line, musts_total }
+import ./drafts {
+  Mix, are_all_needed, drafted, fits, is_draft_of, is_milder, may_treat, no_two_cards_do_better,
+  points_of, settled, suggestion_of, trimmed,
+}
+import ./funding {
+  exact_musts_total, funding_line, is_free, musts_and_free_cards_cost_the_musts, musts_total,
+  ranking,
+}
 import ./rework { reworked }
 import ./search { most_valuable, no_mix_loses_less, usual_width }
-import ./suggestions { Suggestion, is_negotiable, suggest }
+import ./suggestions { Suggestion, is_negotiable, negotiable, suggest }
+
+part proofs/plans
 
 pub type Approach =
   | least_loss   // No plan that fits loses less value.
@@ -17,6 +25,13 @@ pub type Approach =
   | only_musts   // Nothing fits, and this comes closest.
 
 pub data Plan { approach: Approach, suggestion: Suggestion }
+
+// `best_found` is all that the first plan comes from on a board with no switches to make.
+spec fn does_as_well_as_cuts_alone(board: Board, width: Size, draft: [Feature]) -> Bool {
+  plain = board.without_spare_fallbacks()
+  exact_musts_total(plain) <= plain.budget
+    and exact_points(draft) >= exact_points(best_found(plain, width).draft)
+}
 
 // There are no plans if the design fits, or if it costs no more than its musts.
 pub fn plans(board: Board, width: Size = usual_width) -> List<Plan> {
@@ -53,11 +68,12 @@ pub fn plans(board: Board, width: Size = usual_width) -> List<Plan> {
   }
 
   // Having switches to choose from never makes it worse.
-  claim if result.first() is some(first)
-      and exact_musts_total(board) <= board.budget
-      and has_switches(board) {
-    exact_points(first.suggestion.quote.outcome(board))
-      >= exact_points(best_found(board.without_spare_fallbacks(), width).draft)
+  claim if result.first() is some(first) and exact_musts_total(board) <= board.budget {
+    if has_switches(board) {
+      does_as_well_as_cuts_alone(board, width, first.suggestion.quote.outcome(board))
+    } else {
+      identical(first.suggestion.quote.outcome(board), best_found(board, width).draft)
+    }
   }
 
   // No mix that fits and spares the musts loses less than the plan that's called the best.
@@ -126,11 +142,18 @@ fn from_cuts_alone(board: Board, width: Size) -> List<Feature> {
   proved require exact_musts_total(board) <= board.budget
   claim is_draft_of(board, result) and fits(board, result)
   claim are_all_needed(board, result, board.budget) and no_two_cards_do_better(board, result)
-  claim exact_points(result)
-    >= exact_points(best_found(board.without_spare_fallbacks(), width).draft)
+  claim does_as_well_as_cuts_alone(board, width, result)
 
-  cuts_alone = best_found(board.without_spare_fallbacks(), width).draft
-  settled(board, drafted(board, Mix { cuts: ids_of(cuts_alone.filter(card => card.is_cut)) }))
+  plain = board.without_spare_fallbacks()
+  proof the_musts_cost_the_same(board, plain)
+  cuts_alone = best_found(plain, width).draft
+  draft = List.filled_by(cuts_alone.size, at => Feature {
+    ..board.features[at],
+    is_cut: cuts_alone[at].is_cut,
+  })
+
+  proof the_same_cuts_do_as_well(board, plain, cuts_alone, draft)
+  settled(board, draft)
 }
 
 fn better_of(first: List<Feature>, second: List<Feature>) -> List<Feature> {
@@ -143,7 +166,9 @@ fn only_musts(board: Board) -> Suggestion {
 
   musts = board.column(:must)
   unpaid = board.groundwork.filter(work => work.cost > 0 and not work.is_needed_by(musts))
-  suggestion_of(board, board.features.map(card => card.treated(mildest_free(card, unpaid))))
+  draft = board.features.map(card => card.treated(mildest_free(card, unpaid)))
+  proof only_free_cards_are_left(board, unpaid, draft)
+  suggestion_of(board, draft)
 }
 
 // The mildest treatment that leaves a card adding nothing to the cost of the musts.
@@ -161,5 +186,15 @@ fn at_the_line(board: Board) -> Suggestion {
   claim result.quote.total_after(board) == funding_line(board).funded_total
   claim result.quote.switched.is_empty()
 
-  suggest(board, ids_of(funding_line(board).below))
+  line = funding_line(board)
+  prove every feature in line.below { ranking(board).has(feature) }
+  prove every feature in line.below { negotiable(board).has(feature) }
+  ids = ids_of(line.below)
+  suggestion = suggest(board, ids)
+  spec quoted = suggestion.quote.features.map(it => it.id)
+  prove every feature in line.below { suggestion.quote.features.has(feature) }
+  prove every id in ids { quoted.has(id) }
+  proof board.cutting_more_costs_no_more(ids, quoted)
+  proof board.cutting_more_costs_no_more(quoted, ids)
+  suggestion
 }

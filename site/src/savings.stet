@@ -4,6 +4,8 @@ import ./costing {
   Feature, Groundwork, Id, cost_of, exact_design_cost, exact_points, ids_of, value_of,
 }
 
+part proofs/savings
+
 // A quote for cutting some `features`, and for switching others to their fallbacks. Both are as
 // they are now. `freed` is the groundwork that nothing would need afterward.
 pub data Quote {
@@ -21,6 +23,17 @@ pub spec fn Quote.outcome(self, board: Board) -> [Feature] {
   board.exact_after(@features.map(it => it.id), @switched.map(it => it.id))
 }
 
+// It switches nothing, and saves what cutting these cards would.
+pub spec fn Quote.is_the_cut_of(self, board: Board, ids: [Id]) -> Bool {
+  @switched.is_empty()
+    and @total_after(board) == board.exact_total_without(ids)
+    and @total_after(board) == board.exact_total_without(@features.map(it => it.id))
+}
+
+pub spec fn Quote.parts_total(self) -> Int {
+  @features.sum(it => it.cost_in_use()) + @freed.sum(it => it.cost)
+}
+
 // Every saving on the page but a lone switch's comes from here. Ids that aren't in the design are
 // passed over, and so is a switch of a card that's being cut or has no fallback to go to.
 pub fn quote(board: Board, ids: [Id], switches: [Id] = []) -> Quote {
@@ -28,16 +41,11 @@ pub fn quote(board: Board, ids: [Id], switches: [Id] = []) -> Quote {
   claim result.total_after(board) == exact_design_cost(result.outcome(board), board.groundwork)
   claim result.value_lost() == exact_points(board.features) - exact_points(result.outcome(board))
 
-  claim if switches.is_empty() {
-    result.saving == board.saving(ids)
-      and result.total_after(board) == board.exact_total_without(result.features.map(it => it.id))
-  }
+  claim if switches.is_empty() { result.is_the_cut_of(board, ids) }
+  claim if switches.is_empty() { result.saving == board.saving(ids) }
 
   // The parts that are shown add up to a cut's saving, so a cut never costs money.
-  claim if switches.is_empty() {
-    result.saving == result.features.sum(it => it.cost_in_use()) + result.freed.sum(it => it.cost)
-      and result.saving >= 0
-  }
+  claim if switches.is_empty() { result.saving == result.parts_total() and result.saving >= 0 }
 
   // No saving counts on groundwork that a remaining feature still needs.
   claim every work in result.freed {
@@ -45,42 +53,30 @@ pub fn quote(board: Board, ids: [Id], switches: [Id] = []) -> Quote {
   }
 
   (before, after) = (board.kept(), board.after(ids, switches).filter(feature => not feature.is_cut))
-  proof other_ids_change_nothing(board, ids)
-  proof if switches.is_empty() { groundwork_is_freed_or_kept(board.groundwork, before, after) }
-  Quote {
+  proof only_quoted_cards_change(board, ids, switches)
+  proof points_fall_by_what_is_lost(board.features, ids, switches)
+  found = Quote {
     features: before.filter(feature => ids.has(feature.id)),
-    switched: before.filter(
-      feature => switches.has(feature.id) and not ids.has(feature.id) and feature.can_fall_back()
-    ),
-    freed: board.groundwork.filter(
-      work => work.is_needed_by(before) and not work.is_needed_by(after)
-    ),
+    switched: before.filter(feature => is_switch(feature, ids, switches)),
+    freed: board.groundwork.filter(work => is_freed(work, before, after)),
     saving: cost_of(before, board.groundwork) - cost_of(after, board.groundwork),
   }
+
+  prove identical(found.features, quoted_cuts(board.features, ids))
+  prove identical(found.switched, quoted_switches(board.features, ids, switches))
+  prove identical(found.outcome(board), board.exact_after(ids, switches))
+  prove found.saving
+    == board.exact_total() - exact_design_cost(board.exact_after(ids, switches), board.groundwork)
+  proof if switches.is_empty() { a_cut_saves_its_parts(board, ids, switches, found) }
+  found
 }
 
-proof fn other_ids_change_nothing(board: Board, ids: [Id]) {
-  spec quoted = board.features.filter(it => not it.is_cut).filter(it => ids.has(it.id))
-  spec quoted_ids = quoted.map(it => it.id)
-  claim board.exact_total_without(quoted_ids) == board.exact_total_without(ids)
-
-  filter_same(
-    board.features,
-    it => not it.is_cut and not quoted_ids.has(it.id),
-    it => not it.is_cut and not ids.has(it.id),
-  )
+fn is_freed(work: Groundwork, before: [Feature], after: [Feature]) -> Bool {
+  work.is_needed_by(before) and not work.is_needed_by(after)
 }
 
-proof fn groundwork_is_freed_or_kept(
-  groundwork: [Groundwork],
-  before: [Feature],
-  after: [Feature],
-) {
-  require every work in groundwork { work.is_needed_by(before) or not work.is_needed_by(after) }
-
-  spec freed = groundwork.filter(work => work.is_needed_by(before) and not work.is_needed_by(after))
-  claim groundwork.sum(work => work.charge(before))
-    == groundwork.sum(work => work.charge(after)) + freed.sum(work => work.cost)
+fn is_switch(feature: Feature, ids: [Id], switches: [Id]) -> Bool {
+  switches.has(feature.id) and not ids.has(feature.id) and feature.can_fall_back()
 }
 
 pub fn Quote.ids(self) -> List<Id> { ids_of(@features) }
@@ -89,7 +85,17 @@ pub fn Quote.switched_ids(self) -> List<Id> { ids_of(@switched) }
 
 // A cut loses the value in use, and a switch loses the difference.
 pub fn Quote.value_lost(self) -> Int {
-  value_of(@features) + @switched.sum(it => it.value - it.treated(:switch).value_in_use())
+  claim result == exact_loss(@features, @switched)
+
+  value_of(@features)
+    + @switched.sum(it => it.value)
+    - value_of(@switched.map(it => it.treated(:switch)))
+}
+
+spec fn exact_loss(cut: [Feature], switched: [Feature]) -> Int {
+  cut.sum(it => it.value_in_use())
+    + switched.sum(it => it.value)
+    - switched.sum(it => it.treated(:switch).value_in_use())
 }
 
 pub spec fn exact_savings_alone(board: Board, ids: [Id]) -> Int {
@@ -116,6 +122,7 @@ pub fn accept(edit board: Board, shown: Quote) -> Bool {
   }
 
   if quote(board, shown.ids(), switches: shown.switched_ids()) != shown { return false }
+  proof only_named_cards_change(board, shown)
   board.cut_and_switch(shown.ids(), shown.switched_ids())
   true
 }

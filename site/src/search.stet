@@ -5,7 +5,10 @@
 // same groundwork that later features may need, so one that's no cheaper and worth no more is
 // dropped.
 import ./board { Board }
-import ./costing { Feature, Groundwork, Id, exact_design_cost, exact_points, ids_of, value_of }
+import ./costing {
+  Feature, Groundwork, Id, design_cost_is_outlay_and_dues, exact_design_cost, exact_points, ids_of,
+  value_of,
+}
 import ./drafts { Mix }
 import ./funding { exact_musts_total, musts_total }
 import ./suggestions { is_negotiable, negotiable }

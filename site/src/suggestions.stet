@@ -46,26 +46,38 @@ pub fn suggest(board: Board, ids: [Id], switches: [Id] = []) -> Suggestion {
         == board.exact_total_without(result.quote.features.map(it => it.id))
   }
 
-  to_switch = negotiable(board).filter(feature => switches.has(feature.id))
-  allowed = negotiable(board).filter(feature => ids.has(feature.id))
+  (cuts, switched) = (allowed(board, ids), allowed(board, switches))
+  found = quote(board, cuts, switches: switched)
+  prove every card in board.features {
+    identical(
+      card.after(cuts, switched),
+      if is_negotiable(card) { card.after(ids, switches) } else { card },
+    )
+  }
+
+  proof map_same(
+    board.features,
+    it => it.after(cuts, switched),
+    it => if is_negotiable(it) { it.after(ids, switches) } else { it },
+  )
+  prove every card in found.features { board.features.has(card) and cuts.has(card.id) }
+  prove every card in found.switched { board.features.has(card) and switched.has(card.id) }
+  Suggestion { quote: found }
+}
+
+fn allowed(board: Board, ids: [Id]) -> List<Id> {
+  claim every card in board.features {
+    result.has(card.id) == (is_negotiable(card) and ids.has(card.id))
+  }
+
+  claim if ids.is_empty() { result.is_empty() }
+
+  cards = negotiable(board).filter(feature => ids.has(feature.id))
 
   // No must shares an id with a feature that's allowed.
   proof board.ids_are_unique()
-  prove every feature in board.features {
-    if ids_of(allowed).has(feature.id) { allowed.has(feature) }
-  }
-
-  prove every feature in allowed {
-    board.kept().has(feature) and ids_of(allowed).has(feature.id)
-  }
-
-  found = quote(board, ids_of(allowed), switches: ids_of(to_switch))
-  prove every feature in found.features {
-    board.features.has(feature) and ids_of(allowed).has(feature.id)
-  }
-
-  prove every feature in found.features { allowed.has(feature) }
-  Suggestion { quote: found }
+  prove every card in board.features { ids_of(cards).has(card.id) == cards.has(card) }
+  ids_of(cards)
 }
 
 // Returns false, and changes nothing, if the suggestion is out of date.

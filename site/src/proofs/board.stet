@@ -44,3 +44,12 @@ proof fn restoring_changes_no_costs(features: [Feature], id: Id, groundwork: [Gr
 
   sum_same(groundwork, work => work.charge(after), work => work.charge(chosen))
 }
+
+proof fn switching_a_cut_card_changes_nothing(board: Board, card: Feature) {
+  require board.features.has(card) and card.is_cut
+  claim board.exact_total_if_switched(card.id) == board.exact_total()
+
+  board.ids_are_unique()
+  switched = board.features.map(it => if it.id == card.id { it.toggled() } else { it })
+  cards_that_count_alike_total_alike(board.features, switched, board.groundwork)
+}

@@ -269,6 +269,48 @@ proof fn the_musts_lead_to_every_way(
 
   permutation_sum(features, others, it => under(it, mix).outlay())
   permutation_sum(features, others, it => under(it, mix).points())
+  after = board.exact_after(mix.cuts, mix.switches)
+  design_cost_is_outlay_and_dues(after, board.groundwork)
+  own_costs_are_the_musts_and_the_rest(board.features, mix)
+  prove start.cost
+      == musts.sum(it => it.cost_in_use()) + board.groundwork.sum(work => work.charge(musts)) by {
+    filter_same(
+      board.features,
+      it => it.column() == :must,
+      it => not it.is_cut and it.priority == :must,
+    )
+  }
+
+  prove every it in features { board.features.has(it) }
+  prove every it in board.features { after.has(under(it, mix)) }
+  prove every it in musts { after.has(it) }
+  filter_sum(
+    board.groundwork,
+    work => not work.is_needed_by(musts),
+    work => new_charge(work, start.built, features, mix),
+  )
+  prove every work in board.groundwork {
+    work.charge(musts)
+        + (if not work.is_needed_by(musts) {
+          new_charge(work, start.built, features, mix)
+        } else {
+          0
+        })
+      <= work.due(after)
+  }
+
+  prove board.groundwork.sum(work => work.charge(musts))
+      + unpaid.sum(work => new_charge(work, start.built, features, mix))
+    <= board.groundwork.sum(work => work.due(after))
+}
+
+proof fn own_costs_are_the_musts_and_the_rest(features: [Feature], mix: Mix) {
+  require every it in features { it.column() != :must or identical(under(it, mix), it) }
+
+  spec musts = features.filter(feature => feature.column() == :must)
+  spec others = features.filter(it => not it.is_cut).filter(it => it.priority != :must)
+  claim features.map(it => it.after(mix.cuts, mix.switches)).sum(it => it.outlay())
+    == musts.sum(it => it.cost_in_use()) + others.sum(it => under(it, mix).outlay())
 }
 
 proof fn what_is_not_left_is_lost(board: Board, features: [Feature], most: Int) {

@@ -1,0 +1,110 @@
+part of savings
+
+spec fn quoted_cuts(features: [Feature], ids: [Id]) -> [Feature] {
+  features.filter(it => not it.is_cut).filter(it => ids.has(it.id))
+}
+
+spec fn quoted_switches(features: [Feature], ids: [Id], switches: [Id]) -> [Feature] {
+  features.filter(it => not it.is_cut).filter(it => is_switch(it, ids, switches))
+}
+
+proof fn only_quoted_cards_change(board: Board, ids: [Id], switches: [Id]) {
+  spec cuts = quoted_cuts(board.features, ids).map(it => it.id)
+  spec switched = quoted_switches(board.features, ids, switches).map(it => it.id)
+  claim identical(board.exact_after(cuts, switched), board.exact_after(ids, switches))
+
+  prove every card in board.features { card.is_cut or cuts.has(card.id) == ids.has(card.id) }
+  prove every id in switched { switches.has(id) }
+  prove every card in board.features {
+    if not card.is_cut and not ids.has(card.id) and card.can_fall_back() and switches.has(card.id) {
+      quoted_switches(board.features, ids, switches).has(card) and switched.has(card.id)
+    }
+  }
+
+  prove every card in board.features {
+    identical(card.after(cuts, switched), card.after(ids, switches))
+  }
+
+  map_same(board.features, it => it.after(cuts, switched), it => it.after(ids, switches))
+}
+
+proof fn points_fall_by_what_is_lost(features: [Feature], ids: [Id], switches: [Id]) {
+  claim exact_points(features) - exact_points(features.map(it => it.after(ids, switches)))
+    == exact_loss(quoted_cuts(features, ids), quoted_switches(features, ids, switches))
+}
+
+proof fn a_cut_saves_its_parts(board: Board, ids: [Id], switches: [Id], found: Quote) {
+  spec before = board.features.filter(it => not it.is_cut)
+  spec after = board.exact_after(ids, switches).filter(it => not it.is_cut)
+
+  require switches.is_empty()
+  require identical(found.features, quoted_cuts(board.features, ids))
+  require identical(found.switched, quoted_switches(board.features, ids, switches))
+  require identical(found.freed, board.groundwork.filter(work => is_freed(work, before, after)))
+  require found.saving
+    == board.exact_total() - exact_design_cost(board.exact_after(ids, switches), board.groundwork)
+
+  claim found.is_the_cut_of(board, ids)
+  claim found.saving == found.parts_total() and found.saving >= 0
+
+  filter_none(before, it => is_switch(it, ids, switches))
+  cuts_alone_leave_the_rest(board.features, ids, switches)
+  other_ids_change_nothing(board, ids)
+  groundwork_is_freed_or_kept(board.groundwork, before, after)
+  own_costs_are_split(board.features, ids)
+}
+
+proof fn only_named_cards_change(board: Board, shown: Quote) {
+  require every card in shown.features { board.features.has(card) }
+  require every card in shown.switched { board.features.has(card) }
+  claim every card in board.features {
+    card.is_cut
+      or shown.features.has(card)
+      or shown.switched.has(card)
+      or shown.outcome(board).has(card)
+  }
+
+  board.ids_are_unique()
+  (cuts, switches) = (shown.features.map(it => it.id), shown.switched.map(it => it.id))
+  prove every card in board.features { cuts.has(card.id) == shown.features.has(card) }
+  prove every card in board.features { switches.has(card.id) == shown.switched.has(card) }
+  prove every card in board.features { shown.outcome(board).has(card.after(cuts, switches)) }
+}
+
+proof fn cuts_alone_leave_the_rest(features: [Feature], ids: [Id], switches: [Id]) {
+  require switches.is_empty()
+  claim identical(
+    features.map(it => it.after(ids, switches)).filter(it => not it.is_cut),
+    features.filter(it => not it.is_cut and not ids.has(it.id)),
+  )
+}
+
+proof fn own_costs_are_split(features: [Feature], ids: [Id]) {
+  claim features.filter(it => not it.is_cut).sum(it => it.cost_in_use())
+    == features.filter(it => not it.is_cut and not ids.has(it.id)).sum(it => it.cost_in_use())
+      + quoted_cuts(features, ids).sum(it => it.cost_in_use())
+}
+
+proof fn other_ids_change_nothing(board: Board, ids: [Id]) {
+  spec quoted = board.features.filter(it => not it.is_cut).filter(it => ids.has(it.id))
+  spec quoted_ids = quoted.map(it => it.id)
+  claim board.exact_total_without(quoted_ids) == board.exact_total_without(ids)
+
+  filter_same(
+    board.features,
+    it => not it.is_cut and not quoted_ids.has(it.id),
+    it => not it.is_cut and not ids.has(it.id),
+  )
+}
+
+proof fn groundwork_is_freed_or_kept(
+  groundwork: [Groundwork],
+  before: [Feature],
+  after: [Feature],
+) {
+  require every work in groundwork { work.is_needed_by(before) or not work.is_needed_by(after) }
+
+  spec freed = groundwork.filter(work => is_freed(work, before, after))
+  claim groundwork.sum(work => work.charge(before))
+    == groundwork.sum(work => work.charge(after)) + freed.sum(work => work.cost)
+}
