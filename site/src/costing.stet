@@ -196,10 +196,8 @@ pub proof fn design_cost_is_outlay_and_dues(features: [Feature], groundwork: [Gr
     == features.sum(it => it.outlay()) + groundwork.sum(work => work.due(features))
 
   kept = features.filter(feature => not feature.is_cut)
-  filter_sum(features, feature => not feature.is_cut, feature => feature.cost_in_use())
   prove kept.sum(it => it.cost_in_use()) == features.sum(it => it.outlay())
   prove every work in groundwork { work.charge(kept) == work.due(features) }
-  sum_same(groundwork, work => work.charge(kept), work => work.due(features))
 }
 
 pub spec fn Feature.counts_as(self, other: Feature) -> Bool {
@@ -219,11 +217,8 @@ pub proof fn cards_that_count_alike_total_alike(
 
   design_cost_is_outlay_and_dues(a, groundwork)
   design_cost_is_outlay_and_dues(b, groundwork)
-  prove identical(a.map(it => it.outlay()), b.map(it => it.outlay()))
-  prove a.sum(it => it.outlay()) == b.sum(it => it.outlay())
   prove identical(a.map(it => it.points()), b.map(it => it.points()))
   prove every work in groundwork { work.due(a) == work.due(b) }
-  sum_same(groundwork, work => work.due(a), work => work.due(b))
 }
 
 pub proof fn order_does_not_change_cost(a: [Feature], b: [Feature], groundwork: [Groundwork]) {
@@ -233,9 +228,6 @@ pub proof fn order_does_not_change_cost(a: [Feature], b: [Feature], groundwork: 
 
   // The same groundwork is needed in either order.
   prove every work in groundwork { work.charge(a) == work.charge(b) }
-
-  sum_same(groundwork, work => work.charge(a), work => work.charge(b))
-  permutation_sum(a, b, feature => feature.cost_in_use())
 }
 
 // A card counts in one version alone. Switched, it's costed as its fallback would be by itself.

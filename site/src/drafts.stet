@@ -173,6 +173,7 @@ fn improved(board: Board, draft: [Feature]) -> List<Feature>? {
   }
 
   for at in 0..draft.size {
+    // No card so far can be treated more mildly, even with the help of one other.
     invariant every done in 0..at {
       every treatment: Treatment { is_no_help(board, draft, done, treatment) }
     }

@@ -71,47 +71,6 @@ pub fn musts_total(board: Board) -> Int {
   cost_of(board.column(:must), board.groundwork)
 }
 
-// The card adds nothing to the cost of the musts.
-pub spec fn is_free(card: Feature, board: Board) -> Bool {
-  card.outlay() == 0 and every work in board.groundwork {
-    work.cost == 0 or not card.relies_on(work.id) or work.is_needed_by(cards_in(board, :must))
-  }
-}
-
-pub proof fn musts_and_free_cards_cost_the_musts(board: Board, cards: [Feature]) {
-  require cards.size == board.features.size and every at, was in board.features {
-    if not was.is_cut and was.priority == :must {
-      cards[at].counts_as(was)
-    } else {
-      is_free(cards[at], board)
-    }
-  }
-
-  claim exact_design_cost(cards, board.groundwork) == exact_musts_total(board)
-
-  musts = cards_in(board, :must)
-  design_cost_is_outlay_and_dues(cards, board.groundwork)
-  prove identical(
-    cards.map(it => it.outlay()),
-    board.features.map(it => if not it.is_cut and it.priority == :must {
-      it.cost_in_use()
-    } else {
-      0
-    }),
-  )
-  prove cards.sum(it => it.outlay())
-    == board.features.sum(it => if not it.is_cut and it.priority == :must {
-      it.cost_in_use()
-    } else {
-      0
-    })
-
-  filter_sum(board.features, it => not it.is_cut and it.priority == :must, it => it.cost_in_use())
-  prove every work in board.groundwork { work.due(cards) <= work.charge(musts) }
-  prove every work in board.groundwork { work.due(cards) >= work.charge(musts) }
-  sum_same(board.groundwork, work => work.due(cards), work => work.charge(musts))
-}
-
 // One feature's part of the total, with the groundwork that no feature ranked above it needs.
 pub data Charge { feature: Feature, groundwork: List<Groundwork> }
 

@@ -53,20 +53,22 @@ pub fn quote(board: Board, ids: [Id], switches: [Id] = []) -> Quote {
   }
 
   (before, after) = (board.kept(), board.after(ids, switches).filter(feature => not feature.is_cut))
-  proof only_quoted_cards_change(board, ids, switches)
-  proof points_fall_by_what_is_lost(board.features, ids, switches)
+  cut = before.filter(feature => ids.has(feature.id))
+  prove identical(cut, quoted_cuts(board.features, ids))
+  switched = before.filter(feature => is_switch(feature, ids, switches))
+  prove identical(switched, quoted_switches(board.features, ids, switches))
   found = Quote {
-    features: before.filter(feature => ids.has(feature.id)),
-    switched: before.filter(feature => is_switch(feature, ids, switches)),
+    features: cut,
+    switched,
     freed: board.groundwork.filter(work => is_freed(work, before, after)),
     saving: cost_of(before, board.groundwork) - cost_of(after, board.groundwork),
   }
 
-  prove identical(found.features, quoted_cuts(board.features, ids))
-  prove identical(found.switched, quoted_switches(board.features, ids, switches))
+  proof only_quoted_cards_change(board, ids, switches)
+  proof points_fall_by_what_is_lost(board.features, ids, switches)
   prove identical(found.outcome(board), board.exact_after(ids, switches))
-  prove found.saving
-    == board.exact_total() - exact_design_cost(board.exact_after(ids, switches), board.groundwork)
+  prove found.total_after(board)
+    == exact_design_cost(board.exact_after(ids, switches), board.groundwork)
   proof if switches.is_empty() { a_cut_saves_its_parts(board, ids, switches, found) }
   found
 }

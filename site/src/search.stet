@@ -136,7 +136,6 @@ fn keeping_if_it_fits(
   }
 
   grown = choices.map(choice => choice.keeping(feature, unpaid))
-  prove every at, choice in choices { grown[at].adds(feature, choice, unpaid) }
   grown.filter(choice => choice.cost <= budget)
 }
 

@@ -12,10 +12,6 @@ proof fn restoring_adds_only_what_is_new(board: Board, added: Feature) {
   prove every work in board.groundwork {
     work.charge(after) == work.charge(before) + extra_charge(work, added, board.features)
   }
-
-  prove board.groundwork.sum(work => work.charge(after))
-    == board.groundwork.sum(work => work.charge(before))
-      + board.groundwork.sum(work => extra_charge(work, added, board.features))
 }
 
 proof fn own_cost_is_added(board: Board, added: Feature) {
@@ -41,15 +37,12 @@ proof fn restoring_changes_no_costs(features: [Feature], id: Id, groundwork: [Gr
   claim exact_cost(after, groundwork) == exact_cost(chosen, groundwork)
 
   prove every work in groundwork { work.charge(after) == work.charge(chosen) }
-
-  sum_same(groundwork, work => work.charge(after), work => work.charge(chosen))
 }
 
 proof fn switching_a_cut_card_changes_nothing(board: Board, card: Feature) {
   require board.features.has(card) and card.is_cut
   claim board.exact_total_if_switched(card.id) == board.exact_total()
 
-  board.ids_are_unique()
   switched = board.features.map(it => if it.id == card.id { it.toggled() } else { it })
   cards_that_count_alike_total_alike(board.features, switched, board.groundwork)
 }

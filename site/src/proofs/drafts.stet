@@ -80,29 +80,12 @@ proof fn pair_does_no_better(
   }
 
   if not may_treat(board.features[other], second) { return }
-  only_milder_gains(board.features[at], draft[at], first)
-  only_milder_gains(board.features[other], draft[other], second)
-  sum_with(draft, at, a, it => it.points())
-  sum_with(draft.with_item_at(at, a), other, b, it => it.points())
-  if is_milder(first, board.features[at], draft[at]) {
-    prove keeps_no_more(board, draft.with_item_at(at, a), other, exact_points(draft))
-  } else if is_milder(second, board.features[other], draft[other]) {
-    if at == other {
-      prove identical(both, draft.with_item_at(other, b))
-    } else {
-      prove identical(both, draft.with_item_at(other, b).with_item_at(at, a))
-      prove keeps_no_more(board, draft.with_item_at(other, b), at, exact_points(draft))
-    }
+  if at != other
+      and not is_milder(first, board.features[at], draft[at])
+      and is_milder(second, board.features[other], draft[other]) {
+    prove identical(both, draft.with_item_at(other, b).with_item_at(at, a))
+    prove keeps_no_more(board, draft.with_item_at(other, b), at, exact_points(draft))
   }
-}
-
-proof fn only_milder_gains(card: Feature, drafted: Feature, treatment: Treatment) {
-  require card.has_sound_versions() and may_treat(card, treatment)
-  require any now: Treatment {
-    may_treat(card, now) and identical(drafted, card.treated(now))
-  }
-
-  claim is_milder(treatment, card, drafted) or card.treated(treatment).points() <= drafted.points()
 }
 
 proof fn replacing_a_card(draft: [Feature], at: Int, other: Feature, groundwork: [Groundwork]) {
@@ -115,18 +98,11 @@ proof fn replacing_a_card(draft: [Feature], at: Int, other: Feature, groundwork:
       - other.outlay()
       - groundwork.sum(work => sole_charge(work, draft, at, other))
 
-  prove every work in groundwork {
-    work.due(draft) + sole_charge(work, draft, at, other)
-      == work.due(changed) + sole_charge(work, draft, at, draft[at])
-  }
-
   prove groundwork.sum(work => work.due(draft))
       + groundwork.sum(work => sole_charge(work, draft, at, other))
     == groundwork.sum(work => work.due(changed))
       + groundwork.sum(work => sole_charge(work, draft, at, draft[at]))
-  design_cost_is_outlay_and_dues(draft, groundwork)
   design_cost_is_outlay_and_dues(changed, groundwork)
-  sum_with(draft, at, other, it => it.outlay())
 }
 
 proof fn a_draft_is_told_by_its_ids(board: Board, draft: [Feature], cuts: [Id], switches: [Id]) {
@@ -138,14 +114,10 @@ proof fn a_draft_is_told_by_its_ids(board: Board, draft: [Feature], cuts: [Id], 
     draft,
   )
 
-  prove every at, card in board.features { draft[at].id == card.id }
   prove every a in draft {
     every b in draft { a.id != b.id or identical(a, b) }
   }
 
   prove every card in draft { cuts.has(card.id) == card.is_cut }
   prove every card in draft { switches.has(card.id) == card.is_switched }
-  prove every at, card in board.features {
-    identical(draft[at], if is_negotiable(card) { card.after(cuts, switches) } else { card })
-  }
 }

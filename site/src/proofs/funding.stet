@@ -48,5 +48,45 @@ proof fn dropping_the_rest_leaves_the_first(features: [Feature], count: Int) {
 
   (first, rest) = (features[..count], features[count..])
   filter_join(first, rest, feature => not ids.has(feature.id))
-  filter_all(first, feature => not ids.has(feature.id))
+}
+
+// The card adds nothing to the cost of the musts.
+pub spec fn is_free(card: Feature, board: Board) -> Bool {
+  card.outlay() == 0 and every work in board.groundwork {
+    work.cost == 0 or not card.relies_on(work.id) or work.is_needed_by(cards_in(board, :must))
+  }
+}
+
+pub proof fn musts_and_free_cards_cost_the_musts(board: Board, cards: [Feature]) {
+  require cards.size == board.features.size and every at, was in board.features {
+    if not was.is_cut and was.priority == :must {
+      cards[at].counts_as(was)
+    } else {
+      is_free(cards[at], board)
+    }
+  }
+
+  claim exact_design_cost(cards, board.groundwork) == exact_musts_total(board)
+
+  musts = cards_in(board, :must)
+  design_cost_is_outlay_and_dues(cards, board.groundwork)
+  prove identical(
+    cards.map(it => it.outlay()),
+    board.features.map(it => if not it.is_cut and it.priority == :must {
+      it.cost_in_use()
+    } else {
+      0
+    }),
+  )
+  prove cards.sum(it => it.outlay())
+    == board.features.sum(it => if not it.is_cut and it.priority == :must {
+      it.cost_in_use()
+    } else {
+      0
+    })
+
+  filter_sum(board.features, it => not it.is_cut and it.priority == :must, it => it.cost_in_use())
+  prove every work in board.groundwork { work.due(cards) <= work.charge(musts) }
+  prove every work in board.groundwork { work.due(cards) >= work.charge(musts) }
+  sum_same(board.groundwork, work => work.due(cards), work => work.charge(musts))
 }

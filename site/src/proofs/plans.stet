@@ -27,18 +27,6 @@ proof fn the_same_cuts_do_as_well(
     == exact_design_cost(cuts_alone, board.groundwork)
   claim exact_points(draft) == exact_points(cuts_alone)
 
-  prove every at, card in board.features {
-    identical(cuts_alone[at], Feature {
-      ..card.without_spare_fallback(),
-      is_cut: cuts_alone[at].is_cut,
-    })
-  }
-
-  prove every at, card in board.features {
-    identical(draft[at], card.treated(:leave))
-      or (is_negotiable(card) and identical(draft[at], card.treated(:cut)))
-  }
-
   cards_that_count_alike_total_alike(draft, cuts_alone, board.groundwork)
 }
 
@@ -107,14 +95,12 @@ proof fn keeping_it_costs_something(
 
   design_cost_is_outlay_and_dues(draft, board.groundwork)
   design_cost_is_outlay_and_dues(changed, board.groundwork)
-  sum_with(draft, at, card, it => it.outlay())
   prove every work in board.groundwork { work.due(changed) >= work.due(draft) }
   added = board.groundwork.sum(work => work.due(changed) - work.due(draft))
   prove every work in board.groundwork { work.due(changed) - work.due(draft) <= added }
   prove added
     == board.groundwork.sum(work => work.due(changed))
       - board.groundwork.sum(work => work.due(draft))
-  prove added >= 0
   if unpaid.first_where(work => card.uses(work.id)) is some(work) {
     prove changed[at].relies_on(work.id)
     prove added > 0

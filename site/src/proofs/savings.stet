@@ -20,12 +20,6 @@ proof fn only_quoted_cards_change(board: Board, ids: [Id], switches: [Id]) {
       quoted_switches(board.features, ids, switches).has(card) and switched.has(card.id)
     }
   }
-
-  prove every card in board.features {
-    identical(card.after(cuts, switched), card.after(ids, switches))
-  }
-
-  map_same(board.features, it => it.after(cuts, switched), it => it.after(ids, switches))
 }
 
 proof fn points_fall_by_what_is_lost(features: [Feature], ids: [Id], switches: [Id]) {
@@ -63,12 +57,6 @@ proof fn only_named_cards_change(board: Board, shown: Quote) {
       or shown.switched.has(card)
       or shown.outcome(board).has(card)
   }
-
-  board.ids_are_unique()
-  (cuts, switches) = (shown.features.map(it => it.id), shown.switched.map(it => it.id))
-  prove every card in board.features { cuts.has(card.id) == shown.features.has(card) }
-  prove every card in board.features { switches.has(card.id) == shown.switched.has(card) }
-  prove every card in board.features { shown.outcome(board).has(card.after(cuts, switches)) }
 }
 
 proof fn cuts_alone_leave_the_rest(features: [Feature], ids: [Id], switches: [Id]) {
