@@ -3,7 +3,8 @@ import ./costing { Feature }
 import ./example { example_board }
 import ./driving { cards_in, on_card, open_board, type_budget, shown_total }
 import ./samples {
-  board_of, feature, groundwork, large_board, pit_or_beam, saved_text, small_hall, with_fallback,
+  board_of, feature, groundwork, large_board, patterned_board_with_fallbacks, pit_or_beam,
+  saved_text, small_hall, with_fallback,
 }
 
 with test_tabs
@@ -188,4 +189,15 @@ test "a plan that has gone out of date is refused, and switches nothing" {
   expect tab.texts(css(".toast"))
     == ["The board has just changed, so nothing was cut or switched. ×"]
   expect shown_total(tab) == "£590"
+}
+
+test "on 100 features, half with fallbacks, the plan that's shown leaves what it says" {
+  set_time_limit(120s)
+  tab = open_board(patterned_board_with_fallbacks(100, 40))
+  tab.click("Fit the budget")
+  expect tab.texts(css(".offer footer span"))[0] == "Loses 27 points"
+  leaves = tab.texts(css(".offer dd"))[1]
+  tab.click("Follow this plan: Lose less value")
+  expect leaves.ends_with(" to spare") and tab.texts(css(".summary h2")) == [leaves]
+  expect tab.is_visible("523 of 550")
 }

@@ -4,7 +4,7 @@ import ./board { Board }
 import ./costing { Priority }
 import ./driving { cards_in, on_card, open_board, shown_total, unfunded }
 import ./money { parse_money }
-import ./samples { board_of, feature, groundwork, plain_total }
+import ./samples { board_of, feature, groundwork, plain_total, with_fallback }
 
 with test_tabs
 
@@ -19,6 +19,7 @@ test "the page fits a phone, even with a long name and the largest costs" {
   name = "W".repeat(80)
   features = [
     feature(name, :could, 999_999_999_999, 1, needs: [name]),
+    with_fallback(feature("A", :could, 0, 1), name, 999_999_999_999, 1, needs: [name]),
     feature("B", :could, 0, 1, needs: [name]),
   ]
   tab = if each(true, false) {
@@ -81,6 +82,31 @@ test "each saving that's shown is the change in the total that's shown" {
   check_offers(tab)
   tab.click("Fit the budget")
   expect tab.count(css(".offer")) > 0 or before <= board.budget
+  check_offers(tab)
+}
+
+test "what each switch or plan is shown to save or add is the change in the total that's shown" {
+  set_time_limit(120s)
+  seed = each(1, 3, 5)
+  var board = tangled_board(seed), dice = random.new(seed)
+  for card in copy board.features[..5] {
+    needs: List<Text> = ["w{dice.below(4)}"]
+    board.save_feature(
+      with_fallback(card, "Spare", dice.below(40), max(card.value - 1, 1), needs: needs)
+    )
+  }
+
+  tab = open_board(board)
+  tab.click("Fit the budget")
+  check_offers(tab)
+  for card in board.features[..5] {
+    (before, shown) = (total(tab), amount_in(on_card(tab, card.name, ".switch strong")))
+    adds = on_card(tab, card.name, ".switch p")[0].starts_with("Switch adds")
+    tab.click("Switch {card.name}")
+    expect total(tab) - before == if adds { shown } else { -shown }
+  }
+
+  expect total(tab) == plain_total(board, switching: ["f0", "f1", "f2", "f3", "f4"])
   check_offers(tab)
 }
 

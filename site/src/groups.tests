@@ -1,7 +1,10 @@
 import random
 import ./costing { Feature, Groundwork }
 import ./money { Money }
-import ./samples { Sketch, board_of, feature, groundwork, plain_total, possible_cuts, small_hall }
+import ./samples {
+  Recipe, plain_design, Sketch, board_of, feature, groundwork, plain_total, possible_cuts,
+  small_hall,
+}
 
 fn summary(board: Board) -> List<Text> {
   find_groups(board).map(it => "{it.suggestion.quote.ids().join("+")} {it.together()} {it.alone}")
@@ -129,4 +132,18 @@ test "however soon the joining gives up, any cut that saves far more overlaps a 
     (together, apart) = (total - plain_total(board, without: ids), ids.sum(id => alone[id]))
     expect together == apart or 2 * together < 3 * apart
   }
+}
+
+test "groups only cut, and are those of a board that has just the versions in use" (
+  recipe: Recipe,
+) {
+  set_time_limit(120s)
+  board = recipe.mixed_board()
+  plain = board_of(board.budget, plain_design(board), board.groundwork)
+  expect find_groups(board).all(group => group.suggestion.quote.switched.is_empty())
+  expect find_groups(board).map(figures) == find_groups(plain).map(figures)
+}
+
+fn figures(group: Group) -> (List<Id>, Int, Int, Int) {
+  (group.suggestion.quote.ids(), group.alone, group.together(), group.suggestion.quote.value_lost())
 }
