@@ -184,36 +184,6 @@ pub proof fn Board.cutting_more_costs_no_more(self, fewer: [Id], more: [Id]) {
   prove every work in @groundwork { work.charge(less) <= work.charge(rest) }
 }
 
-// Sparing one of these cuts costs the card itself, and the groundwork that nothing else needs.
-pub proof fn Board.keeping_adds_only_what_is_new(self, ids: [Id], spared: Feature) {
-  require @features.has(spared) and not spared.is_cut and ids.has(spared.id)
-
-  spec left = @features.filter(it => not it.is_cut and not ids.has(it.id))
-  spec fewer = ids.filter(other => other != spared.id)
-  spec added = @groundwork.filter(work => spared.uses(work.id) and not work.is_needed_by(left))
-  claim @exact_total_without(fewer)
-    == @exact_total_without(ids) + spared.cost_in_use() + added.sum(work => work.cost)
-
-  @ids_are_unique()
-  more = @features.filter(it => not it.is_cut and not fewer.has(it.id))
-  at = @features.find(spared) else return
-  filter_sum(@features, it => not it.is_cut and not fewer.has(it.id), it => it.cost_in_use())
-  filter_sum(@features, it => not it.is_cut and not ids.has(it.id), it => it.cost_in_use())
-  sum_differs_at(
-    @features,
-    at,
-    it => if not it.is_cut and not fewer.has(it.id) { it.cost_in_use() } else { 0 },
-    it => if not it.is_cut and not ids.has(it.id) { it.cost_in_use() } else { 0 },
-  )
-  prove more.sum(it => it.cost_in_use()) == left.sum(it => it.cost_in_use()) + spared.cost_in_use()
-  prove every work in @groundwork {
-    work.is_needed_by(more) == (work.is_needed_by(left) or spared.uses(work.id))
-  }
-
-  prove @groundwork.sum(work => work.charge(more))
-    == @groundwork.sum(work => work.charge(left)) + added.sum(work => work.cost)
-}
-
 // How much the total would fall if these features were cut.
 pub fn Board.saving(self, ids: [Id]) -> Int { @total() - @total_without(ids) }
 
