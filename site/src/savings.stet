@@ -148,6 +148,12 @@ pub fn accept_switch(edit board: Board, shown: SwitchQuote) -> Bool {
     (old board).exact_total() - board.exact_total() == shown.saving
   }
 
+  claim if result {
+    board.features.size == old board.features.size and every at, was in old board.features {
+      identical(board.features[at], if was.id == shown.feature.id { was.toggled() } else { was })
+    }
+  }
+
   claim if not result { identical(board, old board) }
 
   if not board.features.has(shown.feature) or switch_quote(board, shown.feature) != shown {

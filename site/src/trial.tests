@@ -1,5 +1,5 @@
-import test_tabs { css }
-import ./driving { carry, open_board, shown_total }
+import test_tabs { css, open_tab }
+import ./driving { cards_in, carry, open_board, shown_total }
 import ./samples { small_hall }
 
 with test_tabs
@@ -63,4 +63,15 @@ test "whatever offers a cut lights up the same things for the keyboard as for th
   tab.focus("Budget")
   tab.hover(button)
   expect tab.texts(css(".lit")) == by_keyboard and not by_keyboard.is_empty()
+}
+
+test "the ticks only cut, and go by the version in use" {
+  tab = open_tab("/")
+  tab.click("Switch Pipe organ")
+  for name in ["Pipe organ", "Stage lift"] { tab.click("Try cutting {name}") }
+  expect tab.texts(css(".tray strong")) == ["£580,000"]
+    and tab.has_text(css(".tray"), "Loses 11 points.")
+  tab.click("Cut the ticked cards")
+  expect cards_in(tab, "cut") == ["Pipe organ", "Stage lift", "Plaza fountain"]
+  expect shown_total(tab) == "£18,120,000"
 }
