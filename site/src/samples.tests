@@ -66,6 +66,28 @@ pub fn pit_or_beam(is_switched: Bool = false) -> Board {
   board_of(260, features, [groundwork("Pit", 300), groundwork("Beam", 100)])
 }
 
+// The total is 170. The balcony's fallback needs a crane, which costs far more than its ramp.
+pub fn ramp_or_crane() -> Board {
+  balcony = feature("Balcony", :should, 60, 6, needs: ["Ramp"])
+  features = [
+    feature("Hall", :must, 100, 10),
+    with_fallback(balcony, "Stand", 20, 4, needs: ["Crane"]),
+  ]
+  board_of(1_000, features, [groundwork("Ramp", 10), groundwork("Crane", 500)])
+}
+
+// The total is 500. Both of the lift's versions need the pit, and the seats are already cut.
+pub fn pit_and_duct() -> Board {
+  lift = feature("Lift", :should, 60, 6, needs: ["Pit", "Duct"])
+  seats = with_fallback(feature("Seats", :could, 50, 5, needs: ["Pit"]), "Benches", 30, 4)
+  features = [
+    feature("Hall", :must, 100, 10),
+    with_fallback(lift, "Hoist", 20, 5, needs: ["Pit"]),
+    Feature { ..seats, is_cut: true },
+  ]
+  board_of(200, features, [groundwork("Pit", 300), groundwork("Duct", 40)])
+}
+
 // Generated boards have few pieces of groundwork and small costs, so that sharing and ties are
 // common.
 pub type Small = Int where 0 <= it <= 60
