@@ -89,8 +89,7 @@ view PlanOffer(plan: Plan) {
 
   <Offer suggestion={plan.suggestion} label="{@verb}: {title(plan.approach)}">
     <h3>{title(plan.approach)}</h3>
-    if not @cut.switched.is_empty() { <p>"Switch {switches(@cut)}."</p> }
-    if not @cut.features.is_empty() { <p>"Cut {names(@cut)}."</p> }
+    <SwitchesAndCuts cut={@cut}/>
     if plan.approach is :least_loss | :less_loss {
       <p class="caveat">"This goes by value alone, so it may cut a should and keep a could."</p>
     } else if plan.approach == :only_musts and @spares_some {
@@ -101,6 +100,11 @@ view PlanOffer(plan: Plan) {
       <div><dt>"Leaves"</dt><dd>{session.outlook_after(@cut)}</dd></div>
     </dl>
   </Offer>
+}
+
+pub view SwitchesAndCuts(cut: Quote) {
+  if not cut.switched.is_empty() { <p>"Switch {switches(cut)}."</p> }
+  if not cut.features.is_empty() { <p>"Cut {names(cut)}."</p> }
 }
 
 view Offer(suggestion: Suggestion, label: Str, children: view()) {

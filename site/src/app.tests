@@ -85,9 +85,8 @@ test "each saving that's shown is the change in the total that's shown" {
   check_offers(tab)
 }
 
-test "what each switch or plan is shown to save or add is the change in the total that's shown" {
-  set_time_limit(120s)
-  seed = each(1, 3, 5)
+// That board, with fallbacks for its first five features.
+fn tangled_board_with_fallbacks(seed: Size) -> Board {
   var board = tangled_board(seed), dice = random.new(seed)
   for card in copy board.features[..5] {
     needs: List<Text> = ["w{dice.below(4)}"]
@@ -96,6 +95,12 @@ test "what each switch or plan is shown to save or add is the change in the tota
     )
   }
 
+  board
+}
+
+test "what each switch or plan is shown to save or add is the change in the total that's shown" {
+  set_time_limit(120s)
+  board = tangled_board_with_fallbacks(each(1, 3, 5))
   tab = open_board(board)
   tab.click("Fit the budget")
   check_offers(tab)
@@ -108,6 +113,23 @@ test "what each switch or plan is shown to save or add is the change in the tota
 
   expect total(tab) == plain_total(board, switching: ["f0", "f1", "f2", "f3", "f4"])
   check_offers(tab)
+}
+
+test "what going without a piece is shown to save or add is the change in the total that's shown" {
+  set_time_limit(120s)
+  tab = open_board(tangled_board_with_fallbacks(each(1, 3, 5)))
+  (before, musts) = (total(tab), cards_in(tab, "must"))
+  pieces = tab.texts(css(".groundwork tr:has(.way) .link"))
+  expect not pieces.is_empty()
+  for name in pieces {
+    row = ".groundwork tr:has([aria-label='Edit groundwork {name}'])"
+    shown = amount_in(tab.texts(css("{row} strong")))
+    adds = tab.texts(css("{row} footer p"))[0].starts_with("Adds")
+    tab.click("Go without {name}")
+    expect total(tab) - before == if adds { shown } else { -shown }
+    expect tab.texts(css("{row} .status")) == ["Not charged"] and cards_in(tab, "must") == musts
+    tab.click("Undo")
+  }
 }
 
 test "clicking and typing at random never breaks the page" {

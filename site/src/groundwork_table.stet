@@ -1,11 +1,16 @@
-// Each piece of groundwork, with the features that keep it in the total.
+// Each piece of groundwork, with the features that keep it in the total and a way to go without it.
 import fields
 import icons { Icon }
+import locale
 import extra/data_table
+import ./advice { SwitchesAndCuts }
 import ./costing { Groundwork, Id }
 import ./funding { Standing }
+import ./going_without { going_without }
 import ./groundwork_form { GroundworkForm }
 import ./session
+import ./spotlight
+import ./suggestions { Suggestion }
 
 data Row { id: Id, name: Text, cost: Int, users: Text, standing: Standing }
 Row is fields.Fields
@@ -38,10 +43,11 @@ pub view GroundworkTable() {
 
   live rows = session.board.groundwork.map(work => row_for(work))
   live columns = [
-    data_table.column("name", "Groundwork", width: 220),
+    data_table.column("name", "Groundwork", cell_class: "wrap"),
     data_table.column("cost", "Cost", width: 150, numeric: true),
     data_table.column("users", "Needed by", sortable: false),
-    data_table.column("standing", "Status", width: 160),
+    data_table.column("standing", "Status", width: 140),
+    data_table.column("without", "Going without it", cell_class: "wrap", has_data: false),
   ]
   live table = data_table.table(@rows, row => row.id, @columns, is_paged: false)
 
@@ -55,7 +61,7 @@ pub view GroundworkTable() {
         <h2>"Shared groundwork"</h2>
         <p>
           "Each piece counts once. It's funded only while a feature above the line needs it, and it "
-          "leaves the design total when the last feature that needs it is cut."
+          "leaves the design total when the last feature that needs it is cut or switched."
         </p>
       </div>
       <button on.click={@form = :adding}><Icon name={icons.plus}/>"Add groundwork"</button>
@@ -77,6 +83,7 @@ pub view GroundworkTable() {
           </button>
           "cost" => "{session.amount(row.cost)}"
           "users" => <span class="users">{row.users}</span>
+          "without" => <GoingWithout id={row.id}/>
           else => <span
             class="status"
             class.success={row.standing == :funded}
@@ -93,4 +100,42 @@ pub view GroundworkTable() {
       :editing(work) => <GroundworkForm key={work.id} original={work} on.close={@form = :closed}/>
     }
   </section>
+}
+
+view GoingWithout(id: Id) {
+  work = session.board.groundwork.first_where(it => it.id == id) else return
+
+  match going_without(session.board, work) {
+    :not_charged => {}
+    :needed_by_musts(musts) => <p class="held">
+      "No suggestion, since "
+      if musts.size == 1 { "a must needs it: " } else { "musts need it: " }
+      "{locale.list(musts.map(must => must.name))}."
+    </p>
+    :possible(suggestion) => <WayWithout name={work.name} suggestion={suggestion}/>
+  }
+}
+
+view WayWithout(name: Str, suggestion: Suggestion) {
+  live cut = suggestion.quote
+
+  <div
+    class="way"
+    on.pointerenter={spotlight.shine_on(@cut)}
+    on.pointerleave={spotlight.turn_off()}
+    on.focusin={spotlight.shine_on(@cut)}
+    on.focusout={spotlight.turn_off()}
+  >
+    <SwitchesAndCuts cut={@cut}/>
+    <footer>
+      <p>
+        if @cut.saving < 0 { "Adds " } else { "Saves " }
+        <strong class.adds={@cut.saving < 0}>{session.amount(@cut.saving.abs())}</strong>
+        " and loses {@cut.value_lost().with_noun("point", "points")}."
+      </p>
+      <button class="small" aria-label="Go without {name}" on.click={session.follow(suggestion)}>
+        "Go without"
+      </button>
+    </footer>
+  </div>
 }

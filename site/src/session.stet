@@ -165,7 +165,8 @@ fn report_saving(shown: Quote) {
     "Switched {name_or_count(shown.switched)} and cut {name_or_count(shown.features)}"
   }
 
-  toasts.show("{what}, which saved {amount(shown.saving)}.")
+  verb = if shown.saving < 0 { "added" } else { "saved" }
+  toasts.show("{what}, which {verb} {amount(shown.saving.abs())}.")
 }
 
 fn name_or_count(features: [Feature]) -> Text {
