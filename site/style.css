@@ -33,6 +33,13 @@ body { background: var(--paper); font-variant-numeric: tabular-nums }
 .form-dialog .fallback-fields { display: grid; gap: 0.75rem; padding-inline-start: 0.75rem; border-inline-start: 3px solid var(--border) }
 .form-dialog .alert { overflow-wrap: anywhere }
 .form-dialog .segmented > button { flex: 1 }
+.form-dialog .fields { display: grid; grid-template-columns: minmax(0, 1fr); gap: inherit }
+
+/* Only the fields scroll, so a form's notice and buttons stay in view. The padding is for focus rings. */
+@media screen {
+  .form-dialog:has(.fields), .form-dialog form:has(.fields) { display: flex; flex-direction: column; min-height: 0 }
+  .form-dialog .fields { min-height: 4rem; margin: -0.25rem -1rem; padding: 0.25rem 1rem; overflow-y: auto; scroll-padding-block: 2rem }
+}
 
 /* Notices stay clear of the trial cut's buttons. */
 .page:has(.tray) .toasts { --toasts-inset: auto 1rem 6rem auto }

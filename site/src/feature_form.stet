@@ -125,46 +125,48 @@ view FeatureForm(original: Feature, on.close) {
     on.close={on.close()}
   >
     <form on.submit={save()}>
-      <TextField
-        label="Name"
-        text={edit @entries.full.name}
-        problem={if @was_sent { @name_error } else { none }}
-        autofocus
-      />
-      <TextField
-        label="Own cost, without groundwork"
-        text={edit @entries.full.cost}
-        problem={if @was_sent { cost_problem(@entries.full.cost) } else { none }}
-      />
-      <ValueField label="Value to the client" points={edit @entries.full.value}/>
-      <ColumnPicker column={edit @entries.column}/>
-      <NeedsPicker
-        id="needs"
-        label="Groundwork that it needs"
-        add_label="New groundwork"
-        needs={edit @entries.full.needs}
-        on.add={@adding_groundwork_to = :full}
-      />
-      <PartField
-        part={edit @entries.part}
-        is_groundwork={false}
-        taken={@others.filter_map(feature => feature.part)}
-      />
-      <label>
-        <input
-          type="checkbox"
-          checked={@entries.has_fallback}
-          on.change={set_has_fallback(checked)}
+      <div class="fields">
+        <TextField
+          label="Name"
+          text={edit @entries.full.name}
+          problem={if @was_sent { @name_error } else { none }}
+          autofocus
         />
-        "It has a fallback"
-      </label>
-      if @entries.has_fallback {
-        <FallbackFields
-          version={edit @entries.fallback}
-          was_sent={@was_sent}
-          on.add={@adding_groundwork_to = :fallback}
+        <TextField
+          label="Own cost, without groundwork"
+          text={edit @entries.full.cost}
+          problem={if @was_sent { cost_problem(@entries.full.cost) } else { none }}
         />
-      }
+        <ValueField label="Value to the client" points={edit @entries.full.value}/>
+        <ColumnPicker column={edit @entries.column}/>
+        <NeedsPicker
+          id="needs"
+          label="Groundwork that it needs"
+          add_label="New groundwork"
+          needs={edit @entries.full.needs}
+          on.add={@adding_groundwork_to = :full}
+        />
+        <PartField
+          part={edit @entries.part}
+          is_groundwork={false}
+          taken={@others.filter_map(feature => feature.part)}
+        />
+        <label>
+          <input
+            type="checkbox"
+            checked={@entries.has_fallback}
+            on.change={set_has_fallback(checked)}
+          />
+          "It has a fallback"
+        </label>
+        if @entries.has_fallback {
+          <FallbackFields
+            version={edit @entries.fallback}
+            was_sent={@was_sent}
+            on.add={@adding_groundwork_to = :fallback}
+          />
+        }
+      </div>
       <FormNotice refusal={@refusal} is_stale={@newest is some(feature) and feature != original}/>
       <footer>
         if @newest is some(feature) {

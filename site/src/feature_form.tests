@@ -1,4 +1,4 @@
-import test_tabs { BrowserTab, css, open_tab, role }
+import test_tabs { BoundingBox, BrowserTab, css, open_tab, role }
 import ./driving { cards_in, on_card, open_board, shown_total }
 import ./samples { pit_or_beam, small_hall }
 
@@ -159,7 +159,7 @@ test "the browser asks before leaving only while a form has something typed in i
   expect tab.browser_messages() == ["Leave site?"]
 }
 
-const full_slider = "form > label input[type=range]"
+const full_slider = ".fields > label input[type=range]"
 const fallback_slider = ".fallback-fields input[type=range]"
 
 test "a feature is given a fallback, with groundwork of its own, and starts in full" {
@@ -245,4 +245,47 @@ test "a fallback that another tab has removed isn't brought back by editing it" 
   expect first.has_text(css("form .alert"), "The fallback has been removed")
   for step in ["It has a fallback", "Save feature"] { first.click(step) }
   expect on_card(second, "Lift", ".own-cost") == ["£65"]
+}
+
+fn lies_within(inner: BoundingBox, outer: BoundingBox) -> Bool {
+  inner.x >= outer.x
+    and inner.y >= outer.y
+    and inner.x + inner.width <= outer.x + outer.width
+    and inner.y + inner.height <= outer.y + outer.height
+}
+
+fn is_in_view(tab: BrowserTab, target: Str, width: Int, height: Int) -> Bool {
+  window = BoundingBox { x: 0.0, y: 0.0, width: F64(width), height: F64(height) }
+  box = tab.bounding_box(target)
+  lies_within(box, window) and lies_within(box, tab.bounding_box(role(:dialog)))
+}
+
+test "a tall form's buttons stay in view, and each of its fields scrolls clear of them" {
+  (width, height) = each((1440, 900), (390, 800), (844, 390))
+  tab = open_tab("/")
+  tab.resize(width, height)
+  tab.click("Edit Pipe organ")
+  controls = css(".fields :is(input, select, button)")
+  var was_clear = List.filled(tab.count(controls), false)
+  for step in 0..12 {
+    expect ["Save feature", "Cancel"].all(button => is_in_view(tab, button, width, height))
+    (pane, buttons) = (tab.bounding_box(css(".fields")), tab.bounding_box(css("form footer")))
+    for at, box in tab.bounding_boxes(controls) {
+      if lies_within(box, pane) and not box.overlaps(buttons) { was_clear[at] = true }
+    }
+
+    expect step > 0 or was_clear.has(false)
+    tab.scroll_by(css(".fields"), 0.0, 100.0)
+  }
+
+  expect not was_clear.has(false)
+}
+
+test "a tall form's notice is in view beside its buttons" {
+  first = open_tab("/")
+  second = open_tab("/")
+  first.resize(390, 800)
+  first.click("Edit Pipe organ")
+  second.click("Switch Pipe organ")
+  expect [css("form .alert"), "Save feature"].all(target => is_in_view(first, target, 390, 800))
 }
