@@ -30,6 +30,16 @@ pub spec fn Quote.is_the_cut_of(self, board: Board, ids: [Id]) -> Bool {
     and @total_after(board) == board.exact_total_without(@features.map(it => it.id))
 }
 
+// `freed` has each piece that the design needs now, and wouldn't need afterward.
+pub spec fn Quote.lists_all_it_frees(self, board: Board) -> Bool {
+  every work in board.groundwork {
+    if (any card in board.features { card.relies_on(work.id) })
+        and every card in @outcome(board) { not card.relies_on(work.id) } {
+      @freed.has(work)
+    }
+  }
+}
+
 pub spec fn Quote.parts_total(self) -> Int {
   @features.sum(it => it.cost_in_use()) + @freed.sum(it => it.cost)
 }
@@ -51,6 +61,9 @@ pub fn quote(board: Board, ids: [Id], switches: [Id] = []) -> Quote {
   claim every work in result.freed {
     every feature in result.outcome(board) { feature.is_cut or not feature.uses(work.id) }
   }
+
+  // Nor is any groundwork that goes left out.
+  claim result.lists_all_it_frees(board)
 
   (before, after) = (board.kept(), board.after(ids, switches).filter(feature => not feature.is_cut))
   cut = before.filter(feature => ids.has(feature.id))
@@ -117,6 +130,11 @@ pub fn accept(edit board: Board, shown: Quote) -> Bool {
   claim result == (quote(old board, shown.ids(), switches: shown.switched_ids()) == shown)
   claim if result { (old board).total() - board.total() == shown.saving }
   claim if result { identical(board.features, shown.outcome(old board)) }
+  claim if result {
+    every work in shown.freed {
+      every card in board.features { not card.relies_on(work.id) }
+    }
+  }
 
   claim if not result { identical(board, old board) }
   claim every feature in (old board).kept() {

@@ -40,6 +40,7 @@ pub fn suggest(board: Board, ids: [Id], switches: [Id] = []) -> Suggestion {
     == exact_design_cost(result.quote.outcome(board), board.groundwork)
   claim result.quote.value_lost()
     == exact_points(board.features) - exact_points(result.quote.outcome(board))
+  claim result.quote.lists_all_it_frees(board)
   claim if switches.is_empty() {
     result.quote.switched.is_empty()
       and result.quote.total_after(board)
@@ -94,6 +95,13 @@ pub fn follow(edit board: Board, suggestion: Suggestion) -> Bool {
   // It cuts and switches the cards that it names, and no others.
   claim if result {
     identical(board.features, suggestion.quote.outcome(old board))
+  }
+
+  // The groundwork that it frees is no longer charged, whatever the board has become since.
+  claim if result {
+    every work in suggestion.quote.freed {
+      every card in board.features { not card.relies_on(work.id) }
+    }
   }
 
   // It restores no card, and switches none back.
