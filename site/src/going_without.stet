@@ -1,7 +1,7 @@
 // How the design could go without one piece of groundwork.
 import ./board { Board }
 import ./costing { Feature, Groundwork, Id, exact_points, ids_of }
-import ./suggestions { Suggestion, is_negotiable, suggest }
+import ./suggestions { Suggestion, suggest }
 
 // No suggestion touches a must, and the piece would still be charged if only the other cards went.
 // So a piece that a must needs has no suggestion.
@@ -60,30 +60,13 @@ fn way_without(board: Board, work: Groundwork) -> Suggestion {
   claim every card in result.quote.outcome(board) { not card.relies_on(work.id) }
 
   // A card is cut if switching it wouldn't help, and a cut card isn't switched as well.
-  // cut.
   cuts = ids_where(board, card => card.relies_on(work.id) and card.treated(:switch).uses(work.id))
   switches = ids_where(board, card => card.relies_on(work.id))
-  found = suggest(board, cuts, switches: switches)
-  prove every card in board.features {
-    identical(
-      if is_negotiable(card) { card.after(cuts, switches) } else { card },
-      card_without(card, work),
-    )
-  }
-
-  proof map_same(
-    board.features,
-    it => if is_negotiable(it) { it.after(cuts, switches) } else { it },
-    it => card_without(it, work),
-  )
-  found
+  suggest(board, cuts, switches: switches)
 }
 
 fn ids_where(board: Board, is_chosen: pure fn(Feature) -> Bool) -> List<Id> {
   claim every card in board.features { result.has(card.id) == is_chosen(card) }
 
-  cards = board.features.filter(is_chosen)
-  proof board.ids_are_unique()
-  prove every card in board.features { ids_of(cards).has(card.id) == cards.has(card) }
-  ids_of(cards)
+  ids_of(board.features.filter(is_chosen))
 }
