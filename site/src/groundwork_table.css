@@ -4,7 +4,7 @@ h2 { margin: 0; color: var(--earth); font: 700 1.375rem/1.2 var(--font-heading) 
 header p { max-width: 36rem; margin: 0; color: var(--muted-foreground); font-size: 0.8125rem }
 
 .ledger { margin: 0; padding-inline: 1rem; border: 1px solid var(--border); border-radius: var(--radius); background: var(--background) }
-.users { white-space: normal }
+.users, .link { white-space: normal; overflow-wrap: anywhere; text-align: start }
 
 .way, .held { font-size: 0.8125rem; white-space: normal; overflow-wrap: anywhere }
 .held { margin: 0; color: var(--muted-foreground) }

@@ -1,7 +1,10 @@
 import test_tabs { BrowserTab, css, open_tab, role }
 import ./driving { cards_in, on_card, open_board, shown_total }
 import ./example { example_board }
-import ./samples { pit_and_duct, pit_or_beam, ramp_or_crane, saved_text, small_hall, with_fallback }
+import ./samples {
+  board_of, feature, groundwork, pit_and_duct, pit_or_beam, ramp_or_crane, saved_text, small_hall,
+  with_fallback,
+}
 
 with test_tabs
 
@@ -242,4 +245,11 @@ test "a suggestion fits a phone, upright or on its side, and has its card's whol
   for box in tab.bounding_boxes(css(".way")) {
     expect box.width >= least and box.x + box.width <= F64(width)
   }
+}
+
+test "a long name wraps in its column, and isn't cut off" {
+  name = "W".repeat(80)
+  tab = open_board(board_of(5, [feature(name, :could, 5, 3, needs: [name])], [groundwork(name, 7)]))
+  tab.resize(each(360, 900), 800)
+  expect not tab.overflows_horizontally(css(".ledger, .ledger tbody tr > *, .ledger .link, .way"))
 }
