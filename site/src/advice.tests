@@ -2,6 +2,7 @@ import test_tabs { BrowserTab, css, open_tab }
 import ./costing { Feature }
 import ./example { example_board }
 import ./driving { cards_in, on_card, open_board, type_budget, shown_total }
+import ./money { Money }
 import ./samples {
   board_of, feature, groundwork, large_board, patterned_board_with_fallbacks, pit_or_beam,
   saved_text, small_hall, with_fallback,
@@ -200,4 +201,56 @@ test "on 100 features, half with fallbacks, the plan that's shown leaves what it
   tab.click("Follow this plan: Lose less value")
   expect leaves.ends_with(" to spare") and tab.texts(css(".summary h2")) == [leaves]
   expect tab.is_visible("523 of 550")
+}
+
+const first_plan = "Follow this plan: Lose the least value"
+const other_budget = "That plan was for another budget, so nothing was cut or switched. ×"
+
+fn open_plans(width: Int = 1280, height: Int = 800) -> BrowserTab {
+  tab = open_tab("/")
+  tab.resize(width, height)
+  tab.click("Fit the budget")
+  tab
+}
+
+fn expect_refused(tab: BrowserTab, budget: Str) {
+  expect tab.texts(css(".running-total")) == ["£20,400,000 of {budget}"]
+  expect cards_in(tab, "cut") == ["Plaza fountain"]
+  expect tab.texts(css(".toast")) == [other_budget]
+}
+
+test "a click on a plan enters a typed budget and is refused, and the new plan can be followed" {
+  tab = open_plans(width: 1024, height: 768)
+  tab.type("Budget", "15m")
+  tab.click(first_plan)
+  expect_refused(tab, "£15,000,000")
+  expect tab.texts(css(".offer :is(.real dd, footer span)"))[..2]
+    == ["£5,770,000", "Loses 22 points"]
+  tab.click(first_plan)
+  expect shown_total(tab) == "£14,630,000"
+}
+
+test "either plan is refused after a budget is typed, by a mouse or a finger" {
+  (width, typed, budget, button) = each(
+    (1440, "17.1m", "£17,100,000", first_plan),
+    (1440, "18m", "£18,000,000", "Cut these: Cut at the line"),
+    (390, "17.5m", "£17,500,000", first_plan),
+  )
+  tab = open_plans(width: width, height: if width == 390 { 800 } else { 900 })
+  tab.type("Budget", typed)
+  if width == 390 { tab.tap(button) } else { tab.click(button) }
+  expect_refused(tab, budget)
+}
+
+fn store_budget(tab: BrowserTab, budget: Money, is_heard: Bool) {
+  var newer = example_board()
+  newer.budget = budget
+  tab.store(:local, "board", saved_text(newer), is_heard: is_heard)
+}
+
+test "a plan is refused if another tab has changed the budget unheard" {
+  tab = open_plans()
+  store_budget(tab, 25_000_000, false)
+  if each(true, false) { tab.click(first_plan) } else { tab.press_in(first_plan, "enter") }
+  expect_refused(tab, "£25,000,000")
 }
