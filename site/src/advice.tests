@@ -254,3 +254,61 @@ test "a plan is refused if another tab has changed the budget unheard" {
   if each(true, false) { tab.click(first_plan) } else { tab.press_in(first_plan, "enter") }
   expect_refused(tab, "£25,000,000")
 }
+
+// The ways that a budget can change after a person has read a button, and before it acts.
+type Race = typed_then_click | typed_then_tap | unheard | heard_under_mouse | heard_under_space
+
+fn press_in_race(tab: BrowserTab, button: Str, race: Race, budget: Money) {
+  match race {
+    :typed_then_click => {
+      tab.type("Budget", "{budget}")
+      tab.click(button)
+    }
+    :typed_then_tap => {
+      tab.type("Budget", "{budget}")
+      tab.tap(button)
+    }
+    :unheard => {
+      store_budget(tab, budget, false)
+      tab.click(button)
+    }
+    :heard_under_mouse => {
+      tab.hover(button)
+      tab.pointer_down()
+      store_budget(tab, budget, true)
+      tab.pointer_up()
+    }
+    :heard_under_space => {
+      tab.focus(button)
+      tab.key_down("space")
+      store_budget(tab, budget, true)
+      tab.key_up("space")
+    }
+  }
+}
+
+// The budgets leave the first plan the same, change it, and leave no plan at all.
+test "however and whenever the budget changes, a plan that was shown before it changes no card" {
+  set_time_limit(120s)
+  (race, budget) = (each(Race.all), Money(each(16_750_000, 15_000_000, 25_000_000)))
+  tab = open_plans(width: 1024, height: 768)
+  press_in_race(tab, first_plan, race, budget)
+  expect tab.texts(css(".running-total")) == ["£20,400,000 of £{budget.with_commas()}"]
+  expect cards_in(tab, "cut") == ["Plaza fountain"]
+
+  // Another tab's change may take the button from under a press, which then ends on nothing.
+  if race is :typed_then_click | :typed_then_tap | :unheard or budget == 16_750_000 {
+    expect tab.texts(css(".toast")) == [other_budget]
+  }
+}
+
+test "a new budget doesn't stop a button whose saving doesn't depend on it" {
+  set_time_limit(120s)
+  (button, total) = each(
+    ("Cut Pipe organ", "£18,500,000"),
+    ("Cut Stage lift and Extra seating together", "£18,400,000"),
+  )
+  tab = open_tab("/")
+  press_in_race(tab, button, each(Race.all), 15_000_000)
+  expect tab.texts(css(".running-total")) == ["{total} of £15,000,000"]
+}
