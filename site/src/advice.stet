@@ -1,4 +1,5 @@
 // The panel of suggestions: groups that are worth cutting together, and plans that fit the budget.
+import browser
 import locale
 import widgets/tabs
 import ./groups { Group, find_groups }
@@ -120,16 +121,48 @@ view Offer(suggestion: Suggestion, label: Str, children: view()) {
     children()
     <footer>
       <span>"Loses {@cut.value_lost().with_noun("point", "points")}"</span>
-      <button class="small" aria-label={label} on.click={session.follow(suggestion)}>
+      <FollowButton suggestion={suggestion} class="small" aria-label={label}>
         match (@cut.features.size, @cut.switched.size) {
           (1, 0) => "Cut it"
           (2, 0) => "Cut both"
           (count, 0) => "Cut all {count}"
           else => "Follow this plan"
         }
-      </button>
+      </FollowButton>
     </footer>
   </article>
+}
+
+// Follows the suggestion that was shown as the press began, though another may be in its place now.
+view FollowButton(suggestion: Suggestion, children: view(), ...button) {
+  var pressed: Suggestion? = none
+
+  // Leaving the Budget field enters what's typed there, which can move this button or remove it. So
+  // the button takes the focus at the click, and not as the press begins.
+  <button
+    on.mousedown.prevent={@pressed = suggestion}
+    on.keydown={
+      if not event.repeat {
+        @pressed = if event.key == " " { suggestion } else { none }
+      }
+    }
+    on.click={
+      shown = @pressed.take() else suggestion
+      event_of(event.handle)?.target_element?.as<HTMLElement>()?.focus()
+      follow_after_budget(shown)
+    }
+    ...
+  >
+    children()
+  </button>
+}
+
+// The Budget field hears that it has been left only once the click's handler is over.
+action follow_after_budget(shown: Suggestion) {
+  queue if running
+
+  await next_draw()
+  session.follow(shown)
 }
 
 fn names(cut: Quote) -> Text { locale.list(cut.features.map(feature => feature.name)) }

@@ -81,6 +81,9 @@ pub fn plans(board: Board, width: Size = usual_width) -> List<Plan> {
     if plan.approach == :least_loss { no_mix_loses_less(board, plan.suggestion.quote.value_lost()) }
   }
 
+  // So `follow` refuses every plan once the budget has changed.
+  claim every plan in result { plan.suggestion.budget == board.budget }
+
   // The line's plan only cuts.
   claim every plan in result {
     plan.approach != :at_the_line or plan.suggestion.quote.switched.is_empty()
@@ -89,7 +92,7 @@ pub fn plans(board: Board, width: Size = usual_width) -> List<Plan> {
   if board.total() <= max(board.budget, musts_total(board)) { return [] }
 
   if musts_total(board) > board.budget {
-    return [Plan { approach: :only_musts, suggestion: only_musts(board) }]
+    return [Plan { approach: :only_musts, suggestion: only_musts(board).only_for(board.budget) }]
   }
 
   var best = best_found(board, width)
@@ -98,8 +101,8 @@ pub fn plans(board: Board, width: Size = usual_width) -> List<Plan> {
     best.draft = better_of(best.draft, from_cuts_alone(board, width))
   }
 
-  suggestion = suggestion_of(board, best.draft)
-  line_plan = Plan { approach: :at_the_line, suggestion: at_the_line(board) }
+  suggestion = suggestion_of(board, best.draft).only_for(board.budget)
+  line_plan = Plan { approach: :at_the_line, suggestion: at_the_line(board).only_for(board.budget) }
   if suggestion == line_plan.suggestion { return [line_plan] }
 
   is_least = suggestion.quote.value_lost() == best.least_loss

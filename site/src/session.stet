@@ -146,6 +146,8 @@ pub fn switch(shown: SwitchQuote) {
 pub fn follow(suggestion: Suggestion) {
   if try_to_follow(suggestion) {
     report_saving(suggestion.quote)
+  } else if not suggestion.suits(@board.budget) {
+    toasts.show("That plan was for another budget, so nothing was cut or switched.", kind: :warning)
   } else {
     what = if suggestion.quote.switched.is_empty() { "cut" } else { "cut or switched" }
     toasts.show("The board has just changed, so nothing was {what}.", kind: :warning)

@@ -2,9 +2,11 @@
 // So the searches that propose them needn't be trusted with that rule.
 import ./board { Board }
 import ./costing { Feature, Id, exact_design_cost, exact_points, ids_of }
+import ./money { Money }
 import ./savings { Quote, accept, quote }
 
-pub type Suggestion { pub readonly quote: Quote }
+// A plan has the `budget` that it was made for. Any other suggestion holds whatever the budget.
+pub type Suggestion { pub readonly quote: Quote, pub readonly budget: Money? = none }
   claim every feature in @quote.features { feature.priority != :must }
   claim every feature in @quote.switched { feature.priority != :must }
 
@@ -17,6 +19,10 @@ pub fn as_suggestion(shown: Quote) -> Suggestion? {
   if (shown.features + shown.switched).any(feature => feature.priority == :must) { return none }
   Suggestion { quote: shown }
 }
+
+pub fn Suggestion.only_for(self, budget: Money) -> Suggestion { Suggestion { ..self, budget } }
+
+pub fn Suggestion.suits(self, budget: Money) -> Bool { @budget is none or @budget == budget }
 
 pub fn is_negotiable(feature: Feature) -> Bool { not feature.is_cut and feature.priority != :must }
 
@@ -92,6 +98,9 @@ pub fn follow(edit board: Board, suggestion: Suggestion) -> Bool {
 
   claim if not result { identical(board, old board) }
 
+  // No card goes for the sake of a budget that the board no longer has.
+  claim if suggestion.budget is some(budget) and budget != old board.budget { not result }
+
   // It cuts and switches the cards that it names, and no others.
   claim if result {
     identical(board.features, suggestion.quote.outcome(old board))
@@ -110,5 +119,5 @@ pub fn follow(edit board: Board, suggestion: Suggestion) -> Bool {
       and (board.features[at].is_switched or not was.is_switched)
   }
 
-  accept(edit board, suggestion.quote)
+  suggestion.suits(board.budget) and accept(edit board, suggestion.quote)
 }
