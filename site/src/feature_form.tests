@@ -289,3 +289,58 @@ test "a tall form's notice is in view beside its buttons" {
   second.click("Switch Pipe organ")
   expect [css("form .alert"), "Save feature"].all(target => is_in_view(first, target, 390, 800))
 }
+
+const pick_or_clear = "Pick the groundwork from the list, or clear this text."
+
+test "groundwork that's typed and not picked keeps the form open, until it's picked" {
+  tab = open_tab("/")
+  tab.click("Add feature")
+  tab.type("Name", "Orchestra lift")
+  tab.type("Own cost, without groundwork", "100k")
+  tab.type(css("#needs"), "Understage pit")
+  tab.press("tab")
+  tab.click("Save feature")
+  expect tab.texts(css(".field small")) == [pick_or_clear] and shown_total(tab) == "£20,400,000"
+  expect ["Name", "Own cost, without groundwork", css("#needs")].map(field => tab.value(field))
+    == ["Orchestra lift", "100k", "Understage pit"]
+
+  tab.click(css("#needs"))
+  tab.click(role(:option, "Understage pit · £1,400,000"))
+  tab.click("Save feature")
+  expect shown_total(tab) == "£20,500,000"
+  for name in ["Stage lift", "Extra seating"] { tab.click("Try cutting {name}") }
+  expect tab.texts(css(".tray strong")) == ["£600,000"]
+}
+
+// The message is within the fields' pane, next to this field, and clear of its list.
+fn expect_message_beside(tab: BrowserTab, field: Str) {
+  message = css(".field:has({field}) small")
+  expect tab.texts(css(".field small")) == [pick_or_clear] and tab.is_focused(css(field))
+  for target in [message, css(field)] {
+    expect lies_within(tab.bounding_box(target), tab.bounding_box(css(".fields")))
+  }
+
+  // This fails if anything covers it.
+  tab.point_at(message, 20.0, 8.0)
+}
+
+test "groundwork that isn't on the board is refused in view, unless its fallback is turned off" {
+  (width, height) = each((1440, 900), (390, 800), (844, 390))
+  tab = open_tab("/")
+  tab.resize(width, height)
+  tab.click("Edit Pipe organ")
+  tab.type(css("#needs"), "Crane")
+  tab.press("enter")
+  expect_message_beside(tab, "#needs")
+
+  tab.type(css("#needs"), "")
+  tab.type(css("#fallback-needs"), "Crane")
+  tab.press("tab")
+  tab.scroll_by(css(".fields"), 0.0, -2_000.0)
+  tab.click("Save feature")
+  expect_message_beside(tab, "#fallback-needs")
+
+  for step in ["It has a fallback", "Save feature"] { tab.click(step) }
+  expect tab.count(role(:dialog)) == 0 and on_card(tab, "Pipe organ", ".version").is_empty()
+  expect on_card(tab, "Pipe organ", ".need") == ["Choir gallery £600,000"]
+}
