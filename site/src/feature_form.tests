@@ -344,3 +344,40 @@ test "groundwork that isn't on the board is refused in view, unless its fallback
   expect tab.count(role(:dialog)) == 0 and on_card(tab, "Pipe organ", ".version").is_empty()
   expect on_card(tab, "Pipe organ", ".need") == ["Choir gallery £600,000"]
 }
+
+const text_fields = "dialog input:not([type=range], [type=checkbox], [type=hidden])"
+
+// Tabs from the form's first text field to a later one.
+fn go_to_field(tab: BrowserTab, place: Int) {
+  for _ in 0..place {
+    tab.press("tab")
+    while tab.count(css("{text_fields}:focus")) == 0 { tab.press("tab") }
+  }
+}
+
+// It finds the fields on the page, so it covers any that are added later.
+test "whatever field is typed in, a form saves it, or else stays open and says why" {
+  set_time_limit(120s)
+  (opener, saver) = each(("Edit Lift", "Save feature"), ("Edit groundwork Pit", "Save groundwork"))
+  tab = open_board(pit_or_beam())
+  tab.click(opener)
+  field = css("{text_fields}:focus")
+  for place in 0..tab.count(css(text_fields)) {
+    go_to_field(tab, place)
+    typed = if place == 0 { tab.value(field) + "7" } else { "7" }
+    tab.type(field, typed)
+    tab.press("tab")
+    tab.click(saver)
+    if tab.count(role(:dialog)) > 0 {
+      expect tab.value(field) == typed and tab.texts(css("dialog [role=alert]")).size == 1
+    } else {
+      tab.click(if place == 0 { "{opener}7" } else { opener })
+      go_to_field(tab, place)
+      expect tab.value(field).ends_with(typed)
+    }
+
+    tab.click("Cancel")
+    tab.press("ctrl+z")
+    tab.click(opener)
+  }
+}
