@@ -1,4 +1,5 @@
 // The form that adds or changes a feature.
+import browser
 import icons { Icon }
 import page
 import text_search
@@ -28,7 +29,18 @@ pub view FeatureEditor() {
 }
 
 // What's typed for one version of a feature.
-data Version { name: Text = "", cost: Text = "", value: Value, needs: List<Id> = [] }
+data Version {
+  name: Text = "",
+  cost: Text = "",
+  value: Value,
+  needs: List<Id> = [],
+  has_unpicked_text: Bool = false,
+}
+
+// This is none while the groundwork field has text that saving would drop.
+fn Version.picked_needs(self) -> List<Id>? {
+  if @has_unpicked_text { none } else { @needs }
+}
 
 data Entries { full: Version, column: Column, part: Part?, has_fallback: Bool, fallback: Version }
 
@@ -61,7 +73,7 @@ fn Entries.applied_to(self, original: Feature) -> Feature? {
     name: try Name.of(unicode.trim(@full.name)),
     cost: try parse_money(@full.cost),
     value: @full.value,
-    needs: @full.needs,
+    needs: try @full.picked_needs(),
     part: @part,
     fallback: if @has_fallback { try @fallback.as_fallback() } else { none },
   }
@@ -72,7 +84,7 @@ fn Version.as_fallback(self) -> Fallback? {
     name: try Name.of(unicode.trim(@name)),
     cost: try parse_money(@cost),
     value: @value,
-    needs: @needs,
+    needs: try @picked_needs(),
   }
 }
 
@@ -101,9 +113,10 @@ view FeatureForm(original: Feature, on.close) {
     on.close()
   }
 
-  // A new fallback starts at a value that can be saved.
+  // A new fallback starts at a value that can be saved, and its groundwork field starts empty.
   fn set_has_fallback(has_fallback: Bool) {
     @entries.has_fallback = has_fallback
+    @entries.fallback.has_unpicked_text = false
     if original.fallback is none { @entries.fallback.value = @entries.full.value }
   }
 
@@ -143,7 +156,8 @@ view FeatureForm(original: Feature, on.close) {
           id="needs"
           label="Groundwork that it needs"
           add_label="New groundwork"
-          needs={edit @entries.full.needs}
+          version={edit @entries.full}
+          was_sent={@was_sent}
           on.add={@adding_groundwork_to = :full}
         />
         <PartField
@@ -188,8 +202,13 @@ view FeatureForm(original: Feature, on.close) {
 }
 
 // With a fallback, the form is taller than many windows, so what's wrong may be out of sight.
-fn show_problem() {
+action show_problem() {
+  restart if running
+
   Window.focus_match("dialog :is([aria-invalid=true], .alert.danger)", 0)
+  await next_draw()
+  document.query_selector("dialog .field:has([aria-invalid=true])")
+    ?.scroll_into_view(block: :nearest)
 }
 
 view FallbackFields(edit version: Version, was_sent: Bool, on.add) {
@@ -209,7 +228,8 @@ view FallbackFields(edit version: Version, was_sent: Bool, on.add) {
       id="fallback-needs"
       label="Groundwork that the fallback needs"
       add_label="New groundwork for the fallback"
-      needs={edit @version.needs}
+      version={edit @version}
+      was_sent={was_sent}
       on.add={on.add()}
     />
   </div>
@@ -232,22 +252,39 @@ view ColumnPicker(edit column: Column) {
   </div>
 }
 
-view NeedsPicker(id: Literal, label: Str, add_label: Str, edit needs: List<Id>, on.add) {
+view NeedsPicker(
+  id: Literal,
+  label: Str,
+  add_label: Str,
+  edit version: Version,
+  was_sent: Bool,
+  on.add,
+) {
   var search = ""
 
-  live chosen = session.board.groundwork.filter(work => @needs.has(work.id))
+  live chosen = session.board.groundwork.filter(work => @version.needs.has(work.id))
   live matches = session.board.groundwork.filter(work => text_search.contains(work.name, @search))
+  live is_refused = was_sent and @version.has_unpicked_text
 
   <div class="field">
     <label for={id}>{label}</label>
+
+    // This is above the field, since the list would cover it below.
+    if @is_refused {
+      <small class="danger" role="alert">"Pick a piece from the list, or clear the text."</small>
+    }
     <combobox.MultiSelect
       id={id}
       placeholder="Search…"
       aria-label={label}
+      aria-invalid={@is_refused}
       chosen={options_for(@chosen)}
       options={options_for(@matches)}
-      on.search={@search = value}
-      on.change={@needs = value.map(option => option.value)}
+      on.search={
+        @search = value
+        @version.has_unpicked_text = not unicode.trim(value).is_empty()
+      }
+      on.change={@version.needs = value.map(option => option.value)}
     />
     <button type="button" class="ghost small add-more" on.click={on.add()}>
       <Icon name={icons.plus}/>{add_label}

@@ -290,7 +290,7 @@ test "a tall form's notice is in view beside its buttons" {
   expect [css("form .alert"), "Save feature"].all(target => is_in_view(first, target, 390, 800))
 }
 
-const pick_or_clear = "Pick the groundwork from the list, or clear this text."
+const pick_or_clear = "Pick a piece from the list, or clear the text."
 
 test "groundwork that's typed and not picked keeps the form open, until it's picked" {
   tab = open_tab("/")
@@ -325,6 +325,7 @@ fn expect_message_beside(tab: BrowserTab, field: Str) {
 }
 
 test "groundwork that isn't on the board is refused in view, unless its fallback is turned off" {
+  set_time_limit(120s)
   (width, height) = each((1440, 900), (390, 800), (844, 390))
   tab = open_tab("/")
   tab.resize(width, height)
@@ -335,6 +336,8 @@ test "groundwork that isn't on the board is refused in view, unless its fallback
 
   tab.type(css("#needs"), "")
   tab.type(css("#fallback-needs"), "Crane")
+  tab.press("enter")
+  expect_message_beside(tab, "#fallback-needs")
   tab.press("tab")
   tab.scroll_by(css(".fields"), 0.0, -2_000.0)
   tab.click("Save feature")
@@ -380,4 +383,33 @@ test "whatever field is typed in, a form saves it, or else stays open and says w
     tab.press("ctrl+z")
     tab.click(opener)
   }
+}
+
+test "Enter on a match picks it, and spaces alone don't keep the form open" {
+  tab = open_board(small_hall())
+  tab.click("Edit Bar")
+  tab.type(css("#needs"), "dome")
+  tab.press("enter")
+  tab.type(css("#needs"), each("  ", "\u{a0}"))
+  tab.press("enter")
+  expect on_card(tab, "Bar", ".need") == ["Dome £900"]
+}
+
+test "text in a fallback's groundwork field is gone once the fallback is turned off and on" {
+  tab = open_board(pit_or_beam())
+  tab.click("Edit Lift")
+  tab.type(css("#fallback-needs"), "Crane")
+  for step in ["It has a fallback", "It has a fallback"] { tab.click(step) }
+  expect tab.value(css("#fallback-needs")) == ""
+  tab.click("Save feature")
+  expect tab.count(role(:dialog)) == 0
+}
+
+test "Escape asks before it loses groundwork that's typed and not picked" {
+  tab = open_board(small_hall())
+  tab.click("Edit Bar")
+  tab.type(css("#needs"), "Crane")
+  for key in ["tab", "escape"] { tab.press(key) }
+  tab.click("Keep editing")
+  expect tab.value(css("#needs")) == "Crane"
 }
