@@ -4,13 +4,13 @@
 A page test waits for the page after each step, so only a script can do this. It drives Chromium by
 its debugging protocol, whose presses queue up behind a busy page just as a person's do.
 """
-import functools, http.server, json, os, shutil, subprocess, sys, tempfile, threading, time
+import functools, http.server, json, os, shutil, signal, subprocess, sys, tempfile, threading, time
 
 
 class Tab:
-    def __init__(self, chromium, profile):
-        # Root can't have Chromium's own sandbox. It loads nothing but this project's page.
-        flags = ["--no-sandbox"] if os.geteuid() == 0 else []
+    def __init__(self, chromium, profile, address):
+        # Chromium keeps its sandbox unless it's turned off for Stet's own page tests.
+        flags = ["--no-sandbox"] if os.environ.get("STET_NO_BROWSER_SANDBOX") == "1" else []
 
         # Chromium reads commands from descriptor 3, and answers on 4.
         self.process = subprocess.Popen(
@@ -18,8 +18,7 @@ class Tab:
              *flags, "--remote-debugging-pipe", f"--user-data-dir={profile}"],
             stdin=subprocess.PIPE, stdout=subprocess.PIPE, bufsize=0)
         self.sent, self.unanswered, self.unread, self.session = 0, set(), b"", {}
-        target = self.call("Target.createTarget", url="about:blank")
-        self.session = self.call("Target.attachToTarget", flatten=True, **target)
+        self.address, self.target = address, None
 
     def send(self, method, **params):
         self.sent += 1
@@ -56,6 +55,12 @@ class Tab:
             self.run("new Promise(requestAnimationFrame)")
 
     def open(self, board=None, size=(1440, 900)):
+        """Starts again in a new tab, on this board or else on the example."""
+        self.session = {}
+        if self.target:
+            self.call("Target.closeTarget", **self.target)
+        self.target = self.call("Target.createTarget", url="about:blank")
+        self.session = self.call("Target.attachToTarget", flatten=True, **self.target)
         self.call("Emulation.setDeviceMetricsOverride",
                   width=size[0], height=size[1], deviceScaleFactor=1, mobile=False)
         self.load()
@@ -63,7 +68,7 @@ class Tab:
         self.load()
 
     def load(self):
-        self.call("Page.navigate", url=os.environ["URL"])
+        self.call("Page.navigate", url=self.address)
         while not self.texts(".total"):
             time.sleep(0.05)
         self.catch_up()
@@ -85,14 +90,23 @@ class Tab:
         for kind in ["mousePressed", "mouseReleased"]:
             self.send("Input.dispatchMouseEvent", type=kind, button="left", clickCount=1, **place)
 
-    def stall_next_click(self):
-        """Keeps the page busy after its next click, however fast the machine is."""
+    def tap(self, place):
+        self.send("Input.dispatchTouchEvent", type="touchStart", touchPoints=[place])
+        self.send("Input.dispatchTouchEvent", type="touchEnd", touchPoints=[])
+
+    def drag(self, start, end):
+        for kind, place in [("mousePressed", start), ("mouseMoved", end), ("mouseReleased", end)]:
+            self.send("Input.dispatchMouseEvent", type=kind, button="left", clickCount=1, **place)
+
+    def press(self, key, text):
+        self.send("Input.dispatchKeyEvent", type="keyDown", key=key, text=text)
+        self.send("Input.dispatchKeyEvent", type="keyUp", key=key)
+
+    def click_and_stall(self, place):
+        """Keeps the page busy after the click, however fast the machine is."""
         self.run("""addEventListener('click', () => {
             for (const end = performance.now() + 2000; performance.now() < end;);
         }, {once: true})""")
-
-    def click_and_stall(self, place):
-        self.stall_next_click()
         self.click(place)
         time.sleep(0.7)
 
@@ -137,7 +151,62 @@ def a_second_click_does_not_cut_the_card_that_moves_under_it(tab):
             tab.click(tab.place("Undo"))
 
 
-TESTS = [a_second_click_does_not_cut_the_card_that_moves_under_it]
+def no_control_takes_a_press_from_before_it_was_shown(tab):
+    """Makes each kind of change, and presses wherever a control will be once it's shown."""
+    controls = "main :is(button:not([role=tab]), [type=checkbox])"
+    for first, reached, press in [
+        ("[aria-label='Cut Pipe organ']", controls, tab.click),
+        ("[aria-label='Restore Plaza fountain']", controls, tab.tap),
+        ("[aria-label='Switch Pipe organ']", ".feature h3", lambda at: tab.drag(at, dict(at, x=950))),
+        ("[role=tab]:last-of-type", ".offer button", tab.click),
+        ("[aria-label='Try cutting Pipe organ']", ".tray .primary", tab.click),
+        ("[aria-label='Edit Pipe organ']", "dialog .delete", tab.click),
+        ("[aria-label='Edit groundwork Understage pit']", "dialog .delete", tab.click),
+    ]:
+        def outcome():
+            return tab.state(), tab.run("localStorage.board"), tab.texts(".tray, dialog h2")
+
+        tab.open(size=(1440, 2400))
+        tab.click(tab.places(first)[0])
+        wanted, places = outcome(), tab.places(reached)
+        assert places, f"nothing matches {reached}"
+
+        tab.open(size=(1440, 2400))
+        tab.click_and_stall(tab.places(first)[0])
+        for place in places:
+            press(place)
+        expect(outcome(), wanted)
+
+
+def nor_does_it_take_a_key(tab):
+    for key in [("Enter", "\r"), (" ", " ")]:
+        tab.open()
+        tab.click_and_stall(tab.place("Switch Pipe organ"))
+        tab.press(*key)
+        expect(tab.state()[0], "£18,700,000")
+        tab.press(*key)
+        expect(tab.state()[0], "£20,400,000")
+
+
+def undo_and_redo_take_every_press(tab):
+    tab.open()
+    for name in ["Pipe organ", "Stage lift", "Extra seating"]:
+        tab.click(tab.place(f"Cut {name}"))
+        tab.catch_up()
+    for button, total in [("Undo", "£20,400,000"), ("Redo", "£16,500,000")]:
+        place = tab.place(button)
+        tab.click_and_stall(place)
+        tab.click(place)
+        tab.click(place)
+        expect(tab.state()[0], total)
+
+
+TESTS = [
+    a_second_click_does_not_cut_the_card_that_moves_under_it,
+    no_control_takes_a_press_from_before_it_was_shown,
+    nor_does_it_take_a_key,
+    undo_and_redo_take_every_press,
+]
 
 
 class Site(http.server.SimpleHTTPRequestHandler):
@@ -150,13 +219,15 @@ def main():
     chromium = next((name for name in named if name and shutil.which(name)), None)
     assert chromium, "Chromium wasn't found"
     site = functools.partial(Site, directory=os.environ["SITE"])
-    server = http.server.ThreadingHTTPServer(("127.0.0.1", int(os.environ["PORT"])), site)
+    server = http.server.ThreadingHTTPServer(("127.0.0.1", 0), site)
+    signal.signal(signal.SIGALRM, lambda *_: sys.exit("The page has stopped answering."))
     threading.Thread(target=server.serve_forever, daemon=True).start()
     with tempfile.TemporaryDirectory(ignore_cleanup_errors=True) as profile:
-        tab = Tab(chromium, profile)
+        tab = Tab(chromium, profile, f"http://127.0.0.1:{server.server_port}/")
         try:
             for test in TESTS:
                 print(test.__name__, flush=True)
+                signal.alarm(180)
                 test(tab)
         finally:
             tab.process.terminate()
