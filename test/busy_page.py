@@ -56,6 +56,7 @@ class Tab:
 
     def open(self, board=None, size=(1440, 900)):
         """Starts again in a new tab, on this board or else on the example."""
+        self.answers()
         self.session = {}
         if self.target:
             self.call("Target.closeTarget", **self.target)

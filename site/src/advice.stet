@@ -4,6 +4,7 @@ import locale
 import widgets/tabs
 import ./groups { Group, find_groups }
 import ./plans { Approach, Plan, plans }
+import ./presses
 import ./savings { Quote }
 import ./session { amount }
 import ./spotlight
@@ -30,7 +31,10 @@ pub view Advice() {
       aria-label="Suggestions"
       items={Topic.all}
       selected={@topic}
-      on.select={@topic = value}
+      on.select={
+        @topic = value
+        presses.note_change()
+      }
     >
       view label(each_topic) { {each_topic.label} }
     </tabs.Tabs>

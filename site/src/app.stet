@@ -1,3 +1,4 @@
+import browser
 import widgets/dialog
 import widgets/shortcuts
 import widgets/toasts
@@ -11,6 +12,7 @@ import ./example
 import ./feature_form { FeatureEditor }
 import ./groundwork_table { GroundworkTable }
 import ./hall { Hall }
+import ./presses
 import ./session
 import ./suggestions
 import ./summary { Summary }
@@ -75,6 +77,7 @@ view Page() {
 
   <div
     class="page"
+    on.mount={presses.guard(element)}
     on.keydown={if @listener.press(event, commands) is some(command) { run(command) }}
   >
     <header class="masthead dark">

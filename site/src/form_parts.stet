@@ -6,10 +6,13 @@ import ./board { Refusal, is_same_name }
 import ./costing { Name }
 import ./money { parse_money }
 import ./parts { Part }
+import ./presses
 
 // Escape, a stray click outside or leaving the page asks first, if it would lose what has been
 // typed.
 pub view FormDialog(title: Str, is_changed: Bool, on.close, children: view()) {
+  task appear { presses.note_change() }
+
   task guard_typing {
     run while is_changed
 

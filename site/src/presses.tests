@@ -1,5 +1,5 @@
-import test_tabs { css }
-import ./driving { open_board }
+import test_tabs { css, open_tab, wait }
+import ./driving { cards_in, open_board }
 import ./samples { pit_or_beam, saved_text }
 
 with test_tabs
@@ -17,4 +17,27 @@ test "a press does nothing if its card changes before it's let go" {
 
   tab.click("Switch Lift")
   expect tab.stored(:local, "board") == saved_text(pit_or_beam())
+}
+
+test "a tab that was hidden during a change, and so drew no frames, takes presses again" {
+  first = open_tab("/")
+  second = open_tab("/")
+  first.hide()
+  second.click("Cut Pipe organ")
+  wait(1m)
+  first.show()
+  first.click("Cut Stage lift")
+  expect cards_in(first, "cut") == ["Pipe organ", "Stage lift", "Plaza fountain"]
+}
+
+test "a press that drops a card isn't said to have done nothing" {
+  tab = open_board(pit_or_beam())
+  place = css("[aria-label=Lift] h3")
+  match each("drag", "click", "tap") {
+    "drag" => tab.drag("Move Seats", place)
+    "click" => for target in ["Move Seats", place] { tab.click(target) }
+    else => for target in ["Move Seats", place] { tab.tap(target) }
+  }
+
+  expect cards_in(tab, "could").is_empty() and tab.count(css(".toast")) == 0
 }

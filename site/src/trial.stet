@@ -1,6 +1,7 @@
 // A trial cut: tick any cards, and see what they'd save together before cutting them.
 import locale
 import ./costing { Feature, Id }
+import ./presses
 import ./savings { savings_alone }
 import ./session { amount }
 import ./spotlight
@@ -25,6 +26,7 @@ pub view TrialTick(feature: Feature) {
     checked={@ticked.has(feature.id)}
     on.change={
       if checked { @ticked.push(feature.id) } else { @ticked.retain(id => id != feature.id) }
+      presses.note_change()
     }
   />
 }
@@ -67,5 +69,6 @@ pub view TrialTray() {
 
 fn clear() {
   @ticked = []
+  presses.note_change()
   spotlight.turn_off()
 }
