@@ -1,6 +1,6 @@
 import json
 import test_tabs { BrowserTab, css, open_tab }
-import ./driving { cards_in, carry, open_board, type_budget, shown_total }
+import ./driving { cards_in, carry, on_card, open_board, type_budget, shown_total }
 import ./samples { feature, saved_text, small_hall }
 import ./saved_board { SavedBoard }
 
@@ -113,4 +113,18 @@ test "the browser asks before leaving only while a change couldn't be saved" {
   tab.click("Cut Lights")
   tab.reload()
   expect tab.browser_messages() == ["Leave site?"]
+}
+
+test "a Restore that would add more than it shows is refused" {
+  tab = open_board(small_hall())
+  tab.click("Cut Lift")
+  var newer = small_hall()
+  newer.cut(["Lift", "Seats"])
+  tab.store(:local, "board", saved_text(newer), is_heard: false)
+  expect on_card(tab, "Lift", ".effect") == ["Adds £30"]
+  tab.click("Restore Lift")
+  expect cards_in(tab, "cut") == ["Seats", "Lift"]
+  expect tab.is_visible("The board has just changed, so nothing was restored.")
+  tab.click("Restore Lift")
+  expect shown_total(tab) == "£1,620"
 }
