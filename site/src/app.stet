@@ -13,6 +13,7 @@ import ./feature_form { FeatureEditor }
 import ./groundwork_table { GroundworkTable }
 import ./hall { Hall }
 import ./presses
+import ./savings
 import ./session
 import ./suggestions
 import ./summary { Summary }
@@ -53,6 +54,9 @@ claim never uses board.Board.delete_feature except [session.delete_feature]
 // A card is switched back, and a must is switched at all, only by the button on that card.
 claim never uses board.Board.switch except [session.switch, board.Board.switch_saving]
 claim never uses session.switch except [card.Switch]
+
+// A button restores a card only by `accept_restore`, which checks what it was shown to add.
+claim never uses board.Board.restore except [savings.accept_restore, board.Board.cost_to_restore]
 
 // A saving is announced only after its suggestion has been followed.
 claim before session.report_saving(_) { session.try_to_follow returned true }

@@ -3,7 +3,7 @@ import icons { Icon }
 import locale
 import ./costing { Feature, Groundwork, Id, max_value }
 import ./feature_form { edit_feature }
-import ./savings { Quote, quote, switch_quote }
+import ./savings { Quote, RestoreQuote, quote, switch_quote }
 import ./session
 import ./spotlight
 import ./suggestions { as_suggestion }
@@ -146,10 +146,12 @@ view Saving(feature: Feature, offer: Quote) {
 }
 
 view Restore(feature: Feature) {
+  live offer = RestoreQuote { feature, cost: session.board.cost_to_restore(feature.id) }
+
   <p class="effect">
-    "Adds " <strong>{session.amount(session.board.cost_to_restore(feature.id))}</strong>
+    "Adds " <strong>{session.amount(@offer.cost)}</strong>
   </p>
-  <button class="small" aria-label="Restore {feature.name}" on.click={session.restore(feature.id)}>
+  <button class="small" aria-label="Restore {feature.name}" on.click={session.restore(@offer)}>
     "Restore"
   </button>
 }

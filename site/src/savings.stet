@@ -181,3 +181,18 @@ pub fn accept_switch(edit board: Board, shown: SwitchQuote) -> Bool {
   board.switch(shown.feature.id)
   true
 }
+
+// A quote for putting a cut card back. `cost` is what that adds to the total.
+pub data RestoreQuote { feature: Feature, cost: Int }
+
+// Returns false, and restores nothing, if the card or what it adds has changed.
+pub fn accept_restore(edit board: Board, shown: RestoreQuote) -> Bool {
+  claim if result {
+    board.exact_total() - (old board).exact_total() == shown.cost
+  }
+
+  claim if not result { identical(board, old board) }
+
+  board.restore(shown.feature.id)
+  true
+}

@@ -10,7 +10,7 @@ import ./example { example_board }
 import ./funding { funding_line }
 import ./money { Currency, Money }
 import ./saved_board { Opened, SavedBoard }
-import ./savings { Quote, SwitchQuote, accept_switch }
+import ./savings { Quote, RestoreQuote, SwitchQuote, accept_restore, accept_switch }
 import ./suggestions { Suggestion }
 
 const board_key = "board"
@@ -135,7 +135,7 @@ pub fn delete_groundwork(work: Groundwork) {
 
 pub fn move(id: Id, column: Column, before: Id?) { change(it => it.board.move(id, column, before)) }
 
-pub fn restore(id: Id) { change(it => it.board.restore(id)) }
+pub fn restore(shown: RestoreQuote) { _ = change(it => accept_restore(edit it.board, shown)) }
 
 pub fn switch(shown: SwitchQuote) {
   if not change(it => accept_switch(edit it.board, shown)) {
