@@ -135,7 +135,11 @@ pub fn delete_groundwork(work: Groundwork) {
 
 pub fn move(id: Id, column: Column, before: Id?) { change(it => it.board.move(id, column, before)) }
 
-pub fn restore(shown: RestoreQuote) { _ = change(it => accept_restore(edit it.board, shown)) }
+pub fn restore(shown: RestoreQuote) {
+  if not change(it => accept_restore(edit it.board, shown)) {
+    toasts.show("The board has just changed, so nothing was restored.", kind: :warning)
+  }
+}
 
 pub fn switch(shown: SwitchQuote) {
   if not change(it => accept_switch(edit it.board, shown)) {
