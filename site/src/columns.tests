@@ -1,4 +1,4 @@
-import test_tabs { css, open_tab }
+import test_tabs { BrowserTab, css, open_tab, role }
 import ./driving { cards_in, carry, on_card, open_board, unfunded }
 import ./samples { small_hall }
 
@@ -64,4 +64,54 @@ test "a double click cuts one card, and not the one that takes its place" {
   tab = open_tab("/")
   tab.double_click("Cut Extra seating")
   expect cards_in(tab, "cut") == ["Extra seating", "Plaza fountain"]
+}
+
+// Drags a card to the top or the bottom edge of another.
+fn drag_beside(tab: BrowserTab, name: Str, other: Str, is_below: Bool) {
+  target = css(".feature[aria-label='{other}']")
+  tab.hover("Move {name}")
+  tab.pointer_down()
+  tab.point_at(target, 40.0, if is_below { tab.bounding_box(target).height + 4.0 } else { 2.0 })
+  tab.pointer_up()
+}
+
+fn cut_by_form(tab: BrowserTab, name: Str) {
+  for step in ["Edit {name}", role(:button, "Cut"), "Save feature"] { tab.click(step) }
+}
+
+type Way = dragged | keys | form | button_and_moved
+
+test "however the top should is cut, Restore makes it the top should again" {
+  set_time_limit(120s)
+  tab = open_tab("/")
+  tab.resize(1440, 1400)
+  way = each(Way.all)
+  match way {
+    :dragged => drag_beside(tab, "Pipe organ", "Plaza fountain", true)
+    :keys => carry(tab, "Pipe organ", ["right", "right", "down", "space"])
+    :form => cut_by_form(tab, "Pipe organ")
+    :button_and_moved => {
+      tab.click("Cut Pipe organ")
+      carry(tab, "Pipe organ", ["down", "space"])
+    }
+  }
+
+  if each(true, false) { tab.reload() }
+  expect way == :form or cards_in(tab, "cut") == ["Plaza fountain", "Pipe organ"]
+  tab.click("Restore Pipe organ")
+  expect cards_in(tab, "should")
+    == ["Pipe organ", "Stage lift", "Rehearsal room", "Concert lighting", "Choir stalls"]
+  expect tab.texts(css(".figures dd"))[2] == "£15,410,000"
+}
+
+test "a must is restored to its rank too, and a card that's dragged out of Cut lands where it's dropped" {
+  tab = open_tab("/")
+  tab.resize(1440, 1400)
+  cut_by_form(tab, "Auditorium")
+  tab.click("Restore Auditorium")
+  expect cards_in(tab, "must").first() == "Auditorium"
+
+  tab.click("Cut Pipe organ")
+  drag_beside(tab, "Pipe organ", "Foyer café", true)
+  expect cards_in(tab, "could")[2..5] == ["Foyer café", "Pipe organ", "Roof terrace"]
 }
