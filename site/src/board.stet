@@ -217,7 +217,7 @@ pub fn Board.cost_to_restore(self, id: Id) -> Int {
 }
 
 // Every card keeps its place and its priority, so a restored one goes back where it was.
-spec fn Board.differs_only_in_cuts(self, earlier: Board) -> Bool {
+pub spec fn Board.differs_only_in_cuts(self, earlier: Board) -> Bool {
   @features.size == earlier.features.size and every at, was in earlier.features {
     identical(@features[at], Feature { ..was, is_cut: @features[at].is_cut })
   }
@@ -299,6 +299,7 @@ pub fn Board.switch(edit self, id: Id) {
 // Puts a feature in a column, just above the feature `before`, or else at the bottom.
 pub fn Board.move(edit self, id: Id, column: Column, before: Id?) {
   claim if column == :cut { (old self).total() - @total() == (old self).saving([id]) }
+  claim if column == :cut { @differs_only_in_cuts(old self) }
 
   // No card is added or lost, and only this one changes, in nothing but its column.
   claim identical(self, Board { ..old self, features: @features })

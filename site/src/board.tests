@@ -1,4 +1,5 @@
 import ./costing { ids_of }
+import ./funding { ranking }
 import ./samples {
   MixedSketch, Sketch, feature, groundwork, pit_or_beam, plain_total, small_hall, with_fallback,
 }
@@ -103,4 +104,17 @@ test "a fallback may cost anything, but can't be worth more, or need unknown gro
   expect board.save_feature(Feature { ..bar, is_switched: true }) fails Refusal.fallback_is_gone
   expect board == small_hall()
   expect board.save_feature(with_fallback(bar, "Urn", 9_000, 3)) succeeds
+}
+
+test "cards that are moved to Cut or within it, and then restored, are ranked as they were" (
+  sketch: Sketch,
+  moves: List<(u8, u8?)>,
+) {
+  var board = sketch.board()
+  for (card, before) in moves {
+    board.move("f{card % 9}", :cut, before.map(at => "f{at % 9}"))
+  }
+
+  for card in sketch.board().kept() { board.restore(card.id) }
+  expect ranking(board) == ranking(sketch.board())
 }

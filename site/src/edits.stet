@@ -16,7 +16,14 @@ pub fn save_feature_form(edit board: Board, opened: Feature?, edited: Feature) {
     }
   }
 
-  // Nor does a form switch a card, except that one which is left with no fallback is in full.
+  // A form that cuts a card leaves every card its place and its priority, for Restore to go by.
+  claim if opened is not none and edited.is_cut {
+    board.features.size == old board.features.size and every at, before in old board.features {
+      board.features[at].id == before.id and board.features[at].priority == before.priority
+    }
+  }
+
+  // No form switches a card, except that one which is left with no fallback is in full.
   claim if succeeds and opened is not none and (old board).feature(edited.id) is some(before) {
     every after in board.features {
       if after.id == edited.id {
