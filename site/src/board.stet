@@ -296,7 +296,8 @@ pub fn Board.switch(edit self, id: Id) {
   @features = @features.map(feature => if feature.id == id { feature.toggled() } else { feature })
 }
 
-// Puts a feature in a column, just above the feature `before`, or else at the bottom.
+// Puts a feature in a column, just above the feature `before`, or else at the bottom. In Cut, it
+// keeps its place instead.
 pub fn Board.move(edit self, id: Id, column: Column, before: Id?) {
   claim if column == :cut { (old self).total() - @total() == (old self).saving([id]) }
   claim if column == :cut { @differs_only_in_cuts(old self) }
@@ -308,13 +309,10 @@ pub fn Board.move(edit self, id: Id, column: Column, before: Id?) {
     @features.has(if was.id == id { was.in_column(column) } else { was })
   }
 
-  if column == :cut {
-    @cut([id])
-  } else {
-    at = @features.find_where(feature => feature.id == id) else return
-    @features[at] = @features[at].in_column(column)
-  }
+  if column == :cut { return @cut([id]) }
 
+  at = @features.find_where(feature => feature.id == id) else return
+  @features[at] = @features[at].in_column(column)
   @reorder(id, before)
 }
 

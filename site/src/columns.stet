@@ -14,7 +14,7 @@ table meaning(column: Column) -> Str {
 }
 
 pub view Columns() {
-  live lists = Column.all.map(column => session.board.column(column))
+  live lists = Column.all.map(column => session.stacked_in(session.opened, column))
   live dragging = sortable.board(
     @lists,
     feature => feature.id,

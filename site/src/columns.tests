@@ -115,3 +115,20 @@ test "a must is restored to its rank too, and a card that's dragged out of Cut l
   drag_beside(tab, "Pipe organ", "Foyer café", true)
   expect cards_in(tab, "could")[2..5] == ["Foyer café", "Pipe organ", "Roof terrace"]
 }
+
+test "a card lands in whichever gap of Cut it's dropped in, and Undo takes it back" {
+  set_time_limit(120s)
+  var board = small_hall()
+  board.cut(["Seats", "Lift", "Bar"])
+  tab = open_board(board)
+  tab.resize(1440, 1400)
+  name = each("Lights", "Lift")
+  others = cards_in(tab, "cut").filter(other => other != name)
+  for gap in 0..=others.size {
+    if name == "Lift" and gap == 1 { continue }
+    drag_beside(tab, name, others[max(gap - 1, 0)], gap > 0)
+    expect cards_in(tab, "cut") == others[..gap] + ["{name}"] + others[gap..]
+    tab.click("Undo")
+    expect cards_in(tab, "cut") == ["Seats", "Lift", "Bar"]
+  }
+}

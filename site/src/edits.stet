@@ -47,7 +47,7 @@ pub fn save_feature_form(edit board: Board, opened: Feature?, edited: Feature) {
 
   board.save_feature(feature)
 
-  // A feature that has changed its column goes to the bottom of the new one.
+  // A feature that has changed its column goes to the bottom of the new one, unless that's Cut.
   if was?.column() != feature.column() { board.move(feature.id, feature.column(), none) }
 }
 

@@ -13,6 +13,7 @@ pub type SavedBoard {
   features: List<Feature>,
   groundwork: List<Groundwork>,
   repairs: List<Text> = [],
+  cut_order: List<Id> = [],
 }
   // allow(slow-guard): a board is typed in by hand, so it stays small.
   claim every later in 0..@features.size {
@@ -32,15 +33,16 @@ pub fn SavedBoard.new(opened: Opened) -> SavedBoard {
     features: opened.board.features,
     groundwork: opened.board.groundwork,
     repairs: opened.repairs,
+    cut_order: opened.cut_order,
   }
 }
 
 // `repairs` has a sentence for each thing that had to be changed.
-pub data Opened { board: Board, repairs: List<Text> = [] }
+pub data Opened { board: Board, repairs: List<Text> = [], cut_order: List<Id> = [] }
 
 pub fn SavedBoard.open(self) -> Opened {
   board = Board.from_lists(@budget, @currency, @features, @groundwork) else return @mended()
-  Opened { board, repairs: @repairs }
+  Opened { board, repairs: @repairs, cut_order: @cut_order }
 }
 
 pub fn file_text(opened: Opened) -> Text {
@@ -91,7 +93,7 @@ fn SavedBoard.mended(self) -> Opened {
 
   board = Board.from_lists(@budget, @currency, features, groundwork)
     else panic("a mended board keeps every rule")
-  Opened { board, repairs: @repairs + uncharged + repairs }
+  Opened { board, repairs: @repairs + uncharged + repairs, cut_order: @cut_order }
 }
 
 fn unknown_needs(who: Str, needs: [Id], known: [Id]) -> List<Text> {

@@ -21,6 +21,7 @@ test "a download opens unchanged, whatever is written on its cards" (
   works: List<Groundwork>,
   currency: Currency,
   repairs: List<Text>,
+  cut_order: List<Id>,
 ) {
   var board = Board(7)
   board.currency = currency
@@ -35,7 +36,8 @@ test "a download opens unchanged, whatever is written on its cards" (
     board.save_feature(Feature { ..card, needs, fallback, is_switched }) catch _ { continue }
   }
 
-  expect open_file(file_text(Opened { board, repairs })) == Opened { board, repairs }
+  saved = Opened { board, repairs, cut_order }
+  expect open_file(file_text(saved)) == saved
 }
 
 test "a need for groundwork that isn't there is named and dropped, and the others are kept" {
@@ -84,7 +86,7 @@ test "mending loses no card and no cost, and says so if it changes anything" (
   odd: List<Name>,
 ) {
   saved = named(spellings.map(it => it.text) + odd + odd)
-  Opened { board, repairs } = saved.open()
+  Opened { board, repairs, cut_order: _ } = saved.open()
   expect board.total() == 11 * saved.features.size and (board.budget, board.currency) == (7, :euro)
   expect repairs.is_empty() == (SavedBoard(Opened { board }) == saved)
 }

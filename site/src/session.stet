@@ -5,6 +5,7 @@ import storage
 import extra/undo as undoing { History }
 import widgets/toasts
 import ./costing { Column, Feature, Groundwork, Id }
+import ./cut_order { in_cut_order, order_after_drop }
 import ./edits { save_feature_form, save_groundwork_form }
 import ./example { example_board }
 import ./funding { funding_line }
@@ -133,7 +134,18 @@ pub fn delete_groundwork(work: Groundwork) {
   toasts.show("Deleted {work.name}. Undo brings it back.")
 }
 
-pub fn move(id: Id, column: Column, before: Id?) { change(it => it.board.move(id, column, before)) }
+pub fn move(id: Id, column: Column, before: Id?) {
+  change(it => {
+    it.board.move(id, column, before)
+    if column == :cut { it.cut_order = order_after_drop(stacked_in(it, :cut), id, before) }
+  })
+}
+
+// A column's cards, from the top.
+pub fn stacked_in(shown: Opened, column: Column) -> List<Feature> {
+  cards = shown.board.column(column)
+  if column == :cut { in_cut_order(cards, shown.cut_order) } else { cards }
+}
 
 pub fn restore(shown: RestoreQuote) {
   if not change(it => accept_restore(edit it.board, shown)) {
