@@ -145,3 +145,24 @@ test "leaving a bad budget by a click doesn't move what's being clicked" {
   tab.click("Fit the budget")
   expect tab.bounding_box("Fit the budget") == place
 }
+
+test "no field for an amount takes a decimal comma" {
+  set_time_limit(120s)
+  (opener, field) = each(
+    (none, "Budget"),
+    (some("Edit Pipe organ"), "Own cost, without groundwork"),
+    (some("Edit Pipe organ"), "Fallback's own cost"),
+    (some("Edit groundwork Understage pit"), "Cost"),
+  )
+  tab = open_tab("/")
+  if opener is some(button) { tab.click(button) }
+  for typed in ["0,750m", "1,250m", "€1,250M", "0,750k", "0,750"] {
+    tab.type(field, typed)
+    tab.press("enter")
+    expect tab.stored(:local, "board") is none and tab.attribute(field, "aria-invalid") == "true"
+  }
+
+  tab.type(field, "0")
+  tab.press("enter")
+  expect tab.is_enabled("Undo") and tab.count(css("[aria-invalid=true]")) == 0
+}

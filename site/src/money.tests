@@ -17,3 +17,9 @@ test "text that isn't exactly one whole amount is refused" {
 test "an amount reads back as it was shown" (currency: Currency, amount: Money) {
   expect parse_money(currency.format(amount)) == amount
 }
+
+test "a comma that may be a decimal mark is refused, and any other is a thousands mark" {
+  expect parse_money(each("0,750m", "1,250m", "€1,250M", "0,750k", "0,750")) is none
+  expect parse_money(each("1.250m", "1,250k", "1,250,000")) == 1_250_000
+  expect parse_money("0.75m") == 750_000
+}
