@@ -23,3 +23,27 @@ test "a comma that may be a decimal mark is refused, and any other is a thousand
   expect parse_money(each("1.250m", "1,250k", "1,250,000")) == 1_250_000
   expect parse_money("0.75m") == 750_000
 }
+
+type Group = Int where 0 <= it <= 999
+type Unit = ones | thousands | millions
+
+test "an amount with a comma is taken only if it's grouped as the page would, and isn't millions" (
+  currency: Currency?,
+  first: Group,
+  second: Group,
+  unit: Unit,
+) {
+  (suffix, scale) = match unit {
+    :ones => ("", 1)
+    :thousands => (each("k", " K"), 1_000)
+    :millions => (each("m", " M"), 1_000_000)
+  }
+
+  (number, digits) = (first * 1_000 + second, "{first.zero_pad(each(1, 3))},{second.zero_pad(3)}")
+  found = parse_money("{currency?.symbol else ""}{digits}{suffix}")
+  if digits == number.with_commas() and unit != :millions {
+    expect found == number * scale
+  } else {
+    expect found is none
+  }
+}
