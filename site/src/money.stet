@@ -17,10 +17,13 @@ pub Currency is Json
 pub fn Currency.format(self, amount: Int) -> Text { "{@symbol}{amount.with_commas()}" }
 
 // Reads an amount as people write it, such as "£450,000", "450k" or "1.2m". Text that could mean
-// two amounts, such as "1.000" or "1,5m", is refused.
+// two amounts, such as "1.000", "0,750k" or "1,250m", is refused.
 pub fn parse_money(typed: Str) -> Money? {
   text = without_symbol(typed.trim()).lower_ascii()
-  if text.strip_suffix("m") is some(millions) { return parse_scaled(millions.trim(), 6) }
+  if text.strip_suffix("m") is some(millions) {
+    return if millions.has(',') { none } else { parse_scaled(millions.trim(), 6) }
+  }
+
   if text.strip_suffix("k") is some(thousands) { return parse_scaled(thousands.trim(), 3) }
   parse_scaled(text, 0)
 }
@@ -46,5 +49,7 @@ fn parse_scaled(number: Str, places: Size) -> Money? {
 
 fn is_well_grouped(whole: Str) -> Bool {
   (first, some(rest)) = whole.cut(',') else return true
-  1 <= first.size <= 3 and rest.split(',').all(group => group.size == 3)
+  1 <= first.size <= 3
+    and not first.starts_with("0")
+    and rest.split(',').all(group => group.size == 3)
 }
