@@ -159,6 +159,7 @@ def no_control_takes_a_press_from_before_it_was_shown(tab):
         ("[aria-label='Cut Pipe organ']", controls, tab.click),
         ("[aria-label='Restore Plaza fountain']", controls, tab.tap),
         ("[aria-label='Switch Pipe organ']", ".feature h3", lambda at: tab.drag(at, dict(at, x=950))),
+        (".offer button", controls, tab.click),
         ("[role=tab]:last-of-type", ".offer button", tab.click),
         ("[aria-label='Try cutting Pipe organ']", ".tray .primary", tab.click),
         ("[aria-label='Edit Pipe organ']", "dialog .delete", tab.click),
@@ -189,6 +190,14 @@ def nor_does_it_take_a_key(tab):
         expect(tab.state()[0], "£20,400,000")
 
 
+def a_screen_readers_click_counts_though_no_press_came_before_it(tab):
+    tab.open()
+    for total in ["£18,700,000", "£20,400,000"]:
+        tab.run("""document.querySelector("[aria-label='Switch Pipe organ']")
+            .dispatchEvent(new MouseEvent('click', {bubbles: true, detail: 1}))""")
+        expect(tab.state()[0], total)
+
+
 def undo_and_redo_take_every_press(tab):
     tab.open()
     for name in ["Pipe organ", "Stage lift", "Extra seating"]:
@@ -206,6 +215,7 @@ TESTS = [
     a_second_click_does_not_cut_the_card_that_moves_under_it,
     no_control_takes_a_press_from_before_it_was_shown,
     nor_does_it_take_a_key,
+    a_screen_readers_click_counts_though_no_press_came_before_it,
     undo_and_redo_take_every_press,
 ]
 

@@ -13,8 +13,10 @@ const takes_every_press = ".tools > button, [role=tab]"
 // When the screen caught up, on the clock of events. It's none while the screen is behind.
 var shown_at: F64? = 0.0
 
-// Whether the pointer's latest press began too early, or the cards have changed under it.
-var is_called_off = false
+// A pointer's press is called off if it began too early, or if the cards change under it.
+type Press = counts | called_off
+
+var pointer_press: Press? = none
 
 // Call this for any change that moves a control or alters what it does. The board's are heard here.
 pub action note_change() {
@@ -38,22 +40,26 @@ task follow_the_board {
 task follow_the_cards {
   restart on session.board.features, session.board.groundwork
 
-  @is_called_off = true
+  if @pointer_press is not none { @pointer_press = :called_off }
 }
 
 // These listeners come before every handler on the page, including any that's added later.
 pub fn guard(page: HTMLElement) {
   page.on_pointerdown(press => {
-    @is_called_off = is_early(press)
-    if @is_called_off and is_guarded(press) { press.stop_propagation() }
+    @pointer_press = if is_early(press) { :called_off } else { :counts }
+    if is_early(press) and is_guarded(press) { press.stop_propagation() }
   }, capture: true)
 
   // Space clicks a button only as it's let go, which may be after the screen has caught up.
   page.on_keydown(press => if press.key == " " and is_early(press) { refuse(press) }, capture: true)
 
   page.on_click(press => {
-    is_by_pointer = press.detail > 0
-    if (if is_by_pointer { @is_called_off } else { is_early(press) }) { refuse(press) }
+    // A key's click has no count, and a screen reader's may have no press before it.
+    match if press.detail > 0 { @pointer_press.take() } else { none } {
+      some(:counts) => {}
+      some(:called_off) => refuse(press)
+      none => if is_early(press) { refuse(press) }
+    }
   }, capture: true)
 }
 
