@@ -217,7 +217,7 @@ pub fn Board.cost_to_restore(self, id: Id) -> Int {
 }
 
 // Every card keeps its place and its priority, so a restored one goes back where it was.
-pub spec fn Board.differs_only_in_cuts(self, earlier: Board) -> Bool {
+spec fn Board.differs_only_in_cuts(self, earlier: Board) -> Bool {
   @features.size == earlier.features.size and every at, was in earlier.features {
     identical(@features[at], Feature { ..was, is_cut: @features[at].is_cut })
   }

@@ -193,7 +193,8 @@ pub fn accept_restore(edit board: Board, shown: RestoreQuote) -> Bool {
 
   claim if not result { identical(board, old board) }
 
-  if not board.features.has(shown.feature) or board.cost_to_restore(shown.feature.id) != shown.cost {
+  if not board.features.has(shown.feature)
+      or board.cost_to_restore(shown.feature.id) != shown.cost {
     return false
   }
 

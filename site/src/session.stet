@@ -137,7 +137,9 @@ pub fn delete_groundwork(work: Groundwork) {
 pub fn move(id: Id, column: Column, before: Id?) {
   change(it => {
     it.board.move(id, column, before)
-    if column == :cut { it.cut_order = order_after_drop(stacked_in(it, :cut), id, before) }
+    if column == :cut {
+      it.cut_order = order_after_drop(stacked_in(it, :cut), id, before)
+    }
   })
 }
 
