@@ -180,6 +180,18 @@ test "the best plan may be two switches that would each add to the total" {
   expect shown_total(tab) == "£250" and cards_in(tab, "cut").is_empty()
 }
 
+test "when a switch would lose as much as the line's cut, the line's is the only plan" {
+  features = [
+    feature("Hall", :must, 100, 10),
+    with_fallback(feature("Bar", :should, 50, 4), "Kiosk", 10, 2),
+    feature("Shop", :could, 40, 2),
+  ]
+  tab = open_board(board_of(150, features, []))
+  tab.click("Fit the budget")
+  expect offer_texts(tab)
+    == ["Cut at the line", "Cut Shop.", "£40", "£0 to spare", "Loses 2 points"]
+}
+
 test "a plan that has gone out of date is refused, and switches nothing" {
   tab = open_board(pit_or_beam())
   tab.click("Fit the budget")

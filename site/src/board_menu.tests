@@ -1,6 +1,6 @@
 import test_tabs { BrowserTab, css, open_blank_tab, open_tab, role }
 import ./costing { Feature }
-import ./driving { cards_in, open_board, open_saved, shown_total }
+import ./driving { cards_in, carry, open_board, open_saved, shown_total }
 import ./samples { board_of, feature, groundwork, pit_or_beam, saved_text, small_hall }
 
 with test_tabs
@@ -39,6 +39,23 @@ test "a download opens in another browser with its cards switched, and no warnin
   drop_file(second, first.downloads()[0].body)
   expect second.texts(css(".in-use .version-name span")) == ["Fallback: Hoist", "Fallback: Benches"]
   expect shown_total(second) == "£250" and second.count(css(".alert")) == 0
+}
+
+test "a download keeps the order within Cut, and the rank that Restore gives back" {
+  first = open_tab("/")
+  first.click("Cut Pipe organ")
+  carry(first, "Pipe organ", ["down", "space"])
+  first.click("Cut Stage lift")
+  choose(first, "Download this board")
+
+  second = open_tab("/", browser: "other")
+  choose(second, "Open a board…")
+  drop_file(second, first.downloads()[0].body)
+  expect cards_in(second, "cut") == ["Plaza fountain", "Pipe organ", "Stage lift"]
+  expect shown_total(second) == "£18,120,000" and second.count(css(".alert")) == 0
+  second.click("Restore Pipe organ")
+  expect cards_in(second, "should").first() == "Pipe organ"
+  expect shown_total(second) == "£20,020,000"
 }
 
 test "a file that isn't a board changes nothing" {

@@ -1,5 +1,5 @@
 import test_tabs { BrowserTab, css, open_tab, role }
-import ./driving { cards_in, carry, on_card, open_board, unfunded }
+import ./driving { cards_in, carry, on_card, open_board, shown_total, unfunded }
 import ./samples { small_hall }
 
 with test_tabs
@@ -114,6 +114,32 @@ test "a must is restored to its rank too, and a card that's dragged out of Cut l
   tab.click("Cut Pipe organ")
   drag_beside(tab, "Pipe organ", "Foyer café", true)
   expect cards_in(tab, "could")[2..5] == ["Foyer café", "Pipe organ", "Roof terrace"]
+}
+
+test "a cut card whose form chooses Should goes to the bottom of Should" {
+  tab = open_tab("/")
+  for step in ["Cut Pipe organ", "Edit Pipe organ", role(:button, "Should"), "Save feature"] {
+    tab.click(step)
+  }
+
+  expect cards_in(tab, "should")
+    == ["Stage lift", "Rehearsal room", "Concert lighting", "Choir stalls", "Pipe organ"]
+  expect tab.texts(css(".figures dd"))[1..3] == ["£20,400,000", "£15,980,000"]
+}
+
+test "a new feature that starts in Cut costs nothing, and is restored as the last should" {
+  tab = open_tab("/")
+  tab.click("Add feature")
+  tab.type("Name", "Box office")
+  tab.type("Own cost, without groundwork", "150k")
+  tab.type(css("input[type=range]"), "5")
+  for step in [role(:button, "Cut"), "Save feature"] { tab.click(step) }
+  expect shown_total(tab) == "£20,400,000" and tab.is_visible("90 of 97")
+  expect on_card(tab, "Box office", ".effect") == ["Adds £150,000"]
+
+  tab.click("Restore Box office")
+  expect cards_in(tab, "should").last() == "Box office"
+  expect shown_total(tab) == "£20,550,000" and tab.is_visible("95 of 97")
 }
 
 test "a card lands in whichever gap of Cut it's dropped in, and Undo takes it back" {

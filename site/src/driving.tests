@@ -31,6 +31,9 @@ pub fn carry(tab: BrowserTab, name: Str, keys: [Str]) {
 
 pub fn shown_total(tab: BrowserTab) -> Text { tab.texts(css(".figures .total")).join("") }
 
+// The top bar's total and budget.
+pub fn running_total(tab: BrowserTab) -> Text { tab.texts(css(".running-total")).join("") }
+
 pub fn type_budget(tab: BrowserTab, typed: Str) {
   tab.type("Budget", typed)
   tab.press("enter")

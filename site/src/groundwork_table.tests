@@ -136,6 +136,20 @@ test "a suggestion follows the versions that the cards are in" {
     == ["Cut Choir stalls.", "Saves £840,000 and loses 6 points."]
 }
 
+test "a table that's sorted by cost keeps its order when a piece goes" {
+  tab = open_tab("/")
+  by_cost: List<Text> = [
+    "Lift shaft", "Choir gallery", "Rigging grid", "Strengthened roof", "Quiet basement",
+    "Understage pit",
+  ]
+  tab.click(role(:button, "Cost"))
+  expect tab.texts(css(".ledger .link")) == by_cost
+  tab.click("Go without Strengthened roof")
+  expect shown_total(tab) == "£18,750,000" and tab.texts(css(".ledger .link")) == by_cost
+  expect tab.texts(css(".ledger .status")).map(it => it == "Not charged")
+    == [false, false, false, true, false, false]
+}
+
 test "going without one piece can bring in another, which then has a suggestion" {
   tab = open_board(pit_or_beam())
   expect is_uncharged_with_no_suggestion(tab, "Beam")

@@ -24,6 +24,20 @@ test "pointing at a group lights up what would go" {
   expect drawn_as(tab, "lit") == [:roof, :terrace, :solar]
 }
 
+test "pointing at a part lights up its card, and the groundwork that cutting it would free" {
+  tab = open_tab("/")
+  lift = css(".hall [data-part=stage_lift]")
+  tab.hover(lift)
+  expect tab.texts(css(".feature.lit h3")) == ["Stage lift"]
+  expect tab.count(css(".piece.lit")) == 1 and drawn_as(tab, "lit") == [:stage_lift]
+
+  tab.click("Cut Extra seating")
+  tab.hover(lift)
+  expect tab.count(css(".piece.lit")) == 2 and drawn_as(tab, "lit") == [:pit, :stage_lift]
+  tab.hover("Budget")
+  expect tab.count(css(".lit")) == 0
+}
+
 test "a board with nothing to draw has no drawing" {
   expect open_board(small_hall()).count(css(".hall")) == 0
 }

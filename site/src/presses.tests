@@ -1,5 +1,5 @@
 import test_tabs { css, open_tab, wait }
-import ./driving { cards_in, open_board }
+import ./driving { cards_in, open_board, running_total }
 import ./samples { pit_or_beam, saved_text }
 
 with test_tabs
@@ -40,4 +40,33 @@ test "a press that drops a card isn't said to have done nothing" {
   }
 
   expect cards_in(tab, "could").is_empty() and tab.count(css(".toast")) == 0
+}
+
+test "going without a piece enters a typed budget first, as a step of its own" {
+  tab = open_tab("/")
+  tab.type("Budget", "15m")
+  tab.click("Go without Understage pit")
+  expect running_total(tab) == "£18,820,000 of £15,000,000"
+  tab.click("Undo")
+  expect running_total(tab) == "£20,400,000 of £15,000,000"
+  tab.click("Undo")
+  expect running_total(tab) == "£20,400,000 of £16,800,000"
+}
+
+test "cutting the ticked cards enters a typed budget too" {
+  tab = open_tab("/")
+  for name in ["Roof terrace", "Solar panels"] { tab.click("Try cutting {name}") }
+  tab.type("Budget", "15m")
+  tab.click("Cut the ticked cards")
+  expect running_total(tab) == "£18,750,000 of £15,000,000"
+}
+
+test "a plan is followed, as one step, if what's typed leaves the budget as it was" {
+  tab = open_tab("/")
+  tab.click("Fit the budget")
+  tab.type("Budget", each("16.8m", "lots"))
+  tab.click("Follow this plan: Lose the least value")
+  expect running_total(tab) == "£16,700,000 of £16,800,000"
+  tab.click("Undo")
+  expect running_total(tab) == "£20,400,000 of £16,800,000" and tab.is_disabled("Undo")
 }
