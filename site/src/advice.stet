@@ -53,15 +53,17 @@ view Groups() {
   if @groups.is_empty() {
     <p class="nothing">"No group was found that saves far more than cutting each card alone."</p>
   }
-  for group in @groups key group.suggestion.quote.ids().join(" ") { <GroupOffer group={group}/> }
+  for group in @groups key group.suggestion.quote.cut_ids().join(" ") {
+    <GroupOffer group={group}/>
+  }
 }
 
 view GroupOffer(group: Group) {
-  live cut = group.suggestion.quote
+  live quote = group.suggestion.quote
 
-  <Offer suggestion={group.suggestion} label="Cut {names(@cut)} together">
-    <h3>{names(@cut)}</h3>
-    <p class="freed">"Frees: {locale.list(@cut.freed.map(work => work.name))}"</p>
+  <Offer suggestion={group.suggestion} label="Cut {cut_names(@quote)} together">
+    <h3>{cut_names(@quote)}</h3>
+    <p class="freed">"Frees: {locale.list(@quote.freed.map(work => work.name))}"</p>
     <dl>
       <div><dt>"Each alone, added up"</dt><dd>{amount(group.alone)}</dd></div>
       <div class="real"><dt>"Together"</dt><dd>{amount(group.together())}</dd></div>
@@ -88,45 +90,45 @@ view Plans() {
 }
 
 view PlanOffer(plan: Plan) {
-  live cut = plan.suggestion.quote
-  live verb = if @cut.switched.is_empty() { "Cut these" } else { "Follow this plan" }
-  live spares_some = @cut.features.size + @cut.switched.size < negotiable(session.board).size
+  live quote = plan.suggestion.quote
+  live verb = if @quote.switches.is_empty() { "Cut these" } else { "Follow this plan" }
+  live spares_some = @quote.cuts.size + @quote.switches.size < negotiable(session.board).size
 
   <Offer suggestion={plan.suggestion} label="{@verb}: {title(plan.approach)}">
     <h3>{title(plan.approach)}</h3>
-    <SwitchesAndCuts cut={@cut}/>
+    <SwitchesAndCuts quote={@quote}/>
     if plan.approach is :least_loss | :less_loss {
       <p class="caveat">"This goes by value alone, so it may cut a should and keep a could."</p>
     } else if plan.approach == :only_musts and @spares_some {
       <p class="caveat">"Cards which add no cost stay."</p>
     }
     <dl>
-      <div class="real"><dt>"Saves"</dt><dd>{amount(@cut.saving)}</dd></div>
-      <div><dt>"Leaves"</dt><dd>{session.outlook_after(@cut)}</dd></div>
+      <div class="real"><dt>"Saves"</dt><dd>{amount(@quote.saving)}</dd></div>
+      <div><dt>"Leaves"</dt><dd>{session.outlook_after(@quote)}</dd></div>
     </dl>
   </Offer>
 }
 
-pub view SwitchesAndCuts(cut: Quote) {
-  if not cut.switched.is_empty() { <p>"Switch {switches(cut)}."</p> }
-  if not cut.features.is_empty() { <p>"Cut {names(cut)}."</p> }
+pub view SwitchesAndCuts(quote: Quote) {
+  if not quote.switches.is_empty() { <p>"Switch {switch_names(quote)}."</p> }
+  if not quote.cuts.is_empty() { <p>"Cut {cut_names(quote)}."</p> }
 }
 
 view Offer(suggestion: Suggestion, label: Str, children: view()) {
-  live cut = suggestion.quote
+  live quote = suggestion.quote
 
   <article
     class="offer"
-    on.pointerenter={spotlight.shine_on(@cut)}
+    on.pointerenter={spotlight.shine_on(@quote)}
     on.pointerleave={spotlight.turn_off()}
-    on.focusin={spotlight.shine_on(@cut)}
+    on.focusin={spotlight.shine_on(@quote)}
     on.focusout={spotlight.turn_off()}
   >
     children()
     <footer>
-      <span>"Loses {@cut.value_lost().with_noun("point", "points")}"</span>
+      <span>"Loses {@quote.value_lost().with_noun("point", "points")}"</span>
       <FollowButton suggestion={suggestion} class="small" aria-label={label}>
-        match (@cut.features.size, @cut.switched.size) {
+        match (@quote.cuts.size, @quote.switches.size) {
           (1, 0) => "Cut it"
           (2, 0) => "Cut both"
           (count, 0) => "Cut all {count}"
@@ -169,8 +171,10 @@ action follow_after_budget(shown: Suggestion) {
   session.follow(shown)
 }
 
-fn names(cut: Quote) -> Text { locale.list(cut.features.map(feature => feature.name)) }
+fn cut_names(quote: Quote) -> Text { locale.list(quote.cuts.map(feature => feature.name)) }
 
-fn switches(cut: Quote) -> Text {
-  locale.list(cut.switched.filter_map(card => card.fallback.map(it => "{card.name} to {it.name}")))
+fn switch_names(quote: Quote) -> Text {
+  locale.list(
+    quote.switches.filter_map(card => card.fallback.map(it => "{card.name} to {it.name}"))
+  )
 }

@@ -18,7 +18,7 @@ fn suggestion_for(board: Board, id: Id) -> Suggestion {
 // What it switches, what it cuts, what it saves and the points that it loses.
 fn terms(board: Board, id: Id) -> (List<Id>, List<Id>, Int, Int) {
   shown = suggestion_for(board, id).quote
-  (shown.switched_ids(), shown.ids(), shown.saving, shown.value_lost())
+  (shown.switch_ids(), shown.cut_ids(), shown.saving, shown.value_lost())
 }
 
 test "the example's cards are switched where a fallback does without the piece, and else cut" {

@@ -117,21 +117,21 @@ view GoingWithout(id: Id) {
 }
 
 view WayWithout(name: Str, suggestion: Suggestion) {
-  live cut = suggestion.quote
+  live quote = suggestion.quote
 
   <div
     class="way"
-    on.pointerenter={spotlight.shine_on(@cut)}
+    on.pointerenter={spotlight.shine_on(@quote)}
     on.pointerleave={spotlight.turn_off()}
-    on.focusin={spotlight.shine_on(@cut)}
+    on.focusin={spotlight.shine_on(@quote)}
     on.focusout={spotlight.turn_off()}
   >
-    <SwitchesAndCuts cut={@cut}/>
+    <SwitchesAndCuts quote={@quote}/>
     <footer>
       <p>
-        if @cut.saving < 0 { "Adds " } else { "Saves " }
-        <strong class.adds={@cut.saving < 0}>{session.amount(@cut.saving.abs())}</strong>
-        " and loses {@cut.value_lost().with_noun("point", "points")}."
+        if @quote.saving < 0 { "Adds " } else { "Saves " }
+        <strong class.adds={@quote.saving < 0}>{session.amount(@quote.saving.abs())}</strong>
+        " and loses {@quote.value_lost().with_noun("point", "points")}."
       </p>
       <button class="small" aria-label="Go without {name}" on.click={session.follow(suggestion)}>
         "Go without"

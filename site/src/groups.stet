@@ -19,7 +19,7 @@ fn Group.saves_far_more(self) -> Bool { @together() > @alone and 2 * @together()
 // Both figures are real falls in the total, and cutting the cards together gains at least half as
 // much again.
 spec fn Group.is_true_of(self, board: Board) -> Bool {
-  ids = @suggestion.quote.features.map(feature => feature.id)
+  ids = @suggestion.quote.cuts.map(feature => feature.id)
   together = board.exact_total() - board.exact_total_without(ids)
   alone = exact_savings_alone(board, ids)
   gain = together - alone
@@ -52,7 +52,7 @@ pub fn find_groups(board: Board, max_joins: Size = usual_max_joins) -> List<Grou
   }
 
   // If the joining gave up, there may still be groups among the features that aren't in one.
-  grouped = Set.of(found.flat_map(group => group.suggestion.quote.ids()))
+  grouped = Set.of(found.flat_map(group => group.suggestion.quote.cut_ids()))
   left_over = pieces.filter(piece => not piece.users.any(id => grouped.has(id)))
   for ids in tangled_cuts(board, left_over) {
     invariant every group in found { group.saves_far_more() and group.is_true_of(board) }
@@ -66,7 +66,7 @@ pub fn find_groups(board: Board, max_joins: Size = usual_max_joins) -> List<Grou
 
 fn group_of(board: Board, ids: [Id]) -> Group {
   suggestion = suggest(board, ids)
-  Group { suggestion, alone: savings_alone(board, suggestion.quote.ids()) }
+  Group { suggestion, alone: savings_alone(board, suggestion.quote.cut_ids()) }
 }
 
 // The groundwork that several features need and no must does.

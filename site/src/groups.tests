@@ -7,7 +7,8 @@ import ./samples {
 }
 
 fn summary(board: Board) -> List<Text> {
-  find_groups(board).map(it => "{it.suggestion.quote.ids().join("+")} {it.together()} {it.alone}")
+  find_groups(board)
+    .map(it => "{it.suggestion.quote.cut_ids().join("+")} {it.together()} {it.alone}")
 }
 
 fn pair_sharing(cost: Money) -> Board {
@@ -62,12 +63,12 @@ test "any cut that saves far more has a reported group in it" (sketch: Sketch) {
   for ids in possible_cuts(board) {
     together = total - plain_total(board, without: ids)
     alone = ids.sum(id => total - plain_total(board, without: [id]))
-    for group in groups.filter(it => it.suggestion.quote.ids() == ids) {
+    for group in groups.filter(it => it.suggestion.quote.cut_ids() == ids) {
       expect group.together() == together and group.alone == alone
     }
 
     if together > alone and 2 * together >= 3 * alone {
-      expect groups.any(group => group.suggestion.quote.ids().all(id => ids.has(id)))
+      expect groups.any(group => group.suggestion.quote.cut_ids().all(id => ids.has(id)))
     }
   }
 }
@@ -105,7 +106,7 @@ test "each tangle that saves far more is a group, whatever its size and shape" (
   }
 
   groups = find_groups(board_of(0, features, works))
-  expect groups.map(group => group.suggestion.quote.ids()).sorted() == expected
+  expect groups.map(group => group.suggestion.quote.cut_ids()).sorted() == expected
 }
 
 // Nine coulds share eight pieces of groundwork, which is cheap enough that pairs mostly fall short.
@@ -127,7 +128,7 @@ test "however soon the joining gives up, any cut that saves far more overlaps a 
   board = if each(true, false) { knot(seed) } else { sketch.board() }
   total = plain_total(board)
   alone = Map.of(board.features, it => (it.id, total - plain_total(board, without: [it.id])))
-  grouped = find_groups(board, max_joins: each(0, 3)).flat_map(it => it.suggestion.quote.ids())
+  grouped = find_groups(board, max_joins: each(0, 3)).flat_map(it => it.suggestion.quote.cut_ids())
   for ids in possible_cuts(board).filter(cut => not cut.any(id => grouped.has(id))) {
     (together, apart) = (total - plain_total(board, without: ids), ids.sum(id => alone[id]))
     expect together == apart or 2 * together < 3 * apart
@@ -140,10 +141,15 @@ test "groups only cut, and are those of a board that has just the versions in us
   set_time_limit(120s)
   board = recipe.mixed_board()
   plain = board_of(board.budget, plain_design(board), board.groundwork)
-  expect find_groups(board).all(group => group.suggestion.quote.switched.is_empty())
+  expect find_groups(board).all(group => group.suggestion.quote.switches.is_empty())
   expect find_groups(board).map(figures) == find_groups(plain).map(figures)
 }
 
 fn figures(group: Group) -> (List<Id>, Int, Int, Int) {
-  (group.suggestion.quote.ids(), group.alone, group.together(), group.suggestion.quote.value_lost())
+  (
+    group.suggestion.quote.cut_ids(),
+    group.alone,
+    group.together(),
+    group.suggestion.quote.value_lost(),
+  )
 }

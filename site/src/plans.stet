@@ -86,7 +86,7 @@ pub fn plans(board: Board, width: Size = usual_width) -> List<Plan> {
 
   // The line's plan only cuts.
   claim every plan in result {
-    plan.approach != :at_the_line or plan.suggestion.quote.switched.is_empty()
+    plan.approach != :at_the_line or plan.suggestion.quote.switches.is_empty()
   }
 
   if board.total() <= max(board.budget, musts_total(board)) { return [] }
@@ -187,15 +187,15 @@ fn adds_cost(feature: Feature, unpaid: [Groundwork]) -> Bool {
 fn at_the_line(board: Board) -> Suggestion {
   proved require exact_musts_total(board) <= board.budget
   claim result.quote.total_after(board) == funding_line(board).funded_total
-  claim result.quote.switched.is_empty()
+  claim result.quote.switches.is_empty()
 
   line = funding_line(board)
   prove every feature in line.below { ranking(board).has(feature) }
   prove every feature in line.below { negotiable(board).has(feature) }
   ids = ids_of(line.below)
   suggestion = suggest(board, ids)
-  spec quoted = suggestion.quote.features.map(it => it.id)
-  prove every feature in line.below { suggestion.quote.features.has(feature) }
+  spec quoted = suggestion.quote.cuts.map(it => it.id)
+  prove every feature in line.below { suggestion.quote.cuts.has(feature) }
   prove every id in ids { quoted.has(id) }
   proof board.cutting_more_costs_no_more(ids, quoted)
   proof board.cutting_more_costs_no_more(quoted, ids)

@@ -8,7 +8,7 @@ import ./samples {
 }
 
 fn summary(board: Board) -> List<Text> {
-  plans(board).map(plan => "{plan.approach.name} {plan.suggestion.quote.ids().join("+")}")
+  plans(board).map(plan => "{plan.approach.name} {plan.suggestion.quote.cut_ids().join("+")}")
 }
 
 test "a design that fits needs no plan" { expect summary(small_hall(budget: 1_640)).is_empty() }
@@ -39,7 +39,7 @@ test "every plan fits, and the first loses as little as any cut that fits" (sket
   expect (plans(board).first()?.suggestion.quote.value_lost() else 0) == least
 
   for plan in plans(board, width: each(1, 2, usual_width)) {
-    expect fitting.has(plan.suggestion.quote.ids())
+    expect fitting.has(plan.suggestion.quote.cut_ids())
     if plan.approach == :least_loss { expect plan.suggestion.quote.value_lost() == least }
   }
 }
@@ -73,7 +73,7 @@ test "on 60 and 100 features, the first plan loses no more than a cut that's kno
   board = patterned_board(size, pieces)
   cut = plans(board)[0].suggestion.quote
   expect (board.total(), board.budget) == (total, budget)
-  expect plain_total(board, without: cut.ids()) <= budget and cut.value_lost() <= loss
+  expect plain_total(board, without: cut.cut_ids()) <= budget and cut.value_lost() <= loss
 }
 
 test "a large, tangled board still gets a plan that fits, which isn't called the best" {
@@ -88,12 +88,12 @@ test "a large, tangled board still gets a plan that fits, which isn't called the
   board = board_of(2_500, features, works)
   [first, _] = plans(board) else panic("the search should beat the line")
   expect first.approach == :less_loss
-  expect plain_total(board, without: first.suggestion.quote.ids()) <= 2_500
+  expect plain_total(board, without: first.suggestion.quote.cut_ids()) <= 2_500
 }
 
 // The cards that a plan cuts, though the money that it leaves over would pay for them.
 fn needless_cuts(board: Board, plan: Plan) -> List<Id> {
-  ids = plan.suggestion.quote.ids()
+  ids = plan.suggestion.quote.cut_ids()
   ids.filter(id => plain_total(board, without: ids.filter(it => it != id)) <= board.budget)
 }
 
@@ -108,7 +108,7 @@ test "a search that's cut short on 100 features still fits, and cuts nothing nee
   expect first.approach == :less_loss
   expect needless_cuts(board, first) == []
   for plan in [first, line] {
-    expect plain_total(board, without: plan.suggestion.quote.ids()) <= board.budget
+    expect plain_total(board, without: plan.suggestion.quote.cut_ids()) <= board.budget
   }
 }
 
@@ -123,7 +123,7 @@ test "whatever the budget, the first plan cuts no must and no card that's free t
 ) {
   var board = sketch.board()
   board.budget = each(0, board.budget)
-  ids = plans(board).first()?.suggestion.quote.ids() else return
+  ids = plans(board).first()?.suggestion.quote.cut_ids() else return
   left = plain_total(board, without: ids)
   for id in ids {
     expect board.feature(id)?.priority != :must
@@ -137,17 +137,17 @@ test "over budget, the plan leaves just the musts' cost, unless that's all there
   var board = sketch.board()
   board.budget = 0
   least = plain_total(board, without: ids_of(negotiable(board)))
-  left = plans(board).map(plan => plain_total(board, without: plan.suggestion.quote.ids()))
+  left = plans(board).map(plan => plain_total(board, without: plan.suggestion.quote.cut_ids()))
   expect left.first() == if plain_total(board) > least { least } else { none }
 }
 
 // The swaps of one of a plan's cards for one that it keeps, which fit and lose less.
 fn better_swaps(board: Board, cut: Quote) -> List<(Id, Id)> {
   var swaps = List<(Id, Id)>()
-  for spared in cut.features {
+  for spared in cut.cuts {
     for other in negotiable(board) {
-      if cut.features.has(other) or other.value >= spared.value { continue }
-      ids = cut.ids().filter(id => id != spared.id) + [other.id]
+      if cut.cuts.has(other) or other.value >= spared.value { continue }
+      ids = cut.cut_ids().filter(id => id != spared.id) + [other.id]
       if plain_total(board, without: ids) <= board.budget { swaps.push((spared.id, other.id)) }
     }
   }
@@ -166,9 +166,10 @@ test "swaps leave a poor cut fitting, losing no more, and with no better swap" (
   set_time_limit(120s)
   board = recipe.board()
   if musts_total(board) > board.budget { return }
-  draft = trimmed(board, Mix { cuts: at_the_line(board).quote.ids() })
+  draft = trimmed(board, Mix { cuts: at_the_line(board).quote.cut_ids() })
   (poor, cut) = (suggestion_of(board, draft), suggestion_of(board, settled(board, draft)).quote)
-  expect plain_total(board, without: cut.ids()) <= board.budget and better_swaps(board, cut) == []
+  expect plain_total(board, without: cut.cut_ids()) <= board.budget
+    and better_swaps(board, cut) == []
   expect cut == poor.quote or cut.value_lost() < poor.quote.value_lost()
 }
 
@@ -215,11 +216,11 @@ test "a card that fits past the line is kept, even if the search misses it" {
     feature("Seats", :could, 0, 1, needs: ["Pit"]),
   ]
   found = plans(board_of(2, features, [groundwork("Pit", 2)]), width: 1)
-  expect found.map(plan => plan.suggestion.quote.ids().join("+")) == ["Bar", "Bar+Seats"]
+  expect found.map(plan => plan.suggestion.quote.cut_ids().join("+")) == ["Bar", "Bar+Seats"]
 }
 
 fn trimmed_cuts(board: Board, cuts: List<Id>) -> List<Id> {
-  suggestion_of(board, trimmed(board, Mix { cuts })).quote.ids()
+  suggestion_of(board, trimmed(board, Mix { cuts })).quote.cut_ids()
 }
 
 test "trimming puts back the best value for money first, and mends a proposal that doesn't fit" {
@@ -248,13 +249,13 @@ test "over budget, the plan leaves just the musts' cost, and loses the least tha
   }
 
   found = plan.suggestion.quote
-  expect plain_total(board, without: found.ids(), switching: found.switched_ids()) == least
+  expect plain_total(board, without: found.cut_ids(), switching: found.switch_ids()) == least
   cheapest = possible_mixes(board).filter(mix => mix.total(board) == least)
   expect cheapest.map(mix => mix.loss(board)).min() == found.value_lost()
 }
 
 fn mix_of(plan: Plan) -> PlainMix {
-  PlainMix { cuts: plan.suggestion.quote.ids(), switches: plan.suggestion.quote.switched_ids() }
+  PlainMix { cuts: plan.suggestion.quote.cut_ids(), switches: plan.suggestion.quote.switch_ids() }
 }
 
 test "a switch that loses nothing is made only if it's needed" {

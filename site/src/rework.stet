@@ -38,7 +38,7 @@ data Attempt { outline: Outline, loss: Int, saving: Int }
 pub fn reworked(board: Board, known: Quote) -> Mix? {
   shared = board.groundwork.filter(work => is_shared(board, work))
   problem = Problem(board, shared)
-  left = board.after(known.ids(), known.switched_ids())
+  left = board.after(known.cut_ids(), known.switch_ids())
   is_freed = shared.map(work => not left.any(card => card.relies_on(work.id)))
   var best = problem.attempt(problem.outline(is_freed), known.value_lost())
   var waiting = Heap.of([copy best], is_better), seen = Set.of([is_freed]), work = 0

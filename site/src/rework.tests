@@ -10,7 +10,7 @@ test "starting from a cut of everything, it finds one that fits and loses the le
   board = each(recipe.board(), recipe.mixed_board())
   least = least_loss(board) else return
   everything = quote(board, ids_of(negotiable(board)))
-  mix = reworked(board, everything) else Mix { cuts: everything.ids() }
+  mix = reworked(board, everything) else Mix { cuts: everything.cut_ids() }
   found = quote(board, mix.cuts, switches: mix.switches)
   expect plain_total(board, without: mix.cuts, switching: mix.switches) <= board.budget
   expect found.value_lost() == least

@@ -6,11 +6,11 @@ import ./costing {
 
 part proofs/savings
 
-// A quote for cutting some `features`, and for switching others to their fallbacks. Both are as
+// A quote for cutting some cards, and for switching others to their fallbacks. Both are listed as
 // they are now. `freed` is the groundwork that nothing would need afterward.
 pub data Quote {
-  features: List<Feature>,
-  switched: List<Feature>,
+  cuts: List<Feature>,
+  switches: List<Feature>,
   freed: List<Groundwork>,
   saving: Int,
 }
@@ -20,14 +20,14 @@ pub spec fn Quote.total_after(self, board: Board) -> Int { board.exact_total() -
 
 // Every card, as it would be once the quote's own cards had been cut and switched.
 pub spec fn Quote.outcome(self, board: Board) -> [Feature] {
-  board.exact_after(@features.map(it => it.id), @switched.map(it => it.id))
+  board.exact_after(@cuts.map(it => it.id), @switches.map(it => it.id))
 }
 
 // It switches nothing, and saves what cutting these cards would.
 pub spec fn Quote.is_the_cut_of(self, board: Board, ids: [Id]) -> Bool {
-  @switched.is_empty()
+  @switches.is_empty()
     and @total_after(board) == board.exact_total_without(ids)
-    and @total_after(board) == board.exact_total_without(@features.map(it => it.id))
+    and @total_after(board) == board.exact_total_without(@cuts.map(it => it.id))
 }
 
 // `freed` has each piece that the design needs now, and wouldn't need afterward.
@@ -41,18 +41,18 @@ pub spec fn Quote.lists_all_it_frees(self, board: Board) -> Bool {
 }
 
 pub spec fn Quote.parts_total(self) -> Int {
-  @features.sum(it => it.cost_in_use()) + @freed.sum(it => it.cost)
+  @cuts.sum(it => it.cost_in_use()) + @freed.sum(it => it.cost)
 }
 
 // Every saving on the page but a lone switch's comes from here. Ids that aren't in the design are
 // passed over, and so is a switch of a card that's being cut or has no fallback to go to.
-pub fn quote(board: Board, ids: [Id], switches: [Id] = []) -> Quote {
-  claim identical(result.outcome(board), board.exact_after(ids, switches))
+pub fn quote(board: Board, cuts: [Id], switches: [Id] = []) -> Quote {
+  claim identical(result.outcome(board), board.exact_after(cuts, switches))
   claim result.total_after(board) == exact_design_cost(result.outcome(board), board.groundwork)
   claim result.value_lost() == exact_points(board.features) - exact_points(result.outcome(board))
 
-  claim if switches.is_empty() { result.is_the_cut_of(board, ids) }
-  claim if switches.is_empty() { result.saving == board.saving(ids) }
+  claim if switches.is_empty() { result.is_the_cut_of(board, cuts) }
+  claim if switches.is_empty() { result.saving == board.saving(cuts) }
 
   // The parts that are shown add up to a cut's saving, so a cut never costs money.
   claim if switches.is_empty() { result.saving == result.parts_total() and result.saving >= 0 }
@@ -65,24 +65,25 @@ pub fn quote(board: Board, ids: [Id], switches: [Id] = []) -> Quote {
   // Nor is any groundwork that goes left out.
   claim result.lists_all_it_frees(board)
 
-  (before, after) = (board.kept(), board.after(ids, switches).filter(feature => not feature.is_cut))
-  cut = before.filter(feature => ids.has(feature.id))
-  prove identical(cut, quoted_cuts(board.features, ids))
-  switched = before.filter(feature => is_switch(feature, ids, switches))
-  prove identical(switched, quoted_switches(board.features, ids, switches))
+  (before, after) =
+    (board.kept(), board.after(cuts, switches).filter(feature => not feature.is_cut))
+  to_cut = before.filter(feature => cuts.has(feature.id))
+  prove identical(to_cut, quoted_cuts(board.features, cuts))
+  to_switch = before.filter(feature => is_switch(feature, cuts, switches))
+  prove identical(to_switch, quoted_switches(board.features, cuts, switches))
   found = Quote {
-    features: cut,
-    switched,
+    cuts: to_cut,
+    switches: to_switch,
     freed: board.groundwork.filter(work => is_freed(work, before, after)),
     saving: cost_of(before, board.groundwork) - cost_of(after, board.groundwork),
   }
 
-  proof only_quoted_cards_change(board, ids, switches)
-  proof points_fall_by_what_is_lost(board.features, ids, switches)
-  prove identical(found.outcome(board), board.exact_after(ids, switches))
+  proof only_quoted_cards_change(board, cuts, switches)
+  proof points_fall_by_what_is_lost(board.features, cuts, switches)
+  prove identical(found.outcome(board), board.exact_after(cuts, switches))
   prove found.total_after(board)
-    == exact_design_cost(board.exact_after(ids, switches), board.groundwork)
-  proof if switches.is_empty() { a_cut_saves_its_parts(board, ids, switches, found) }
+    == exact_design_cost(board.exact_after(cuts, switches), board.groundwork)
+  proof if switches.is_empty() { a_cut_saves_its_parts(board, cuts, switches, found) }
   found
 }
 
@@ -90,27 +91,27 @@ fn is_freed(work: Groundwork, before: [Feature], after: [Feature]) -> Bool {
   work.is_needed_by(before) and not work.is_needed_by(after)
 }
 
-fn is_switch(feature: Feature, ids: [Id], switches: [Id]) -> Bool {
-  switches.has(feature.id) and not ids.has(feature.id) and feature.can_fall_back()
+fn is_switch(feature: Feature, cuts: [Id], switches: [Id]) -> Bool {
+  switches.has(feature.id) and not cuts.has(feature.id) and feature.can_fall_back()
 }
 
-pub fn Quote.ids(self) -> List<Id> { ids_of(@features) }
+pub fn Quote.cut_ids(self) -> List<Id> { ids_of(@cuts) }
 
-pub fn Quote.switched_ids(self) -> List<Id> { ids_of(@switched) }
+pub fn Quote.switch_ids(self) -> List<Id> { ids_of(@switches) }
 
 // A cut loses the value in use, and a switch loses the difference.
 pub fn Quote.value_lost(self) -> Int {
-  claim result == exact_loss(@features, @switched)
+  claim result == exact_loss(@cuts, @switches)
 
-  value_of(@features)
-    + @switched.sum(it => it.value)
-    - value_of(@switched.map(it => it.treated(:switch)))
+  value_of(@cuts)
+    + @switches.sum(it => it.value)
+    - value_of(@switches.map(it => it.treated(:switch)))
 }
 
-spec fn exact_loss(cut: [Feature], switched: [Feature]) -> Int {
-  cut.sum(it => it.value_in_use())
-    + switched.sum(it => it.value)
-    - switched.sum(it => it.treated(:switch).value_in_use())
+spec fn exact_loss(cuts: [Feature], switches: [Feature]) -> Int {
+  cuts.sum(it => it.value_in_use())
+    + switches.sum(it => it.value)
+    - switches.sum(it => it.treated(:switch).value_in_use())
 }
 
 pub spec fn exact_savings_alone(board: Board, ids: [Id]) -> Int {
@@ -127,7 +128,7 @@ pub fn savings_alone(board: Board, ids: [Id]) -> Int {
 // Makes the cuts and switches that a quote describes. Returns false, and changes nothing, if the
 // quote is out of date, as it may be when another tab has just changed the board.
 pub fn accept(edit board: Board, shown: Quote) -> Bool {
-  claim result == (quote(old board, shown.ids(), switches: shown.switched_ids()) == shown)
+  claim result == (quote(old board, shown.cut_ids(), switches: shown.switch_ids()) == shown)
   claim if result { (old board).total() - board.total() == shown.saving }
   claim if result { identical(board.features, shown.outcome(old board)) }
   claim if result {
@@ -138,12 +139,12 @@ pub fn accept(edit board: Board, shown: Quote) -> Bool {
 
   claim if not result { identical(board, old board) }
   claim every feature in (old board).kept() {
-    board.kept().has(feature) or shown.features.has(feature) or shown.switched.has(feature)
+    board.kept().has(feature) or shown.cuts.has(feature) or shown.switches.has(feature)
   }
 
-  if quote(board, shown.ids(), switches: shown.switched_ids()) != shown { return false }
+  if quote(board, shown.cut_ids(), switches: shown.switch_ids()) != shown { return false }
   proof only_named_cards_change(board, shown)
-  board.cut_and_switch(shown.ids(), shown.switched_ids())
+  board.cut_and_switch(shown.cut_ids(), shown.switch_ids())
   true
 }
 

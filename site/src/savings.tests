@@ -25,7 +25,7 @@ test "a feature that's named twice, already cut or unknown saves nothing more" {
   var board = small_hall()
   board.cut(["Bar"])
   found = quote(board, ["Lift", "Lift", "Bar", "Moat"])
-  expect found.saving == 30 and found.ids() == ["Lift"]
+  expect found.saving == 30 and found.cut_ids() == ["Lift"]
 }
 
 test "a quote is the change in the plain total" (sketch: Sketch, picks: [Bool; 9]) {
@@ -70,7 +70,7 @@ test "each alone counts the groundwork that a card frees by itself" {
 test "cards never save less together than each alone" (sketch: Sketch, picks: [Bool; 9]) {
   board = sketch.board()
   found = quote(board, ids_of(board.features.filter(feature => picks[feature.id[1] - '0'])))
-  expect 0 <= savings_alone(board, found.ids()) <= found.saving
+  expect 0 <= savings_alone(board, found.cut_ids()) <= found.saving
 }
 
 test "a fresh switch is accepted, changes the plain total as quoted, and can be switched back" (

@@ -60,9 +60,9 @@ pub fn unread_boards() -> List<Text> {
 
 pub fn amount(units: Int) -> Text { @board.currency.format(units) }
 
-// How the design would stand against its budget after this cut.
-pub fn outlook_after(cut: Quote) -> Text {
-  excess = @total - cut.saving - @board.budget
+// How the design would stand against its budget after these cuts and switches.
+pub fn outlook_after(quote: Quote) -> Text {
+  excess = @total - quote.saving - @board.budget
   if excess > 0 { "{amount(excess)} over budget" } else { "{amount(-excess)} to spare" }
 }
 
@@ -167,7 +167,7 @@ pub fn follow(suggestion: Suggestion) {
   } else if not suggestion.suits(@board.budget) {
     toasts.show("That plan was for another budget, so nothing was cut or switched.", kind: :warning)
   } else {
-    what = if suggestion.quote.switched.is_empty() { "cut" } else { "cut or switched" }
+    what = if suggestion.quote.switches.is_empty() { "cut" } else { "cut or switched" }
     toasts.show("The board has just changed, so nothing was {what}.", kind: :warning)
   }
 }
@@ -177,12 +177,12 @@ fn try_to_follow(suggestion: Suggestion) -> Bool {
 }
 
 fn report_saving(shown: Quote) {
-  what = if shown.switched.is_empty() {
-    "Cut {name_or_count(shown.features)}"
-  } else if shown.features.is_empty() {
-    "Switched {name_or_count(shown.switched)}"
+  what = if shown.switches.is_empty() {
+    "Cut {name_or_count(shown.cuts)}"
+  } else if shown.cuts.is_empty() {
+    "Switched {name_or_count(shown.switches)}"
   } else {
-    "Switched {name_or_count(shown.switched)} and cut {name_or_count(shown.features)}"
+    "Switched {name_or_count(shown.switches)} and cut {name_or_count(shown.cuts)}"
   }
 
   verb = if shown.saving < 0 { "added" } else { "saved" }

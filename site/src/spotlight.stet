@@ -6,20 +6,20 @@ import ./session
 
 var pointed_at: Quote? = none
 
-pub fn shine_on(cut: Quote) { @pointed_at = cut }
+pub fn shine_on(quote: Quote) { @pointed_at = quote }
 
 pub fn turn_off() { @pointed_at = none }
 
 pub fn is_on_feature(id: Id) -> Bool {
-  is_on_switch(id) or (@pointed_at is some(cut) and cut.features.any(feature => feature.id == id))
+  is_on_switch(id) or (@pointed_at is some(quote) and quote.cuts.any(feature => feature.id == id))
 }
 
 pub fn is_on_switch(id: Id) -> Bool {
-  @pointed_at is some(cut) and cut.switched.any(feature => feature.id == id)
+  @pointed_at is some(quote) and quote.switches.any(feature => feature.id == id)
 }
 
 pub fn is_on_groundwork(id: Id) -> Bool {
-  @pointed_at is some(cut) and cut.freed.any(work => work.id == id)
+  @pointed_at is some(quote) and quote.freed.any(work => work.id == id)
 }
 
 // A suggestion that's followed disappears without the pointer ever leaving it.

@@ -7,16 +7,16 @@ import ./savings { Quote, accept, quote }
 
 // A plan has the `budget` that it was made for. Any other suggestion holds whatever the budget.
 pub type Suggestion { pub readonly quote: Quote, pub readonly budget: Money? = none }
-  claim every feature in @quote.features { feature.priority != :must }
-  claim every feature in @quote.switched { feature.priority != :must }
+  claim every feature in @quote.cuts { feature.priority != :must }
+  claim every feature in @quote.switches { feature.priority != :must }
 
 pub fn as_suggestion(shown: Quote) -> Suggestion? {
   claim match result {
     some(suggestion) => identical(suggestion.quote, shown)
-    none => any feature in shown.features + shown.switched { feature.priority == :must }
+    none => any feature in shown.cuts + shown.switches { feature.priority == :must }
   }
 
-  if (shown.features + shown.switched).any(feature => feature.priority == :must) { return none }
+  if (shown.cuts + shown.switches).any(feature => feature.priority == :must) { return none }
   Suggestion { quote: shown }
 }
 
@@ -32,15 +32,15 @@ pub fn negotiable(board: Board) -> List<Feature> {
 }
 
 // Suggests cutting these features and switching those, apart from any that are musts.
-pub fn suggest(board: Board, ids: [Id], switches: [Id] = []) -> Suggestion {
+pub fn suggest(board: Board, cuts: [Id], switches: [Id] = []) -> Suggestion {
   claim every feature in negotiable(board) {
-    if ids.has(feature.id) { result.quote.features.has(feature) }
+    if cuts.has(feature.id) { result.quote.cuts.has(feature) }
   }
 
-  claim every feature in result.quote.features { ids.has(feature.id) }
+  claim every feature in result.quote.cuts { cuts.has(feature.id) }
   claim identical(
     result.quote.outcome(board),
-    board.features.map(it => if is_negotiable(it) { it.after(ids, switches) } else { it }),
+    board.features.map(it => if is_negotiable(it) { it.after(cuts, switches) } else { it }),
   )
   claim result.quote.total_after(board)
     == exact_design_cost(result.quote.outcome(board), board.groundwork)
@@ -48,27 +48,27 @@ pub fn suggest(board: Board, ids: [Id], switches: [Id] = []) -> Suggestion {
     == exact_points(board.features) - exact_points(result.quote.outcome(board))
   claim result.quote.lists_all_it_frees(board)
   claim if switches.is_empty() {
-    result.quote.switched.is_empty()
+    result.quote.switches.is_empty()
       and result.quote.total_after(board)
-        == board.exact_total_without(result.quote.features.map(it => it.id))
+        == board.exact_total_without(result.quote.cuts.map(it => it.id))
   }
 
-  (cuts, switched) = (allowed(board, ids), allowed(board, switches))
-  found = quote(board, cuts, switches: switched)
+  (to_cut, to_switch) = (allowed(board, cuts), allowed(board, switches))
+  found = quote(board, to_cut, switches: to_switch)
   prove every card in board.features {
     identical(
-      card.after(cuts, switched),
-      if is_negotiable(card) { card.after(ids, switches) } else { card },
+      card.after(to_cut, to_switch),
+      if is_negotiable(card) { card.after(cuts, switches) } else { card },
     )
   }
 
   proof map_same(
     board.features,
-    it => it.after(cuts, switched),
-    it => if is_negotiable(it) { it.after(ids, switches) } else { it },
+    it => it.after(to_cut, to_switch),
+    it => if is_negotiable(it) { it.after(cuts, switches) } else { it },
   )
-  prove every card in found.features { board.features.has(card) and cuts.has(card.id) }
-  prove every card in found.switched { board.features.has(card) and switched.has(card.id) }
+  prove every card in found.cuts { board.features.has(card) and to_cut.has(card.id) }
+  prove every card in found.switches { board.features.has(card) and to_switch.has(card.id) }
   Suggestion { quote: found }
 }
 

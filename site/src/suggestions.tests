@@ -4,7 +4,7 @@ import ./samples {
 
 test "a must is left out of a suggestion, however far over budget the musts are" {
   suggestion = suggest(small_hall(budget: 0), ["Hall", "Lights"])
-  expect suggestion.quote.ids() == ["Lights"]
+  expect suggestion.quote.cut_ids() == ["Lights"]
   expect suggestion.quote.saving == 40
 }
 
@@ -32,7 +32,7 @@ test "a fresh suggestion of cuts and switches saves and loses what the plain mod
   mixes = possible_mixes(board)
   mix = mixes[Int(pick) % mixes.size]
   suggestion = suggest(board, mix.cuts, switches: mix.switches)
-  expect (suggestion.quote.ids(), suggestion.quote.switched_ids()) == (mix.cuts, mix.switches)
+  expect (suggestion.quote.cut_ids(), suggestion.quote.switch_ids()) == (mix.cuts, mix.switches)
   expect suggestion.quote.saving == plain_total(board) - mix.total(board)
   expect suggestion.quote.value_lost() == mix.loss(board)
   expect follow(edit board, suggestion)
@@ -41,11 +41,11 @@ test "a fresh suggestion of cuts and switches saves and loses what the plain mod
 
 test "a suggestion doesn't switch a must, a card that it cuts, or one that's switched already" {
   var board = pit_or_beam()
-  expect suggest(board, ["Seats"], switches: ["Hall", "Lift", "Seats"]).quote.switched_ids()
+  expect suggest(board, ["Seats"], switches: ["Hall", "Lift", "Seats"]).quote.switch_ids()
     == ["Lift"]
   board.move("Lift", :must, none)
   board.switch("Seats")
-  expect suggest(board, [], switches: ["Lift", "Seats"]).quote.switched.is_empty()
+  expect suggest(board, [], switches: ["Lift", "Seats"]).quote.switches.is_empty()
 }
 
 test "a suggestion isn't followed once a card that it switches has changed" {

@@ -15,7 +15,7 @@ live trial = suggest(session.board, @ticked)
 task drop_stale_ticks {
   restart on session.board
 
-  @ticked = @trial.quote.ids()
+  @ticked = @trial.quote.cut_ids()
 }
 
 pub view TrialTick(feature: Feature) {
@@ -32,33 +32,33 @@ pub view TrialTick(feature: Feature) {
 }
 
 pub view TrialTray() {
-  live cut = @trial.quote
+  live quote = @trial.quote
 
-  if not @cut.features.is_empty() {
+  if not @quote.cuts.is_empty() {
     <section
       class="tray dark"
       aria-label="Trial cut"
-      on.pointerenter={spotlight.shine_on(@cut)}
+      on.pointerenter={spotlight.shine_on(@quote)}
       on.pointerleave={spotlight.turn_off()}
-      on.focusin={spotlight.shine_on(@cut)}
+      on.focusin={spotlight.shine_on(@quote)}
       on.focusout={spotlight.turn_off()}
     >
       <div aria-live="polite">
         <p class="headline">
-          "Cutting {@cut.features.size.with_noun("card", "cards")} saves "
-          <strong>{amount(@cut.saving)}</strong>
-          ", and leaves {session.outlook_after(@cut)}."
+          "Cutting {@quote.cuts.size.with_noun("card", "cards")} saves "
+          <strong>{amount(@quote.saving)}</strong>
+          ", and leaves {session.outlook_after(@quote)}."
         </p>
         <p class="detail">
-          if @cut.features.size > 1 {
-            "Each alone adds up to {amount(savings_alone(session.board, @cut.ids()))}. "
+          if @quote.cuts.size > 1 {
+            "Each alone adds up to {amount(savings_alone(session.board, @quote.cut_ids()))}. "
           }
-          if @cut.freed.is_empty() {
+          if @quote.freed.is_empty() {
             "Frees no groundwork. "
           } else {
-            "Frees {locale.list(@cut.freed.map(work => work.name))}. "
+            "Frees {locale.list(@quote.freed.map(work => work.name))}. "
           }
-          "Loses {@cut.value_lost().with_noun("point", "points")}."
+          "Loses {@quote.value_lost().with_noun("point", "points")}."
         </p>
       </div>
       <button class="ghost" on.click={clear()}>"Clear"</button>
