@@ -36,8 +36,7 @@ claim never uses session.change except [
 ]
 
 // So a button can cut cards only by `session.follow`, which checks the quote and spares the musts.
-claim never uses board.Board.cut_and_switch except [suggestions.follow]
-claim never uses board.Board.cut except [board.Board.move, example.example_board]
+claim never uses board.Board.cut_and_switch except [suggestions.follow, board.Board.move]
 
 // The other ways to take a card out of the design belong to dragging, its form and the menu.
 claim never uses session.move except [columns.drop_card]

@@ -36,7 +36,7 @@ pub type Board {
     }
   }
   // No other method takes a card out of the design, or makes a must any less than that.
-  claim every pub method except [cut, cut_and_switch, move, save_feature, delete_feature] {
+  claim every pub method except [cut_and_switch, move, save_feature, delete_feature] {
     @features.size == old @features.size and every at, was in old @features {
       @features[at].id == was.id and (was.is_cut or @features[at].column() == was.column())
     }
@@ -223,16 +223,6 @@ spec fn Board.differs_only_in_cuts(self, earlier: Board) -> Bool {
   }
 }
 
-pub fn Board.cut(edit self, ids: [Id]) {
-  claim identical(@kept(), (old self).kept_without(ids))
-  claim identical(self, Board { ..old self, features: @features })
-  claim (old self).total() - @total() == (old self).saving(ids)
-  claim @differs_only_in_cuts(old self)
-
-  @features =
-    @features.map(feature => Feature { ..feature, is_cut: feature.is_cut or ids.has(feature.id) })
-}
-
 pub spec fn Board.exact_after(self, cuts: [Id], switches: [Id]) -> [Feature] {
   @features.map(feature => feature.after(cuts, switches))
 }
@@ -247,6 +237,11 @@ pub fn Board.after(self, cuts: [Id], switches: [Id]) -> List<Feature> {
 pub fn Board.cut_and_switch(edit self, cuts: [Id], switches: [Id]) {
   claim identical(@features, (old self).exact_after(cuts, switches))
   claim identical(self, Board { ..old self, features: @features })
+  claim if switches.is_empty() {
+    identical(@kept(), (old self).kept_without(cuts))
+      and (old self).total() - @total() == (old self).saving(cuts)
+      and @differs_only_in_cuts(old self)
+  }
 
   @features = @features.map(feature => feature.after(cuts, switches))
 }
@@ -309,7 +304,7 @@ pub fn Board.move(edit self, id: Id, column: Column, before: Id?) {
     @features.has(if was.id == id { was.in_column(column) } else { was })
   }
 
-  if column == :cut { return @cut([id]) }
+  if column == :cut { return @cut_and_switch([id], []) }
 
   at = @features.find_where(feature => feature.id == id) else return
   @features[at] = @features[at].in_column(column)

@@ -59,7 +59,7 @@ test "a feature moves within its column, or to another" {
 
 test "a cut feature goes back where it was, unless it's moved somewhere else" {
   var board = small_hall()
-  board.cut(["Lights", "Seats"])
+  board.cut_and_switch(["Lights", "Seats"], [])
   board.restore("Lights")
   board.move("Seats", :must, "Hall")
   expect ids_of(board.column(:should)) == ["Lights", "Lift"]

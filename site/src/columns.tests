@@ -145,7 +145,7 @@ test "a new feature that starts in Cut costs nothing, and is restored as the las
 test "a card lands in whichever gap of Cut it's dropped in, and Undo takes it back" {
   set_time_limit(120s)
   var board = small_hall()
-  board.cut(["Seats", "Lift", "Bar"])
+  board.cut_and_switch(["Seats", "Lift", "Bar"], [])
   tab = open_board(board)
   tab.resize(1440, 1400)
   name = each("Lights", "Lift")

@@ -54,7 +54,6 @@ fn build_example() -> Board {
   }
 
   for wish in Wish.all { board.save_feature(wish.feature()) }
-  board.cut([Wish.fountain.name])
   board
 }
 
@@ -67,6 +66,7 @@ fn Wish.feature(self) -> Feature {
     value: @value,
     priority: @priority,
     needs,
+    is_cut: self == :fountain,
     part: Part.from_name(@name),
     fallback: fallback_for(self),
   }

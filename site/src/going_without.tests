@@ -52,7 +52,7 @@ test "a piece that a must needs has no suggestion, until a person has dealt with
   var board = example_board()
   :needed_by_musts(musts) = prospect_for(board, "grid") else panic("the canopy is a must")
   expect ids_of(musts) == ["canopy"]
-  if each(true, false) { board.switch("canopy") } else { board.cut(["canopy"]) }
+  if each(true, false) { board.switch("canopy") } else { board.cut_and_switch(["canopy"], []) }
   expect terms(board, "grid") == ([], ["lighting"], 1_070_000, 8)
 }
 

@@ -26,7 +26,7 @@ test "the line is the only plan when nothing beats it" {
 test "when the musts alone are over budget, the plan cuts everything else and no more" {
   var board = small_hall(budget: 1_079)
   expect summary(board) == ["only_musts Seats+Lights+Lift+Bar"]
-  board.cut(["Seats", "Lights", "Lift", "Bar"])
+  board.cut_and_switch(["Seats", "Lights", "Lift", "Bar"], [])
   expect summary(board).is_empty()
 }
 

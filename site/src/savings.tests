@@ -14,16 +14,16 @@ test "together, the features that share groundwork free it" {
 
 test "the last feature that needs groundwork carries all of it, coming or going" {
   var board = small_hall()
-  board.cut(["Lift"])
+  board.cut_and_switch(["Lift"], [])
   expect quote(board, ["Seats"]).saving == 420
   expect board.cost_to_restore("Lift") == 30
-  board.cut(["Seats"])
+  board.cut_and_switch(["Seats"], [])
   expect board.cost_to_restore("Lift") == 430
 }
 
 test "a feature that's named twice, already cut or unknown saves nothing more" {
   var board = small_hall()
-  board.cut(["Bar"])
+  board.cut_and_switch(["Bar"], [])
   found = quote(board, ["Lift", "Lift", "Bar", "Moat"])
   expect found.saving == 30 and found.cut_ids() == ["Lift"]
 }
@@ -32,7 +32,7 @@ test "a quote is the change in the plain total" (sketch: Sketch, picks: [Bool; 9
   var board = sketch.board()
   ids = ids_of(board.features.filter(feature => picks[feature.id[1] - '0']))
   (before, saving) = (plain_total(board), quote(board, ids).saving)
-  board.cut(ids)
+  board.cut_and_switch(ids, [])
   expect saving == before - plain_total(board)
 }
 
@@ -45,7 +45,7 @@ test "a fresh quote is always accepted" (sketch: Sketch, picks: [Bool; 9]) {
 test "a quote is refused once its saving or its features have changed" {
   var board = small_hall()
   (seats, bar) = (quote(board, ["Seats"]), quote(board, ["Bar"]))
-  board.cut(["Lift"])
+  board.cut_and_switch(["Lift"], [])
   board.move("Bar", :must, none)
   expect not accept(edit board, seats) and not accept(edit board, bar)
   expect board.total() == 1_610
@@ -63,7 +63,7 @@ test "what a cut card adds is the rise in the plain total" (sketch: Sketch) {
 
 test "each alone counts the groundwork that a card frees by itself" {
   var board = small_hall()
-  board.cut(["Lift"])
+  board.cut_and_switch(["Lift"], [])
   expect savings_alone(board, ["Seats", "Bar"]) == 420 + 70
 }
 

@@ -93,7 +93,7 @@ test "whatever is changed, and then undone or redone, another tab's unheard work
 test "a saving that this tab's board is too old to give is refused, and isn't announced" {
   tab = open_board(small_hall())
   var newer = small_hall()
-  newer.cut(["Lift"])
+  newer.cut_and_switch(["Lift"], [])
   tab.store(:local, "board", saved_text(newer), is_heard: false)
   tab.click("Cut Seats")
   expect tab.texts(css(".toast")) == ["The board has just changed, so nothing was cut. ×"]
@@ -119,7 +119,7 @@ test "a Restore that would add more than it shows is refused" {
   tab = open_board(small_hall())
   tab.click("Cut Lift")
   var newer = small_hall()
-  newer.cut(["Lift", "Seats"])
+  newer.cut_and_switch(["Lift", "Seats"], [])
   tab.store(:local, "board", saved_text(newer), is_heard: false)
   expect on_card(tab, "Lift", ".effect") == ["Adds £30"]
   tab.click("Restore Lift")

@@ -54,7 +54,7 @@ test "a suggestion isn't followed once a card that it switches has changed" {
   match each(0..3) {
     0 => board.move("Lift", :must, none)
     1 => board.switch("Lift")
-    else => board.cut(["Lift"])
+    else => board.cut_and_switch(["Lift"], [])
   }
 
   before = copy board
