@@ -1,6 +1,8 @@
-import ./samples { Card, MixedSketch, Sketch, feature, pit_or_beam, small_hall, with_fallback }
+import ./samples {
+  CardSketch, MixedSketch, Sketch, feature, pit_or_beam, small_hall, with_fallback,
+}
 
-fn as_feature(card: Card, id: Id) -> Feature {
+fn as_feature(card: CardSketch, id: Id) -> Feature {
   needs = Set.of(card.needs.map(work => "{work.name}")).keys()
   Feature { ..feature(id, card.priority, card.cost, card.value, needs: needs), is_cut: card.is_cut }
 }
@@ -9,7 +11,10 @@ fn shown(card: Feature) -> Text {
   "{card.name} {card.cost} {card.value} {card.column().name} {Set.of(card.needs).keys().sorted().join("+")}"
 }
 
-test "on a board that hasn't changed, a form saves all that it shows" (sketch: Sketch, card: Card) {
+test "on a board that hasn't changed, a form saves all that it shows" (
+  sketch: Sketch,
+  card: CardSketch,
+) {
   var board = sketch.board()
   edited = as_feature(card, each("f0", "new"))
   save_feature_form(edit board, sketch.board().feature(edited.id), edited)
@@ -18,7 +23,7 @@ test "on a board that hasn't changed, a form saves all that it shows" (sketch: S
     == sketch.board().features.filter(it => it.id != edited.id)
 }
 
-test "an untouched form changes nothing, however old it is" (sketch: Sketch, card: Card) {
+test "an untouched form changes nothing, however old it is" (sketch: Sketch, card: CardSketch) {
   var board = sketch.board()
   stale = as_feature(card, (board.features.first() else return).id)
   save_feature_form(edit board, stale, stale)

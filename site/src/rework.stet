@@ -20,12 +20,12 @@ const detour = 2 * max_value
 // `needs` has the positions of the shared pieces.
 data Option { treatment: Treatment, loss: Int, saving: Int, needs: List<Int> }
 
-// The options run from leaving the card to cutting it, which is always open.
-data Card { id: Id, options: List<Option> }
+// A should or a could. Its options run from leaving it to cutting it, which is always open.
+data Candidate { id: Id, options: List<Option> }
 
 // `pieces` has the costs of the shared groundwork. `excess` is what would have to be saved if it
 // were all built.
-data Problem { cards: List<Card>, pieces: List<Int>, excess: Int }
+data Problem { candidates: List<Candidate>, pieces: List<Int>, excess: Int }
 
 // The pieces to go without, by position, and what's lost and saved by the mildest options that
 // allows.
@@ -46,11 +46,11 @@ pub fn reworked(board: Board, known: Quote) -> Mix? {
     for is_dropped in problem.steps_from(from.outline) {
       if work >= max_work { break }
       outline = problem.outline(is_dropped)
-      work += 10 * problem.cards.size
+      work += 10 * problem.candidates.size
       if not seen.add(outline.is_freed) { continue }
 
       max_loss = best.loss + detour
-      work += problem.cards.size * max(max_loss - outline.loss, 0)
+      work += problem.candidates.size * max(max_loss - outline.loss, 0)
       attempt = problem.attempt(outline, max_loss)
       if is_better(attempt, best) { best = copy attempt }
       waiting.push(attempt, is_better)
@@ -72,7 +72,7 @@ fn is_shared(board: Board, work: Groundwork) -> Bool {
 fn Problem.new(board: Board, shared: [Groundwork]) -> Problem {
   (musts, kept) = (board.column(:must), board.kept())
   own = board.groundwork.filter(work => not work.is_needed_by(musts) and not shared.has(work))
-  cards = negotiable(board).map(card => Card {
+  candidates = negotiable(board).map(card => Candidate {
     id: card.id,
     options: Treatment.all
       .filter(it => may_treat(card, it))
@@ -81,7 +81,7 @@ fn Problem.new(board: Board, shared: [Groundwork]) -> Problem {
 
   unbuilt = shared.filter(work => not work.is_needed_by(kept)).sum(work => work.cost)
   Problem {
-    cards,
+    candidates,
     pieces: shared.map(work => Int(work.cost)),
     excess: board.total() + unbuilt - board.budget,
   }
@@ -104,7 +104,7 @@ fn Option.new(
 
 fn Option.is_open(self, is_dropped: [Bool]) -> Bool { not @needs.any(at => is_dropped[at]) }
 
-fn Card.mildest(self, is_dropped: [Bool]) -> Int {
+fn Candidate.mildest(self, is_dropped: [Bool]) -> Int {
   @options.find_where(option => option.is_open(is_dropped)) else panic("a card can always be cut")
 }
 
@@ -120,10 +120,10 @@ fn positions<T>(items: [T], is_wanted: fn(T) -> Bool) -> List<Int> {
 // Giving up the versions that need the dropped pieces may free other pieces too.
 fn Problem.outline(self, is_dropped: [Bool]) -> Outline {
   var is_freed = List.filled(@pieces.size, true), loss = 0, saving = 0
-  for card in @cards {
-    mildest = card.options[card.mildest(is_dropped)]
+  for candidate in @candidates {
+    mildest = candidate.options[candidate.mildest(is_dropped)]
     (loss, saving) = (loss + mildest.loss, saving + mildest.saving)
-    for option in card.options {
+    for option in candidate.options {
       if not option.is_open(is_dropped) { continue }
       for need in option.needs { is_freed[need] = false }
     }
@@ -145,8 +145,8 @@ fn Problem.steps_from(self, outline: Outline) -> List<List<Bool>> {
     steps.push(is_dropped)
   }
 
-  for card in @cards {
-    for option in card.options {
+  for candidate in @candidates {
+    for option in candidate.options {
       if option.is_open(outline.is_freed) { continue }
       var is_dropped = copy outline.is_freed
       for need in option.needs { is_dropped[need] = false }
@@ -160,7 +160,7 @@ fn Problem.steps_from(self, outline: Outline) -> List<List<Bool>> {
 // An outline that can't fit within `max_loss` points is given a loss of more than that.
 fn Problem.attempt(self, take outline: Outline, max_loss: Int) -> Attempt {
   var most_saved = List.filled(max(max_loss - outline.loss, 0) + 1, outline.saving)
-  for card in @cards { allow_harsher(edit most_saved, card, outline) }
+  for candidate in @candidates { allow_harsher(edit most_saved, candidate, outline) }
 
   points = most_saved.partition_point(saving => saving < @excess)
   saving = most_saved[min(points, most_saved.size - 1)]
@@ -169,10 +169,10 @@ fn Problem.attempt(self, take outline: Outline, max_loss: Int) -> Attempt {
 
 // `most_saved` has the most that can be saved by losing up to each further number of points. This
 // lets the card take any one open option in place of its mildest.
-fn allow_harsher(edit most_saved: List<Int>, card: Card, outline: Outline) {
-  at = card.mildest(outline.is_freed)
-  (mildest, without) = (card.options[at], copy most_saved)
-  for option in card.options[at + 1..] {
+fn allow_harsher(edit most_saved: List<Int>, candidate: Candidate, outline: Outline) {
+  at = candidate.mildest(outline.is_freed)
+  (mildest, without) = (candidate.options[at], copy most_saved)
+  for option in candidate.options[at + 1..] {
     if not option.is_open(outline.is_freed) { continue }
     (loss, saving) = (option.loss - mildest.loss, option.saving - mildest.saving)
     for points in loss..most_saved.size {
@@ -186,23 +186,23 @@ fn Problem.mix_of(self, attempt: Attempt) -> Mix {
   outline = attempt.outline
   var points = attempt.loss - outline.loss
   var most_saved = List.filled(points + 1, 0), without = List<List<Int>>()
-  for card in @cards {
+  for candidate in @candidates {
     without.push(copy most_saved)
-    allow_harsher(edit most_saved, card, outline)
+    allow_harsher(edit most_saved, candidate, outline)
   }
 
   var mix = Mix { cuts: [] }, to_save = most_saved[points]
-  for at, card in reverse @cards {
-    mildest = card.options[card.mildest(outline.is_freed)]
-    for option in card.options {
+  for at, candidate in reverse @candidates {
+    mildest = candidate.options[candidate.mildest(outline.is_freed)]
+    for option in candidate.options {
       if not option.is_open(outline.is_freed) { continue }
       (points_left, still_to_save) =
         (points - option.loss + mildest.loss, to_save - option.saving + mildest.saving)
       if points_left < 0 or without[at][points_left] < still_to_save { continue }
 
       (points, to_save) = (points_left, still_to_save)
-      if option.treatment == :cut { mix.cuts.push(card.id) }
-      if option.treatment == :switch { mix.switches.push(card.id) }
+      if option.treatment == :cut { mix.cuts.push(candidate.id) }
+      if option.treatment == :switch { mix.switches.push(candidate.id) }
       break
     }
   }

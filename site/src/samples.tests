@@ -92,8 +92,16 @@ pub fn pit_and_duct() -> Board {
 // common.
 pub type Small = Int where 0 <= it <= 60
 pub type Work = a | b | c | d | e
-pub data Card { cost: Small, value: Value, priority: Priority, needs: List<Work>, is_cut: Bool }
-pub data Sketch { cards: List<Card>, work_costs: [Small; 5], budget: u8 }
+
+pub data CardSketch {
+  cost: Small,
+  value: Value,
+  priority: Priority,
+  needs: List<Work>,
+  is_cut: Bool,
+}
+
+pub data Sketch { cards: List<CardSketch>, work_costs: [Small; 5], budget: u8 }
 
 // It has at most nine features, so that a test can try every set of them.
 pub fn Sketch.board(self) -> Board {

@@ -88,7 +88,7 @@ pub fn most_valuable(board: Board, width: Size = usual_width) -> Found {
   }
 }
 
-// Each choice keeps the first of the undecided features, switches it, or goes without it.
+// Each choice keeps the first of the undecided features, switches it, or cuts it.
 fn deciding_first(
   take choices: List<Choice>,
   undecided: [Feature],

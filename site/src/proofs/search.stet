@@ -161,16 +161,16 @@ proof fn one_step(
   (first, later) = (under(undecided[0], mix), undecided[1..])
   if first.is_cut {
     next = after.first_where(it => it.is_as_good_as(choice, later, unpaid)) else return
-    going_without(choice, next, value, undecided, mix, unpaid, budget)
+    cutting_stays_in_reach(choice, next, value, undecided, mix, unpaid, budget)
   } else {
     keeping_fits(choice, value, undecided, mix, unpaid, budget)
     next =
       after.first_where(it => it.is_as_good_as_keeping(first, choice, later, unpaid)) else return
-    going_with(choice, next, value, undecided, mix, unpaid, budget)
+    keeping_stays_in_reach(choice, next, value, undecided, mix, unpaid, budget)
   }
 }
 
-proof fn going_without(
+proof fn cutting_stays_in_reach(
   choice: Choice,
   next: Choice,
   value: Int,
@@ -203,7 +203,7 @@ proof fn keeping_fits(
   claim cost_with(choice, under(undecided[0], mix), unpaid) <= budget
 }
 
-proof fn going_with(
+proof fn keeping_stays_in_reach(
   choice: Choice,
   next: Choice,
   value: Int,
