@@ -1,18 +1,17 @@
 // The panel of suggestions: groups that are worth cutting together, and plans that fit the budget.
-import browser
 import locale
 import widgets/tabs
 import ./groups { Group, find_groups }
 import ./plans { Approach, Plan, plans }
-import ./presses
+import ./presses { FollowButton }
 import ./savings { Quote }
 import ./session { amount }
 import ./spotlight
 import ./suggestions { Suggestion, negotiable }
 
-table Topic | label: Str {
-  groups    | "Cut together"
-  plans     | "Fit the budget"
+pub table Topic | label: Str {
+  groups        | "Cut together"
+  plans         | "Fit the budget"
 }
 
 table title(approach: Approach) -> Str {
@@ -22,19 +21,16 @@ table title(approach: Approach) -> Str {
   :only_musts  => "Keep only the musts"
 }
 
-pub view Advice() {
-  var topic = Topic.groups
+pub var topic = Topic.groups
 
+pub view Advice() {
   <aside aria-label="Suggestions">
     <tabs.Tabs
       id="advice"
       aria-label="Suggestions"
       items={Topic.all}
       selected={@topic}
-      on.select={
-        @topic = value
-        presses.note_change()
-      }
+      on.select={@topic = value}
     >
       view label(each_topic) { {each_topic.label} }
     </tabs.Tabs>
@@ -137,38 +133,6 @@ view Offer(suggestion: Suggestion, label: Str, children: view()) {
       </FollowButton>
     </footer>
   </article>
-}
-
-// Follows the suggestion that was shown as the press began, though another may be in its place now.
-view FollowButton(suggestion: Suggestion, children: view(), ...button) {
-  var pressed: Suggestion? = none
-
-  // Leaving the Budget field enters what's typed there, which can move this button or remove it. So
-  // the button takes the focus at the click, and not as the press begins.
-  <button
-    on.mousedown.prevent={@pressed = suggestion}
-    on.keydown={
-      if not event.repeat {
-        @pressed = if event.key == " " { suggestion } else { none }
-      }
-    }
-    on.click={
-      shown = @pressed.take() else suggestion
-      event_of(event.handle)?.target_element?.as<HTMLElement>()?.focus()
-      follow_after_budget(shown)
-    }
-    ...
-  >
-    children()
-  </button>
-}
-
-// The Budget field hears that it has been left only once the click's handler is over.
-action follow_after_budget(shown: Suggestion) {
-  queue if running
-
-  await next_draw()
-  session.follow(shown)
 }
 
 fn cut_names(quote: Quote) -> Text { locale.list(quote.cuts.map(feature => feature.name)) }

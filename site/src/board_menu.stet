@@ -19,7 +19,12 @@ const undo_caveat =
 var is_opening = false
 
 pub view BoardMenu() {
-  <menus.Menu class="ghost icon" aria-label="Board menu" data-tip="Files and settings">
+  <menus.Menu
+    class="ghost icon"
+    aria-label="Board menu"
+    data-tip="Files and settings"
+    data-press="always"
+  >
     view label() { <Icon name={icons.ellipsis}/> }
     <menus.MenuItem on.click={download()}>"Download this board"</menus.MenuItem>
     if session.has_unread_boards {

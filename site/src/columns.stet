@@ -31,7 +31,13 @@ pub view Columns() {
           <span class="tally">{value_of(@lists[at]).with_noun("point", "points")}</span>
           <p>{meaning(column)}</p>
         </header>
-        <sortable.Column board={@dragging} index={at} label={column.label} class="cards">
+        <sortable.Column
+          board={@dragging}
+          index={at}
+          label={column.label}
+          class="cards"
+          data-press="rows"
+        >
           view row(feature) {
             if @line.below.first()?.id == feature.id { <FundingLine line={@line}/> }
             <Card feature={feature} is_unfunded={@line.below.any(other => other.id == feature.id)}/>

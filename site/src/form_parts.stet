@@ -6,12 +6,13 @@ import ./board { Refusal, is_same_name }
 import ./costing { Name }
 import ./money { parse_money }
 import ./parts { Part }
-import ./presses
+
+pub var forms_opened = 0
 
 // Escape, a stray click outside or leaving the page asks first, if it would lose what has been
 // typed.
 pub view FormDialog(title: Str, is_changed: Bool, on.close, children: view()) {
-  task appear { presses.note_change() }
+  task appear { @forms_opened += 1 }
 
   task guard_typing {
     run while is_changed

@@ -1,14 +1,33 @@
-// A busy page queues presses, and the browser then aims them at whatever has come to be under the
-// pointer. So a press on a control counts only if it began once the screen had shown the last
-// change.
+// Decides whether a press counts. A control should do what it showed as the press began, and two
+// things can get in the way of that.
+//
+// - A busy page queues presses, and the browser then aims them at whatever has come to be under the
+//   pointer. So `guard` lets a press through only if it began once the screen had shown the last
+//   change, and the cards haven't changed since.
+// - A press that leaves the Budget field enters what's typed there, so it can change a plan by
+//   itself. `FollowButton` hands on the plan that was shown, which is then refused as out of date.
+//
+// A new button or tick is guarded as it is, and has more to do only in these cases.
+//
+// - If it moves other controls, or alters what they do, by a var of its own, add that var to
+//   `wait_for_the_screen`.
+// - If it never moves and is safe to press unseen, as Undo is, give it `data-press="always"`.
+// - If its suggestion depends on the budget, make it a `FollowButton`.
+//
+// A list whose rows can be dragged has `data-press="rows"`, which guards the whole of each row.
 import browser
 import widgets/toasts
+import ./advice
+import ./form_parts
 import ./session
+import ./suggestions { Suggestion }
+import ./trial
 
-const controls = "button, [type=checkbox], .sortable-row"
+// A list's hidden row is the gap for a card that's being dragged.
+const controls = "button, [type=checkbox], [data-press=rows] > :not([aria-hidden])"
 
-// The toolbar's buttons never move, and a tab changes nothing.
-const takes_every_press = ".tools > button, [role=tab]"
+// A tab changes only which suggestions are shown.
+const takes_every_press = "[data-press=always], [role=tab]"
 
 // When the screen caught up, on the clock of events. It's none while the screen is behind.
 var shown_at: F64? = 0.0
@@ -18,9 +37,9 @@ type Press = counts | called_off
 
 var pointer_press: Press? = none
 
-// Call this for any change that moves a control or alters what it does. The board's are heard here.
-pub action note_change() {
-  restart if running
+// These are all the changes that a press has to wait for.
+task wait_for_the_screen {
+  restart on session.opened, trial.ticked, advice.topic, form_parts.forms_opened
 
   @shown_at = none
   await next_draw()
@@ -30,14 +49,8 @@ pub action note_change() {
   @shown_at = Event("shown").time_stamp
 }
 
-task follow_the_board {
-  restart on session.opened
-
-  note_change()
-}
-
 // A new budget doesn't call a press off, since it's entered by the press that leaves its field.
-task follow_the_cards {
+task call_off_if_the_cards_change {
   restart on session.board.features, session.board.groundwork
 
   if @pointer_press is not none { @pointer_press = :called_off }
@@ -75,4 +88,40 @@ fn refuse(press: Event) {
   press.stop_propagation()
   press.prevent_default()
   toasts.show("The page had just changed, so that press did nothing.", kind: :warning)
+}
+
+// Follows the suggestion that was shown as the press began, though another may be in its place now.
+//
+// Only a plan needs this, and a group has it by sharing a plan's markup. A card, the tray and the
+// table use plain buttons, since a new budget neither changes their suggestions nor takes them
+// away.
+pub view FollowButton(suggestion: Suggestion, children: view(), ...button) {
+  var pressed: Suggestion? = none
+
+  // `summary.BudgetField` enters what's typed as it loses the focus, which can move this button or
+  // remove it. So the button takes the focus at the click, and not as the press begins.
+  <button
+    on.mousedown.prevent={@pressed = suggestion}
+    on.keydown={
+      if not event.repeat {
+        @pressed = if event.key == " " { suggestion } else { none }
+      }
+    }
+    on.click={
+      shown = @pressed.take() else suggestion
+      event_of(event.handle)?.target_element?.as<HTMLElement>()?.focus()
+      follow_after_budget(shown)
+    }
+    ...
+  >
+    children()
+  </button>
+}
+
+// The Budget field hears that it has been left only once the click's handler is over.
+action follow_after_budget(shown: Suggestion) {
+  queue if running
+
+  await next_draw()
+  session.follow(shown)
 }

@@ -47,7 +47,8 @@ view Guidance() {
   </p>
 }
 
-// The budget changes on Enter or on leaving the field, so that a half-typed one is never used.
+// The budget changes on Enter or on leaving the field, so that a half-typed one is never used. So
+// a press elsewhere can change it, which `presses.FollowButton` allows for.
 view BudgetField() {
   var typed = amount(session.board.budget)
   var is_refused = false

@@ -16,6 +16,7 @@ pub view Toolbar() {
       class="ghost icon"
       aria-label="Undo"
       data-tip="Undo"
+      data-press="always"
       disabled={not session.can_undo}
       on.click={session.undo()}
     >
@@ -25,13 +26,19 @@ pub view Toolbar() {
       class="ghost icon"
       aria-label="Redo"
       data-tip="Redo"
+      data-press="always"
       disabled={not session.can_redo}
       on.click={session.redo()}
     >
       <Icon name={icons.redo_2}/>
     </button>
     <BoardMenu/>
-    <button class="primary small" aria-label="Add feature" on.click={add_feature()}>
+    <button
+      class="primary small"
+      aria-label="Add feature"
+      data-press="always"
+      on.click={add_feature()}
+    >
       <Icon name={icons.plus}/>
       <span class="wide-only">"Add feature"</span>
     </button>

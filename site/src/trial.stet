@@ -1,13 +1,12 @@
 // A trial cut: tick any cards, and see what they'd save together before cutting them.
 import locale
 import ./costing { Feature, Id }
-import ./presses
 import ./savings { savings_alone }
 import ./session { amount }
 import ./spotlight
 import ./suggestions { suggest }
 
-var ticked: List<Id> = []
+pub var ticked: List<Id> = []
 
 live trial = suggest(session.board, @ticked)
 
@@ -26,7 +25,6 @@ pub view TrialTick(feature: Feature) {
     checked={@ticked.has(feature.id)}
     on.change={
       if checked { @ticked.push(feature.id) } else { @ticked.retain(id => id != feature.id) }
-      presses.note_change()
     }
   />
 }
@@ -69,6 +67,5 @@ pub view TrialTray() {
 
 fn clear() {
   @ticked = []
-  presses.note_change()
   spotlight.turn_off()
 }
