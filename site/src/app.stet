@@ -94,7 +94,7 @@ view Page() {
           "Yours is kept, and you can download it from the menu."
         </p>
       }
-      if not session.opened.repairs.is_empty() { <Repairs/> }
+      if not session.state.repairs.is_empty() { <Repairs/> }
       <section class="overview dark" aria-label="Budget and total">
         <div class="standing"><Summary/><CostBar/></div>
         <Hall/>
@@ -114,7 +114,7 @@ view Repairs() {
   <div class="alert warning repairs" role="alert">
     <p>"This board had to be mended, so check it."</p>
     <ul>
-      for at, repair in session.opened.repairs key at { <li>{repair}</li> }
+      for at, repair in session.state.repairs key at { <li>{repair}</li> }
     </ul>
     <button class="small" on.click={session.dismiss_repairs()}>"I've checked these"</button>
   </div>

@@ -5,9 +5,10 @@ import uploads
 import widgets/dialog
 import widgets/menus
 import ./board { Board }
+import ./board_state { BoardState }
 import ./example { example_board }
 import ./money { Currency }
-import ./saved_board { Opened, file_text, open_file }
+import ./saved_board { file_text, open_file }
 import ./session
 
 // This is some 600 features. A larger file may be someone's only copy, so it's never refused.
@@ -53,7 +54,7 @@ pub view BoardMenu() {
 }
 
 fn download() {
-  Files.download(File([file_text(session.opened)], "board.json"))
+  Files.download(File([file_text(session.state)], "board.json"))
 }
 
 fn download_unread() {
@@ -72,7 +73,7 @@ action start_again(fresh: Board) {
   has_work = session.board != example_board() and session.board != emptied(session.board)
   if not has_work
       or await dialog.confirm("Replace this board?", detail: undo_caveat, accept: "Replace") {
-    session.replace_board(Opened { board: fresh })
+    session.replace_board(BoardState { board: fresh })
   }
 }
 
@@ -98,8 +99,8 @@ view OpenDialog(on.close) {
       return
     }
 
-    if await Files.read_text(file) is some(text) and open_file(text) is some(opened) {
-      session.replace_board(opened)
+    if await Files.read_text(file) is some(text) and open_file(text) is some(state) {
+      session.replace_board(state)
       await on.close()
     } else {
       @problem = "That file isn't a board from this page, so nothing has changed."

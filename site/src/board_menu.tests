@@ -109,7 +109,7 @@ test "a download of 1,500 features opens again, but only once that's been accept
 
 // The download of a small board, which a long id pads to this many bytes.
 fn download_of_size(size: Size) -> Text {
-  text = file_text(Opened { board: small_hall() })
+  text = file_text(BoardState { board: small_hall() })
   text.replace(`"id": "Dome"`, "\"id\": \"Dome{"e".repeat(size - text.size)}\"")
 }
 

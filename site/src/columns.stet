@@ -14,7 +14,7 @@ table meaning(column: Column) -> Str {
 }
 
 pub view Columns() {
-  live lists = Column.all.map(column => session.stacked_in(session.opened, column))
+  live lists = Column.all.map(column => session.state.stacked_in(column))
   live dragging = sortable.board(
     @lists,
     feature => feature.id,

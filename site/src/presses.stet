@@ -39,7 +39,7 @@ var pointer_press: Press? = none
 
 // These are all the changes that a press has to wait for.
 task wait_for_the_screen {
-  restart on session.opened, trial.ticked, advice.topic, form_parts.forms_opened
+  restart on session.state, trial.ticked, advice.topic, form_parts.forms_opened
 
   @shown_at = none
   await next_draw()

@@ -2,9 +2,10 @@
 import json
 import random
 import ./board { Board }
+import ./board_state { BoardState }
 import ./costing { Fallback, Feature, Groundwork, Id, Priority, Value }
 import ./money { Money }
-import ./saved_board { Opened, SavedBoard }
+import ./saved_board { SavedBoard }
 
 pub fn feature(
   id: Str,
@@ -35,7 +36,7 @@ pub fn board_of(budget: Money, features: [Feature], works: [Groundwork]) -> Boar
   board
 }
 
-pub fn saved_text(board: Board) -> Text { json.encode(SavedBoard(Opened { board })) }
+pub fn saved_text(board: Board) -> Text { json.encode(SavedBoard(BoardState { board })) }
 
 // The features cost 1,160 and their groundwork 480, so the total is 1,640. Nothing needs the dome.
 pub fn small_hall(budget: Money = 1_500) -> Board {

@@ -3,10 +3,10 @@
 import json { Json }
 import unicode
 import ./board { Board }
+import ./board_state { BoardState }
 import ./costing { Feature, Groundwork, Id, Name }
 import ./money { Currency, Money }
 
-// `repairs` are those that nobody has checked yet. The faults are gone, so they're all that's left.
 pub type SavedBoard {
   budget: Money,
   currency: Currency = :pound,
@@ -26,47 +26,44 @@ pub type SavedBoard {
 
 pub SavedBoard is Json
 
-pub fn SavedBoard.new(opened: Opened) -> SavedBoard {
+pub fn SavedBoard.new(state: BoardState) -> SavedBoard {
   SavedBoard {
-    budget: opened.board.budget,
-    currency: opened.board.currency,
-    features: opened.board.features,
-    groundwork: opened.board.groundwork,
-    repairs: opened.repairs,
-    cut_order: opened.cut_order,
+    budget: state.board.budget,
+    currency: state.board.currency,
+    features: state.board.features,
+    groundwork: state.board.groundwork,
+    repairs: state.repairs,
+    cut_order: state.cut_order,
   }
 }
 
-// `repairs` has a sentence for each thing that had to be changed.
-pub data Opened { board: Board, repairs: List<Text> = [], cut_order: List<Id> = [] }
-
-pub fn SavedBoard.open(self) -> Opened {
+pub fn SavedBoard.open(self) -> BoardState {
   board = Board.from_lists(@budget, @currency, @features, @groundwork) else return @mended()
-  Opened { board, repairs: @repairs, cut_order: @cut_order }
+  BoardState { board, repairs: @repairs, cut_order: @cut_order }
 }
 
-pub fn file_text(opened: Opened) -> Text {
+pub fn file_text(state: BoardState) -> Text {
   // Whatever its size or its names, a download reads back as the board that it was made from.
-  claim json.try_decode<SavedBoard>(result) == SavedBoard(opened)
+  claim json.try_decode<SavedBoard>(result) == SavedBoard(state)
 
-  json.pretty(json.encode(SavedBoard(opened)))
+  json.pretty(json.encode(SavedBoard(state)))
 }
 
 // A misspelled field is skipped, and may have held a need or a cut, so the first one is reported.
-pub fn open_file(text: Str) -> Opened? {
-  var opened = (try json.try_decode<SavedBoard>(text)).open()
+pub fn open_file(text: Str) -> BoardState? {
+  var state = (try json.try_decode<SavedBoard>(text)).open()
   _ = json.decode_strict<SavedBoard>(text) catch problem {
-    opened.repairs.push("Some of the file was skipped, starting with this: {problem}")
+    state.repairs.push("Some of the file was skipped, starting with this: {problem}")
   }
 
-  opened
+  state
 }
 
-pub proof fn a_board_that_the_page_saves_is_never_mended(before: Opened) {
+pub proof fn a_board_that_the_page_saves_is_never_mended(before: BoardState) {
   claim if SavedBoard(before).open() returns after { identical(after, before) }
 }
 
-fn SavedBoard.mended(self) -> Opened {
+fn SavedBoard.mended(self) -> BoardState {
   var features = @features, groundwork = @groundwork, repairs = List<Text>()
   for at, name in told_apart(@features.map(feature => feature.name), edit repairs) {
     features[at].name = name
@@ -93,7 +90,7 @@ fn SavedBoard.mended(self) -> Opened {
 
   board = Board.from_lists(@budget, @currency, features, groundwork)
     else panic("a mended board keeps every rule")
-  Opened { board, repairs: @repairs + uncharged + repairs, cut_order: @cut_order }
+  BoardState { board, repairs: @repairs + uncharged + repairs, cut_order: @cut_order }
 }
 
 fn unknown_needs(who: Str, needs: [Id], known: [Id]) -> List<Text> {

@@ -1,19 +1,19 @@
 import ./costing { Fallback }
 import ./samples { MixedSketch, Sketch, feature, groundwork, pit_or_beam, saved_text, small_hall }
 
-fn opened(text: Str) -> Opened? { json.try_decode<SavedBoard>(text)?.open() }
+fn read_back(text: Str) -> BoardState? { json.try_decode<SavedBoard>(text)?.open() }
 
 test "a board that lists something twice can't be read" {
   saved = saved_text(small_hall())
-  expect opened(saved) == Opened { board: small_hall() }
-  expect opened(saved.replace(`"id":"Dome"`, `"id":"Pit"`)) is none
-  expect opened(saved.replace(`"id":"Bar"`, `"id":"Lift"`)) is none
+  expect read_back(saved) == BoardState { board: small_hall() }
+  expect read_back(saved.replace(`"id":"Dome"`, `"id":"Pit"`)) is none
+  expect read_back(saved.replace(`"id":"Bar"`, `"id":"Lift"`)) is none
 }
 
 test "a board reads back as it was saved" (sketch: Sketch, currency: Currency) {
   var board = sketch.board()
   board.currency = currency
-  expect opened(saved_text(board)) == Opened { board }
+  expect read_back(saved_text(board)) == BoardState { board }
 }
 
 test "a download opens unchanged, whatever is written on its cards" (
@@ -36,7 +36,7 @@ test "a download opens unchanged, whatever is written on its cards" (
     board.save_feature(Feature { ..card, needs, fallback, is_switched }) catch _ { continue }
   }
 
-  saved = Opened { board, repairs, cut_order }
+  saved = BoardState { board, repairs, cut_order }
   expect open_file(file_text(saved)) == saved
 }
 
@@ -44,7 +44,7 @@ test "a need for groundwork that isn't there is named and dropped, and the other
   text = `{"budget":9,"groundwork":[{"id":"pit","name":"Pit","cost":400},`
     + `{"id":"grid","name":"Grid","cost":80}],"features":[{"id":"lift","name":"Lift",`
     + `"cost":30,"value":5,"priority":"should","needs":["pti","grid"]}]}`
-  found = opened(text) else panic("it should open")
+  found = read_back(text) else panic("it should open")
   expect found.repairs == ["Lift needed “pti”, which isn't on the board, so isn't charged."]
   expect found.board.features[0].needs == ["grid"] and found.board.total() == 110
 }
@@ -86,14 +86,14 @@ test "mending loses no card and no cost, and says so if it changes anything" (
   odd: List<Name>,
 ) {
   saved = named(spellings.map(it => it.text) + odd + odd)
-  Opened { board, repairs, cut_order: _ } = saved.open()
+  BoardState { board, repairs, cut_order: _ } = saved.open()
   expect board.total() == 11 * saved.features.size and (board.budget, board.currency) == (7, :euro)
-  expect repairs.is_empty() == (SavedBoard(Opened { board }) == saved)
+  expect repairs.is_empty() == (SavedBoard(BoardState { board }) == saved)
 }
 
 test "a file opens with no warning only if all its fields are spelled right" (sketch: Sketch) {
   text = json.pretty(saved_text(sketch.board()))
-  expect open_file(text) == Opened { board: sketch.board() }
+  expect open_file(text) == BoardState { board: sketch.board() }
   field = each("currency", "needs", "is_cut", "repairs")
   found = open_file(text.replace(field, "{field}x")) else panic("it should open")
   expect found.repairs.any(repair => repair.contains("{field}x")) == text.contains(field)
@@ -101,7 +101,7 @@ test "a file opens with no warning only if all its fields are spelled right" (sk
 
 test "fallbacks and switches are downloaded, and open with no warning" (sketch: MixedSketch) {
   board = sketch.board()
-  expect open_file(file_text(Opened { board })) == Opened { board }
+  expect open_file(file_text(BoardState { board })) == BoardState { board }
 }
 
 test "a board from before there were fallbacks opens unchanged" {

@@ -4,29 +4,29 @@ import router
 import storage
 import extra/undo as undoing { History }
 import widgets/toasts
+import ./board_state { BoardState }
 import ./costing { Column, Feature, Groundwork, Id }
-import ./cut_order { in_cut_order, order_after_drop }
 import ./edits { save_feature_form, save_groundwork_form }
 import ./example { example_board }
 import ./funding { funding_line }
 import ./money { Currency, Money }
-import ./saved_board { Opened, SavedBoard }
+import ./saved_board { SavedBoard }
 import ./savings { Quote, RestoreQuote, SwitchQuote, accept_restore, accept_switch }
 import ./suggestions { Suggestion }
 
 const board_key = "board"
 
-var history = History<Opened>.new()
+var history = History<BoardState>.new()
 
 // Undo would erase another tab's work, so its change clears the history.
 live saved = storage.slot(
   board_key,
-  SavedBoard(Opened { board: example_board() }),
+  SavedBoard(BoardState { board: example_board() }),
   on.outside_change: @history.clear(),
 )
 
-pub live opened = @saved.value.open()
-pub live board = @opened.board
+pub live state = @saved.value.open()
+pub live board = @state.board
 pub live total = @board.total()
 pub live line = funding_line(@board)
 pub live is_unreadable = @saved.is_unreadable
@@ -67,7 +67,8 @@ pub fn outlook_after(quote: Quote) -> Text {
 }
 
 // Changes the newest saved board, which this tab may not have heard of, and gives it as it was.
-fn save<R: Owned, E>(make_change: pure fn(edit Opened) -> R fails E) -> (Opened, R) fails E {
+fn save<R: Owned, E>(make_change: pure fn(edit BoardState) -> R fails E) -> (BoardState, R)
+    fails E {
   @saved.change(newest => {
     var changed = newest.open()
     made = (copy changed, make_change(edit changed))
@@ -77,25 +78,25 @@ fn save<R: Owned, E>(make_change: pure fn(edit Opened) -> R fails E) -> (Opened,
 }
 
 // Saves a change, as one step for Undo.
-fn change<R: Owned, E>(make_change: pure fn(edit Opened) -> R fails E) -> R fails E {
+fn change<R: Owned, E>(make_change: pure fn(edit BoardState) -> R fails E) -> R fails E {
   (before, outcome) = save(make_change)
-  if before != @opened { @history.record(before) }
+  if before != @state { @history.record(before) }
   outcome
 }
 
 pub fn undo() {
-  var earlier = copy @opened
+  var earlier = copy @state
   if @history.undo(edit earlier) { step_to(earlier) }
 }
 
 pub fn redo() {
-  var later = copy @opened
+  var later = copy @state
   if @history.redo(edit later) { step_to(later) }
 }
 
 // The history leads only from the board that this tab has seen.
-fn step_to(target: Opened) {
-  seen = copy @opened
+fn step_to(target: BoardState) {
+  seen = copy @state
   (newest, _) = save(it => if it == seen { it = copy target })
   if newest != seen {
     toasts.show(
@@ -105,10 +106,10 @@ fn step_to(target: Opened) {
   }
 }
 
-pub fn replace_board(other: Opened) { change(it => it = copy other) }
+pub fn replace_board(other: BoardState) { change(it => it = copy other) }
 
 pub fn dismiss_repairs() {
-  shown = copy @opened.repairs
+  shown = copy @state.repairs
   change(it => it.repairs.retain(repair => not shown.has(repair)))
 }
 
@@ -134,20 +135,7 @@ pub fn delete_groundwork(work: Groundwork) {
   toasts.show("Deleted {work.name}. Undo brings it back.")
 }
 
-pub fn move(id: Id, column: Column, before: Id?) {
-  change(it => {
-    it.board.move(id, column, before)
-    if column == :cut {
-      it.cut_order = order_after_drop(stacked_in(it, :cut), id, before)
-    }
-  })
-}
-
-// A column's cards, from the top.
-pub fn stacked_in(shown: Opened, column: Column) -> List<Feature> {
-  cards = shown.board.column(column)
-  if column == :cut { in_cut_order(cards, shown.cut_order) } else { cards }
-}
+pub fn move(id: Id, column: Column, before: Id?) { change(it => it.move(id, column, before)) }
 
 pub fn restore(shown: RestoreQuote) {
   if not change(it => accept_restore(edit it.board, shown)) {
