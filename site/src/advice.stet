@@ -5,9 +5,10 @@ import ./groups { Group, find_groups }
 import ./plans { Approach, Plan, plans }
 import ./presses { FollowButton }
 import ./savings { Quote }
-import ./session { amount }
+import ./session
 import ./spotlight
 import ./suggestions { Suggestion, negotiable }
+import ./wording { amount, outlook_after }
 
 pub table Topic | label: Str {
   groups        | "Cut together"
@@ -100,7 +101,7 @@ view PlanOffer(plan: Plan) {
     }
     <dl>
       <div class="real"><dt>"Saves"</dt><dd>{amount(@quote.saving)}</dd></div>
-      <div><dt>"Leaves"</dt><dd>{session.outlook_after(@quote)}</dd></div>
+      <div><dt>"Leaves"</dt><dd>{outlook_after(@quote)}</dd></div>
     </dl>
   </Offer>
 }

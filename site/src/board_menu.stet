@@ -10,6 +10,7 @@ import ./example { example_board }
 import ./money { Currency }
 import ./saved_board { file_text, open_file }
 import ./session
+import ./unread_boards
 
 // This is some 600 features. A larger file may be someone's only copy, so it's never refused.
 const large_file_size = 200_000
@@ -28,7 +29,7 @@ pub view BoardMenu() {
   >
     view label() { <Icon name={icons.ellipsis}/> }
     <menus.MenuItem on.click={download()}>"Download this board"</menus.MenuItem>
-    if session.has_unread_boards {
+    if unread_boards.are_any {
       <menus.MenuItem on.click={download_unread()}>"Download what couldn't be read"</menus.MenuItem>
     }
     <menus.MenuItem on.click={@is_opening = true}>"Open a board…"</menus.MenuItem>
@@ -58,7 +59,7 @@ fn download() {
 }
 
 fn download_unread() {
-  for text in session.unread_boards() { Files.download(File([text], "unread-board.json")) }
+  for text in unread_boards.texts() { Files.download(File([text], "unread-board.json")) }
 }
 
 fn emptied(board: Board) -> Board {

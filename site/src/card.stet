@@ -8,6 +8,7 @@ import ./session
 import ./spotlight
 import ./suggestions { as_suggestion }
 import ./trial { TrialTick }
+import ./wording { amount }
 
 pub view Card(feature: Feature, is_unfunded: Bool) {
   live offer = quote(session.board, [feature.id])
@@ -65,7 +66,7 @@ view Version(name: Str, is_in_use: Bool, is_lit: Bool = false, children: view())
 // What one version of a feature costs, is worth and needs.
 view Facts(user: Feature, cost: Int, points: Int, needs: [Id], children: view()) {
   <div class="facts">
-    <span class="own-cost">{session.amount(cost)}</span>
+    <span class="own-cost">{amount(cost)}</span>
     <Worth points={points}/>
     children()
   </div>
@@ -103,7 +104,7 @@ view Need(work: Groundwork, user: Feature) {
 
   <p class="need" class.lit={spotlight.is_on_groundwork(work.id)} data-tip={@sharing}>
     <span>{work.name}</span>
-    <span>{session.amount(work.cost)}</span>
+    <span>{amount(work.cost)}</span>
   </p>
 }
 
@@ -116,7 +117,7 @@ view Switch(feature: Feature) {
         "Switch saves nothing while it's cut"
       } else {
         if @offer.saving < 0 { "Switch adds " } else { "Switch saves " }
-        <strong>{session.amount(@offer.saving.abs())}</strong>
+        <strong>{amount(@offer.saving.abs())}</strong>
       }
     </p>
     <button
@@ -133,7 +134,7 @@ view Switch(feature: Feature) {
 // A must shows what it would save, but has no button to invite the cut.
 view Saving(feature: Feature, offer: Quote) {
   <p class="effect">
-    "Cut saves " <strong>{session.amount(offer.saving)}</strong>
+    "Cut saves " <strong>{amount(offer.saving)}</strong>
     if not offer.freed.is_empty() {
       <small>" with {locale.list(offer.freed.map(work => work.name))}"</small>
     }
@@ -149,7 +150,7 @@ view Restore(feature: Feature) {
   live offer = RestoreQuote { feature, cost: session.board.cost_to_restore(feature.id) }
 
   <p class="effect">
-    "Adds " <strong>{session.amount(@offer.cost)}</strong>
+    "Adds " <strong>{amount(@offer.cost)}</strong>
   </p>
   <button class="small" aria-label="Restore {feature.name}" on.click={session.restore(@offer)}>
     "Restore"

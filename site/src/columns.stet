@@ -5,6 +5,7 @@ import ./card { Card }
 import ./costing { Column, Feature, Id, value_of }
 import ./funding { Line, funding_line }
 import ./session
+import ./wording { amount }
 
 table meaning(column: Column) -> Str {
   :must   => "No hall without it"
@@ -66,7 +67,7 @@ view FundingLine(line: Line) {
   <div class="funding-line">
     <p>
       <strong>"Funding line"</strong>
-      " · {session.amount(session.board.budget - line.funded_total)} left"
+      " · {amount(session.board.budget - line.funded_total)} left"
     </p>
   </div>
 }

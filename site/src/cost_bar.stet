@@ -1,8 +1,9 @@
 // The total as one bar, built up in the order of the ranking, with the budget marked across it.
 import ./costing { Feature }
 import ./funding { charges }
-import ./session { amount }
+import ./session
 import ./spotlight
+import ./wording { amount }
 
 pub view CostBar() {
   live full_scale = max(max(session.total, session.board.budget), 1)

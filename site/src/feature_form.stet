@@ -12,6 +12,7 @@ import ./groundwork_form { GroundworkForm }
 import ./money { parse_money }
 import ./parts { Part }
 import ./session
+import ./wording { amount }
 
 // The feature that the form started from. A new one isn't on the board until it's saved.
 var editing: Feature? = none
@@ -48,7 +49,7 @@ fn entries_for(feature: Feature, is_new: Bool) -> Entries {
   Entries {
     full: Version {
       name: if is_new { "" } else { feature.name },
-      cost: if is_new { "" } else { session.amount(feature.cost) },
+      cost: if is_new { "" } else { amount(feature.cost) },
       value: feature.value,
       needs: feature.needs,
     },
@@ -56,12 +57,7 @@ fn entries_for(feature: Feature, is_new: Bool) -> Entries {
     part: feature.part,
     has_fallback: feature.fallback is not none,
     fallback: match feature.fallback {
-      some(it) => Version {
-        name: it.name,
-        cost: session.amount(it.cost),
-        value: it.value,
-        needs: it.needs,
-      }
+      some(it) => Version { name: it.name, cost: amount(it.cost), value: it.value, needs: it.needs }
       none => Version { value: feature.value }
     },
   }
@@ -295,6 +291,6 @@ view NeedsPicker(
 fn options_for(groundwork: [Groundwork]) -> List<combobox.Option> {
   groundwork.map(work => combobox.Option {
     value: work.id,
-    label: "{work.name} · {session.amount(work.cost)}",
+    label: "{work.name} · {amount(work.cost)}",
   })
 }

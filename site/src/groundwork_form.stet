@@ -7,12 +7,13 @@ import ./form_parts { FormDialog, FormNotice, PartField, TextField, cost_problem
 import ./money { parse_money }
 import ./parts { Part }
 import ./session
+import ./wording { amount }
 
 data Entries { name: Text = "", cost: Text = "", part: Part? = none }
 
 fn entries_for(original: Groundwork?) -> Entries {
   work = original else return Entries {}
-  Entries { name: work.name, cost: session.amount(work.cost), part: work.part }
+  Entries { name: work.name, cost: amount(work.cost), part: work.part }
 }
 
 fn Entries.groundwork(self, id: Id) -> Groundwork? {

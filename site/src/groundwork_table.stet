@@ -11,6 +11,7 @@ import ./groundwork_form { GroundworkForm }
 import ./session
 import ./spotlight
 import ./suggestions { Suggestion }
+import ./wording { amount }
 
 data Row { id: Id, name: Text, cost: Int, users: Text, standing: Standing }
 Row is fields.Fields
@@ -81,7 +82,7 @@ pub view GroundworkTable() {
           >
             {row.name}
           </button>
-          "cost" => "{session.amount(row.cost)}"
+          "cost" => "{amount(row.cost)}"
           "users" => <span class="users">{row.users}</span>
           "without" => <GoingWithout id={row.id}/>
           else => <span
@@ -130,7 +131,7 @@ view WayWithout(name: Str, suggestion: Suggestion) {
     <footer>
       <p>
         if @quote.saving < 0 { "Adds " } else { "Saves " }
-        <strong class.adds={@quote.saving < 0}>{session.amount(@quote.saving.abs())}</strong>
+        <strong class.adds={@quote.saving < 0}>{amount(@quote.saving.abs())}</strong>
         " and loses {@quote.value_lost().with_noun("point", "points")}."
       </p>
       <button class="small" aria-label="Go without {name}" on.click={session.follow(suggestion)}>

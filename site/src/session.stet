@@ -1,5 +1,4 @@
 // The board that's open, which is saved in the browser. Every change to it goes through here.
-import json
 import router
 import storage
 import extra/undo as undoing { History }
@@ -14,7 +13,7 @@ import ./saved_board { SavedBoard }
 import ./savings { Quote, RestoreQuote, SwitchQuote, accept_restore, accept_switch }
 import ./suggestions { Suggestion }
 
-const board_key = "board"
+pub const board_key = "board"
 
 var history = History<BoardState>.new()
 
@@ -37,33 +36,6 @@ task guard_unsaved_changes {
   run while @saved.has_failed
 
   await router.ask_before_leaving("Leave without saving?")
-}
-
-pub var has_unread_boards = false
-
-task look_for_unread_boards {
-  restart on @saved.value, @is_unreadable
-
-  @has_unread_boards = not unread_boards().is_empty()
-}
-
-// The saved texts that couldn't be read. The slot sets one aside before it saves over it.
-pub fn unread_boards() -> List<Text> {
-  keys = Storage.keys(:local).filter(key => key.starts_with("{board_key}.unread"))
-  var texts = keys.filter_map(key => Storage.get(:local, key))
-  if Storage.get(:local, board_key) is some(text) and json.try_decode<SavedBoard>(text) is none {
-    texts.push(text)
-  }
-
-  texts
-}
-
-pub fn amount(units: Int) -> Text { @board.currency.format(units) }
-
-// How the design would stand against its budget after these cuts and switches.
-pub fn outlook_after(quote: Quote) -> Text {
-  excess = @total - quote.saving - @board.budget
-  if excess > 0 { "{amount(excess)} over budget" } else { "{amount(-excess)} to spare" }
 }
 
 // Changes the newest saved board, which this tab may not have heard of, and gives it as it was.
@@ -174,7 +146,7 @@ fn report_saving(shown: Quote) {
   }
 
   verb = if shown.saving < 0 { "added" } else { "saved" }
-  toasts.show("{what}, which {verb} {amount(shown.saving.abs())}.")
+  toasts.show("{what}, which {verb} {@board.currency.format(shown.saving.abs())}.")
 }
 
 fn name_or_count(features: [Feature]) -> Text {

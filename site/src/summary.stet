@@ -2,7 +2,8 @@
 import ./costing { value_of }
 import ./funding { musts_total }
 import ./money { parse_money }
-import ./session { amount }
+import ./session
+import ./wording { amount }
 
 pub view Summary() {
   live excess = session.total - session.board.budget

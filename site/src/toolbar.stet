@@ -3,10 +3,11 @@ import icons { Icon }
 import ./board_menu { BoardMenu }
 import ./feature_form { add_feature }
 import ./session
+import ./wording { amount }
 
 pub view RunningTotal() {
   <p class="running-total" class.over={session.total > session.board.budget}>
-    "{session.amount(session.total)} of {session.amount(session.board.budget)}"
+    "{amount(session.total)} of {amount(session.board.budget)}"
   </p>
 }
 

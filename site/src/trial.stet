@@ -2,9 +2,10 @@
 import locale
 import ./costing { Feature, Id }
 import ./savings { savings_alone }
-import ./session { amount }
+import ./session
 import ./spotlight
 import ./suggestions { suggest }
+import ./wording { amount, outlook_after }
 
 pub var ticked: List<Id> = []
 
@@ -45,7 +46,7 @@ pub view TrialTray() {
         <p class="headline">
           "Cutting {@quote.cuts.size.with_noun("card", "cards")} saves "
           <strong>{amount(@quote.saving)}</strong>
-          ", and leaves {session.outlook_after(@quote)}."
+          ", and leaves {outlook_after(@quote)}."
         </p>
         <p class="detail">
           if @quote.cuts.size > 1 {
