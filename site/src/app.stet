@@ -6,12 +6,15 @@ import widgets/tooltips
 import ./advice { Advice }
 import ./board
 import ./board_menu { BoardOpener }
+import ./card
+import ./changes
 import ./columns { Columns }
 import ./cost_bar { CostBar }
 import ./example
 import ./feature_form { FeatureEditor }
 import ./groundwork_table { GroundworkTable }
 import ./hall { Hall }
+import ./notices
 import ./presses
 import ./savings
 import ./session
@@ -19,46 +22,45 @@ import ./suggestions
 import ./summary { Summary }
 import ./toolbar { RunningTotal, Toolbar }
 import ./trial { TrialTray }
-import ./card
 
 // These hold for every handler on the page, including any that's added later.
 //
-// Whatever is saved starts from the newest saved board, and is one of the session's changes or the
+// Whatever is saved starts from the newest saved board, and is a change in changes.stet or the
 // undoing of one.
 claim never uses Storage.set except [session.save]
 claim never uses session.save except [session.change, session.step_to]
 claim never uses session.step_to except [session.undo, session.redo]
 
 claim never uses session.change except [
-  session.follow, session.restore, session.move, session.save_feature, session.delete_feature,
-  session.save_groundwork, session.delete_groundwork, session.set_budget, session.set_currency,
-  session.replace_board, session.dismiss_repairs, session.switch,
+  changes.follow, changes.restore, changes.move, changes.save_feature, changes.delete_feature,
+  changes.save_groundwork, changes.delete_groundwork, changes.set_budget, changes.set_currency,
+  changes.replace_board, changes.dismiss_repairs, changes.switch,
 ]
 
-// So a button can cut cards only by `session.follow`, which checks the quote and spares the musts.
+// So a button can cut cards only by `changes.follow`, which checks the quote and spares the musts.
 claim never uses board.Board.cut_and_switch except [suggestions.follow, board.Board.move]
 
 // The other ways to take a card out of the design belong to dragging, its form and the menu.
-claim never uses session.move except [columns.drop_card]
-claim never uses session.save_feature except [feature_form.FeatureForm]
-claim never uses session.delete_feature except [feature_form.FeatureForm]
-claim never uses session.replace_board except [board_menu.start_again, board_menu.OpenDialog]
+claim never uses changes.move except [columns.drop_card]
+claim never uses changes.save_feature except [feature_form.FeatureForm]
+claim never uses changes.delete_feature except [feature_form.FeatureForm]
+claim never uses changes.replace_board except [board_menu.start_again, board_menu.OpenDialog]
 claim never uses board_menu.start_again except [board_menu.BoardMenu]
 
-// Nor can another of the session's changes, such as setting the budget, do those jobs on the side.
-claim never uses board.Board.move except [session.move, session.save_feature, columns.as_if_dropped]
-claim never uses board.Board.save_feature except [session.save_feature, example.example_board]
-claim never uses board.Board.delete_feature except [session.delete_feature]
+// Nor can another of those changes, such as setting the budget, do those jobs on the side.
+claim never uses board.Board.move except [changes.move, changes.save_feature, columns.as_if_dropped]
+claim never uses board.Board.save_feature except [changes.save_feature, example.example_board]
+claim never uses board.Board.delete_feature except [changes.delete_feature]
 
 // A card is switched back, and a must is switched at all, only by the button on that card.
-claim never uses board.Board.switch except [session.switch, board.Board.switch_saving]
-claim never uses session.switch except [card.Switch]
+claim never uses board.Board.switch except [changes.switch, board.Board.switch_saving]
+claim never uses changes.switch except [card.Switch]
 
 // A button restores a card only by `accept_restore`, which checks what it was shown to add.
 claim never uses board.Board.restore except [savings.accept_restore, board.Board.cost_to_restore]
 
 // A saving is announced only after its suggestion has been followed.
-claim before session.report_saving(_) { session.try_to_follow returned true }
+claim before notices.followed(_, _) { changes.try_to_follow returned true }
 
 type Command = undo | redo
 
@@ -116,6 +118,6 @@ view Repairs() {
     <ul>
       for at, repair in session.state.repairs key at { <li>{repair}</li> }
     </ul>
-    <button class="small" on.click={session.dismiss_repairs()}>"I've checked these"</button>
+    <button class="small" on.click={changes.dismiss_repairs()}>"I've checked these"</button>
   </div>
 }

@@ -6,6 +6,7 @@ import widgets/dialog
 import widgets/menus
 import ./board { Board }
 import ./board_state { BoardState }
+import ./changes
 import ./example { example_board }
 import ./money { Currency }
 import ./saved_board { file_text, open_file }
@@ -39,7 +40,7 @@ pub view BoardMenu() {
       for currency in Currency.all {
         <menus.RadioItem
           checked={currency == session.board.currency}
-          on.click={session.set_currency(currency)}
+          on.click={changes.set_currency(currency)}
         >
           "{currency.symbol} {currency.label}"
         </menus.RadioItem>
@@ -74,7 +75,7 @@ action start_again(fresh: Board) {
   has_work = session.board != example_board() and session.board != emptied(session.board)
   if not has_work
       or await dialog.confirm("Replace this board?", detail: undo_caveat, accept: "Replace") {
-    session.replace_board(BoardState { board: fresh })
+    changes.replace_board(BoardState { board: fresh })
   }
 }
 
@@ -101,7 +102,7 @@ view OpenDialog(on.close) {
     }
 
     if await Files.read_text(file) is some(text) and open_file(text) is some(state) {
-      session.replace_board(state)
+      changes.replace_board(state)
       await on.close()
     } else {
       @problem = "That file isn't a board from this page, so nothing has changed."

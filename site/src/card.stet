@@ -1,6 +1,7 @@
 // One feature's card.
 import icons { Icon }
 import locale
+import ./changes
 import ./costing { Feature, Groundwork, Id, max_value }
 import ./feature_form { edit_feature }
 import ./savings { Quote, RestoreQuote, quote, switch_quote }
@@ -124,7 +125,7 @@ view Switch(feature: Feature) {
       class="small"
       aria-label="Switch {feature.name}"
       data-tip={if feature.is_switched { "Use the full version" } else { "Use the fallback" }}
-      on.click={session.switch(@offer)}
+      on.click={changes.switch(@offer)}
     >
       "Switch"
     </button>
@@ -140,7 +141,7 @@ view Saving(feature: Feature, offer: Quote) {
     }
   </p>
   if as_suggestion(offer) is some(suggestion) {
-    <button class="small" aria-label="Cut {feature.name}" on.click={session.follow(suggestion)}>
+    <button class="small" aria-label="Cut {feature.name}" on.click={changes.follow(suggestion)}>
       "Cut"
     </button>
   }
@@ -152,7 +153,7 @@ view Restore(feature: Feature) {
   <p class="effect">
     "Adds " <strong>{amount(@offer.cost)}</strong>
   </p>
-  <button class="small" aria-label="Restore {feature.name}" on.click={session.restore(@offer)}>
+  <button class="small" aria-label="Restore {feature.name}" on.click={changes.restore(@offer)}>
     "Restore"
   </button>
 }

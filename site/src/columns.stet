@@ -2,6 +2,7 @@
 import extra/sortable
 import ./board { Board }
 import ./card { Card }
+import ./changes
 import ./costing { Column, Feature, Id, value_of }
 import ./funding { Line, funding_line }
 import ./session
@@ -54,7 +55,7 @@ pub view Columns() {
 }
 
 fn drop_card(move: sortable.Move<Id>) {
-  session.move(move.id, Column.all[move.to.list], move.before)
+  changes.move(move.id, Column.all[move.to.list], move.before)
 }
 
 // While a card is held, the line shows where it would fall after the drop.

@@ -6,6 +6,7 @@ import text_search
 import unicode
 import widgets/combobox
 import ./board { Refusal }
+import ./changes
 import ./costing { Column, Fallback, Feature, Groundwork, Id, Name, Value, max_value }
 import ./form_parts { FormDialog, FormNotice, PartField, TextField, cost_problem, name_problem }
 import ./groundwork_form { GroundworkForm }
@@ -101,7 +102,7 @@ view FeatureForm(original: Feature, on.close) {
     @was_sent = true
     if @name_error is not none { return show_problem() }
     edited = @entries.applied_to(original) else return show_problem()
-    session.save_feature(if @is_new { none } else { original }, edited) catch reason {
+    changes.save_feature(if @is_new { none } else { original }, edited) catch reason {
       @refusal = reason
       return show_problem()
     }
@@ -124,7 +125,7 @@ view FeatureForm(original: Feature, on.close) {
   }
 
   fn delete(feature: Feature) {
-    session.delete_feature(feature)
+    changes.delete_feature(feature)
     on.close()
   }
 

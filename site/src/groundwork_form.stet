@@ -2,6 +2,7 @@
 import page
 import unicode
 import ./board { Refusal }
+import ./changes
 import ./costing { Groundwork, Id, Name }
 import ./form_parts { FormDialog, FormNotice, PartField, TextField, cost_problem, name_problem }
 import ./money { parse_money }
@@ -39,7 +40,7 @@ pub view GroundworkForm(original: Groundwork?, on.saved: Id, on.close) {
     @was_sent = true
     if @name_error is not none { return }
     work = @entries.groundwork(original?.id else page.uuid()) else return
-    session.save_groundwork(original, work) catch reason {
+    changes.save_groundwork(original, work) catch reason {
       @refusal = reason
       return
     }
@@ -49,7 +50,7 @@ pub view GroundworkForm(original: Groundwork?, on.saved: Id, on.close) {
   }
 
   fn delete(work: Groundwork) {
-    session.delete_groundwork(work)
+    changes.delete_groundwork(work)
     on.close()
   }
 

@@ -4,6 +4,7 @@ import icons { Icon }
 import locale
 import extra/data_table
 import ./advice { SwitchesAndCuts }
+import ./changes
 import ./costing { Groundwork, Id }
 import ./funding { Standing }
 import ./going_without { going_without }
@@ -134,7 +135,7 @@ view WayWithout(name: Str, suggestion: Suggestion) {
         <strong class.adds={@quote.saving < 0}>{amount(@quote.saving.abs())}</strong>
         " and loses {@quote.value_lost().with_noun("point", "points")}."
       </p>
-      <button class="small" aria-label="Go without {name}" on.click={session.follow(suggestion)}>
+      <button class="small" aria-label="Go without {name}" on.click={changes.follow(suggestion)}>
         "Go without"
       </button>
     </footer>

@@ -18,6 +18,7 @@
 import browser
 import widgets/toasts
 import ./advice
+import ./changes
 import ./form_parts
 import ./session
 import ./suggestions { Suggestion }
@@ -123,5 +124,5 @@ action follow_after_budget(shown: Suggestion) {
   queue if running
 
   await next_draw()
-  session.follow(shown)
+  changes.follow(shown)
 }

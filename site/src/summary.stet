@@ -1,4 +1,5 @@
 // How the design stands against its budget.
+import ./changes
 import ./costing { value_of }
 import ./funding { musts_total }
 import ./money { parse_money }
@@ -70,7 +71,7 @@ view BudgetField() {
       return
     }
 
-    session.set_budget(budget)
+    changes.set_budget(budget)
     put_back()
   }
 

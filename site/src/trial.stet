@@ -1,5 +1,6 @@
 // A trial cut: tick any cards, and see what they'd save together before cutting them.
 import locale
+import ./changes
 import ./costing { Feature, Id }
 import ./savings { savings_alone }
 import ./session
@@ -61,7 +62,7 @@ pub view TrialTray() {
         </p>
       </div>
       <button class="ghost" on.click={clear()}>"Clear"</button>
-      <button class="primary" on.click={session.follow(@trial)}>"Cut the ticked cards"</button>
+      <button class="primary" on.click={changes.follow(@trial)}>"Cut the ticked cards"</button>
     </section>
   }
 }
