@@ -8,7 +8,7 @@ import ./savings { Quote }
 import ./session
 import ./spotlight
 import ./suggestions { Suggestion, negotiable }
-import ./wording { amount, outlook_after }
+import ./wording { SwitchesAndCuts, amount, cut_names, outlook_after }
 
 pub table Topic | label: Str {
   groups        | "Cut together"
@@ -106,21 +106,10 @@ view PlanOffer(plan: Plan) {
   </Offer>
 }
 
-pub view SwitchesAndCuts(quote: Quote) {
-  if not quote.switches.is_empty() { <p>"Switch {switch_names(quote)}."</p> }
-  if not quote.cuts.is_empty() { <p>"Cut {cut_names(quote)}."</p> }
-}
-
 view Offer(suggestion: Suggestion, label: Str, children: view()) {
   live quote = suggestion.quote
 
-  <article
-    class="offer"
-    on.pointerenter={spotlight.shine_on(@quote)}
-    on.pointerleave={spotlight.turn_off()}
-    on.focusin={spotlight.shine_on(@quote)}
-    on.focusout={spotlight.turn_off()}
-  >
+  <spotlight.Source quote={@quote} role="article" class="offer">
     children()
     <footer>
       <span>"Loses {@quote.value_lost().with_noun("point", "points")}"</span>
@@ -133,13 +122,5 @@ view Offer(suggestion: Suggestion, label: Str, children: view()) {
         }
       </FollowButton>
     </footer>
-  </article>
-}
-
-fn cut_names(quote: Quote) -> Text { locale.list(quote.cuts.map(feature => feature.name)) }
-
-fn switch_names(quote: Quote) -> Text {
-  locale.list(
-    quote.switches.filter_map(card => card.fallback.map(it => "{card.name} to {it.name}"))
-  )
+  </spotlight.Source>
 }

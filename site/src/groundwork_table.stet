@@ -3,7 +3,6 @@ import fields
 import icons { Icon }
 import locale
 import extra/data_table
-import ./advice { SwitchesAndCuts }
 import ./changes
 import ./costing { Groundwork, Id }
 import ./funding { Standing }
@@ -12,7 +11,7 @@ import ./groundwork_form { GroundworkForm }
 import ./session
 import ./spotlight
 import ./suggestions { Suggestion }
-import ./wording { amount }
+import ./wording { SwitchesAndCuts, amount }
 
 data Row { id: Id, name: Text, cost: Int, users: Text, standing: Standing }
 Row is fields.Fields
@@ -121,13 +120,7 @@ view GoingWithout(id: Id) {
 view WayWithout(name: Str, suggestion: Suggestion) {
   live quote = suggestion.quote
 
-  <div
-    class="way"
-    on.pointerenter={spotlight.shine_on(@quote)}
-    on.pointerleave={spotlight.turn_off()}
-    on.focusin={spotlight.shine_on(@quote)}
-    on.focusout={spotlight.turn_off()}
-  >
+  <spotlight.Source quote={@quote} class="way">
     <SwitchesAndCuts quote={@quote}/>
     <footer>
       <p>
@@ -139,5 +132,5 @@ view WayWithout(name: Str, suggestion: Suggestion) {
         "Go without"
       </button>
     </footer>
-  </div>
+  </spotlight.Source>
 }

@@ -35,14 +35,7 @@ pub view TrialTray() {
   live quote = @trial.quote
 
   if not @quote.cuts.is_empty() {
-    <section
-      class="tray dark"
-      aria-label="Trial cut"
-      on.pointerenter={spotlight.shine_on(@quote)}
-      on.pointerleave={spotlight.turn_off()}
-      on.focusin={spotlight.shine_on(@quote)}
-      on.focusout={spotlight.turn_off()}
-    >
+    <spotlight.Source quote={@quote} role="region" class="tray dark" aria-label="Trial cut">
       <div aria-live="polite">
         <p class="headline">
           "Cutting {@quote.cuts.size.with_noun("card", "cards")} saves "
@@ -63,7 +56,7 @@ pub view TrialTray() {
       </div>
       <button class="ghost" on.click={clear()}>"Clear"</button>
       <button class="primary" on.click={changes.follow(@trial)}>"Cut the ticked cards"</button>
-    </section>
+    </spotlight.Source>
   }
 }
 
