@@ -31,17 +31,16 @@ pub view FeatureEditor() {
 }
 
 // What's typed for one version of a feature.
-data Version {
-  name: Text = "",
-  cost: Text = "",
-  value: Value,
-  needs: List<Id> = [],
-  has_unpicked_text: Bool = false,
-}
+data Version { name: Text = "", cost: Text = "", value: Value, needs: List<Id> = [] }
 
-// This is none while the groundwork field has text that saving would drop.
-fn Version.picked_needs(self) -> List<Id>? {
-  if @has_unpicked_text { none } else { @needs }
+// This is none if a field can't be read. A Fallback has just the fields that either version has.
+fn Version.read(self) -> Fallback? {
+  Fallback {
+    name: try Name.of(unicode.trim(@name)),
+    cost: try parse_money(@cost),
+    value: @value,
+    needs: @needs,
+  }
 }
 
 data Entries { full: Version, column: Column, part: Part?, has_fallback: Bool, fallback: Version }
@@ -65,31 +64,29 @@ fn entries_for(feature: Feature, is_new: Bool) -> Entries {
 }
 
 fn Entries.applied_to(self, original: Feature) -> Feature? {
+  Fallback { name, cost, needs, value: _ } = try @full.read()
+  fallback = if @has_fallback { some(try @fallback.read()) } else { none }
   Feature {
     ..original.in_column(@column),
-    name: try Name.of(unicode.trim(@full.name)),
-    cost: try parse_money(@full.cost),
+    name,
+    cost,
     value: @full.value,
-    needs: try @full.picked_needs(),
+    needs,
     part: @part,
-    fallback: if @has_fallback { try @fallback.as_fallback() } else { none },
+    fallback,
   }
 }
 
-fn Version.as_fallback(self) -> Fallback? {
-  Fallback {
-    name: try Name.of(unicode.trim(@name)),
-    cost: try parse_money(@cost),
-    value: @value,
-    needs: try @picked_needs(),
-  }
-}
+// A groundwork field has text that saving would drop.
+fn is_unpicked(search: Str) -> Bool { not unicode.trim(search).is_empty() }
 
 type Side = full | fallback
 
 view FeatureForm(original: Feature, on.close) {
   var is_new = session.board.feature(original.id) is none
   var entries = entries_for(original, @is_new)
+  var full_search = ""
+  var fallback_search = ""
   var was_sent = false
   var refusal: Refusal? = none
   var adding_groundwork_to: Side? = none
@@ -97,10 +94,12 @@ view FeatureForm(original: Feature, on.close) {
   live newest = session.board.feature(original.id)
   live others = session.board.features.filter(feature => feature.id != original.id)
   live name_error = name_problem(@entries.full.name, @others.map(feature => feature.name))
+  live has_unpicked_text =
+    is_unpicked(@full_search) or (@entries.has_fallback and is_unpicked(@fallback_search))
 
   fn save() {
     @was_sent = true
-    if @name_error is not none { return show_problem() }
+    if @name_error is not none or @has_unpicked_text { return show_problem() }
     edited = @entries.applied_to(original) else return show_problem()
     changes.save_feature(if @is_new { none } else { original }, edited) catch reason {
       @refusal = reason
@@ -110,10 +109,9 @@ view FeatureForm(original: Feature, on.close) {
     on.close()
   }
 
-  // A new fallback starts at a value that can be saved, and its groundwork field starts empty.
+  // A new fallback starts at a value that can be saved.
   fn set_has_fallback(has_fallback: Bool) {
     @entries.has_fallback = has_fallback
-    @entries.fallback.has_unpicked_text = false
     if original.fallback is none { @entries.fallback.value = @entries.full.value }
   }
 
@@ -131,7 +129,7 @@ view FeatureForm(original: Feature, on.close) {
 
   <FormDialog
     title={if @is_new { "Add a feature" } else { "Edit feature" }}
-    is_changed={@entries != entries_for(original, @is_new)}
+    is_changed={@entries != entries_for(original, @is_new) or @has_unpicked_text}
     on.close={on.close()}
   >
     <form on.submit={save()}>
@@ -153,7 +151,8 @@ view FeatureForm(original: Feature, on.close) {
           id="needs"
           label="Groundwork that it needs"
           add_label="New groundwork"
-          version={edit @entries.full}
+          needs={edit @entries.full.needs}
+          search={edit @full_search}
           was_sent={@was_sent}
           on.add={@adding_groundwork_to = :full}
         />
@@ -173,6 +172,7 @@ view FeatureForm(original: Feature, on.close) {
         if @entries.has_fallback {
           <FallbackFields
             version={edit @entries.fallback}
+            search={edit @fallback_search}
             was_sent={@was_sent}
             on.add={@adding_groundwork_to = :fallback}
           />
@@ -208,7 +208,7 @@ action show_problem() {
     ?.scroll_into_view(block: :nearest)
 }
 
-view FallbackFields(edit version: Version, was_sent: Bool, on.add) {
+view FallbackFields(edit version: Version, edit search: Text, was_sent: Bool, on.add) {
   <div class="fallback-fields" role="group" aria-label="Fallback">
     <TextField
       label="Fallback's name"
@@ -225,7 +225,8 @@ view FallbackFields(edit version: Version, was_sent: Bool, on.add) {
       id="fallback-needs"
       label="Groundwork that the fallback needs"
       add_label="New groundwork for the fallback"
-      version={edit @version}
+      needs={edit @version.needs}
+      search={edit @search}
       was_sent={was_sent}
       on.add={on.add()}
     />
@@ -253,15 +254,17 @@ view NeedsPicker(
   id: Literal,
   label: Str,
   add_label: Str,
-  edit version: Version,
+  edit needs: List<Id>,
+  edit search: Text,
   was_sent: Bool,
   on.add,
 ) {
-  var search = ""
-
-  live chosen = session.board.groundwork.filter(work => @version.needs.has(work.id))
+  live chosen = session.board.groundwork.filter(work => @needs.has(work.id))
   live matches = session.board.groundwork.filter(work => text_search.contains(work.name, @search))
-  live is_refused = was_sent and @version.has_unpicked_text
+  live is_refused = was_sent and is_unpicked(@search)
+
+  // The field appears empty, even if it had text when its fallback was last turned off.
+  task start_empty { @search = "" }
 
   <div class="field">
     <label for={id}>{label}</label>
@@ -277,11 +280,8 @@ view NeedsPicker(
       aria-invalid={@is_refused}
       chosen={options_for(@chosen)}
       options={options_for(@matches)}
-      on.search={
-        @search = value
-        @version.has_unpicked_text = not unicode.trim(value).is_empty()
-      }
-      on.change={@version.needs = value.map(option => option.value)}
+      on.search={@search = value}
+      on.change={@needs = value.map(option => option.value)}
     />
     <button type="button" class="ghost small add-more" on.click={on.add()}>
       <Icon name={icons.plus}/>{add_label}

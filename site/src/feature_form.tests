@@ -399,8 +399,9 @@ test "text in a fallback's groundwork field is gone once the fallback is turned 
   tab = open_board(pit_or_beam())
   tab.click("Edit Lift")
   tab.type(css("#fallback-needs"), "Crane")
+  if each(true, false) { tab.press("enter") }
   for step in ["It has a fallback", "It has a fallback"] { tab.click(step) }
-  expect tab.value(css("#fallback-needs")) == ""
+  expect tab.value(css("#fallback-needs")) == "" and not tab.is_visible(pick_or_clear)
   tab.click("Save feature")
   expect tab.count(role(:dialog)) == 0
 }
@@ -412,4 +413,15 @@ test "Escape asks before it loses groundwork that's typed and not picked" {
   for key in ["tab", "escape"] { tab.press(key) }
   tab.click("Keep editing")
   expect tab.value(css("#needs")) == "Crane"
+}
+
+test "Escape doesn't ask about spaces, or about text that went with its fallback" {
+  tab = open_board(small_hall())
+  tab.click("Edit Bar")
+  tab.type(css("#needs"), "  ")
+  tab.click("It has a fallback")
+  tab.type(css("#fallback-needs"), "Crane")
+  tab.click("It has a fallback")
+  tab.press("escape")
+  expect tab.count(css("dialog")) == 0
 }
