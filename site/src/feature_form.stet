@@ -8,7 +8,9 @@ import widgets/combobox
 import ./board { Refusal }
 import ./changes
 import ./costing { Column, Fallback, Feature, Groundwork, Id, Name, Value, max_value }
-import ./form_parts { FormDialog, FormNotice, PartField, TextField, cost_problem, name_problem }
+import ./form_parts {
+  FormDialog, FormFooter, FormNotice, PartField, TextField, cost_problem, name_problem,
+}
 import ./groundwork_form { GroundworkForm }
 import ./money { parse_money }
 import ./parts { Part }
@@ -122,8 +124,8 @@ view FeatureForm(original: Feature, on.close) {
     }
   }
 
-  fn delete(feature: Feature) {
-    changes.delete_feature(feature)
+  fn delete() {
+    changes.delete_feature(copy (@newest else return))
     on.close()
   }
 
@@ -179,13 +181,12 @@ view FeatureForm(original: Feature, on.close) {
         }
       </div>
       <FormNotice refusal={@refusal} is_stale={@newest is some(feature) and feature != original}/>
-      <footer>
-        if @newest is some(feature) {
-          <button type="button" class="ghost delete" on.click={delete(feature)}>"Delete"</button>
-        }
-        <button type="button" on.click={on.close()}>"Cancel"</button>
-        <button class="primary">"Save feature"</button>
-      </footer>
+      <FormFooter
+        save_label="Save feature"
+        can_delete={@newest is not none}
+        on.delete={delete()}
+        on.cancel={on.close()}
+      />
     </form>
   </FormDialog>
   if @adding_groundwork_to is some(side) {

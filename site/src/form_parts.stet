@@ -76,6 +76,17 @@ pub view FormNotice(refusal: Refusal?, is_stale: Bool) {
   }
 }
 
+// The last button submits the form.
+pub view FormFooter(save_label: Str, can_delete: Bool, on.delete, on.cancel) {
+  <footer>
+    if can_delete {
+      <button type="button" class="ghost delete" on.click={on.delete()}>"Delete"</button>
+    }
+    <button type="button" on.click={on.cancel()}>"Cancel"</button>
+    <button class="primary">{save_label}</button>
+  </footer>
+}
+
 // `taken` has the parts that the others of its kind stand for.
 pub view PartField(edit part: Part?, is_groundwork: Bool, taken: [Part]) {
   <label>

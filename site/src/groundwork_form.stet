@@ -4,7 +4,9 @@ import unicode
 import ./board { Refusal }
 import ./changes
 import ./costing { Groundwork, Id, Name }
-import ./form_parts { FormDialog, FormNotice, PartField, TextField, cost_problem, name_problem }
+import ./form_parts {
+  FormDialog, FormFooter, FormNotice, PartField, TextField, cost_problem, name_problem,
+}
 import ./money { parse_money }
 import ./parts { Part }
 import ./session
@@ -49,8 +51,8 @@ pub view GroundworkForm(original: Groundwork?, on.saved: Id, on.close) {
     on.close()
   }
 
-  fn delete(work: Groundwork) {
-    changes.delete_groundwork(work)
+  fn delete() {
+    changes.delete_groundwork(copy (@newest else return))
     on.close()
   }
 
@@ -77,13 +79,12 @@ pub view GroundworkForm(original: Groundwork?, on.saved: Id, on.close) {
         taken={@others.filter_map(work => work.part)}
       />
       <FormNotice refusal={@refusal} is_stale={@newest is some(work) and work != original}/>
-      <footer>
-        if @newest is some(work) {
-          <button type="button" class="ghost delete" on.click={delete(work)}>"Delete"</button>
-        }
-        <button type="button" on.click={on.close()}>"Cancel"</button>
-        <button class="primary">"Save groundwork"</button>
-      </footer>
+      <FormFooter
+        save_label="Save groundwork"
+        can_delete={@newest is not none}
+        on.delete={delete()}
+        on.cancel={on.close()}
+      />
     </form>
   </FormDialog>
 }
