@@ -1,6 +1,6 @@
 // A draft of a plan is all the board's cards, in order, as the plan would leave them. This makes a
 // draft from what a search proposes, and improves it until no one or two of its cards could do
-// better.
+// better. plans.stet says where this comes in making a plan.
 import ./board { Board }
 import ./costing {
   Feature, Groundwork, Id, Treatment, design_cost, design_cost_is_outlay_and_dues,

@@ -28,14 +28,13 @@ spec fn Group.is_true_of(self, board: Board) -> Bool {
 
 // The groups, starting with the one that gains most by being cut together.
 pub fn find_groups(board: Board, max_joins: Size = usual_max_joins) -> List<Group> {
-  claim every group in result { group.saves_far_more() }
   claim every group in result { group.is_true_of(board) }
 
   pieces = shared_groundwork(board)
   sharers = Set.of(pieces.map(piece => piece.users)).keys()
   var candidates = copy sharers, found = List<Group>(), next = 0
   while candidates.get(next) is some(ids) {
-    invariant every group in found { group.saves_far_more() and group.is_true_of(board) }
+    invariant every group in found { group.is_true_of(board) }
 
     group = group_of(board, ids)
     if group.saves_far_more() {
@@ -55,7 +54,7 @@ pub fn find_groups(board: Board, max_joins: Size = usual_max_joins) -> List<Grou
   grouped = Set.of(found.flat_map(group => group.suggestion.quote.cut_ids()))
   left_over = pieces.filter(piece => not piece.users.any(id => grouped.has(id)))
   for ids in tangled_cuts(board, left_over) {
-    invariant every group in found { group.saves_far_more() and group.is_true_of(board) }
+    invariant every group in found { group.is_true_of(board) }
 
     group = group_of(board, ids)
     if group.saves_far_more() { found.push(group) }

@@ -1,4 +1,19 @@
 // Whole plans for bringing the design within its budget.
+//
+// If the musts fit, the first plan is made in these steps. `best_found` takes the first four.
+//
+// 1. search.stet proposes the mix of cuts and switches that loses least, or the best that it has
+//    found if the board is so tangled that it's cut short. The line's cut is a second proposal.
+// 2. drafts.stet trims each one, by putting back the cards that the money left over would pay for.
+//    The draft that keeps more points goes on.
+// 3. If the search was cut short, rework.stet tries dropping other groundwork than that draft does.
+//    What it proposes is trimmed too, and goes on if it keeps more points.
+// 4. drafts.stet settles the draft, by changing one or two cards at a time until that's no help.
+// 5. If any card could be switched, those steps are taken again with cuts alone, and the better of
+//    the two drafts is the plan.
+//
+// No proposal is trusted. That the plan fits and needs each of its changes is proved in
+// drafts.stet. The search's own proof is needed only to say that no plan could lose less.
 import ./board { Board }
 import ./costing {
   Feature, Groundwork, Treatment, cards_that_count_alike_total_alike,
@@ -126,7 +141,10 @@ fn best_found(board: Board, width: Size) -> Best {
   found = most_valuable(board, width: width)
   (searched, past_the_line) = (trimmed(board, found.mix), trimmed(board, below))
 
-  // In a tie, the line's own cut comes first, and then the mix of a search which ran in full.
+  // A tie goes to the line, which follows the team's own ranking and leaves just one plan to show.
+  // But once a card has been put back, there will be two plans anyway. A search that ran in full
+  // then wins, since its mix is the cheapest of those that lose least. One that was cut short can't
+  // promise that.
   var draft = if found.is_best and past_the_line != drafted(board, below) {
     better_of(searched, past_the_line)
   } else {
@@ -159,6 +177,7 @@ fn from_cuts_alone(board: Board, width: Size) -> List<Feature> {
   settled(board, draft)
 }
 
+// A tie goes to the first.
 fn better_of(first: List<Feature>, second: List<Feature>) -> List<Feature> {
   if points_of(second) > points_of(first) { second } else { first }
 }

@@ -1,7 +1,8 @@
 // Looks for a mix that loses less than a known one, on a board too tangled to search in full.
+// plans.stet says where this comes in making a plan.
 //
-// Once it's settled which shared groundwork to go without, the best mix is quick to find: it gives
-// up the versions that need that groundwork, and then the others that save most for their points.
+// Once it's settled which shared groundwork to drop, the best mix is quick to find: it gives up
+// the versions that need that groundwork, and then the others that save most for their points.
 // So this changes the groundwork a step at a time, always from the best attempt that it hasn't yet
 // left.
 import ./board { Board }
@@ -12,6 +13,11 @@ import ./suggestions { is_negotiable, negotiable }
 
 // Roughly how many sums it may do. It runs after every change.
 const max_work = 40_000_000
+
+// What making an outline counts as, in sums for each card, since it reads each need of each option.
+// It's a rough weight. Without it, steps to outlines that have been seen would take time and count
+// for nothing. Changing it moves where a long search stops, and so may change a plan.
+const outline_work = 10
 
 // The way to a better mix may lead through worse ones, so those this near the best are ranked too.
 const detour = 2 * max_value
@@ -27,9 +33,9 @@ data Candidate { id: Id, options: List<Option> }
 // were all built.
 data Problem { candidates: List<Candidate>, pieces: List<Int>, excess: Int }
 
-// The pieces to go without, by position, and what's lost and saved by the mildest options that
-// allows.
-data Outline { is_freed: List<Bool>, loss: Int, saving: Int }
+// The pieces that are dropped, by position, and what's lost and saved by the mildest options that
+// are still open. An option is open if it needs no piece that's dropped.
+data Outline { is_dropped: List<Bool>, loss: Int, saving: Int }
 
 // The least that an outline loses, once enough else is given up to fit, and what that saves.
 data Attempt { outline: Outline, loss: Int, saving: Int }
@@ -39,15 +45,15 @@ pub fn reworked(board: Board, known: Quote) -> Mix? {
   shared = board.groundwork.filter(work => is_shared(board, work))
   problem = Problem(board, shared)
   left = board.after(known.cut_ids(), known.switch_ids())
-  is_freed = shared.map(work => not left.any(card => card.relies_on(work.id)))
-  var best = problem.attempt(problem.outline(is_freed), known.value_lost())
-  var waiting = Heap.of([copy best], is_better), seen = Set.of([is_freed]), work = 0
+  is_dropped = shared.map(work => not left.any(card => card.relies_on(work.id)))
+  var best = problem.attempt(problem.outline(is_dropped), known.value_lost())
+  var waiting = Heap.of([copy best], is_better), seen = Set.of([is_dropped]), work = 0
   while work < max_work and waiting.pop(is_better) is some(from) {
-    for is_dropped in problem.steps_from(from.outline) {
+    for step in problem.steps_from(from.outline) {
       if work >= max_work { break }
-      outline = problem.outline(is_dropped)
-      work += 10 * problem.candidates.size
-      if not seen.add(outline.is_freed) { continue }
+      outline = problem.outline(step)
+      work += outline_work * problem.candidates.size
+      if not seen.add(outline.is_dropped) { continue }
 
       max_loss = best.loss + detour
       work += problem.candidates.size * max(max_loss - outline.loss, 0)
@@ -117,38 +123,39 @@ fn positions<T>(items: [T], is_wanted: fn(T) -> Bool) -> List<Int> {
   found
 }
 
-// Giving up the versions that need the dropped pieces may free other pieces too.
+// The outline drops these pieces, and any others that no open option needs. Dropping those others
+// closes no more options.
 fn Problem.outline(self, is_dropped: [Bool]) -> Outline {
-  var is_freed = List.filled(@pieces.size, true), loss = 0, saving = 0
+  var is_unneeded = List.filled(@pieces.size, true), loss = 0, saving = 0
   for candidate in @candidates {
     mildest = candidate.options[candidate.mildest(is_dropped)]
     (loss, saving) = (loss + mildest.loss, saving + mildest.saving)
     for option in candidate.options {
       if not option.is_open(is_dropped) { continue }
-      for need in option.needs { is_freed[need] = false }
+      for need in option.needs { is_unneeded[need] = false }
     }
   }
 
   for at, cost in @pieces {
-    if is_freed[at] { saving += cost }
+    if is_unneeded[at] { saving += cost }
   }
 
-  Outline { is_freed, loss, saving }
+  Outline { is_dropped: is_unneeded, loss, saving }
 }
 
 // A step drops one more piece, or builds all that one of the closed options needs.
 fn Problem.steps_from(self, outline: Outline) -> List<List<Bool>> {
   var steps = List<List<Bool>>()
-  for at in positions(outline.is_freed, is_freed => not is_freed) {
-    var is_dropped = copy outline.is_freed
+  for at in positions(outline.is_dropped, is_dropped => not is_dropped) {
+    var is_dropped = copy outline.is_dropped
     is_dropped[at] = true
     steps.push(is_dropped)
   }
 
   for candidate in @candidates {
     for option in candidate.options {
-      if option.is_open(outline.is_freed) { continue }
-      var is_dropped = copy outline.is_freed
+      if option.is_open(outline.is_dropped) { continue }
+      var is_dropped = copy outline.is_dropped
       for need in option.needs { is_dropped[need] = false }
       steps.push(is_dropped)
     }
@@ -170,10 +177,10 @@ fn Problem.attempt(self, take outline: Outline, max_loss: Int) -> Attempt {
 // `most_saved` has the most that can be saved by losing up to each further number of points. This
 // lets the card take any one open option in place of its mildest.
 fn allow_harsher(edit most_saved: List<Int>, candidate: Candidate, outline: Outline) {
-  at = candidate.mildest(outline.is_freed)
+  at = candidate.mildest(outline.is_dropped)
   (mildest, without) = (candidate.options[at], copy most_saved)
   for option in candidate.options[at + 1..] {
-    if not option.is_open(outline.is_freed) { continue }
+    if not option.is_open(outline.is_dropped) { continue }
     (loss, saving) = (option.loss - mildest.loss, option.saving - mildest.saving)
     for points in loss..most_saved.size {
       most_saved[points] = max(most_saved[points], without[points - loss] + saving)
@@ -193,9 +200,9 @@ fn Problem.mix_of(self, attempt: Attempt) -> Mix {
 
   var mix = Mix { cuts: [] }, to_save = most_saved[points]
   for at, candidate in reverse @candidates {
-    mildest = candidate.options[candidate.mildest(outline.is_freed)]
+    mildest = candidate.options[candidate.mildest(outline.is_dropped)]
     for option in candidate.options {
-      if not option.is_open(outline.is_freed) { continue }
+      if not option.is_open(outline.is_dropped) { continue }
       (points_left, still_to_save) =
         (points - option.loss + mildest.loss, to_save - option.saving + mildest.saving)
       if points_left < 0 or without[at][points_left] < still_to_save { continue }

@@ -1,5 +1,5 @@
 // Searches for the most valuable set of features, each in one of its versions, that the budget can
-// pay for beside the musts.
+// pay for beside the musts. plans.stet says where this comes in making a plan.
 //
 // It decides on one feature at a time. Two choices so far have the same future if they've built the
 // same groundwork that later features may need, so one that's no cheaper and worth no more is
