@@ -1,11 +1,11 @@
 import test_tabs { BrowserTab, css, open_tab }
 import ./costing { Feature }
+import ./driving { cards_in, on_card, open_board, shown_total, type_budget }
 import ./example { example_board }
-import ./driving { cards_in, on_card, open_board, type_budget, shown_total }
+import ./generators { large_board, patterned_board_with_fallbacks }
 import ./money { Money }
 import ./samples {
-  board_of, feature, groundwork, large_board, patterned_board_with_fallbacks, pit_or_beam,
-  saved_text, small_hall, with_fallback,
+  board_of, feature, groundwork, pit_or_beam, saved_text, small_hall, with_fallback,
 }
 
 with test_tabs

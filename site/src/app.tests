@@ -4,7 +4,8 @@ import ./board { Board }
 import ./costing { Priority }
 import ./driving { cards_in, on_card, open_board, shown_total, unfunded }
 import ./money { parse_money }
-import ./samples { board_of, feature, groundwork, plain_total, with_fallback }
+import ./plain_model { plain_total }
+import ./samples { board_of, feature, groundwork, with_fallback }
 
 with test_tabs
 

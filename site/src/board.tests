@@ -1,8 +1,8 @@
 import ./costing { ids_of }
 import ./funding { ranking }
-import ./samples {
-  MixedSketch, Sketch, feature, groundwork, pit_or_beam, plain_total, small_hall, with_fallback,
-}
+import ./generators { MixedSketch, Sketch }
+import ./plain_model { plain_total }
+import ./samples { feature, groundwork, pit_or_beam, small_hall, with_fallback }
 
 test "shared groundwork is charged once, and unused groundwork not at all" {
   expect small_hall().total() == 1_640

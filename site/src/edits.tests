@@ -1,6 +1,5 @@
-import ./samples {
-  CardSketch, MixedSketch, Sketch, feature, pit_or_beam, small_hall, with_fallback,
-}
+import ./generators { CardSketch, MixedSketch, Sketch }
+import ./samples { feature, pit_or_beam, small_hall, with_fallback }
 
 fn as_feature(card: CardSketch, id: Id) -> Feature {
   needs = Set.of(card.needs.map(work => "{work.name}")).keys()

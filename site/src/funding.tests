@@ -1,5 +1,7 @@
 import ./costing { ids_of }
-import ./samples { MixedSketch, Sketch, plain_total, small_hall }
+import ./generators { MixedSketch, Sketch }
+import ./plain_model { plain_total }
+import ./samples { small_hall }
 
 // The running totals are Hall 1,080, Lights 1,120, Lift 1,550, Seats 1,570 and Bar 1,640.
 test "the line falls before the first feature that the budget can't reach" {

@@ -1,9 +1,8 @@
 import ./costing { Id }
 import ./example { example_board }
-import ./samples {
-  MixedSketch, PlainMix, Recipe, board_of, feature, groundwork, pit_and_duct, pit_or_beam,
-  plain_design, plain_total, plain_version, ramp_or_crane,
-}
+import ./generators { MixedSketch, Recipe }
+import ./plain_model { PlainMix, plain_design, plain_total, plain_version }
+import ./samples { board_of, feature, groundwork, pit_and_duct, pit_or_beam, ramp_or_crane }
 import ./suggestions { follow }
 
 fn prospect_for(board: Board, id: Id) -> Prospect {

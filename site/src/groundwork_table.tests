@@ -1,5 +1,5 @@
 import test_tabs { BrowserTab, css, open_tab, role }
-import ./driving { cards_in, on_card, open_board, shown_total }
+import ./driving { on_card, open_board, shown_total }
 import ./example { example_board }
 import ./samples {
   board_of, feature, groundwork, pit_and_duct, pit_or_beam, ramp_or_crane, saved_text, small_hall,

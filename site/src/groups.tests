@@ -1,10 +1,9 @@
 import random
 import ./costing { Feature, Groundwork }
+import ./generators { Recipe, Sketch }
 import ./money { Money }
-import ./samples {
-  Recipe, plain_design, Sketch, board_of, feature, groundwork, plain_total, possible_cuts,
-  small_hall,
-}
+import ./plain_model { plain_design, plain_total, possible_cuts }
+import ./samples { board_of, feature, groundwork, small_hall }
 
 fn summary(board: Board) -> List<Text> {
   find_groups(board)

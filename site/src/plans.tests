@@ -1,11 +1,13 @@
 import ./costing { Id, value_of }
+import ./generators {
+  MixedSketch, Recipe, Sketch, large_board, patterned_board, patterned_board_with_fallbacks,
+}
+import ./plain_model {
+  PlainMix, least_loss, plain_design, plain_total, possible_cuts, possible_mixes,
+}
+import ./samples { board_of, feature, groundwork, small_hall, with_fallback }
 import ./savings { Quote }
 import ./suggestions { negotiable }
-import ./samples {
-  MixedSketch, PlainMix, Recipe, with_fallback, Sketch, board_of, feature, groundwork, large_board,
-  least_loss, patterned_board, patterned_board_with_fallbacks, plain_design, plain_total,
-  possible_cuts, possible_mixes, small_hall,
-}
 
 fn summary(board: Board) -> List<Text> {
   plans(board).map(plan => "{plan.approach.name} {plan.suggestion.quote.cut_ids().join("+")}")

@@ -1,5 +1,6 @@
 import ./costing { ids_of }
-import ./samples { Recipe, least_loss, plain_total }
+import ./generators { Recipe }
+import ./plain_model { least_loss, plain_total }
 import ./savings { quote }
 
 // With nine pieces of groundwork or fewer, it has time to try every outline.

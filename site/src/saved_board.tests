@@ -1,5 +1,6 @@
 import ./costing { Fallback }
-import ./samples { MixedSketch, Sketch, feature, groundwork, pit_or_beam, saved_text, small_hall }
+import ./generators { MixedSketch, Sketch }
+import ./samples { feature, groundwork, pit_or_beam, saved_text, small_hall }
 
 fn read_back(text: Str) -> BoardState? { json.try_decode<SavedBoard>(text)?.open() }
 

@@ -1,4 +1,6 @@
-import ./samples { MixedSketch, Sketch, plain_total, small_hall }
+import ./generators { MixedSketch, Sketch }
+import ./plain_model { plain_total }
+import ./samples { small_hall }
 
 test "one feature alone doesn't free the groundwork that it shares" {
   lift = quote(small_hall(), ["Lift"])

@@ -1,6 +1,6 @@
 import json
 import test_tabs { BrowserTab, css, open_tab }
-import ./driving { cards_in, carry, on_card, open_board, type_budget, shown_total }
+import ./driving { cards_in, carry, on_card, open_board, shown_total, type_budget }
 import ./samples { feature, saved_text, small_hall }
 import ./saved_board { SavedBoard }
 

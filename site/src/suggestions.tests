@@ -1,6 +1,6 @@
-import ./samples {
-  MixedSketch, Sketch, pit_or_beam, plain_total, possible_cuts, possible_mixes, small_hall,
-}
+import ./generators { MixedSketch, Sketch }
+import ./plain_model { plain_total, possible_cuts, possible_mixes }
+import ./samples { pit_or_beam, small_hall }
 
 test "a must is left out of a suggestion, however far over budget the musts are" {
   suggestion = suggest(small_hall(budget: 0), ["Hall", "Lights"])
