@@ -60,7 +60,8 @@ test "a piece that costs nothing has a suggestion while the design needs it" {
   expect terms(board, "Shed") == ([], ["Bench"], 0, 2)
 }
 
-// The ticket's words, a card at a time, with no exception for musts.
+// Each card that needs the piece is switched if its fallback doesn't, and is otherwise cut. This
+// makes no exception for musts.
 fn plain_way_without(board: Board, id: Id) -> PlainMix {
   var mix = PlainMix {}
   for card in board.features {

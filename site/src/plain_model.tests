@@ -2,6 +2,7 @@
 // searches, so it must call none of them.
 import ./board { Board }
 import ./costing { Feature, Groundwork, Id }
+import ./suggestions { Suggestion }
 
 // The card as it would be if the version that's asked for were its only one.
 pub fn plain_version(card: Feature, wants_fallback: Bool) -> Feature {
@@ -46,6 +47,10 @@ pub fn possible_cuts(board: Board) -> List<List<Id>> {
 
 pub data PlainMix { cuts: List<Id> = [], switches: List<Id> = [] }
 
+pub fn mix_of(suggestion: Suggestion) -> PlainMix {
+  PlainMix { cuts: suggestion.quote.cut_ids(), switches: suggestion.quote.switch_ids() }
+}
+
 // Every way to cut, switch or leave each feature that's in the design and isn't a must.
 pub fn possible_mixes(board: Board) -> List<PlainMix> {
   var mixes: List<PlainMix> = [PlainMix {}]
@@ -53,14 +58,14 @@ pub fn possible_mixes(board: Board) -> List<PlainMix> {
   mixes
 }
 
-// The mixes that differ from this one in this card at most.
-pub fn PlainMix.variations(self, card: Feature) -> List<PlainMix> {
-  if card.is_cut or card.priority == :must { return [self] }
-  left = PlainMix {
-    cuts: @cuts.filter(id => id != card.id),
-    switches: @switches.filter(id => id != card.id),
-  }
+fn PlainMix.leaving(self, id: Id) -> PlainMix {
+  PlainMix { cuts: @cuts.filter(it => it != id), switches: @switches.filter(it => it != id) }
+}
 
+// The mixes that differ from this one in this card at most.
+fn PlainMix.variations(self, card: Feature) -> List<PlainMix> {
+  if card.is_cut or card.priority == :must { return [self] }
+  left = @leaving(card.id)
   var found: List<PlainMix> = [left, PlainMix { ..left, cuts: left.cuts + [card.id] }]
   if card.fallback is not none and not card.is_switched {
     found.push(PlainMix { ..left, switches: left.switches + [card.id] })
@@ -76,6 +81,34 @@ pub fn PlainMix.total(self, board: Board) -> Int {
 pub fn PlainMix.loss(self, board: Board) -> Int {
   left = plain_design(board, without: @cuts, switching: @switches)
   plain_design(board).sum(card => card.value) - left.sum(card => card.value)
+}
+
+// The cards that it cuts or switches, though they could stay as they are within the budget.
+pub fn PlainMix.needless_changes(self, board: Board) -> List<Id> {
+  (@cuts + @switches).filter(id => @leaving(id).total(board) <= board.budget)
+}
+
+// The mixes that treat one or two cards differently, and that fit and lose less.
+pub fn PlainMix.better_neighbors(self, board: Board) -> List<PlainMix> {
+  loss = @loss(board)
+
+  // Points add up card by card, so most pairs on a large board can be ruled out with no costing.
+  gains = board.features.map(card => @variations(card).map(it => loss - it.loss(board)))
+  var found = List<PlainMix>()
+  for at, card in board.features {
+    for way, near in @variations(card) {
+      for other in 0..=at {
+        for other_way, neighbor in near.variations(board.features[other]) {
+          if gains[at][way] + gains[other][other_way] <= 0 { continue }
+          if neighbor.total(board) <= board.budget and neighbor.loss(board) < loss {
+            found.push(neighbor)
+          }
+        }
+      }
+    }
+  }
+
+  found
 }
 
 // The fewest points that a mix which fits can lose, for boards with too many mixes to try. For each

@@ -3,10 +3,9 @@ import ./generators {
   MixedSketch, Recipe, Sketch, large_board, patterned_board, patterned_board_with_fallbacks,
 }
 import ./plain_model {
-  PlainMix, least_loss, plain_design, plain_total, possible_cuts, possible_mixes,
+  PlainMix, least_loss, mix_of, plain_design, plain_total, possible_cuts, possible_mixes,
 }
 import ./samples { board_of, feature, groundwork, small_hall, with_fallback }
-import ./savings { Quote }
 import ./suggestions { negotiable }
 
 fn summary(board: Board) -> List<Text> {
@@ -93,22 +92,16 @@ test "a large, tangled board still gets a plan that fits, which isn't called the
   expect plain_total(board, without: first.suggestion.quote.cut_ids()) <= 2_500
 }
 
-// The cards that a plan cuts, though the money that it leaves over would pay for them.
-fn needless_cuts(board: Board, plan: Plan) -> List<Id> {
-  ids = plan.suggestion.quote.cut_ids()
-  ids.filter(id => plain_total(board, without: ids.filter(it => it != id)) <= board.budget)
-}
-
 test "a search that's cut short on 100 features still fits, and cuts nothing needlessly" {
   set_time_limit(120s)
   seed = each(0..6)
   board = large_board(seed)
   [first, line] = plans(board) else panic("the search should beat the line")
 
-  // The first search alone loses 57, 47, 73, 56, 51 and 53.
+  // Without reworking, these lose 57, 47, 73, 56, 51 and 53.
   expect first.suggestion.quote.value_lost() <= [51, 35, 54, 41, 44, 42][seed]
   expect first.approach == :less_loss
-  expect needless_cuts(board, first) == []
+  expect mix_of(first.suggestion).needless_changes(board) == []
   for plan in [first, line] {
     expect plain_total(board, without: plan.suggestion.quote.cut_ids()) <= board.budget
   }
@@ -117,7 +110,7 @@ test "a search that's cut short on 100 features still fits, and cuts nothing nee
 test "however narrow the search, the first plan cuts nothing needlessly" (sketch: Sketch) {
   board = sketch.board()
   first = plans(board, width: each(1, 2, usual_width)).first() else return
-  expect needless_cuts(board, first) == []
+  expect mix_of(first.suggestion).needless_changes(board) == []
 }
 
 test "whatever the budget, the first plan cuts no must and no card that's free to keep" (
@@ -143,45 +136,35 @@ test "over budget, the plan leaves just the musts' cost, unless that's all there
   expect left.first() == if plain_total(board) > least { least } else { none }
 }
 
-// The swaps of one of a plan's cards for one that it keeps, which fit and lose less.
-fn better_swaps(board: Board, cut: Quote) -> List<(Id, Id)> {
-  var swaps = List<(Id, Id)>()
-  for spared in cut.cuts {
-    for other in negotiable(board) {
-      if cut.cuts.has(other) or other.value >= spared.value { continue }
-      ids = cut.cut_ids().filter(id => id != spared.id) + [other.id]
-      if plain_total(board, without: ids) <= board.budget { swaps.push((spared.id, other.id)) }
-    }
-  }
-
-  swaps
-}
-
-test "however narrow the search, no swap of one card betters the first plan" (recipe: Recipe) {
+test "however narrow the search, no change of one or two cards betters the first plan" (
+  recipe: Recipe,
+) {
   set_time_limit(120s)
   board = recipe.board()
   first = plans(board, width: each(1, 20)).first() else return
-  expect better_swaps(board, first.suggestion.quote) == []
+  expect mix_of(first.suggestion).better_neighbors(board) == []
 }
 
-test "swaps leave a poor cut fitting, losing no more, and with no better swap" (recipe: Recipe) {
+test "settling leaves a poor cut fitting, losing no more, and with no better neighbor" (
+  recipe: Recipe,
+) {
   set_time_limit(120s)
   board = recipe.board()
   if musts_total(board) > board.budget { return }
-  draft = trimmed(board, Mix { cuts: at_the_line(board).quote.cut_ids() })
-  (poor, cut) = (suggestion_of(board, draft), suggestion_of(board, settled(board, draft)).quote)
-  expect plain_total(board, without: cut.cut_ids()) <= board.budget
-    and better_swaps(board, cut) == []
-  expect cut == poor.quote or cut.value_lost() < poor.quote.value_lost()
+  draft = trimmed(board, Mix { cuts: ids_of(funding_line(board).below) })
+  (poor, mix) =
+    (mix_of(suggestion_of(board, draft)), mix_of(suggestion_of(board, settled(board, draft))))
+  expect mix.total(board) <= board.budget and mix.better_neighbors(board) == []
+  expect mix == poor or mix.loss(board) < poor.loss(board)
 }
 
-// The losses are those of the first search alone, which is all that the page used to have.
-test "a board that's too large to rework in full loses no more than the first search did" {
+// The losses are those of the search's own mix, once it has been trimmed.
+test "a board that's too large to rework in full loses no more than the search alone would" {
   set_time_limit(300s)
   (percent, loss) = each((80, 93), (40, 583))
   board = patterned_board(200, 60, percent: percent)
-  cut = plans(board)[0].suggestion.quote
-  expect cut.value_lost() <= loss and better_swaps(board, cut) == []
+  first = plans(board)[0].suggestion
+  expect first.quote.value_lost() <= loss and mix_of(first).better_neighbors(board) == []
 }
 
 test "on a few dozen features, the first plan loses the least even if the search is cut short" (
@@ -256,17 +239,14 @@ test "over budget, the plan leaves just the musts' cost, and loses the least tha
   expect cheapest.map(mix => mix.loss(board)).min() == found.value_lost()
 }
 
-fn mix_of(plan: Plan) -> PlainMix {
-  PlainMix { cuts: plan.suggestion.quote.cut_ids(), switches: plan.suggestion.quote.switch_ids() }
-}
-
 test "a switch that loses nothing is made only if it's needed" {
   features = [
     with_fallback(feature("Oak", :could, 100, 5), "Ash", 40, 5),
     with_fallback(feature("Stone", :could, 100, 5), "Tile", 70, 5),
   ]
   first = plans(board_of(150, features, []))[0]
-  expect mix_of(first) == PlainMix { switches: ["Oak"] } and first.approach == :least_loss
+  expect mix_of(first.suggestion) == PlainMix { switches: ["Oak"] }
+    and first.approach == :least_loss
   expect (first.suggestion.quote.saving, first.suggestion.quote.value_lost()) == (60, 0)
 }
 
@@ -277,7 +257,7 @@ test "two switches that can only be left out together are left out" {
     with_fallback(feature("Oak", :could, 1_000, 5), "Ash", 0, 5),
   ]
   board = board_of(300, features, [groundwork("Pit", 300), groundwork("Beam", 100)])
-  expect mix_of(plans(board)[0]) == PlainMix { switches: ["Oak"] }
+  expect mix_of(plans(board)[0].suggestion) == PlainMix { switches: ["Oak"] }
 }
 
 test "with fallbacks, every plan fits, and the first loses as little as any mix that fits" (
@@ -291,29 +271,13 @@ test "with fallbacks, every plan fits, and the first loses as little as any mix 
   expect plans(board).all(plan => plan.approach != :less_loss)
 
   for plan in plans(board, width: each(1, 2, usual_width)) {
-    expect fitting.has(mix_of(plan))
-    if plan.approach == :least_loss { expect mix_of(plan).loss(board) == least }
-    if plan.approach == :at_the_line { expect mix_of(plan).switches.is_empty() }
+    expect fitting.has(mix_of(plan.suggestion))
+    if plan.approach == :least_loss { expect mix_of(plan.suggestion).loss(board) == least }
+    if plan.approach == :at_the_line { expect mix_of(plan.suggestion).switches.is_empty() }
   }
 }
 
-// The mixes that treat one or two cards differently, and that fit and lose less.
-fn better_neighbors(board: Board, mix: PlainMix) -> List<PlainMix> {
-  near = board.features.flat_map(card => mix.variations(card))
-  neighbors =
-    Set.of(near.flat_map(it => board.features.flat_map(card => it.variations(card)))).keys()
-  loss = mix.loss(board)
-  neighbors.filter(it => it.loss(board) < loss and it.total(board) <= board.budget)
-}
-
-fn needless_switches(board: Board, mix: PlainMix) -> List<Id> {
-  mix.switches.filter(
-    id => PlainMix { ..mix, switches: mix.switches.filter(it => it != id) }.total(board)
-      <= board.budget
-  )
-}
-
-test "any mix, once it's settled, fits, has no needless switch, and has no better neighbor" (
+test "any mix, once it's settled, fits, has no needless change, and has no better neighbor" (
   sketch: MixedSketch,
   pick: u16,
 ) {
@@ -322,9 +286,9 @@ test "any mix, once it's settled, fits, has no needless switch, and has no bette
   mixes = possible_mixes(board)
   start = mixes[Int(pick) % mixes.size]
   draft = settled(board, trimmed(board, Mix { cuts: start.cuts, switches: start.switches }))
-  mix = mix_of(Plan { approach: :less_loss, suggestion: suggestion_of(board, draft) })
+  mix = mix_of(suggestion_of(board, draft))
   expect mix.total(board) <= board.budget
-  expect needless_switches(board, mix) == [] and better_neighbors(board, mix) == []
+  expect mix.needless_changes(board) == [] and mix.better_neighbors(board) == []
   expect start.total(board) > board.budget or mix.loss(board) <= start.loss(board)
 }
 
@@ -332,9 +296,9 @@ test "on 30 and 100 features with fallbacks, the first plan fits and loses the l
   set_time_limit(120s)
   (size, pieces, least) = each((30, 15, 12), (100, 40, 27))
   board = patterned_board_with_fallbacks(size, pieces)
-  mix = mix_of(plans(board)[0])
+  mix = mix_of(plans(board)[0].suggestion)
   expect mix.total(board) <= board.budget and mix.loss(board) == least
-  expect needless_switches(board, mix) == [] and least < loss_with_cuts_alone(board, usual_width)
+  expect mix.needless_changes(board) == [] and least < loss_with_cuts_alone(board, usual_width)
 }
 
 test "the plain model agrees with a plan for 30 features that was worked out elsewhere" {
@@ -351,8 +315,9 @@ test "on a few dozen features with fallbacks, the first plan loses the least, ho
   least = least_loss(board) else return
   width = each(1, 20, usual_width)
   first = plans(board, width: width).first() else return
-  expect mix_of(first).total(board) <= board.budget and mix_of(first).loss(board) == least
-  expect needless_switches(board, mix_of(first)) == []
+  expect mix_of(first.suggestion).total(board) <= board.budget
+    and mix_of(first.suggestion).loss(board) == least
+  expect mix_of(first.suggestion).needless_changes(board) == []
   expect first.approach == :at_the_line
     or (first.approach == :least_loss) == most_valuable(board, width: width).is_best
 }
@@ -373,8 +338,8 @@ test "on a large board, fallbacks that are no help don't make the first plan wor
   }
 
   first = plans(board, width: 1)[0]
-  expect mix_of(first).total(board) <= board.budget
-  expect mix_of(first).loss(board) <= loss_with_cuts_alone(board, 1)
+  expect mix_of(first.suggestion).total(board) <= board.budget
+  expect mix_of(first.suggestion).loss(board) <= loss_with_cuts_alone(board, 1)
 }
 
 // No exhaustive search was run on these. A separate one, by simulated annealing, did no better.
@@ -388,6 +353,6 @@ test "on 50 to 100 tangled features with fallbacks, the first plan loses the lea
   )
   at = each(0..3)
   board = patterned_board_with_fallbacks(size, pieces, percent: [90, 70, 40][at])
-  mix = mix_of(plans(board)[0])
+  mix = mix_of(plans(board)[0].suggestion)
   expect mix.total(board) <= board.budget and mix.loss(board) == least[at]
 }
