@@ -1,19 +1,20 @@
 import test_tabs { BrowserTab, css, open_tab }
+import ./board { Board }
 import ./costing { Feature }
-import ./driving { cards_in, on_card, open_board, shown_total, type_budget }
+import ./driving {
+  cards_in, offer_texts, on_card, open_board, running_total, save_heard, save_unheard, shown_total,
+  type_budget,
+}
 import ./example { example_board }
 import ./generators { large_board, patterned_board_with_fallbacks }
 import ./money { Money }
-import ./samples {
-  board_of, feature, groundwork, pit_or_beam, saved_text, small_hall, with_fallback,
-}
+import ./samples { board_of, feature, groundwork, pit_or_beam, small_hall, with_fallback }
 
 with test_tabs
 
 test "a group shows what it saves together and alone, and cutting it saves just that" {
   tab = open_board(small_hall())
-  expect tab.texts(css(".offer :is(h3, p, dd, footer span)"))
-    == ["Seats and Lift", "Frees: Pit", "£50", "£450", "Loses 9 points"]
+  expect offer_texts(tab) == ["Seats and Lift", "Frees: Pit", "£50", "£450", "Loses 9 points"]
   expect tab.attribute(css(".gain span"), "style") == "width: 11%;"
   tab.click("Cut Seats and Lift together")
   expect shown_total(tab) == "£1,190" and cards_in(tab, "cut") == ["Seats", "Lift"]
@@ -85,7 +86,7 @@ test "a gift isn't cut when the musts are over budget, and then nothing is left 
   ]
   tab = open_board(board_of(100, features, []))
   tab.click("Fit the budget")
-  expect tab.texts(css(".offer :is(h3, p, dd, footer span)")) == [
+  expect offer_texts(tab) == [
     "Keep only the musts",
     "Cut Cafe.",
     free_cards_stay,
@@ -111,8 +112,14 @@ test "a card that costs nothing itself is cut only if it adds groundwork that co
   tab = open_board(board_of(100, features, works))
   tab.click("Fit the budget")
   expect shown_total(tab) == "£290"
-  expect tab.texts(css(".offer :is(p, dd, footer span)"))
-    == ["Cut Lift and Seats.", free_cards_stay, "£50", "£140 over budget", "Loses 4 points"]
+  expect offer_texts(tab) == [
+    "Keep only the musts",
+    "Cut Lift and Seats.",
+    free_cards_stay,
+    "£50",
+    "£140 over budget",
+    "Loses 4 points",
+  ]
 }
 
 test "a plan that spends the budget exactly isn't said to be over it" {
@@ -129,10 +136,6 @@ test "a plan from a search that was cut short isn't called the best, and leaves 
   leaves = tab.texts(css(".offer dd"))[1]
   tab.click("Cut these: Lose less value")
   expect leaves.ends_with(" to spare") and tab.texts(css(".summary h2")) == [leaves]
-}
-
-fn offer_texts(tab: BrowserTab) -> List<Text> {
-  tab.texts(css(".offer :is(h3, p, dd, footer span)"))
 }
 
 test "when the musts are over budget, a card whose fallback is free is switched, and no must is" {
@@ -197,7 +200,7 @@ test "a plan that has gone out of date is refused, and switches nothing" {
   tab.click("Fit the budget")
   var newer = pit_or_beam()
   newer.switch("Seats")
-  tab.store(:local, "board", saved_text(newer), is_heard: false)
+  save_unheard(tab, newer)
   tab.click("Follow this plan: Lose the least value")
   expect tab.texts(css(".toast"))
     == ["The board has just changed, so nothing was cut or switched. ×"]
@@ -226,7 +229,7 @@ fn open_plans(width: Int = 1280, height: Int = 800) -> BrowserTab {
 }
 
 fn expect_refused(tab: BrowserTab, budget: Str) {
-  expect tab.texts(css(".running-total")) == ["£20,400,000 of {budget}"]
+  expect running_total(tab) == "£20,400,000 of {budget}"
   expect cards_in(tab, "cut") == ["Plaza fountain"]
   expect tab.texts(css(".toast")) == [other_budget]
 }
@@ -254,15 +257,15 @@ test "either plan is refused after a budget is typed, by a mouse or a finger" {
   expect_refused(tab, budget)
 }
 
-fn store_budget(tab: BrowserTab, budget: Money, is_heard: Bool) {
-  var newer = example_board()
-  newer.budget = budget
-  tab.store(:local, "board", saved_text(newer), is_heard: is_heard)
+fn example_with(budget: Money) -> Board {
+  var board = example_board()
+  board.budget = budget
+  board
 }
 
 test "a plan is refused if another tab has changed the budget unheard" {
   tab = open_plans()
-  store_budget(tab, 25_000_000, false)
+  save_unheard(tab, example_with(25_000_000))
   if each(true, false) { tab.click(first_plan) } else { tab.press_in(first_plan, "enter") }
   expect_refused(tab, "£25,000,000")
 }
@@ -281,19 +284,19 @@ fn press_in_race(tab: BrowserTab, button: Str, race: Race, budget: Money) {
       tab.tap(button)
     }
     :unheard => {
-      store_budget(tab, budget, false)
+      save_unheard(tab, example_with(budget))
       tab.click(button)
     }
     :heard_under_mouse => {
       tab.hover(button)
       tab.pointer_down()
-      store_budget(tab, budget, true)
+      save_heard(tab, example_with(budget))
       tab.pointer_up()
     }
     :heard_under_space => {
       tab.focus(button)
       tab.key_down("space")
-      store_budget(tab, budget, true)
+      save_heard(tab, example_with(budget))
       tab.key_up("space")
     }
   }
@@ -305,7 +308,7 @@ test "however and whenever the budget changes, a plan that was shown before it c
   (race, budget) = (each(Race.all), Money(each(16_750_000, 15_000_000, 25_000_000)))
   tab = open_plans(width: 1024, height: 768)
   press_in_race(tab, first_plan, race, budget)
-  expect tab.texts(css(".running-total")) == ["£20,400,000 of £{budget.with_commas()}"]
+  expect running_total(tab) == "£20,400,000 of £{budget.with_commas()}"
   expect cards_in(tab, "cut") == ["Plaza fountain"]
 
   // Another tab's change may take the button from under a press, which then ends on nothing.
@@ -322,5 +325,5 @@ test "a new budget doesn't stop a button whose saving doesn't depend on it" {
   )
   tab = open_tab("/")
   press_in_race(tab, button, each(Race.all), 15_000_000)
-  expect tab.texts(css(".running-total")) == ["{total} of £15,000,000"]
+  expect running_total(tab) == "{total} of £15,000,000"
 }

@@ -2,7 +2,7 @@ import random
 import test_tabs { BrowserTab, css, open_tab }
 import ./board { Board }
 import ./costing { Priority }
-import ./driving { cards_in, on_card, open_board, shown_total, unfunded }
+import ./driving { cards_in, on_card, open_board, row_of, shown_total, unfunded }
 import ./money { parse_money }
 import ./plain_model { plain_total }
 import ./samples { board_of, feature, groundwork, with_fallback }
@@ -123,7 +123,7 @@ test "what going without a piece is shown to save or add is the change in the to
   pieces = tab.texts(css(".groundwork tr:has(.way) .link"))
   expect not pieces.is_empty()
   for name in pieces {
-    row = ".groundwork tr:has([aria-label='Edit groundwork {name}'])"
+    row = row_of(name)
     shown = amount_in(tab.texts(css("{row} strong")))
     adds = tab.texts(css("{row} footer p"))[0].starts_with("Adds")
     tab.click("Go without {name}")

@@ -1,6 +1,6 @@
 import test_tabs { BrowserTab, css, open_blank_tab, open_tab, role }
 import ./costing { Feature }
-import ./driving { cards_in, carry, open_board, open_saved, shown_total }
+import ./driving { cards_in, carry, open_board, open_saved, save_heard, shown_total }
 import ./samples { board_of, feature, groundwork, pit_or_beam, saved_text, small_hall }
 
 with test_tabs
@@ -172,7 +172,7 @@ test "a saved board that can't be read is owned up to" {
       + "Yours is kept, and you can download it from the menu.",
   ]
 
-  tab.store(:local, "board", saved_text(small_hall()))
+  save_heard(tab, small_hall())
   tab.click("Board menu")
   expect tab.count(css(".alert")) == 0 and not tab.is_visible("Download what couldn't be read")
 }

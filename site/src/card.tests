@@ -1,5 +1,5 @@
 import test_tabs { BrowserTab, css, open_tab }
-import ./driving { cards_in, on_card, open_board, shown_total, unfunded }
+import ./driving { cards_in, on_card, open_board, save_unheard, shown_total, unfunded }
 import ./samples { board_of, feature, pit_or_beam, saved_text, with_fallback }
 
 with test_tabs
@@ -86,7 +86,7 @@ test "a switch is refused if this tab hasn't heard that the card or its saving h
   tab = open_board(pit_or_beam())
   var newer = pit_or_beam()
   newer.switch(each("Lift", "Seats"))
-  tab.store(:local, "board", saved_text(newer), is_heard: false)
+  save_unheard(tab, newer)
   tab.click("Switch Lift")
   expect tab.texts(css(".toast")) == ["The board has just changed, so nothing was switched. ×"]
   expect tab.stored(:local, "board") == saved_text(newer)

@@ -12,6 +12,14 @@ pub fn open_saved(text: Str) -> BrowserTab {
   tab
 }
 
+// Another tab saves this board.
+pub fn save_heard(tab: BrowserTab, board: Board) { tab.store(:local, "board", saved_text(board)) }
+
+// The same, but this tab isn't told, as happens while it's frozen in the background.
+pub fn save_unheard(tab: BrowserTab, board: Board) {
+  tab.store(:local, "board", saved_text(board), is_heard: false)
+}
+
 pub fn cards_in(tab: BrowserTab, column: Str) -> List<Text> {
   tab.texts(css(".lane[data-column={column}] h3"))
 }
@@ -22,6 +30,14 @@ pub fn on_card(tab: BrowserTab, name: Str, part: Str) -> List<Text> {
 }
 
 pub fn unfunded(tab: BrowserTab) -> List<Text> { tab.texts(css(".feature.unfunded h3")) }
+
+// All that the groups or the plans say.
+pub fn offer_texts(tab: BrowserTab) -> List<Text> {
+  tab.texts(css(".offer :is(h3, p, dd, footer span)"))
+}
+
+// The selector for a piece of groundwork's row in the table.
+pub fn row_of(name: Str) -> Text { ".groundwork tr:has([aria-label='Edit groundwork {name}'])" }
 
 // Lifts a card by its handle and presses these keys, but doesn't drop it.
 pub fn carry(tab: BrowserTab, name: Str, keys: [Str]) {

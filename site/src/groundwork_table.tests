@@ -1,5 +1,5 @@
 import test_tabs { BrowserTab, css, open_tab, role }
-import ./driving { on_card, open_board, shown_total }
+import ./driving { on_card, open_board, row_of, save_unheard, shown_total }
 import ./example { example_board }
 import ./samples {
   board_of, feature, groundwork, pit_and_duct, pit_or_beam, ramp_or_crane, saved_text, small_hall,
@@ -96,8 +96,6 @@ test "groundwork that another tab has deleted isn't brought back" {
   expect rows(second).size == 2 and not first.is_visible("Delete")
 }
 
-fn row_of(name: Str) -> Text { ".groundwork tr:has([aria-label='Edit groundwork {name}'])" }
-
 // What a piece's row says about going without it.
 fn way_without(tab: BrowserTab, name: Str) -> List<Text> { tab.texts(css("{row_of(name)} p")) }
 
@@ -186,7 +184,7 @@ test "a suggestion that has gone out of date is refused, and is then brought up 
   var newer = example_board()
   lift = newer.feature("stage_lift") else panic("the example has a stage lift")
   newer.save_feature(with_fallback(lift, "Portable staging", 500_000, 3))
-  tab.store(:local, "board", saved_text(newer), is_heard: false)
+  save_unheard(tab, newer)
   expect way_without(tab, "Understage pit").last() == "Saves £1,580,000 and loses 6 points."
   tab.click("Go without Understage pit")
   expect tab.texts(css(".toast"))

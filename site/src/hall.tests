@@ -1,7 +1,7 @@
 import test_tabs { BrowserTab, css, open_tab }
 import ./costing { Feature, Groundwork }
-import ./driving { open_board }
-import ./samples { saved_text, small_hall }
+import ./driving { open_board, save_heard }
+import ./samples { small_hall }
 
 with test_tabs
 
@@ -88,7 +88,7 @@ test "any part is drawn when it's the only one that's chosen" {
       board.save_feature(Feature { ..board.features[0], part })
     }
 
-    tab.store(:local, "board", saved_text(board))
+    save_heard(tab, board)
     expect tab.count(css(".hall [data-part]")) == 1
     expect tab.count(css(".hall [data-part={part.name}]")) == 1
   }

@@ -1,5 +1,5 @@
 import test_tabs { css, open_tab, wait }
-import ./driving { cards_in, open_board, running_total }
+import ./driving { cards_in, open_board, running_total, save_heard }
 import ./samples { pit_or_beam, saved_text }
 
 with test_tabs
@@ -10,7 +10,7 @@ test "a press does nothing if its card changes before it's let go" {
   newer.switch("Lift")
   tab.hover("Switch Lift")
   tab.pointer_down()
-  tab.store(:local, "board", saved_text(newer))
+  save_heard(tab, newer)
   tab.pointer_up()
   expect tab.stored(:local, "board") == saved_text(newer)
   expect tab.texts(css(".toast")) == ["The page had just changed, so that press did nothing. ×"]

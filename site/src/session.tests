@@ -1,7 +1,9 @@
 import json
 import test_tabs { BrowserTab, css, open_tab }
-import ./driving { cards_in, carry, on_card, open_board, shown_total, type_budget }
-import ./samples { feature, saved_text, small_hall }
+import ./driving {
+  cards_in, carry, on_card, open_board, running_total, save_unheard, shown_total, type_budget,
+}
+import ./samples { feature, small_hall }
 import ./saved_board { SavedBoard }
 
 with test_tabs
@@ -10,7 +12,7 @@ test "a group is undone and redone as one step" {
   tab = open_board(small_hall())
   tab.click("Cut Bar")
   tab.click("Cut Seats and Lift together")
-  expect tab.texts(css(".running-total")) == ["£1,120 of £1,500"]
+  expect running_total(tab) == "£1,120 of £1,500"
   tab.click("Undo")
   expect cards_in(tab, "cut") == ["Bar"]
   tab.press("ctrl+z")
@@ -46,12 +48,11 @@ test "a held card survives another tab's change" {
   expect cards_in(first, "should") == ["Lift"] and cards_in(first, "cut") == ["Lights"]
 }
 
-// Another tab adds a card, and this one isn't told, as happens while it's frozen in the background.
 fn add_shop_unheard(tab: BrowserTab) {
   text = tab.stored(:local, "board") else panic("the board is saved")
   var newer = (json.try_decode<SavedBoard>(text) else panic("it can be read")).open().board
   newer.save_feature(feature("Shop", :could, 7, 1))
-  tab.store(:local, "board", saved_text(newer), is_heard: false)
+  save_unheard(tab, newer)
 }
 
 test "Undo doesn't erase another tab's work that this tab hasn't heard of" {
@@ -94,7 +95,7 @@ test "a saving that this tab's board is too old to give is refused, and isn't an
   tab = open_board(small_hall())
   var newer = small_hall()
   newer.cut_and_switch(["Lift"], [])
-  tab.store(:local, "board", saved_text(newer), is_heard: false)
+  save_unheard(tab, newer)
   tab.click("Cut Seats")
   expect tab.texts(css(".toast")) == ["The board has just changed, so nothing was cut. ×"]
   expect cards_in(tab, "cut") == ["Lift"] and shown_total(tab) == "£1,610"
@@ -120,7 +121,7 @@ test "a Restore that would add more than it shows is refused" {
   tab.click("Cut Lift")
   var newer = small_hall()
   newer.cut_and_switch(["Lift", "Seats"], [])
-  tab.store(:local, "board", saved_text(newer), is_heard: false)
+  save_unheard(tab, newer)
   expect on_card(tab, "Lift", ".effect") == ["Adds £30"]
   tab.click("Restore Lift")
   expect cards_in(tab, "cut") == ["Seats", "Lift"]
