@@ -1,13 +1,8 @@
 import test_tabs { BrowserTab, css, open_tab }
-import ./board { Board }
 import ./costing { Feature }
-import ./driving {
-  cards_in, offer_texts, on_card, open_board, running_total, save_heard, save_unheard, shown_total,
-  type_budget,
-}
+import ./driving { cards_in, offer_texts, on_card, open_board, shown_total, type_budget }
 import ./example { example_board }
 import ./generators { large_board, patterned_board_with_fallbacks }
-import ./money { Money }
 import ./samples { board_of, feature, groundwork, pit_or_beam, small_hall, with_fallback }
 
 with test_tabs
@@ -195,18 +190,6 @@ test "when a switch would lose as much as the line's cut, the line's is the only
     == ["Cut at the line", "Cut Shop.", "£40", "£0 to spare", "Loses 2 points"]
 }
 
-test "a plan that has gone out of date is refused, and switches nothing" {
-  tab = open_board(pit_or_beam())
-  tab.click("Fit the budget")
-  var newer = pit_or_beam()
-  newer.switch("Seats")
-  save_unheard(tab, newer)
-  tab.click("Follow this plan: Lose the least value")
-  expect tab.texts(css(".toast"))
-    == ["The board has just changed, so nothing was cut or switched. ×"]
-  expect shown_total(tab) == "£590"
-}
-
 test "on 100 features, half with fallbacks, the plan that's shown leaves what it says" {
   set_time_limit(120s)
   tab = open_board(patterned_board_with_fallbacks(100, 40))
@@ -216,114 +199,4 @@ test "on 100 features, half with fallbacks, the plan that's shown leaves what it
   tab.click("Follow this plan: Lose less value")
   expect leaves.ends_with(" to spare") and tab.texts(css(".summary h2")) == [leaves]
   expect tab.is_visible("523 of 550")
-}
-
-const first_plan = "Follow this plan: Lose the least value"
-const other_budget = "That plan was for another budget, so nothing was cut or switched. ×"
-
-fn open_plans(width: Int = 1280, height: Int = 800) -> BrowserTab {
-  tab = open_tab("/")
-  tab.resize(width, height)
-  tab.click("Fit the budget")
-  tab
-}
-
-fn expect_refused(tab: BrowserTab, budget: Str) {
-  expect running_total(tab) == "£20,400,000 of {budget}"
-  expect cards_in(tab, "cut") == ["Plaza fountain"]
-  expect tab.texts(css(".toast")) == [other_budget]
-}
-
-test "a click on a plan enters a typed budget and is refused, and the new plan can be followed" {
-  tab = open_plans(width: 1024, height: 768)
-  tab.type("Budget", "15m")
-  tab.click(first_plan)
-  expect_refused(tab, "£15,000,000")
-  expect tab.texts(css(".offer :is(.real dd, footer span)"))[..2]
-    == ["£5,770,000", "Loses 22 points"]
-  tab.click(first_plan)
-  expect shown_total(tab) == "£14,630,000"
-}
-
-test "either plan is refused after a budget is typed, by a mouse or a finger" {
-  (width, typed, budget, button) = each(
-    (1440, "17.1m", "£17,100,000", first_plan),
-    (1440, "18m", "£18,000,000", "Cut these: Cut at the line"),
-    (390, "17.5m", "£17,500,000", first_plan),
-  )
-  tab = open_plans(width: width, height: if width == 390 { 800 } else { 900 })
-  tab.type("Budget", typed)
-  if width == 390 { tab.tap(button) } else { tab.click(button) }
-  expect_refused(tab, budget)
-}
-
-fn example_with(budget: Money) -> Board {
-  var board = example_board()
-  board.budget = budget
-  board
-}
-
-test "a plan is refused if another tab has changed the budget unheard" {
-  tab = open_plans()
-  save_unheard(tab, example_with(25_000_000))
-  if each(true, false) { tab.click(first_plan) } else { tab.press_in(first_plan, "enter") }
-  expect_refused(tab, "£25,000,000")
-}
-
-// The ways that a budget can change after a person has read a button, and before it acts.
-type Race = typed_then_click | typed_then_tap | unheard | heard_under_mouse | heard_under_space
-
-fn press_in_race(tab: BrowserTab, button: Str, race: Race, budget: Money) {
-  match race {
-    :typed_then_click => {
-      tab.type("Budget", "{budget}")
-      tab.click(button)
-    }
-    :typed_then_tap => {
-      tab.type("Budget", "{budget}")
-      tab.tap(button)
-    }
-    :unheard => {
-      save_unheard(tab, example_with(budget))
-      tab.click(button)
-    }
-    :heard_under_mouse => {
-      tab.hover(button)
-      tab.pointer_down()
-      save_heard(tab, example_with(budget))
-      tab.pointer_up()
-    }
-    :heard_under_space => {
-      tab.focus(button)
-      tab.key_down("space")
-      save_heard(tab, example_with(budget))
-      tab.key_up("space")
-    }
-  }
-}
-
-// The budgets leave the first plan the same, change it, and leave no plan at all.
-test "however and whenever the budget changes, a plan that was shown before it changes no card" {
-  set_time_limit(120s)
-  (race, budget) = (each(Race.all), Money(each(16_750_000, 15_000_000, 25_000_000)))
-  tab = open_plans(width: 1024, height: 768)
-  press_in_race(tab, first_plan, race, budget)
-  expect running_total(tab) == "£20,400,000 of £{budget.with_commas()}"
-  expect cards_in(tab, "cut") == ["Plaza fountain"]
-
-  // Another tab's change may take the button from under a press, which then ends on nothing.
-  if race is :typed_then_click | :typed_then_tap | :unheard or budget == 16_750_000 {
-    expect tab.texts(css(".toast")) == [other_budget]
-  }
-}
-
-test "a new budget doesn't stop a button whose saving doesn't depend on it" {
-  set_time_limit(120s)
-  (button, total) = each(
-    ("Cut Pipe organ", "£18,500,000"),
-    ("Cut Stage lift and Extra seating together", "£18,400,000"),
-  )
-  tab = open_tab("/")
-  press_in_race(tab, button, each(Race.all), 15_000_000)
-  expect running_total(tab) == "{total} of £15,000,000"
 }

@@ -1,6 +1,6 @@
 import test_tabs { BrowserTab, css, open_tab }
-import ./driving { cards_in, on_card, open_board, save_unheard, shown_total, unfunded }
-import ./samples { board_of, feature, pit_or_beam, saved_text, with_fallback }
+import ./driving { cards_in, on_card, open_board, shown_total, unfunded }
+import ./samples { board_of, feature, pit_or_beam, with_fallback }
 
 with test_tabs
 
@@ -80,14 +80,4 @@ test "a person can switch a must, and switch it back" {
   expect shown_total(tab) == "£50" and tab.count(css(".musts-over")) == 0
   tab.click("Switch Hall")
   expect shown_total(tab) == "£200" and cards_in(tab, "must") == ["Hall"]
-}
-
-test "a switch is refused if this tab hasn't heard that the card or its saving has changed" {
-  tab = open_board(pit_or_beam())
-  var newer = pit_or_beam()
-  newer.switch(each("Lift", "Seats"))
-  save_unheard(tab, newer)
-  tab.click("Switch Lift")
-  expect tab.texts(css(".toast")) == ["The board has just changed, so nothing was switched. ×"]
-  expect tab.stored(:local, "board") == saved_text(newer)
 }

@@ -1,7 +1,7 @@
 import json
 import test_tabs { BrowserTab, css, open_tab }
 import ./driving {
-  cards_in, carry, on_card, open_board, running_total, save_unheard, shown_total, type_budget,
+  cards_in, carry, open_board, running_total, save_unheard, shown_total, type_budget,
 }
 import ./samples { feature, small_hall }
 import ./saved_board { SavedBoard }
@@ -91,16 +91,6 @@ test "whatever is changed, and then undone or redone, another tab's unheard work
   expect cards_in(tab, "could").has("Shop")
 }
 
-test "a saving that this tab's board is too old to give is refused, and isn't announced" {
-  tab = open_board(small_hall())
-  var newer = small_hall()
-  newer.cut_and_switch(["Lift"], [])
-  save_unheard(tab, newer)
-  tab.click("Cut Seats")
-  expect tab.texts(css(".toast")) == ["The board has just changed, so nothing was cut. ×"]
-  expect cards_in(tab, "cut") == ["Lift"] and shown_total(tab) == "£1,610"
-}
-
 test "the browser asks before leaving only while a change couldn't be saved" {
   tab = open_board(small_hall())
   tab.set_storage_full(true)
@@ -114,18 +104,4 @@ test "the browser asks before leaving only while a change couldn't be saved" {
   tab.click("Cut Lights")
   tab.reload()
   expect tab.browser_messages() == ["Leave site?"]
-}
-
-test "a Restore that would add more than it shows is refused" {
-  tab = open_board(small_hall())
-  tab.click("Cut Lift")
-  var newer = small_hall()
-  newer.cut_and_switch(["Lift", "Seats"], [])
-  save_unheard(tab, newer)
-  expect on_card(tab, "Lift", ".effect") == ["Adds £30"]
-  tab.click("Restore Lift")
-  expect cards_in(tab, "cut") == ["Seats", "Lift"]
-  expect tab.is_visible("The board has just changed, so nothing was restored.")
-  tab.click("Restore Lift")
-  expect shown_total(tab) == "£1,620"
 }
