@@ -2,7 +2,7 @@ import random
 import test_tabs { BrowserTab, css, open_tab }
 import ./board { Board }
 import ./costing { Priority }
-import ./driving { cards_in, on_card, open_board, row_of, shown_total, unfunded }
+import ./driving { cards_in, on_card, open_board, row_of, running_total, shown_total, unfunded }
 import ./money { parse_money }
 import ./plain_model { plain_total }
 import ./samples { board_of, feature, groundwork, with_fallback }
@@ -14,6 +14,22 @@ test "a first visit opens on a concert hall that's over budget" {
   expect cards_in(tab, "must")
     == ["Auditorium", "Acoustic canopy", "Step-free foyer", "Dressing rooms"]
   expect unfunded(tab).first() == "Rehearsal room"
+}
+
+test "README.md's example brings the hall within its budget, as it says" {
+  tab = open_tab("/")
+  expect running_total(tab) == "£20,400,000 of £16,800,000"
+  expect tab.texts(css(".summary h2")) == ["£3,600,000 over budget"]
+  expect on_card(tab, "Stage lift", ".effect") == ["Cut saves £380,000"]
+  expect on_card(tab, "Extra seating", ".effect") == ["Cut saves £220,000"]
+  expect tab.texts(css(".offer:first-child :is(h3, .real dd, button)"))
+    == ["Stage lift and Extra seating", "£2,000,000", "Cut both"]
+  tab.click("Cut Stage lift and Extra seating together")
+  expect shown_total(tab) == "£18,400,000"
+  expect on_card(tab, "Pipe organ", ".switch p") == ["Switch saves £1,700,000"]
+  tab.click("Switch Pipe organ")
+  expect shown_total(tab) == "£16,700,000" and tab.is_visible("78 of 92")
+  expect tab.texts(css(".summary h2")) == ["£100,000 to spare"]
 }
 
 test "the page fits a phone, even with a long name and the largest costs" {
