@@ -145,6 +145,7 @@ pub fn accept(edit board: Board, shown: Quote) -> Bool {
   if quote(board, shown.cut_ids(), switches: shown.switch_ids()) != shown { return false }
   proof only_named_cards_change(board, shown)
   board.cut_and_switch(shown.cut_ids(), shown.switch_ids())
+  prove identical(board.features, shown.outcome(old board))
   true
 }
 
